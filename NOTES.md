@@ -1,0 +1,56 @@
+# Notes
+
+## Open questions
+- **Can the best boundary be no boundary?** If the young all say one word, any line through the
+  valley would mislead. So "one word throughout" competes with the gaps between villages, and is
+  reported when it does best. Any gaps that tie with it are shown too.
+- **Who is older?** Readers choose under 30, 30 to 49, 50 to 69, or 70 and over. Older means 50 and
+  over, unless the editor chooses 30 or 70 for a meaning.
+- **What if words tie for second place?** The first from A to Z is taken, and the page says so.
+- **Does a meaning close when its month ends?** No. A small paper needs every answer, so it stays
+  open until an editor closes it.
+- **What about readers who grew up elsewhere?** They have no village to choose, and are asked not to
+  answer.
+- **Should small counts be hidden?** They aren't, since the boundary has to match the bars. Someone
+  who knows that only one young reader comes from a village can work out their word, and the form
+  warns of that.
+
+## Rules that always hold
+Who may do what:
+- A **visitor** may see the villages, and the results of each meaning whose month has begun.
+- A **reader** may also give, change and withdraw their own answers. Anyone may join as one.
+- An **editor** may also list the villages, pose and close meanings, group spellings, and invite or
+  disable readers.
+- An **admin** may also give out roles.
+
+Answers:
+- Each reader has at most one answer to a meaning.
+- Only I can give, change or withdraw my answer. So grouping never alters the spelling that I typed.
+- Nobody else, not even an editor, is told which answer is mine.
+- Nobody answers a meaning before its month or while it's closed. I can always withdraw.
+- My answer never loses its village or its meaning: neither can be removed while an answer has it.
+
+Meanings and villages:
+- Only editors change the villages, the meanings and the grouping.
+- A month has at most one meaning, and only editors can see it before that month.
+- No two villages have the same name.
+
+The boundary:
+- No other position leaves fewer answers on the wrong side, whichever word is put above it.
+- Every position that's equally good is shown.
+- Older and younger readers each get a boundary from their own answers, between the same two words.
+
+## Other rules
+- A month begins at midnight in Wales. A meaning that's posed for a past month opens at once.
+- Once a meaning has answers, its month is fixed. Its wording can still be corrected.
+- An answer is refused if the meaning was reworded after the reader saw it.
+- A spelling has a letter in it, and up to 40 characters on one line.
+- Spellings count as one without the editor if they differ only in capitals, spacing, invisible
+  characters or the shape of an apostrophe. Accents matter, since tân isn't tan.
+- Words are shown in lower case, with the spellings that readers typed beside them.
+- A grouping belongs to one meaning, and covers later answers with those spellings too.
+- An editor can set a spelling aside, such as a joke. Its answers are kept, and count toward
+  nothing. The results say only how many there are.
+- Answers that use neither of the two commonest words are drawn, but don't move the boundary.
+- A village with no answers keeps its place, so the gaps on either side of it tie.
+- Renaming or moving a village changes the results of past meanings too.
