@@ -1,5 +1,5 @@
 // The villages, which an editor lists in order along the valley.
-import calls
+import calls { Edit, Seen }
 import unicode
 import server/backend { Staff, Tx }
 import ./access
@@ -21,9 +21,43 @@ export mutation add(_: Staff, edit db: State, edit tx: Tx, name: VillageName) ->
   id
 }
 
+export mutation rename(
+  _: Staff,
+  edit db: State,
+  id: Text,
+  change: Edit<VillageName>,
+) -> VillageName {
+  saved = access.village(db, id)
+  name = change.over(saved.name)
+  check_name_is_free(db, id, name)
+  db.villages.put(id, state.Village { ..saved, name })
+  name
+}
+
+// Puts a village just above the one whose id is `before`, or else at the foot of the valley.
+export mutation move(_: Staff, edit db: State, id: Text, before: Text?) {
+  moved = access.village(db, id)
+  var order = access.villages(db).filter(((other_id, _)) => other_id != id)
+  place = if before is none {
+    order.size
+  } else {
+    order.find_where(((other_id, _)) => before == other_id)
+      else fail calls.invalid("The list has changed. Look at it, and try again.")
+  }
+
+  order.insert(place, (id, moved))
+  for position, (village_id, village) in order {
+    db.villages.put(village_id, state.Village { ..village, position })
+  }
+}
+
+export mutation remove(_: Staff, edit db: State, seen: Seen<Village>) {
+  id = seen.value.id
+  seen.check_unchanged(Village { id, name: access.village(db, id).name })
+  db.villages.remove(id)
+}
+
 fn check_name_is_free(db: State, id: Str, name: Str) {
   (holder, _) = db.villages.find(it => it.name, unicode.name_key(name)) else return
-  if holder != id {
-    fail calls.invalid("That village is already on the list.", field: "name")
-  }
+  if holder != id { fail calls.invalid("That village is already on the list.") }
 }

@@ -1,9 +1,18 @@
-import test_tabs { css, open_tab }
-import server/scenarios { anonymous }
+import test_tabs { css }
+import server/scenarios { TestClient, anonymous, wait }
 import ./account { joined, signed_in }
 import ./main { play }
 
 with scenarios
+
+// Lists these villages, and returns their ids.
+pub fn add_villages(editor: TestClient, names: [Str]) -> List<Text> {
+  names.map(name => editor.send(Server.villages.add(name)))
+}
+
+fn listed_names() -> List<Text> {
+  anonymous().send(Server.villages.list()).map(it => Text(it.name))
+}
 
 test "an editor lists villages from the head of the valley down" with test_tabs {
   play(() => {
@@ -18,5 +27,52 @@ test "an editor lists villages from the head of the valley down" with test_tabs 
     tab.click("Add village")
     expect tab.is_visible("That village is already on the list.")
     expect tab.texts(css(".village-name")) == ["Tregaron", "Llanddewi", "Cellan"]
+  })
+}
+
+test "an editor renames and removes villages" with test_tabs {
+  play(() => {
+    editor = signed_in("admin")
+    _ = add_villages(editor, ["Tregaron", "Landewi", "Cellan"])
+    tab = editor.open_tab("/desk/villages")
+    tab.click("Rename Landewi")
+    tab.type("Name", "CELLAN")
+    tab.click("Save")
+    expect tab.is_visible("That village is already on the list.")
+    tab.type("Name", "Llanddewi")
+    tab.click("Save")
+    tab.click("Remove Tregaron")
+    tab.click("Remove")
+    expect tab.texts(css(".village-name")) == ["Llanddewi", "Cellan"]
+  })
+}
+
+test "a village that's moved shows in its new place at once, and is saved there" with test_tabs {
+  play(() => {
+    editor = signed_in("admin")
+    _ = add_villages(editor, ["Cellan", "Tregaron", "Llanddewi"])
+    tab = editor.open_tab("/desk/villages")
+    tab.set_network(:late_request(5s))
+    tab.press_in("Move Cellan", "space")
+    for key in ["down", "down", "space"] { tab.press(key) }
+    expect tab.texts(css(".village-name")) == ["Tregaron", "Llanddewi", "Cellan"]
+    wait(10s)
+    expect listed_names() == ["Tregaron", "Llanddewi", "Cellan"]
+  })
+}
+
+test "a move or a removal from a list that's out of date is refused" {
+  play(() => {
+    editor = signed_in("admin")
+    ids = add_villages(editor, ["A", "B", "C", "D"])
+    editor.send(Server.villages.move(ids[3], ids[1]))
+    editor.send(Server.villages.remove(Seen.of(Village { id: ids[1], name: "B" })))
+    expect editor.send(Server.villages.move(ids[0], ids[1])) fails e
+      and e.message == "The list has changed. Look at it, and try again."
+
+    _ = editor.send(Server.villages.rename(ids[2], Edit.of("C", "E")))
+    expect editor.send(Server.villages.remove(Seen.of(Village { id: ids[2], name: "C" }))) fails e
+      and e.code == "changed_elsewhere"
+    expect listed_names() == ["A", "D", "E"]
   })
 }

@@ -2,6 +2,7 @@
 import icons { Icon }
 import messages
 import router
+import widgets/dialog
 import ../../src/account
 import ./sign_in { SignInAgain }
 
@@ -56,6 +57,7 @@ pub view Shell(children: view()) in Layout {
       </div>
     </header>
     <main class="flow">children()</main>
+    <dialog.ConfirmDialog/>
   </div>
 }
 
