@@ -49,7 +49,7 @@ fn set_up_users(name: Str) -> Customer {
     people: [user],
     staff: [copy admin, copy clerk],  // They may see every user's data.
     staff_only: [
-      "/_calls/people/*", "/_calls/villages/add", "/_calls/villages/rename",
+      "/_calls/people/*", "/_calls/meanings/*", "/_calls/villages/add", "/_calls/villages/rename",
       "/_calls/villages/move", "/_calls/villages/remove",
     ],
     refused: [(signed_out, "/_calls/account/my_name"), (clerk, only_for_admins)],

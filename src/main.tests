@@ -14,3 +14,10 @@ pub fn play(scene: fn()) {
 
   scenarios.run(main, settings: settings, scene)
 }
+
+// Stops the server while the days pass, which is far quicker than simulating it idle.
+pub fn skip_days(days: Int) {
+  scenarios.kill()
+  scenarios.wait(24h * days)
+  scenarios.start([])
+}

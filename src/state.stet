@@ -1,9 +1,12 @@
 // What the server saves, and the rules that it follows. Rows are held in memory, and each change is
 // synced to a log on disk before the reply is sent.
+import time
 import unicode
 import server/members
 import server/saved_state
 import server/store
+import ../share/ages { Divide }
+import ./months { month_in_wales }
 import ./roles { Role }
 
 // A form shows the message that follows each `where`.
@@ -24,9 +27,41 @@ pub VillageIndexes is store.Indexes<Text, Village> {
   }
 }
 
+pub type Prompt = Text
+  where not it.is_blank() and it.char_count() <= 80, "Give the meaning in up to 80 characters."
+
+pub type Hint = Text where it.char_count() <= 300, "Keep the hint to 300 characters."
+
+pub data Details { month: time.YearMonth, prompt: Prompt, hint: Hint = "", divide: Divide = :at_50 }
+pub data Meaning { details: Details, is_closed: Bool = false }
+pub type Status = upcoming | open | closed
+
+pub fn Meaning.status(self, now: Moment) -> Status {
+  // The rules and the mutations both call this, so they'd agree on a mistake in it.
+  claim (result is :upcoming) == (month_in_wales(now) < @details.month)
+  claim (result is :open) == (result is not :upcoming and not @is_closed)
+
+  if month_in_wales(now) < @details.month {
+    :upcoming
+  } else if @is_closed {
+    :closed
+  } else {
+    :open
+  }
+}
+
+pub data MeaningIndexes { month: store.Index<time.Date> }
+
+pub MeaningIndexes is store.Indexes<Text, Meaning> {
+  fn add_keys(edit self, _id: Text, meaning: Meaning) {
+    @month.add_unique(meaning.details.month.first_day())
+  }
+}
+
 pub type State {
   pub names: store.Table<Text, UserName> = store.Table(),  // by user id
   pub villages: store.Table<Text, Village, store.InMemory, VillageIndexes> = store.Table(),
+  pub meanings: store.Table<Text, Meaning, store.InMemory, MeaningIndexes> = store.Table(),
 }
 
 pub State is store.Tables
@@ -52,13 +87,14 @@ pub State is saved_state.Stored {
   // This runs after every change. If a rule is broken, nothing is saved. Each `proved require` also
   // has `stet prove` show that no mutation can break its rule.
   fn rules(before: State, after: State, edit tx: saved_state.Tx) {
-    State { names, villages } = after
+    State { names, villages, meanings } = after
     is_editor = tx.role >= Role.editor.rank()
 
     only_own_name = names.all_changes(before.names, (user_id, _, _) => user_id == tx.user_id)
     tx.guard_rule("only editors can set someone else's name", only_own_name or is_editor)
 
     is_survey_unchanged = villages.all_changes(before.villages, (_, _, _) => false)
+      and meanings.all_changes(before.meanings, (_, _, _) => false)
     kept_survey = tx.keeps_rule("only editors change the survey", is_editor or is_survey_unchanged)
     proved require kept_survey
   }

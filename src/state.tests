@@ -4,7 +4,16 @@
 fn sample_state() -> State {
   var sample = State {}
   sample.villages.insert("top", Village { name: "Tregaron", position: 1 })
+  sample.meanings.insert("gate", meaning_for(1969))
   sample
+}
+
+// The rules are run at the start of 1970.
+fn meaning_for(year: Int, is_closed: Bool = false) -> Meaning {
+  Meaning {
+    details: Details { month: time.YearMonth { year, month: 6 }, prompt: "a gate" },
+    is_closed,
+  }
 }
 
 // Returns whether the rules let this person make the edit to the sample.
@@ -26,5 +35,7 @@ test "only editors change the survey" {
   role = each(Role.reader, Role.editor)
   cellan = Village { name: "Cellan", position: 2 }
   expect is_allowed("bo", role, db => db.villages.put(each("top", "new"), cellan))
+    == (role is :editor)
+  expect is_allowed("bo", role, db => db.meanings.put("gate", meaning_for(1950)))
     == (role is :editor)
 }

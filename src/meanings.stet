@@ -1,0 +1,64 @@
+// The meaning that an editor poses each month.
+import calls { Edit, Seen }
+import time { YearMonth }
+import server/backend { Now, Staff, Tx }
+import ./access
+import ./months { month_in_wales }
+import ./state { State }
+
+pub type Details = state.Details
+pub type Status = state.Status
+pub data Meaning { key id: Text, details: Details, status: Status }
+
+pub fn Meaning.new(id: Str, saved: state.Meaning, now: Moment) -> Meaning {
+  Meaning { id, details: saved.details, status: saved.status(now) }
+}
+
+// The meanings come latest first.
+pub data Schedule { this_month: YearMonth, meanings: List<Meaning> }
+
+export query schedule(editor: Staff, db: State, now: Now) -> Schedule {
+  meanings = access.all_meanings(db, editor).map(((id, saved)) => Meaning(id, saved, now))
+  Schedule { this_month: month_in_wales(now), meanings }
+}
+
+export mutation pose(_: Staff, edit db: State, edit tx: Tx, details: Details) -> Text {
+  id = tx.new_id()
+  check_month_is_free(db, id, details.month)
+  db.meanings.insert(id, state.Meaning { details })
+  id
+}
+
+export mutation revise(editor: Staff, edit db: State, id: Text, change: Edit<Details>) -> Details {
+  saved = access.meaning_to_edit(db, editor, id)
+  details = change.over(saved.details)
+  check_month_is_free(db, id, details.month)
+  db.meanings.put(id, state.Meaning { ..saved, details })
+  details
+}
+
+export mutation set_closed(
+  editor: Staff,
+  edit db: State,
+  now: Now,
+  seen: Seen<Meaning>,
+  is_closed: Bool,
+) {
+  id = seen.value.id
+  saved = access.meaning_to_edit(db, editor, id)
+  seen.check_unchanged(Meaning(id, saved, now))
+  db.meanings.put(id, state.Meaning { ..saved, is_closed })
+}
+
+export mutation remove(editor: Staff, edit db: State, now: Now, seen: Seen<Meaning>) {
+  id = seen.value.id
+  seen.check_unchanged(Meaning(id, access.meaning_to_edit(db, editor, id), now))
+  db.meanings.remove(id)
+}
+
+fn check_month_is_free(db: State, id: Str, month: YearMonth) {
+  (holder, _) = db.meanings.find(it => it.month, month.first_day()) else return
+  if holder != id {
+    fail calls.invalid("That month already has a meaning. Choose another month.")
+  }
+}

@@ -1,0 +1,65 @@
+import tasks
+import server/scenarios { TestClient }
+import ./account { signed_in }
+import ./main { play, skip_days }
+import ./people { invited }
+
+with scenarios
+
+// Scenes begin in March 2027.
+pub fn details_of(prompt: Str, month: Str = "2027-03") -> Details {
+  Details { month: YearMonth.parse(month) else panic("not a month"), prompt }
+}
+
+// Poses a meaning, and returns its id.
+pub fn posed(editor: TestClient, prompt: Str, month: Str = "2027-03") -> Text {
+  editor.send(Server.meanings.pose(details_of(prompt, month)))
+}
+
+// The meaning as the editor would see it now.
+pub fn seen_now(editor: TestClient, id: Str) -> Seen<Meaning> {
+  listed = editor.send(Server.meanings.schedule()).meanings
+  Seen.of(listed.first_where(meaning => meaning.id == id) else panic("not listed"))
+}
+
+fn statuses(editor: TestClient) -> List<Text> {
+  editor.send(Server.meanings.schedule()).meanings
+    .map(it => "{it.details.prompt}: {it.status.name}")
+}
+
+test "a meaning opens with its month, and stays open until it's closed" {
+  play(() => {
+    editor = signed_in("admin")
+    (_, _, milk) =
+      (posed(editor, "gate"), posed(editor, "fox", "2027-04"), posed(editor, "milk", "2026-12"))
+    expect statuses(editor) == ["fox: upcoming", "gate: open", "milk: open"]
+    editor.send(Server.meanings.set_closed(seen_now(editor, milk), true))
+    skip_days(31)
+    expect statuses(signed_in("admin")) == ["fox: open", "gate: open", "milk: closed"]
+  })
+}
+
+test "of two editors who pose a meaning for one month at once, one succeeds" {
+  play(() => {
+    editors = [signed_in("admin"), invited("nia", :editor).0]
+    replies = tasks.map_index(2, i => editors[i].post_call(Server.meanings.pose(details_of("{i}"))))
+    expect replies.count(reply => reply.status() == 200) == 1
+    expect replies.count(reply => reply.contains("That month already has a meaning.")) == 1
+  })
+}
+
+test "a meaning can't move to a month that's taken, or be removed unseen" {
+  play(() => {
+    editor = signed_in("admin")
+    (gate, _) = (posed(editor, "gate"), posed(editor, "fox", "2027-04"))
+    to_april = Edit.of(details_of("gate"), details_of("gate", "2027-04"))
+    expect editor.send(Server.meanings.revise(gate, to_april)) fails e
+      and e.message.starts_with("That month already has")
+
+    as_it_was = seen_now(editor, gate)
+    _ = editor.send(Server.meanings.revise(gate, Edit.of(details_of("gate"), details_of("stile"))))
+    expect editor.send(Server.meanings.remove(as_it_was)) fails e and e.code == "changed_elsewhere"
+    editor.send(Server.meanings.remove(seen_now(editor, gate)))
+    expect statuses(editor) == ["fox: upcoming"]
+  })
+}
