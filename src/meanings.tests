@@ -1,4 +1,5 @@
 import tasks
+import test_tabs { css, role }
 import server/scenarios { TestClient }
 import ./account { signed_in }
 import ./main { play, skip_days }
@@ -61,5 +62,32 @@ test "a meaning can't move to a month that's taken, or be removed unseen" {
     expect editor.send(Server.meanings.remove(as_it_was)) fails e and e.code == "changed_elsewhere"
     editor.send(Server.meanings.remove(seen_now(editor, gate)))
     expect statuses(editor) == ["fox: upcoming"]
+  })
+}
+
+test "an editor poses, edits, closes and removes meanings at the desk" with test_tabs {
+  play(() => {
+    tab = signed_in("admin").open_tab("/desk/meanings")
+    for prompt in ["a gate", "a fx", "milk"] {
+      tab.click(role(:button, "Pose a meaning"))
+      tab.type(css("dialog input"), prompt)
+      tab.click("Pose it")
+    }
+
+    tab.click("Actions for a fx")
+    tab.click("Edit")
+    tab.type(css("dialog input"), "a fox")
+    tab.click("Save")
+    tab.click("Actions for a gate")
+    tab.click("Close to answers")
+    tab.click("Actions for milk")
+    tab.click("Remove")
+    tab.click("Remove")
+    expect tab.texts(css("tbody tr"))
+      == ["a fox April 2027 Not yet open", "a gate March 2027 Closed"]
+
+    tab.click("Actions for a gate")
+    tab.click("Reopen")
+    expect tab.texts(css("tbody .badge")) == ["Not yet open", "Open"]
   })
 }

@@ -6,6 +6,7 @@ import ./account_screen
 import ./layout { Layout }
 import ./people_screen
 import ./reset_screens
+import ./schedule_screen
 import ./sign_in { SignInForm }
 import ./villages_screen
 

@@ -9,6 +9,7 @@ import ./sign_in { SignInAgain }
 table Say       | text: Literal? {
   app_name      | `Where the Word Changes`
   desk          | `Editor’s desk`
+  meanings      | `Meanings`
   villages      | `Villages`
   people        | `People`
   account       | `Your account`
@@ -42,7 +43,7 @@ pub view Shell(children: view()) in Layout {
       <a class="brand" href="/"><Icon name={icons.signpost}/>{say(:app_name)}</a>
       <nav>
         if @role is some(:editor | :admin) {
-          <a href="/desk/villages" aria-current={current_if(0, "desk")}>
+          <a href="/desk/meanings" aria-current={current_if(0, "desk")}>
             <Icon name={icons.pen_line}/>{say(:desk)}
           </a>
         }
@@ -64,6 +65,7 @@ pub view Shell(children: view()) in Layout {
 // Goes around the editor's screens.
 pub view Desk(children: view()) in Shell {
   <nav class="desk-nav" aria-label={say(:desk)}>
+    <a href="/desk/meanings" aria-current={current_if(1, "meanings")}>{say(:meanings)}</a>
     <a href="/desk/villages" aria-current={current_if(1, "villages")}>{say(:villages)}</a>
     <a href="/desk/people" aria-current={current_if(1, "people")}>{say(:people)}</a>
   </nav>
