@@ -1,8 +1,11 @@
 // Who may see what. Queries and mutations get their rows from these functions, and don't test the
 // user themselves. An export that's only for editors says so by taking `Staff`.
 import calls
-import server/backend { Staff }
-import ./state { Meaning, State, Village }
+import server/backend { Staff, User }
+import server/private_rows
+import ./state { Answer, Meaning, State, Village }
+
+// ## Villages
 
 // Anyone may see the villages. They come with their ids, from the head of the valley down.
 pub fn villages(db: State) -> List<(Text, Village)> {
@@ -13,7 +16,9 @@ pub fn village(db: State, id: Str) -> Village {
   db.villages.get(id) else fail calls.not_found("That village has been taken off the list.")
 }
 
-const no_such_meaning = "There's no such meaning. It may have been removed."
+// ## Meanings
+
+const no_such_meaning = "There’s no such meaning. It may have been removed."
 
 // Only an editor may see the meanings whose months are still to come.
 pub fn all_meanings(db: State, _editor: Staff) -> List<(Text, Meaning)> { latest_first(db) }
@@ -22,6 +27,41 @@ pub fn meaning_to_edit(db: State, _editor: Staff, id: Str) -> Meaning {
   db.meanings.get(id) else fail calls.not_found(no_such_meaning)
 }
 
+// Until its month begins, a meaning gets the same refusal as one that doesn't exist.
+pub fn published_meaning(db: State, id: Str, now: Moment) -> Meaning {
+  if db.meanings.get(id) is some(meaning) and meaning.status(now) is not :upcoming {
+    return meaning
+  }
+
+  fail calls.not_found(no_such_meaning)
+}
+
+pub fn meaning_to_answer(db: State, id: Str, now: Moment) -> Meaning {
+  meaning = published_meaning(db, id, now)
+  if meaning.is_closed {
+    fail calls.invalid("The editor has closed this meaning to answers.")
+  }
+
+  meaning
+}
+
 fn latest_first(db: State) -> List<(Text, Meaning)> {
   db.meanings.all_by(it => it.month).reversed().to_list()
+}
+
+// ## Answers
+
+pub fn own_answer(db: State, user: User, meaning_id: Text) -> Answer? {
+  claim (result is not none) == (db.answers.row((meaning_id, user.id))?.owner == user.id)
+
+  stored = try db.answers.get((meaning_id, user.id))
+  copy try stored.read(private_rows.read_as(user.id))
+}
+
+pub fn latest_own_answer(db: State, user: User) -> Answer? {
+  for (meaning_id, _) in latest_first(db) {
+    if own_answer(db, user, meaning_id) is some(answer) { return answer }
+  }
+
+  none
 }

@@ -1,9 +1,13 @@
+import calls { Edit, Seen }
 import server/access_test { Customer }
-import server/scenarios { anonymous }
+import server/scenarios { TestClient, anonymous }
 import server/two_worlds
 import ./account { joined, signed_in }
+import ./answers
 import ./main { play }
+import ./meanings { posed }
 import ./people { invited }
+import ./villages { add_villages }
 
 // This fails if a user can see or change what's another's, or use what's only for editors. It finds
 // each export by itself. If the app is meant to share something, list that here.
@@ -13,6 +17,9 @@ test "each route keeps users apart" with scenarios {
     :shared("/_calls/account/join"),
     :shared("/_calls/reset/*"),
     :shared("/_calls/villages/list"),
+    // Everyone answers the same meanings, from the same villages.
+    :shared_input("/_calls/answers/*", "meaning_id"),
+    :shared_input("/_calls/answers/*", "village_id"),
   ])
 }
 
@@ -45,6 +52,7 @@ fn set_up_users(name: Str) -> Customer {
   expect signed_out.post("/_calls/sign_out", "").status() == 204
   ((clerk, _), (leaver, leaver_id)) =
     (invited("clerk-{name}", :editor), invited("left-{name}", :editor))
+  answer_a_new_meaning(admin, user, name)
   Customer {
     people: [user],
     staff: [copy admin, copy clerk],  // They may see every user's data.
@@ -55,4 +63,13 @@ fn set_up_users(name: Str) -> Customer {
     refused: [(signed_out, "/_calls/account/my_name"), (clerk, only_for_admins)],
     leavers: [(leaver, admin.new_call(Server.people.set_disabled(leaver_id, true)))],
   }
+}
+
+fn answer_a_new_meaning(editor: TestClient, reader: TestClient, name: Str) {
+  number = (access_test.names.find(name) else panic("not a customer")) + 1
+  village_ids = add_villages(editor, ["Upper {number}", "Lower {number}"])
+  editor.send(Server.villages.move(village_ids[1], village_ids[0]))
+  meaning_id = posed(editor, "a gate", "2027-0{number}")
+  answer = answers.Answer { spelling: name, village_id: village_ids[0], age_group: :from_50 }
+  reader.send(Server.answers.give(meaning_id, Seen.of(Text("a gate")), answer))
 }

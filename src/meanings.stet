@@ -32,6 +32,10 @@ export mutation pose(_: Staff, edit db: State, edit tx: Tx, details: Details) ->
 export mutation revise(editor: Staff, edit db: State, id: Text, change: Edit<Details>) -> Details {
   saved = access.meaning_to_edit(db, editor, id)
   details = change.over(saved.details)
+  if details.month != saved.details.month and db.answers.count_under(id) > 0 {
+    fail calls.invalid("Readers have answered this meaning, so its month is fixed.")
+  }
+
   check_month_is_free(db, id, details.month)
   db.meanings.put(id, state.Meaning { ..saved, details })
   details
@@ -53,6 +57,10 @@ export mutation set_closed(
 export mutation remove(editor: Staff, edit db: State, now: Now, seen: Seen<Meaning>) {
   id = seen.value.id
   seen.check_unchanged(Meaning(id, access.meaning_to_edit(db, editor, id), now))
+  if db.answers.count_under(id) > 0 {
+    fail calls.invalid("Readers have answered this meaning. You can close it instead.")
+  }
+
   db.meanings.remove(id)
 }
 

@@ -3,9 +3,11 @@
 import time
 import unicode
 import server/members
+import server/private_rows { Private }
 import server/saved_state
 import server/store
-import ../share/ages { Divide }
+import ../share/ages { AgeGroup, Divide }
+import ../share/spelling_limits { is_spelling }
 import ./months { month_in_wales }
 import ./roles { Role }
 
@@ -58,10 +60,26 @@ pub MeaningIndexes is store.Indexes<Text, Meaning> {
   }
 }
 
+pub type Spelling = Text where is_spelling(it), "Enter a word of up to 40 characters."
+
+pub data Answer { spelling: Spelling, village_id: Text, age_group: AgeGroup }
+
+pub data AnswerIndexes { village: store.Index<Text> }
+
+pub AnswerIndexes is store.Indexes<(Text, Text), Private<Answer>> {
+  fn add_keys(edit self, _key: (Text, Text), stored: Private<Answer>) {
+    @village.add(stored.read_for_index(@village).village_id)
+  }
+}
+
 pub type State {
   pub names: store.Table<Text, UserName> = store.Table(),  // by user id
   pub villages: store.Table<Text, Village, store.InMemory, VillageIndexes> = store.Table(),
   pub meanings: store.Table<Text, Meaning, store.InMemory, MeaningIndexes> = store.Table(),
+
+  // The key is the meaning's id and the reader's, so there's no room for a second answer.
+  pub answers: store.Table<(Text, Text), Private<Answer>, store.InMemory, AnswerIndexes> =
+    store.Table(),
 }
 
 pub State is store.Tables
@@ -87,7 +105,7 @@ pub State is saved_state.Stored {
   // This runs after every change. If a rule is broken, nothing is saved. Each `proved require` also
   // has `stet prove` show that no mutation can break its rule.
   fn rules(before: State, after: State, edit tx: saved_state.Tx) {
-    State { names, villages, meanings } = after
+    State { names, villages, meanings, answers } = after
     is_editor = tx.role >= Role.editor.rank()
 
     only_own_name = names.all_changes(before.names, (user_id, _, _) => user_id == tx.user_id)
@@ -97,5 +115,53 @@ pub State is saved_state.Stored {
       and meanings.all_changes(before.meanings, (_, _, _) => false)
     kept_survey = tx.keeps_rule("only editors change the survey", is_editor or is_survey_unchanged)
     proved require kept_survey
+
+    only_own_answers = answers.all_changes(before.answers, ((_, reader_id), _, stored) => {
+      reader_id == tx.user_id and (stored is none or stored?.owner == reader_id)
+    })
+
+    kept_own_answers =
+      tx.keeps_rule("only its reader can give, change or withdraw an answer", only_own_answers)
+    proved require kept_own_answers
+
+    only_while_open = answers.all_changes(before.answers, ((meaning_id, _), _, stored) => {
+      stored is none
+        or (meanings.get(meaning_id) is some(meaning) and meaning.status(tx.now) is :open)
+    })
+
+    kept_while_open = tx.keeps_rule("a meaning is only answered while it's open", only_while_open)
+    proved require kept_while_open
   }
+
+  // Each reference takes two tests, since saving an answer could break it, and so could a removal.
+  fn invariants(before: State, after: State, edit checks: saved_state.Checks) {
+    State { villages, meanings, answers, .. } = after
+
+    have_meanings = answers.all_changes(
+      before.answers,
+      ((id, _), _, stored) => stored is none or meanings.has(id),
+    )
+      and meanings.all_changes(
+        before.meanings,
+        (id, _, _) => meanings.has(id) or answers.count_under(id) == 0,
+      )
+    kept_meanings = checks.keeps_rule("an answer never loses its meaning", have_meanings)
+    proved require kept_meanings
+
+    have_villages = answers.all_new_values(
+      before.answers,
+      stored => village_of(stored),
+      id => villages.has(id),
+    )
+      and villages.all_changes(
+        before.villages,
+        (id, _, _) => villages.has(id) or answers.count_by(it => it.village, id) == 0,
+      )
+    kept_villages = checks.keeps_rule("an answer never loses its village", have_villages)
+    proved require kept_villages
+  }
+}
+
+fn village_of(stored: Private<Answer>) -> Text {
+  stored.read(private_rows.read_as(stored.owner))?.village_id else never
 }

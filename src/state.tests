@@ -5,7 +5,25 @@ fn sample_state() -> State {
   var sample = State {}
   sample.villages.insert("top", Village { name: "Tregaron", position: 1 })
   sample.meanings.insert("gate", meaning_for(1969))
+  sample.meanings.insert("closed", meaning_for(1968, is_closed: true))
+  sample.meanings.insert("upcoming", meaning_for(1970))
+  put_answer(edit sample, "gate", "ann", "iet")
+  put_answer(edit sample, "closed", "ann", "iet")
   sample
+}
+
+fn put_answer(
+  edit db: State,
+  meaning_id: Text,
+  reader_id: Text,
+  spelling: Spelling,
+  village_id: Text = "top",
+) {
+  db.answers.put((meaning_id, reader_id), Private(reader_id, Answer {
+    spelling,
+    village_id,
+    age_group: :from_70,
+  }))
 }
 
 // The rules are run at the start of 1970.
@@ -38,4 +56,29 @@ test "only editors change the survey" {
     == (role is :editor)
   expect is_allowed("bo", role, db => db.meanings.put("gate", meaning_for(1950)))
     == (role is :editor)
+}
+
+test "only its reader can give, change or withdraw an answer" {
+  expect is_allowed("ann", :reader, db => put_answer(edit db, "gate", "ann", "clwyd"))
+  expect not is_allowed("bo", :admin, db => put_answer(edit db, "gate", each("ann", "cy"), "clwyd"))
+  expect not is_allowed("bo", :admin, db => db.answers.remove(("gate", "ann")))
+  expect not is_allowed("bo", :reader, db => {
+    db.answers.put(("gate", "bo"), db.answers.get(("gate", "ann")) else panic("Ann has answered"))
+  })
+}
+
+test "a meaning is only answered while it's open" {
+  expect not is_allowed(
+    "ann",
+    :reader,
+    db => put_answer(edit db, each("closed", "upcoming"), "ann", "clwyd"),
+  )
+  expect is_allowed("ann", :reader, db => db.answers.remove(("closed", "ann")))
+}
+
+test "an answer never loses its meaning or its village" {
+  expect is_allowed("bo", :editor, db => db.meanings.remove("upcoming"))
+  expect not is_allowed("bo", :editor, db => db.meanings.remove("gate"))
+  expect not is_allowed("bo", :editor, db => db.villages.remove("top"))
+  expect not is_allowed("bo", :reader, db => put_answer(edit db, "gate", "bo", "iet", "cardiff"))
 }

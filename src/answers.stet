@@ -1,0 +1,82 @@
+// A reader's own answers.
+import calls { Edit, Seen }
+import server/backend { Tx, User }
+import server/private_rows { Private }
+import ../share/ages { AgeGroup }
+import ./access
+import ./state { Spelling, State }
+
+pub data Answer { spelling: Spelling, village_id: Text, age_group: AgeGroup }
+
+fn Answer.new(saved: state.Answer) -> Answer {
+  Answer { spelling: saved.spelling, village_id: saved.village_id, age_group: saved.age_group }
+}
+
+// What a reader last said about themselves, so that they needn't enter it every month.
+pub data Background { village_id: Text, age_group: AgeGroup }
+
+pub data Mine { answer: Answer?, background: Background? }
+
+// This is none for a visitor.
+export query mine(user: User?, db: State, meaning_id: Text) -> Mine? by anyone {
+  reader = try user
+  Mine {
+    answer: access.own_answer(db, reader, meaning_id).map(saved => Answer(saved)),
+    background: access.latest_own_answer(db, reader)
+      .map(latest => Background { village_id: latest.village_id, age_group: latest.age_group }),
+  }
+}
+
+// `asked` is the meaning's wording as the reader saw it.
+export mutation give(
+  user: User,
+  edit db: State,
+  edit tx: Tx,
+  meaning_id: Text,
+  asked: Seen<Text>,
+  answer: Answer,
+) {
+  meaning = access.meaning_to_answer(db, meaning_id, tx.now)
+  asked.check_unchanged(meaning.details.prompt)
+  if db.answers.has((meaning_id, user.id)) {
+    fail calls.invalid("You’ve already answered this one. You can change that answer instead.")
+  }
+
+  save(edit db, user, meaning_id, answer)
+}
+
+export mutation change(
+  user: User,
+  edit db: State,
+  edit tx: Tx,
+  meaning_id: Text,
+  edited: Edit<Answer>,
+) -> Answer {
+  _ = access.meaning_to_answer(db, meaning_id, tx.now)
+  saved = access.own_answer(db, user, meaning_id) else fail calls.not_found(withdrawn)
+  answer = edited.over(Answer(saved))
+  save(edit db, user, meaning_id, answer)
+  answer
+}
+
+// This works on a closed meaning too, since what a reader has said about themselves is theirs.
+export mutation withdraw(user: User, edit db: State, meaning_id: Text, seen: Seen<Answer>) {
+  saved = access.own_answer(db, user, meaning_id) else fail calls.not_found(withdrawn)
+  seen.check_unchanged(Answer(saved))
+  db.answers.remove((meaning_id, user.id))
+}
+
+const withdrawn = "You’ve already withdrawn that answer."
+
+fn save(edit db: State, user: User, meaning_id: Text, answer: Answer) {
+  Answer { spelling, village_id, age_group } = answer
+  if not db.villages.has(village_id) {
+    fail calls.invalid("That village is no longer on the list. Choose another.")
+  }
+
+  db.answers.put((meaning_id, user.id), Private(user.id, state.Answer {
+    spelling,
+    village_id,
+    age_group,
+  }))
+}
