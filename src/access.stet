@@ -27,6 +27,10 @@ pub fn meaning_to_edit(db: State, _editor: Staff, id: Str) -> Meaning {
   db.meanings.get(id) else fail calls.not_found(no_such_meaning)
 }
 
+pub fn published_meanings(db: State, now: Moment) -> List<(Text, Meaning)> {
+  latest_first(db).filter(((_, meaning)) => meaning.status(now) is not :upcoming)
+}
+
 // Until its month begins, a meaning gets the same refusal as one that doesn't exist.
 pub fn published_meaning(db: State, id: Str, now: Moment) -> Meaning {
   if db.meanings.get(id) is some(meaning) and meaning.status(now) is not :upcoming {
@@ -64,4 +68,11 @@ pub fn latest_own_answer(db: State, user: User) -> Answer? {
   }
 
   none
+}
+
+// Every answer to a meaning, without its reader. These are for counting, and no export sends one.
+pub fn unnamed_answers(db: State, meaning_id: Text) -> List<Answer> {
+  db.answers.all().under(meaning_id).values().map(stored => {
+    copy (stored.read(private_rows.read_as(stored.owner)) else never)
+  })
 }

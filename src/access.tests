@@ -3,9 +3,9 @@ import server/access_test { Customer }
 import server/scenarios { TestClient, anonymous }
 import server/two_worlds
 import ./account { joined, signed_in }
-import ./answers
+import ./answers { new_survey }
 import ./main { play }
-import ./meanings { posed }
+import ./meanings { details_of, posed }
 import ./people { invited }
 import ./villages { add_villages }
 
@@ -16,6 +16,7 @@ test "each route keeps users apart" with scenarios {
   access_test.run(play, set_up_users, [
     :shared("/_calls/account/join"),
     :shared("/_calls/reset/*"),
+    :shared("/_calls/results/*"),
     :shared("/_calls/villages/list"),
     // Everyone answers the same meanings, from the same villages.
     :shared_input("/_calls/answers/*", "meaning_id"),
@@ -23,9 +24,8 @@ test "each route keeps users apart" with scenarios {
   ])
 }
 
-// The test above lets a `:shared` route send anything. This one plays a scene twice, changing only
-// a secret, and fails if any route then sends an outsider something different. Copy it for each
-// thing that your app hides, such as a private title or a bid.
+// The test above lets a `:shared` route send anything. Each of the next ones plays a scene twice,
+// changing only a secret, and fails if any route then sends an outsider something different.
 test "only editors can tell what a reader's email address is" with scenarios {
   set_time_limit(5m)
   two_worlds.run(play, worlds => {
@@ -36,6 +36,30 @@ test "only editors can tell what a reader's email address is" with scenarios {
       () => admin.post_call(Server.people.invite("Ann", "ann@example.com", :reader)),
       () => admin.post_call(Server.people.invite("Ann", "amy@example.com", :reader)),
     )
+  })
+}
+
+test "not even an admin can tell which of two readers gave an answer" with scenarios {
+  set_time_limit(5m)
+  two_worlds.run(play, worlds => {
+    (survey, ann, bo, cy) = (new_survey(), joined("ann"), joined("bo"), joined("cy"))
+    giving = survey.giving(survey.answer("iet"))
+    _ = worlds.secretly_either(
+      owner: ann,
+      outsiders: [copy survey.editor, cy, anonymous()],
+      () => ann.post_call(giving),
+      () => bo.post_call(giving),
+    )
+  })
+}
+
+test "only editors can tell that next month's meaning has been posed" with scenarios {
+  set_time_limit(5m)
+  two_worlds.run(play, worlds => {
+    (survey, ann) = (new_survey(), joined("ann"))
+    _ = worlds.secretly(owner: survey.editor, outsiders: [ann, anonymous()], () => {
+      survey.editor.post_call(Server.meanings.pose(details_of("a fox", "2027-04")))
+    })
   })
 }
 

@@ -1,0 +1,37 @@
+// What the answers show. Anyone may see this, as they could in the paper.
+import server/backend { Now }
+import ./access
+import ./meanings { Meaning }
+import ./state { State }
+import ./tally { Reply, Tally }
+import ./villages { Village }
+import ./words { plain_form }
+
+pub data Results { meaning: Meaning, villages: List<Village>, tally: Tally }
+
+// This month's meaning, or else the last one before it.
+export query latest(db: State, now: Now) -> Results? by anyone {
+  published = access.published_meanings(db, now)
+  (id, saved) = try published.first()
+  results_of(db, Meaning(id, saved, now))
+}
+
+export query for_meaning(db: State, now: Now, id: Text) -> Results by anyone {
+  results_of(db, Meaning(id, access.published_meaning(db, id, now), now))
+}
+
+fn results_of(db: State, meaning: Meaning) -> Results {
+  valley = villages.in_order(db)
+  var replies = List<Reply>()
+  for answer in access.unnamed_answers(db, meaning.id) {
+    replies.push(Reply {
+      spelling: answer.spelling.trim(),
+      word: plain_form(answer.spelling),
+      village: valley.find_where(village => village.id == answer.village_id)
+        else panic("an answer never loses its village"),
+      is_older: answer.age_group.is_older(meaning.details.divide),
+    })
+  }
+
+  Results { meaning, tally: tally.count(replies, valley.size), villages: valley }
+}
