@@ -31,6 +31,8 @@ pub fn published_meanings(db: State, now: Moment) -> List<(Text, Meaning)> {
   latest_first(db).filter(((_, meaning)) => meaning.status(now) is not :upcoming)
 }
 
+pub fn latest_meaning_id(db: State, now: Moment) -> Text? { published_meanings(db, now).first()?.0 }
+
 // Until its month begins, a meaning gets the same refusal as one that doesn't exist.
 pub fn published_meaning(db: State, id: Str, now: Moment) -> Meaning {
   if db.meanings.get(id) is some(meaning) and meaning.status(now) is not :upcoming {

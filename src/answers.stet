@@ -1,6 +1,6 @@
 // A reader's own answers.
 import calls { Edit, Seen }
-import server/backend { Tx, User }
+import server/backend { Now, Tx, User }
 import server/private_rows { Private }
 import ../share/ages { AgeGroup }
 import ./access
@@ -17,11 +17,12 @@ pub data Background { village_id: Text, age_group: AgeGroup }
 
 pub data Mine { answer: Answer?, background: Background? }
 
-// This is none for a visitor.
-export query mine(user: User?, db: State, meaning_id: Text) -> Mine? by anyone {
+// Without an id, this is for the latest meaning. It's none for a visitor.
+export query mine(user: User?, db: State, now: Now, meaning_id: Text?) -> Mine? by anyone {
   reader = try user
+  id = meaning_id else try access.latest_meaning_id(db, now)
   Mine {
-    answer: access.own_answer(db, reader, meaning_id).map(saved => Answer(saved)),
+    answer: access.own_answer(db, reader, id).map(saved => Answer(saved)),
     background: access.latest_own_answer(db, reader)
       .map(latest => Background { village_id: latest.village_id, age_group: latest.age_group }),
   }

@@ -1,9 +1,11 @@
 import tasks
-import server/scenarios { TestClient, anonymous }
-import ./account { joined, signed_in }
+import test_tabs { BrowserTab, css, open_tab }
+import server/scenarios { TestClient, anonymous, wait }
+import ./account { join_by_form, joined, signed_in }
 import ./main { play }
 import ./meanings { details_of, posed, seen_now }
 import ./villages { Village, add_villages }
+import ./results
 
 with scenarios
 
@@ -115,5 +117,78 @@ test "an answer keeps its village on the list, and its meaning in its month" {
 
     ann.send(Server.answers.withdraw(gate, Seen.of(survey.answer("iet"))))
     editor.send(removal)
+  })
+}
+
+// ## Through the page
+
+fn fill_in(tab: BrowserTab, spelling: Str) {
+  tab.type(css(".answer input"), spelling)
+  tab.type("Childhood village", "Cellan")
+  tab.type("Age group", "30 to 49")
+}
+
+test "a visitor joins, answers, changes their word and withdraws it" with test_tabs {
+  play(() => {
+    (survey, tab) = (new_survey(), open_tab("/"))
+    expect tab.is_visible("What’s your word for a gate?")
+    tab.click("Sign in to add yours")
+    join_by_form(tab, "ann")
+    expect tab.address() == "/meanings/{survey.gate}"
+
+    fill_in(tab, "???")
+    tab.click("Send my word")
+    expect tab.is_visible("Enter a word of up to 40 characters.")
+    fill_in(tab, "Llidiart")
+    tab.click("Send my word")
+    expect tab.texts(css(".answer p")) == ["Llidiart", "Cellan · 30 to 49"]
+
+    tab.click("Change")
+    tab.type(css(".answer input"), "llidiard ")
+    tab.click("Save")
+    expect survey.answer_of(signed_in("ann")) == survey.answer("llidiard ", 2, :from_30)
+
+    tab.click("Withdraw")
+    tab.click("Withdraw it")
+    expect tab.is_visible("Send my word") and survey.answer_of(signed_in("ann")) is none
+  })
+}
+
+test "a reader's village and age group are filled in from their last answer" with test_tabs {
+  play(() => {
+    (survey, ann) = (new_survey(), joined("ann"))
+    ann.send(survey.giving(survey.answer("iet", 3, :from_70)))
+    tab = ann.open_tab("/meanings/{posed(survey.editor, "milk", "2027-02")}")
+    tab.type(css(".answer input"), "llaeth")
+    tab.click("Send my word")
+    expect tab.texts(css(".answer p")) == ["llaeth", "Llanybydder · 70 and over"]
+    tab.click("This month")
+    expect tab.texts(css(".own-word")) == ["iet"]
+  })
+}
+
+test "an answer is given once, and with no error, whatever the network does" with test_tabs {
+  play(() => {
+    (survey, tab) = (new_survey(), joined("ann").open_tab("/"))
+    fill_in(tab, "iet")
+    tab.set_network(each(:lost_request(1), :lost_reply(1), :repeat(5s)))
+    tab.click("Send my word")
+    wait(45s)
+    expect tab.texts(css(".own-word")) == ["iet"] and not tab.screen().contains("already answered")
+    expect anonymous().send(Server.results.for_meaning(survey.gate)).tally.words[0].count == 1
+  })
+}
+
+test "a reader is told if the meaning closes while their answer is on its way" with test_tabs {
+  play(() => {
+    (survey, ann) = (new_survey(), joined("ann"))
+    tab = ann.open_tab("/")
+    fill_in(tab, "iet")
+    tab.set_network(:late_request(2s))
+    tab.click("Send my word")
+    survey.editor.send(Server.meanings.set_closed(seen_now(survey.editor, survey.gate), true))
+    wait(10s)
+    expect tab.is_visible("The editor has closed this meaning to answers.")
+    expect not tab.is_visible("Send my word") and survey.answer_of(ann) is none
   })
 }

@@ -11,9 +11,8 @@ pub data Results { meaning: Meaning, villages: List<Village>, tally: Tally }
 
 // This month's meaning, or else the last one before it.
 export query latest(db: State, now: Now) -> Results? by anyone {
-  published = access.published_meanings(db, now)
-  (id, saved) = try published.first()
-  results_of(db, Meaning(id, saved, now))
+  id = try access.latest_meaning_id(db, now)
+  results_of(db, Meaning(id, access.published_meaning(db, id, now), now))
 }
 
 export query for_meaning(db: State, now: Now, id: Text) -> Results by anyone {

@@ -4,6 +4,7 @@ import messages
 import site
 import ./account_screen
 import ./layout { Layout }
+import ./meaning_screen
 import ./people_screen
 import ./reset_screens
 import ./schedule_screen

@@ -8,6 +8,7 @@ import ./sign_in { SignInAgain }
 
 table Say       | text: Literal? {
   app_name      | `Where the Word Changes`
+  this_month    | `This month`
   desk          | `Editor’s desk`
   meanings      | `Meanings`
   villages      | `Villages`
@@ -42,6 +43,9 @@ pub view Shell(children: view()) in Layout {
     <header>
       <a class="brand" href="/"><Icon name={icons.signpost}/>{say(:app_name)}</a>
       <nav>
+        <a href="/" aria-current={current_if(0, "")}>
+          <Icon name={icons.message_circle}/>{say(:this_month)}
+        </a>
         if @role is some(:editor | :admin) {
           <a href="/desk/meanings" aria-current={current_if(0, "desk")}>
             <Icon name={icons.pen_line}/>{say(:desk)}

@@ -5,11 +5,13 @@ import ../../share/joining { anyone_may_join }
 import ../../src/account
 import ./layout { Field, Shell }
 
-view SignInScreen() at "/sign-in" in Shell {
+// Someone who came to answer a meaning is taken back to it.
+view SignInScreen(meaning: Text? = none) at "/sign-in" in Shell {
   live role = await Server.account.my_role()
 
   task leave {
-    if @role is not none { router.replace("/") }
+    if @role is none { return }
+    if meaning is some(id) { router.replace("/meanings/{id}") } else { router.replace("/") }
   }
 
   if @role is none { <SignInForm/> }
