@@ -6,7 +6,11 @@
 :root {
   --font-size: 1rem;
   --font-heading: "Iowan Old Style", Charter, Georgia, "Liberation Serif", serif;
+  --river: #6aa9c4;
 }
+
+.word { font-family: var(--font-heading); font-size: 1.1em; font-style: italic; font-weight: 700 }
+.verdict { overflow-wrap: anywhere }
 
 .short-form { max-width: 36rem }
 .add-row { display: grid; grid-template-columns: 1fr auto; align-items: end }

@@ -3,6 +3,7 @@ import messages
 import ../../src/answers { Mine }
 import ../../src/results { Results }
 import ./answer_card { AnswerCard }
+import ./findings { Findings }
 import ./layout { Shell }
 import ./wording { StatusBadge, month_name }
 
@@ -52,4 +53,5 @@ view MeaningPage(results: Results, mine: Mine?) {
     </div>
     <AnswerCard meaning={results.meaning} villages={results.villages} mine={mine}/>
   </div>
+  <Findings results={results}/>
 }

@@ -1,0 +1,103 @@
+// A stacked bar for each village, from the head of the valley down, with the boundary across them.
+import messages
+import ../../share/boundary { Line, Side }
+import ../../src/results { Results }
+import ../../src/tally { Bar, Chart, Word }
+import ./verdict { word_on }
+
+table Say                        | text: Literal? {
+  no_answers                     | `no answers`
+  other_words                    | `other words`
+  line(upper: Text, lower: Text) | `Boundary, with {upper} above and {lower} below`
+}
+
+Say is translated
+
+// Whether a bar's length shows how many answered, or every bar is full and shows shares.
+pub type Scale = counts | shares
+
+pub view ValleyChart(results: Results, chart: Chart, scale: Scale) {
+  live lines = chart.boundary?.lines else []
+  live longest = chart.bars.map(total).max() else 0
+
+  <ol class="chart">
+    for place, village in results.villages {
+      bar = chart.bars[place]
+      <li class="side-{side_of(place, @lines)?.name else "unsettled"}">
+        <span class="village">{village.name}</span>
+        <span class="river"></span>
+        <StackedBar
+          bar={bar}
+          words={results.tally.words}
+          full={if scale is :counts { @longest } else { total(bar) }}
+        />
+        lines_here = @lines.filter(line => line.villages_above == place + 1)
+        if not lines_here.is_empty() and place + 1 < results.villages.size {
+          <div class="line" class.tied={@lines.size > 1}>
+            for line in lines_here key line.upper {
+              <LineLabel results={results} upper={line.upper}/>
+            }
+          </div>
+        }
+      </li>
+    }
+  </ol>
+}
+
+pub view Legend(results: Results) {
+  live colored = results.tally.everyone.bars.first()?.counts.size else 0
+
+  <ul class="legend">
+    for rank, word in results.tally.words[..@colored] {
+      <li>
+        <span class="swatch rank-{rank}"></span><span class="word" lang="cy">{word.text}</span>
+      </li>
+    }
+    if results.tally.words.size > @colored {
+      <li><span class="swatch"></span>{say(:other_words)}</li>
+    }
+  </ul>
+}
+
+// `full` is how many answers would fill the width.
+view StackedBar(bar: Bar, words: List<Word>, full: Int) {
+  <div class="bar">
+    for rank, count in bar.counts if count > 0 key rank {
+      <Segment class="rank-{rank}" word={words[rank].text} count={count} full={full}/>
+    }
+    if bar.others > 0 {
+      <Segment word={say(:other_words)} count={bar.others} full={full}/>
+    }
+    if total(bar) == 0 { <small class="muted">{say(:no_answers)}</small> }
+  </div>
+}
+
+view Segment(word: Text, count: Int, full: Int, ...span) {
+  <span
+    class="segment"
+    style.width="{F64(count) * 100.0 / F64(full)}%"
+    role="img"
+    aria-label="{word}: {count}"
+    data-tip="{word}: {count}"
+    ...
+  >
+    "{count}"
+  </span>
+}
+
+view LineLabel(results: Results, upper: Side) {
+  live above = word_on(results, upper)
+  live below = word_on(results, upper.other())
+
+  <span role="img" aria-label={say(:line(@above, @below))}>"↑ {@above} · {@below} ↓"</span>
+}
+
+fn total(bar: Bar) -> Int { bar.counts.sum() + bar.others }
+
+// Returns the word that a village falls under, unless equally good lines disagree about that.
+fn side_of(place: Int, lines: [Line]) -> Side? {
+  sides =
+    lines.map(line => if place < line.villages_above { line.upper } else { line.upper.other() })
+  side = try sides.first()
+  if sides.all(other => other == side) { side } else { none }
+}

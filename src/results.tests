@@ -1,0 +1,131 @@
+// These read the results back from the page. Every figure was worked out by hand.
+import calls { Edit }
+import test_tabs { css, open_tab }
+import server/scenarios { becomes_true }
+import ../share/ages { AgeGroup }
+import ./account { joined }
+import ./answers { Survey, new_survey }
+import ./main { play, skip_days }
+import ./meanings { Details, details_of, posed }
+
+with scenarios
+
+// Has a new reader give each answer, which is a spelling, a village's place and an age group.
+pub fn answered_survey(given: [(Str, Size, AgeGroup)]) -> Survey {
+  survey = new_survey()
+  for number, (spelling, village, age_group) in given {
+    joined("reader{number}").send(survey.giving(survey.answer(spelling, village, age_group)))
+  }
+
+  survey
+}
+
+// The commoner word is at the foot of the valley, and has moved up it among the young.
+fn shifting_valley() -> Survey {
+  answered_survey([
+    ("llidiart", 0, :from_70), ("Llidiart", 0, :under_30),
+    ("llidiart", 1, :from_50), ("iet", 1, :from_30), ("iet", 1, :under_30), ("clwyd", 1, :from_70),
+    ("llidiart", 2, :from_70), ("iet", 2, :from_30),
+    ("iet", 3, :from_50), ("iet", 3, :under_30),
+  ])
+}
+
+test "each chart has its own bars and its own boundary" with test_tabs {
+  play(() => {
+    (_, tab) = (shifting_valley(), open_tab("/"))
+    line = "↑ llidiart · iet ↓"
+    expect tab.texts(css("#everyone .chart li"))
+      == ["Tregaron 2 {line}", "Llanddewi 2 1 1", "Cellan 1 1", "Llanybydder 2"]
+    expect tab.texts(css("#older .chart li"))
+      == ["Tregaron 1", "Llanddewi 1 1", "Cellan 1 {line}", "Llanybydder 1"]
+    expect tab.texts(css("#younger .chart li"))
+      == ["Tregaron 1 {line}", "Llanddewi 2", "Cellan 1", "Llanybydder 1"]
+    expect tab.texts(css(".verdict")) == [
+      "llidiart gives way to iet between Tregaron and Llanddewi.",
+      "llidiart gives way to iet between Cellan and Llanybydder.",
+      "llidiart gives way to iet between Tregaron and Llanddewi.",
+    ]
+    expect tab.texts(css(".fit")) == ["2 of 9", "0 of 4", "0 of 5"].map(
+      figures => "On the wrong side: {figures} who gave one of these two words."
+    )
+    expect tab.texts(css("#older .side-second .village")) == ["Tregaron", "Llanddewi", "Cellan"]
+    expect tab.texts(css("tbody tr"))
+      == ["iet 5 50% iet (5)", "llidiart 4 40% llidiart (3), Llidiart (1)", "clwyd 1 10% clwyd (1)"]
+    expect tab.count(css(".tied")) == 0 and tab.count(css("#everyone .alert")) == 0
+  })
+}
+
+test "a segment has its word's color, and is as long as its count or its share" with test_tabs {
+  play(() => {
+    (_, tab) = (shifting_valley(), open_tab("/"))
+    expect tab.texts(css(".legend .rank-1 + .word")) == ["llidiart"]
+    in_cellan = css("#everyone .chart li:nth-child(3) .rank-1")
+    expect tab.attribute(in_cellan, "aria-label") == "llidiart: 1"
+    expect tab.attribute(in_cellan, "style") == "width: 25%;"
+    tab.click(css(".segmented button", text: "Shares"))
+    expect tab.attribute(in_cellan, "style") == "width: 50%;"
+  })
+}
+
+test "the generations divide where the editor says" with test_tabs {
+  play(() => {
+    survey = shifting_valley()
+    at_70 = Edit.of(details_of("a gate"), Details { ..details_of("a gate"), divide: :at_70 })
+    _ = survey.editor.send(Server.meanings.revise(survey.gate, at_70))
+    tab = open_tab("/")
+    expect tab.texts(css("h3")) == ["Older readers, 70 and over", "Younger readers, under 70"]
+    expect tab.texts(css("#older .chart li"))
+      == ["Tregaron 1", "Llanddewi 1", "Cellan 1 ↑ llidiart · iet ↓", "Llanybydder no answers"]
+    expect tab.texts(css("#older .verdict li")) == [
+      "llidiart gives way to iet between Cellan and Llanybydder.",
+      "llidiart holds throughout the valley, with no boundary.",
+    ]
+  })
+}
+
+test "equally good positions are all drawn, and a tie between words is owned up to" with test_tabs {
+  play(() => {
+    _ = answered_survey([("iet", 0, :from_70), ("llidiart", 1, :under_30), ("clwyd", 3, :from_70)])
+    tab = open_tab("/")
+    line = "↑ iet · clwyd ↓"
+    expect tab.texts(css("#everyone .chart li"))
+      == ["Tregaron 1 {line}", "Llanddewi 1 {line}", "Cellan no answers {line}", "Llanybydder 1"]
+    expect tab.texts(css("#everyone .verdict p, #everyone .verdict li")) == [
+      "3 positions fit equally well:",
+      "iet gives way to clwyd between Tregaron and Llanddewi.",
+      "iet gives way to clwyd between Llanddewi and Cellan.",
+      "iet gives way to clwyd between Cellan and Llanybydder.",
+    ]
+    expect tab.texts(css("#everyone .side-unsettled .village")) == ["Llanddewi", "Cellan"]
+    expect tab.has_text(
+      css("#everyone .alert"),
+      "“clwyd”, “iet”, and “llidiart” have as many answers",
+    )
+    expect tab.texts(css("#younger .verdict"))
+      == ["Nobody in this group has given either word yet."]
+  })
+}
+
+test "an open page follows the survey from nothing to its first answer" with test_tabs {
+  play(() => {
+    tab = open_tab("/")
+    expect tab.screen().contains("The first meaning is on its way.")
+    survey = new_survey()
+    expect becomes_true(15s, () => tab.screen().contains("No words yet."))
+    joined("ann").send(survey.giving(survey.answer("Iet")))
+    expect becomes_true(15s, () => tab.screen().contains("Everyone so far says iet, so there’s no"))
+  })
+}
+
+test "next month's meaning takes the front page when its month begins" with test_tabs {
+  play(() => {
+    fox = posed(new_survey().editor, "a fox", "2027-04")
+    tab = open_tab("/meanings/{fox}")
+    expect tab.is_visible("There’s no such meaning. It may have been removed.")
+    tab.visit("/")
+    expect tab.is_visible("What’s your word for a gate?")
+    tab.close()
+    skip_days(31)
+    expect open_tab("/").is_visible("What’s your word for a fox?")
+  })
+}
