@@ -3,6 +3,7 @@
 import calls
 import server/backend { Staff, User }
 import server/private_rows
+import ./grouping { Grouping }
 import ./state { Answer, Meaning, State, Village }
 
 // ## Villages
@@ -49,6 +50,10 @@ pub fn meaning_to_answer(db: State, id: Str, now: Moment) -> Meaning {
   }
 
   meaning
+}
+
+pub fn grouping_of(db: State, meaning_id: Str) -> Grouping {
+  db.groupings.get(meaning_id) else Grouping {}
 }
 
 fn latest_first(db: State) -> List<(Text, Meaning)> {

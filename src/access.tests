@@ -18,9 +18,10 @@ test "each route keeps users apart" with scenarios {
     :shared("/_calls/reset/*"),
     :shared("/_calls/results/*"),
     :shared("/_calls/villages/list"),
-    // Everyone answers the same meanings, from the same villages.
+    // Everyone answers the same meanings, from the same villages, and may give the same word.
     :shared_input("/_calls/answers/*", "meaning_id"),
     :shared_input("/_calls/answers/*", "village_id"),
+    :shared_input("POST /_calls/answers/change", "spelling"),
   ])
 }
 
@@ -60,6 +61,8 @@ test "only editors can tell that next month's meaning has been posed" with scena
     _ = worlds.secretly(owner: survey.editor, outsiders: [ann, anonymous()], () => {
       survey.editor.post_call(Server.meanings.pose(details_of("a fox", "2027-04")))
     })
+
+    ann.send(survey.giving(survey.answer("iet")))
   })
 }
 
@@ -81,8 +84,8 @@ fn set_up_users(name: Str) -> Customer {
     people: [user],
     staff: [copy admin, copy clerk],  // They may see every user's data.
     staff_only: [
-      "/_calls/people/*", "/_calls/meanings/*", "/_calls/villages/add", "/_calls/villages/rename",
-      "/_calls/villages/move", "/_calls/villages/remove",
+      "/_calls/people/*", "/_calls/meanings/*", "/_calls/spellings/*", "/_calls/villages/add",
+      "/_calls/villages/rename", "/_calls/villages/move", "/_calls/villages/remove",
     ],
     refused: [(signed_out, "/_calls/account/my_name"), (clerk, only_for_admins)],
     leavers: [(leaver, admin.new_call(Server.people.set_disabled(leaver_id, true)))],
@@ -95,5 +98,9 @@ fn answer_a_new_meaning(editor: TestClient, reader: TestClient, name: Str) {
   editor.send(Server.villages.move(village_ids[1], village_ids[0]))
   meaning_id = posed(editor, "a gate", "2027-0{number}")
   answer = answers.Answer { spelling: name, village_id: village_ids[0], age_group: :from_50 }
-  reader.send(Server.answers.give(meaning_id, Seen.of(Text("a gate")), answer))
+  giving = Server.answers.give(meaning_id, Seen.of(Text("a gate")), answer)
+  reader.send(giving)
+  reader.send(Server.answers.withdraw(meaning_id, Seen.of(answer)))
+  reader.send(giving)
+  _ = reader.send(Server.answers.change(meaning_id, Edit.of(answer, answer)))
 }

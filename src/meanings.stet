@@ -62,6 +62,7 @@ export mutation remove(editor: Staff, edit db: State, now: Now, seen: Seen<Meani
   }
 
   db.meanings.remove(id)
+  db.groupings.remove(id)
 }
 
 fn check_month_is_free(db: State, id: Str, month: YearMonth) {

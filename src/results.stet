@@ -7,7 +7,7 @@ import ./tally { Reply, Tally }
 import ./villages { Village }
 import ./words { plain_form }
 
-pub data Results { meaning: Meaning, villages: List<Village>, tally: Tally }
+pub data Results { meaning: Meaning, villages: List<Village>, tally: Tally, set_aside: Int }
 
 // This month's meaning, or else the last one before it.
 export query latest(db: State, now: Now) -> Results? by anyone {
@@ -21,16 +21,24 @@ export query for_meaning(db: State, now: Now, id: Text) -> Results by anyone {
 
 fn results_of(db: State, meaning: Meaning) -> Results {
   valley = villages.in_order(db)
+  answers = access.unnamed_answers(db, meaning.id)
+  groups = access.grouping_of(db, meaning.id)
   var replies = List<Reply>()
-  for answer in access.unnamed_answers(db, meaning.id) {
+  for answer in answers {
+    word = groups.word_for(plain_form(answer.spelling)) else continue
     replies.push(Reply {
       spelling: answer.spelling.trim(),
-      word: plain_form(answer.spelling),
+      word,
       village: valley.find_where(village => village.id == answer.village_id)
         else panic("an answer never loses its village"),
       is_older: answer.age_group.is_older(meaning.details.divide),
     })
   }
 
-  Results { meaning, tally: tally.count(replies, valley.size), villages: valley }
+  Results {
+    meaning,
+    tally: tally.count(replies, valley.size),
+    villages: valley,
+    set_aside: answers.size - replies.size,
+  }
 }

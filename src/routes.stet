@@ -8,6 +8,7 @@ import ./meanings
 import ./people
 import ./reset
 import ./results
+import ./spellings
 import ./state { database }
 import ./villages
 
@@ -26,6 +27,7 @@ pub fn add(edit router: backend.Router) {
   people.add_routes(edit router)
   reset.add_routes(edit router)
   results.add_routes(edit router)
+  spellings.add_routes(edit router)
   villages.add_routes(edit router)
   backend.add_sign_out(edit router, database)
   router.background(() => account_mail.send_codes(database))

@@ -8,6 +8,7 @@ import server/saved_state
 import server/store
 import ../share/ages { AgeGroup, Divide }
 import ../share/spelling_limits { is_spelling }
+import ./grouping { Grouping }
 import ./months { month_in_wales }
 import ./roles { Role }
 
@@ -76,6 +77,7 @@ pub type State {
   pub names: store.Table<Text, UserName> = store.Table(),  // by user id
   pub villages: store.Table<Text, Village, store.InMemory, VillageIndexes> = store.Table(),
   pub meanings: store.Table<Text, Meaning, store.InMemory, MeaningIndexes> = store.Table(),
+  pub groupings: store.Table<Text, Grouping> = store.Table(),  // by meaning id
 
   // The key is the meaning's id and the reader's, so there's no room for a second answer.
   pub answers: store.Table<(Text, Text), Private<Answer>, store.InMemory, AnswerIndexes> =
@@ -105,7 +107,7 @@ pub State is saved_state.Stored {
   // This runs after every change. If a rule is broken, nothing is saved. Each `proved require` also
   // has `stet prove` show that no mutation can break its rule.
   fn rules(before: State, after: State, edit tx: saved_state.Tx) {
-    State { names, villages, meanings, answers } = after
+    State { names, villages, meanings, groupings, answers } = after
     is_editor = tx.role >= Role.editor.rank()
 
     only_own_name = names.all_changes(before.names, (user_id, _, _) => user_id == tx.user_id)
@@ -113,6 +115,7 @@ pub State is saved_state.Stored {
 
     is_survey_unchanged = villages.all_changes(before.villages, (_, _, _) => false)
       and meanings.all_changes(before.meanings, (_, _, _) => false)
+      and groupings.all_changes(before.groupings, (_, _, _) => false)
     kept_survey = tx.keeps_rule("only editors change the survey", is_editor or is_survey_unchanged)
     proved require kept_survey
 
@@ -123,6 +126,14 @@ pub State is saved_state.Stored {
     kept_own_answers =
       tx.keeps_rule("only its reader can give, change or withdraw an answer", only_own_answers)
     proved require kept_own_answers
+
+    // The rule above would still let an editor's grouping rewrite the editor's own answer.
+    are_answers_unchanged = answers.all_changes(before.answers, (_, _, _) => false)
+    kept_spellings = tx.keeps_rule(
+      "editing the survey never alters an answer",
+      is_survey_unchanged or are_answers_unchanged,
+    )
+    proved require kept_spellings
 
     only_while_open = answers.all_changes(before.answers, ((meaning_id, _), _, stored) => {
       stored is none

@@ -56,6 +56,7 @@ test "only editors change the survey" {
     == (role is :editor)
   expect is_allowed("bo", role, db => db.meanings.put("gate", meaning_for(1950)))
     == (role is :editor)
+  expect is_allowed("bo", role, db => db.groupings.put("gate", Grouping {})) == (role is :editor)
 }
 
 test "only its reader can give, change or withdraw an answer" {
@@ -64,6 +65,13 @@ test "only its reader can give, change or withdraw an answer" {
   expect not is_allowed("bo", :admin, db => db.answers.remove(("gate", "ann")))
   expect not is_allowed("bo", :reader, db => {
     db.answers.put(("gate", "bo"), db.answers.get(("gate", "ann")) else panic("Ann has answered"))
+  })
+}
+
+test "editing the survey never alters an answer, even the editor's own" {
+  expect not is_allowed("ann", :editor, db => {
+    db.groupings.put("gate", Grouping {})
+    put_answer(edit db, "gate", "ann", "giât")
   })
 }
 

@@ -1,4 +1,5 @@
-// When two spellings are the same without an editor's help.
+// When two spellings are the same without an editor's help, and when they might be.
+import text_search
 import unicode
 
 // Drops the differences that a keyboard or a phone makes: capitals, spacing, invisible characters
@@ -21,3 +22,32 @@ expect plain_form("tân") != plain_form("tan")
 test "a plain form is its own plain form" (spelling: Text) {
   expect plain_form(plain_form(spelling)) == plain_form(spelling)
 }
+
+// Whether two spellings differ by no more than their accents and one letter. This is only ever
+// offered to the editor as a suggestion.
+pub fn look_alike(one: Str, other: Str) -> Bool {
+  (a, b) = (bare_letters(one), bare_letters(other))
+  start = shared_start(a, b)
+  end = shared_start(a[start..].reversed(), b[start..].reversed())
+  longer = max(a.size, b.size)
+  a == b or (longer >= 3 and longer - start - end == 1)
+}
+
+fn bare_letters(spelling: Str) -> List<Char> {
+  var letters = List<Char>()
+  for letter in text_search.fold(spelling).chars { letters.push(letter) }
+  letters
+}
+
+fn shared_start(a: [Char], b: [Char]) -> Size {
+  shorter = min(a.size, b.size)
+  for at in 0..shorter {
+    if a[at] != b[at] { return at }
+  }
+
+  shorter
+}
+
+expect look_alike("giât", each("giat", "gât", "giatt", "iât", "giad"))
+expect not look_alike("giât", each("iet", "gate", "clwyd"))
+expect look_alike("tŷ", "ty") and not look_alike("fe", "fo")

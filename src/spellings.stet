@@ -1,0 +1,99 @@
+// The editor's list of the spellings that readers gave for a meaning, and what each counts as.
+import calls { Seen }
+import server/backend { Staff }
+import ./access
+import ./grouping { Grouping }
+import ./state { State }
+import ./tally
+import ./words { look_alike, plain_form }
+
+pub type Spelling = state.Spelling
+
+// `word` is none for a spelling that's set aside.
+pub data Filed { form: Text, word: Text? }
+
+// `suggestion` is a commoner word that this may be a spelling of.
+pub data Listed { filed: Filed, count: Int, suggestion: Text? }
+
+pub data Sheet { prompt: Text, spellings: List<Listed> }
+
+export query sheet(editor: Staff, db: State, meaning_id: Text) -> Sheet {
+  prompt = access.meaning_to_edit(db, editor, meaning_id).details.prompt
+  groups = access.grouping_of(db, meaning_id)
+  forms = access.unnamed_answers(db, meaning_id).map(answer => plain_form(answer.spelling))
+  var spellings = List<Listed>()
+  for spelled in tally.ranked_spellings(forms) {
+    filed = Filed { form: spelled.text, word: groups.word_for(spelled.text) }
+    suggestion = suggestion_for(filed, spellings)
+    spellings.push(Listed { filed, count: spelled.count, suggestion })
+  }
+
+  Sheet { prompt, spellings }
+}
+
+fn suggestion_for(filed: Filed, commoner: [Listed]) -> Text? {
+  if filed.word != filed.form { return none }
+  similar = try commoner.first_where(other => {
+    other.filed.word is some(word)
+      and word != filed.form
+      and look_alike(other.filed.form, filed.form)
+  })
+
+  similar.filed.word
+}
+
+export mutation group(
+  editor: Staff,
+  edit db: State,
+  meaning_id: Text,
+  seen: Seen<List<Filed>>,
+  word: Spelling,
+) {
+  var groups = checked_grouping(db, editor, meaning_id, seen)
+  (forms, named) = (forms_in(seen), plain_form(word))
+
+  // Naming a spelling that's in another group means joining that group.
+  head = if forms.has(named) {
+    named
+  } else {
+    groups.word_for(named) else fail calls.invalid("That word has been set aside. Choose another.")
+  }
+
+  groups.file(forms, head)
+  db.groupings.put(meaning_id, groups)
+}
+
+export mutation separate(editor: Staff, edit db: State, meaning_id: Text, seen: Seen<List<Filed>>) {
+  var groups = checked_grouping(db, editor, meaning_id, seen)
+  groups.separate(forms_in(seen))
+  db.groupings.put(meaning_id, groups)
+}
+
+export mutation set_aside(
+  editor: Staff,
+  edit db: State,
+  meaning_id: Text,
+  seen: Seen<List<Filed>>,
+) {
+  var groups = checked_grouping(db, editor, meaning_id, seen)
+  groups.file(forms_in(seen), none)
+  db.groupings.put(meaning_id, groups)
+}
+
+// Refuses if another editor has regrouped any of these spellings since this one saw them.
+fn checked_grouping(
+  db: State,
+  editor: Staff,
+  meaning_id: Text,
+  seen: Seen<List<Filed>>,
+) -> Grouping {
+  _ = access.meaning_to_edit(db, editor, meaning_id)
+  groups = access.grouping_of(db, meaning_id)
+  seen.check_unchanged(
+    forms_in(seen).map(form => Filed { form, word: groups.word_for(form) }),
+    "Another editor has just regrouped some of those spellings. Choose them again.",
+  )
+  groups
+}
+
+fn forms_in(seen: Seen<List<Filed>>) -> List<Text> { seen.value.map(filed => filed.form) }
