@@ -13,7 +13,11 @@
 .verdict { overflow-wrap: anywhere }
 
 .short-form { max-width: 36rem }
-.add-row { display: grid; grid-template-columns: 1fr auto; align-items: end }
+
+/* One field with its buttons beside it. A refusal wraps onto the next line. */
+.field-row { display: flex; flex-flow: row wrap; gap: .5rem }
+.field-row > :first-child { flex: 1 1 6rem; min-width: 0 }
+.field-row > button { align-self: end }
 
 .desk-nav { display: flex; gap: 1.5rem; border-bottom: 1px solid var(--border) }
 .desk-nav a { padding-block: .5rem; color: var(--muted-foreground); text-decoration: none }

@@ -21,7 +21,7 @@ test "each route keeps users apart" with scenarios {
     // Everyone answers the same meanings, from the same villages, and may give the same word.
     :shared_input("/_calls/answers/*", "meaning_id"),
     :shared_input("/_calls/answers/*", "village_id"),
-    :shared_input("POST /_calls/answers/change", "spelling"),
+    :shared_input("/_calls/answers/*", "spelling"),
   ])
 }
 
@@ -79,7 +79,7 @@ fn set_up_users(name: Str) -> Customer {
   expect signed_out.post("/_calls/sign_out", "").status() == 204
   ((clerk, _), (leaver, leaver_id)) =
     (invited("clerk-{name}", :editor), invited("left-{name}", :editor))
-  answer_a_new_meaning(admin, user, name)
+  answer_new_meanings(admin, user, name)
   Customer {
     people: [user],
     staff: [copy admin, copy clerk],  // They may see every user's data.
@@ -92,15 +92,15 @@ fn set_up_users(name: Str) -> Customer {
   }
 }
 
-fn answer_a_new_meaning(editor: TestClient, reader: TestClient, name: Str) {
+fn answer_new_meanings(editor: TestClient, reader: TestClient, name: Str) {
   number = (access_test.names.find(name) else panic("not a customer")) + 1
   village_ids = add_villages(editor, ["Upper {number}", "Lower {number}"])
   editor.send(Server.villages.move(village_ids[1], village_ids[0]))
-  meaning_id = posed(editor, "a gate", "2027-0{number}")
+  (kept, withdrawn) =
+    (posed(editor, "a gate", "2027-0{number}"), posed(editor, "a gate", "2026-0{number}"))
   answer = answers.Answer { spelling: name, village_id: village_ids[0], age_group: :from_50 }
-  giving = Server.answers.give(meaning_id, Seen.of(Text("a gate")), answer)
-  reader.send(giving)
-  reader.send(Server.answers.withdraw(meaning_id, Seen.of(answer)))
-  reader.send(giving)
-  _ = reader.send(Server.answers.change(meaning_id, Edit.of(answer, answer)))
+  reader.send(Server.answers.give(withdrawn, Seen.of(Text("a gate")), answer))
+  reader.send(Server.answers.withdraw(withdrawn, Seen.of(answer)))
+  reader.send(Server.answers.give(kept, Seen.of(Text("a gate")), answer))
+  _ = reader.send(Server.answers.change(kept, Edit.of(answer, answer)))
 }

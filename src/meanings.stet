@@ -14,12 +14,14 @@ pub fn Meaning.new(id: Str, saved: state.Meaning, now: Moment) -> Meaning {
   Meaning { id, details: saved.details, status: saved.status(now) }
 }
 
-// The meanings come latest first.
-pub data Schedule { this_month: YearMonth, meanings: List<Meaning> }
+// The meanings come latest first. The counts are by id, and are kept out of `Meaning` so that a new
+// answer doesn't make an editor's screen out of date.
+pub data Schedule { this_month: YearMonth, meanings: List<Meaning>, answer_counts: Map<Text, Int> }
 
 export query schedule(editor: Staff, db: State, now: Now) -> Schedule {
   meanings = access.all_meanings(db, editor).map(((id, saved)) => Meaning(id, saved, now))
-  Schedule { this_month: month_in_wales(now), meanings }
+  answer_counts = Map.of(meanings, meaning => (meaning.id, db.answers.count_under(meaning.id)))
+  Schedule { this_month: month_in_wales(now), meanings, answer_counts }
 }
 
 export mutation pose(_: Staff, edit db: State, edit tx: Tx, details: Details) -> Text {

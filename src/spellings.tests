@@ -1,5 +1,6 @@
 import tasks
-import server/scenarios { anonymous }
+import test_tabs { css, role }
+import server/scenarios { anonymous, wait }
 import ./account { joined, signed_in }
 import ./answers { Survey }
 import ./main { play, skip_days }
@@ -62,5 +63,57 @@ test "of two editors who group one spelling differently at once, the second is t
     expect replies.count(reply => reply.contains("Another editor has just regrouped")) == 1
     accepted = replies.find_where(reply => reply.status() == 200) else panic("none was accepted")
     expect word_counts(survey)[0] == "{heads[accepted]} 3"
+  })
+}
+
+// ## Through the page
+
+test "an editor groups spellings, and the boundary moves" with test_tabs {
+  play(() => {
+    tab = scattered_survey().editor.open_tab("/")
+    expect tab.has_text(css("#everyone .verdict"), "iet gives way to clwyd between Tregaron and")
+    tab.click("Editor’s desk")
+    expect tab.texts(css("tbody tr")) == ["a gate March 2027 Open 7 Group spellings"]
+    tab.click("Group spellings")
+    for form in ["giat", "giât"] { tab.click("Select {form}") }
+    tab.click(role(:button, "Group as one word"))
+    tab.type(css("dialog input"), "giât")
+    tab.click("Group them")
+    tab.click("Count gât as giât")
+    expect tab.texts(css("tbody tr"))
+      == ["clwyd 2 clwyd", "iet 2 iet", "giat 1 giât", "giât 1 giât", "gât 1 giât"]
+
+    tab.click("See the results")
+    expect tab.texts(css("#everyone .verdict"))
+      == ["clwyd gives way to giât between Llanddewi and Cellan."]
+    expect tab.texts(css("tbody tr"))[0] == "giât 3 43% Giat (1), giât (1), gât (1)"
+  })
+}
+
+test "an editor sets spellings aside, and brings one back" with test_tabs {
+  play(() => {
+    survey = scattered_survey()
+    tab = survey.editor.open_tab("/desk/meanings/{survey.gate}")
+    for form in ["iet", "gât"] { tab.click("Select {form}") }
+    tab.click("Set aside")
+    expect tab.texts(css("tbody .badge")) == ["Not counted", "Not counted"]
+    tab.click("Select gât")
+    tab.click("Count separately")
+    tab.click("See the results")
+    expect tab.is_visible("Answers that the editor has set aside: 2")
+    expect tab.texts(css("tbody tr"))[0] == "clwyd 2 40% clwyd (2)"
+  })
+}
+
+test "a spelling that was regrouped after it was ticked isn't set aside" with test_tabs {
+  play(() => {
+    survey = scattered_survey()
+    tab = invited("nia", :editor).0.open_tab("/desk/meanings/{survey.gate}")
+    tab.click("Select gât")
+    survey.editor.send(Server.spellings.group(survey.gate, ungrouped(["gât"]), "iet"))
+    wait(10s)
+    tab.click("Set aside")
+    expect tab.screen().contains("Another editor has just regrouped")
+    expect word_counts(survey)[0] == "iet 3"
   })
 }

@@ -9,6 +9,7 @@ import ./people_screen
 import ./reset_screens
 import ./schedule_screen
 import ./sign_in { SignInForm }
+import ./spellings_screen
 import ./villages_screen
 
 const config = site.Config {}

@@ -24,6 +24,7 @@ table Say                     | text: Literal? {
   word                        | `Word`
   share                       | `Share`
   spellings                   | `As readers spelled it`
+  set_aside(count: Int)       | `Answers that the editor has set aside: {count}`
 }
 
 Say is translated
@@ -57,6 +58,7 @@ pub view Findings(results: Results) {
     <WordTable words={@tally.words}/>
     <tooltips.Tooltips/>
   }
+  if results.set_aside > 0 { <p class="muted">{say(:set_aside(results.set_aside))}</p> }
 }
 
 view Finding(results: Results, chart: Chart, scale: Scale) {

@@ -11,6 +11,7 @@ import ./wording { month_name }
 table Say        | text: Literal? {
   pose_title     | `Pose a meaning`
   revise_title   | `Edit this meaning`
+  answered       | `Readers have answered this, so correct a slip but keep the sense.`
   prompt         | `Meaning`
   prompt_hint    | `Such as “a gate”. Avoid the words that you expect to hear.`
   hint           | `Hint for readers (optional)`
@@ -56,6 +57,7 @@ pub view ReviseDialog(schedule: Schedule, meaning: Meaning, on.close) {
 
   <Dialog aria-label={say(:revise_title)} on.close={on.close()}>
     <h2>{say(:revise_title)}</h2>
+    if schedule.answer_counts.get(meaning.id) != 0 { <p class="alert warning">{say(:answered)}</p> }
     <form
       edits={edit @draft}
       key={meaning.id}

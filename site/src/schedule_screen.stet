@@ -20,6 +20,9 @@ table Say                     | text: Literal? {
   meaning                     | `Meaning`
   month                       | `Month`
   status                      | `Status`
+  answers                     | `Answers`
+  spellings                   | `Spellings`
+  group                       | `Group spellings`
   actions                     | `Actions`
   actions_for(prompt: Text)   | `Actions for {prompt}`
   revise                      | `Edit`
@@ -31,18 +34,24 @@ table Say                     | text: Literal? {
 
 Say is translated
 
-data Row { meaning: Meaning, month: time.Date }
+data Row { meaning: Meaning, month: time.Date, answers: Int }
 
 Row is fields.Fields
 
 view ScheduleScreen() at "/desk/meanings" in Desk {
   live schedule = await Server.meanings.schedule()
-  live rows =
-    @schedule.meanings.map(meaning => Row { meaning, month: meaning.details.month.first_day() })
+  live rows = @schedule.meanings.map(meaning => Row {
+    meaning,
+    month: meaning.details.month.first_day(),
+    answers: @schedule.answer_counts.get(meaning.id) else 0,
+  })
+
   live columns = [
     data_table.column("meaning.details.prompt", say(:meaning), cell_class: "wrap"),
     data_table.column("month", say(:month)),
     data_table.column("meaning.status", say(:status), searchable: false),
+    data_table.column("answers", say(:answers)),
+    data_table.column("spellings", say(:spellings), has_data: false),
     data_table.actions_column(say(:actions)),
   ]
   live table = data_table.table(@rows, row => row.meaning.id, @columns)
@@ -60,6 +69,9 @@ view ScheduleScreen() at "/desk/meanings" in Desk {
       match field {
         "month" => "{month_name(meaning.details.month)}"
         "meaning.status" => <StatusBadge status={meaning.status}/>
+        "spellings" => if row.answers > 0 {
+          <a href="/desk/meanings/{meaning.id}">{say(:group)}</a>
+        }
         "actions" => <Actions meaning={meaning} on.revise={@revising_id = meaning.id}/>
         else => "{@table.cell_text(row, field)}"
       }

@@ -43,7 +43,7 @@ view VillagesScreen() at "/desk/villages" in Desk {
       view row(village) { <VillageRow village={village}/> }
     </Sortable>
     <form
-      class="add-row"
+      class="field-row"
       on.submit={
         _ = await Server.villages.add(form)
         form.reset()

@@ -1,0 +1,160 @@
+// Where an editor says which spellings are the same word.
+import calls { Seen }
+import fields
+import messages
+import text_search
+import extra/data_table
+import widgets/combobox { Combobox }
+import widgets/dialog { Dialog }
+import ../../src/spellings { Filed, Listed, Spelling }
+import ./layout { Desk }
+
+table Say                            | text: Literal? {
+  title(prompt: Text)                | `Spellings for “{prompt}”`
+  introduction                       | `Tick the spellings of one word, and group them. That changes how they’re counted, and never what a reader typed.`
+  results                            | `See the results`
+  empty                              | `Nobody has answered yet.`
+  spelling                           | `Spelling`
+  answers                            | `Answers`
+  counts_as                          | `Counts as`
+  suggestion                         | `Suggestion`
+  is_set_aside                       | `Not counted`
+  group_with(form: Text, word: Text) | `Count {form} as {word}`
+  group                              | `Group as one word`
+  separate                           | `Count separately`
+  set_aside                          | `Set aside`
+  confirm                            | `Group them`
+  cancel                             | `Cancel`
+}
+
+Say is translated
+
+data Row { listed: Listed }
+
+Row is fields.Fields
+
+view SpellingsScreen(id: Text) at "/desk/meanings/{id}" in Desk {
+  live sheet = await Server.spellings.sheet(id)
+  live title = say(:title(@sheet.prompt))
+
+  <title>{@title}</title>
+  <header>
+    <hgroup><h1>{@title}</h1><p>{say(:introduction)}</p></hgroup>
+    <a class="button" href="/meanings/{id}">{say(:results)}</a>
+  </header>
+  <SpellingTable meaning_id={id} listed={@sheet.spellings} label={@title}/>
+}
+
+view SpellingTable(meaning_id: Text, listed: List<Listed>, label: Text) {
+  live rows = listed.map(it => Row { listed: it })
+  live columns = [
+    data_table.column("listed.filed.form", say(:spelling)),
+    data_table.column("listed.count", say(:answers)),
+    data_table.column("listed.filed.word", say(:counts_as)),
+    data_table.column("listed.suggestion", say(:suggestion), sortable: false),
+  ]
+  live table = data_table.table(@rows, row => row.listed.filed.form, @columns, selectable: true)
+  live is_idle = @table.selected.size == 0
+  var grouping: List<Filed>? = none
+
+  // Gives the ticked spellings as they were when they were ticked, so that the server can tell if
+  // another editor has regrouped them since.
+  fn take_ticked() -> List<Filed> {
+    ticked = @table.rows_when_selected().sorted_by(row => -row.listed.count)
+    @table.clear_selection()
+    ticked.map(row => row.listed.filed)
+  }
+
+  <div class="row">
+    <data_table.Search table={@table}/>
+    <button class="primary" disabled={@is_idle} on.click={@grouping = take_ticked()}>
+      {say(:group)}
+    </button>
+    <button
+      disabled={@is_idle}
+      on.click={await Server.spellings.separate(meaning_id, Seen.of(take_ticked()))}
+    >
+      {say(:separate)}
+    </button>
+    <button
+      disabled={@is_idle}
+      on.click={await Server.spellings.set_aside(meaning_id, Seen.of(take_ticked()))}
+    >
+      {say(:set_aside)}
+    </button>
+  </div>
+  <data_table.Table table={@table} label={label} empty={say(:empty)}>
+    view cell(row, field) {
+      match field {
+        "listed.filed.word" => <CountsAs filed={row.listed.filed}/>
+        "listed.suggestion" => <Suggestion meaning_id={meaning_id} listed={row.listed}/>
+        else => "{@table.cell_text(row, field)}"
+      }
+    }
+  </data_table.Table>
+  <data_table.Footer table={@table}/>
+  if @grouping is some(ticked) {
+    <GroupDialog
+      meaning_id={meaning_id}
+      ticked={ticked}
+      listed={listed}
+      on.close={@grouping = none}
+    />
+  }
+}
+
+view CountsAs(filed: Filed) {
+  match filed.word {
+    some(word) if word == filed.form => <span class="muted">{word}</span>
+    some(word) => <span class="word">{word}</span>
+    none => <span class="badge warning">{say(:is_set_aside)}</span>
+  }
+}
+
+view Suggestion(meaning_id: Text, listed: Listed) {
+  word = Spelling.of(listed.suggestion else return) else return
+
+  <button
+    class="small"
+    on.click={await Server.spellings.group(meaning_id, Seen.of([listed.filed]), word)}
+  >
+    {say(:group_with(listed.filed.form, word))}
+  </button>
+}
+
+// The word starts as the commonest of the ticked spellings.
+view GroupDialog(meaning_id: Text, ticked: List<Filed>, listed: List<Listed>, on.close) {
+  var typed = ticked.first()?.form else ""
+  live offered = listed.map(it => it.filed.form).filter(it => text_search.contains(it, @typed))
+
+  <Dialog aria-label={say(:group)} on.close={on.close()}>
+    <h2>{ticked.map(filed => filed.form).join(", ")}</h2>
+    // The buttons are beside the field, since its list would cover them below it.
+    <form
+      class="field-row"
+      data-never-store=""
+      on.submit={
+        await Server.spellings.group(meaning_id, Seen.of(ticked), form)
+        on.close()
+      }
+    >
+      <div>
+        <label>
+          {say(:counts_as)}
+          <Combobox
+            name="word"
+            text={@typed}
+            options={@offered}
+            required
+            on.input={@typed = value}
+            on.pick={@typed = value}
+          >
+            view row(word) { {word} }
+          </Combobox>
+        </label>
+      </div>
+      <button class="primary">{say(:confirm)}</button>
+      <button type="button" on.click={on.close()}>{say(:cancel)}</button>
+    </form>
+  </Dialog>
+}
