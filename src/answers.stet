@@ -28,6 +28,12 @@ export query mine(user: User?, db: State, now: Now, meaning_id: Text?) -> Mine? 
   }
 }
 
+export query answered_meanings(user: User?, db: State, now: Now) -> List<Text> by anyone {
+  reader = user else return []
+  ids = access.published_meanings(db, now).map(((id, _)) => id)
+  ids.filter(id => access.own_answer(db, reader, id) is not none)
+}
+
 // `asked` is the meaning's wording as the reader saw it.
 export mutation give(
   user: User,

@@ -1,9 +1,9 @@
 // These read the results back from the page. Every figure was worked out by hand.
-import calls { Edit }
+import calls { Edit, Seen }
 import test_tabs { css, open_tab }
 import server/scenarios { becomes_true }
 import ../share/ages { AgeGroup }
-import ./account { joined }
+import ./account { joined, signed_in }
 import ./answers { Survey, new_survey }
 import ./main { play, skip_days }
 import ./meanings { Details, details_of, posed }
@@ -127,5 +127,24 @@ test "next month's meaning takes the front page when its month begins" with test
     tab.close()
     skip_days(31)
     expect open_tab("/").is_visible("What’s your word for a fox?")
+  })
+}
+
+test "the archive sums up each meaning, and puts its boundaries along the valley" with test_tabs {
+  play(() => {
+    survey = answered_survey([("iet", 1, :from_70), ("iet", 1, :under_30), ("clwyd", 2, :under_30)])
+    (milk, _) = (posed(survey.editor, "milk", "2027-02"), posed(survey.editor, "a fox", "2027-04"))
+    (ann, asked) = (joined("ann"), Seen.of(Text("milk")))
+    ann.send(Server.answers.give(milk, asked, survey.answer("llefrith", 1)))
+    signed_in("reader0").send(Server.answers.give(milk, asked, survey.answer("llaeth", 3)))
+
+    tab = ann.open_tab("/meanings")
+    expect tab.texts(css("article .row")) == ["a gate Open", "milk You’ve answered Open"]
+    expect tab.texts(css("article small"))
+      == ["March 2027 · 3 answers", "February 2027 · 2 answers"]
+    expect tab.texts(css(".verdict p"))
+      == ["iet gives way to clwyd between Llanddewi and Cellan.", "2 positions fit equally well:"]
+    expect tab.texts(css(".course li"))
+      == ["Tregaron", "Llanddewi a gate milk (tied)", "Cellan milk (tied)", "Llanybydder"]
   })
 }

@@ -3,6 +3,7 @@ import calls { CallError }
 import messages
 import site
 import ./account_screen
+import ./archive_screen
 import ./layout { Layout }
 import ./meaning_screen
 import ./people_screen

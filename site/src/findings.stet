@@ -63,7 +63,11 @@ pub view Findings(results: Results) {
 
 view Finding(results: Results, chart: Chart, scale: Scale) {
   <div>
-    <Verdict results={results} chart={chart}/>
+    <Verdict
+      villages={results.villages}
+      words={results.tally.words.map(word => word.text)}
+      boundary={chart.boundary}
+    />
     if chart.boundary is some(found) {
       total = chart.bars.sum(bar => bar.counts[0] + bar.counts[1])
       <p class="muted fit">{say(:fit(found.wrong, total))}</p>

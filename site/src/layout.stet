@@ -9,6 +9,7 @@ import ./sign_in { SignInAgain }
 table Say       | text: Literal? {
   app_name      | `Where the Word Changes`
   this_month    | `This month`
+  archive       | `All words`
   desk          | `Editor’s desk`
   meanings      | `Meanings`
   villages      | `Villages`
@@ -45,6 +46,9 @@ pub view Shell(children: view()) in Layout {
       <nav>
         <a href="/" aria-current={current_if(0, "")}>
           <Icon name={icons.message_circle}/>{say(:this_month)}
+        </a>
+        <a href="/meanings" aria-current={current_if(0, "meanings")}>
+          <Icon name={icons.book_open}/>{say(:archive)}
         </a>
         if @role is some(:editor | :admin) {
           <a href="/desk/meanings" aria-current={current_if(0, "desk")}>

@@ -3,7 +3,6 @@ import messages
 import ../../share/boundary { Line, Side }
 import ../../src/results { Results }
 import ../../src/tally { Bar, Chart, Word }
-import ./verdict { word_on }
 
 table Say                        | text: Literal? {
   no_answers                     | `no answers`
@@ -35,7 +34,7 @@ pub view ValleyChart(results: Results, chart: Chart, scale: Scale) {
         if not lines_here.is_empty() and place + 1 < results.villages.size {
           <div class="line" class.tied={@lines.size > 1}>
             for line in lines_here key line.upper {
-              <LineLabel results={results} upper={line.upper}/>
+              <LineLabel words={results.tally.words} upper={line.upper}/>
             }
           </div>
         }
@@ -85,9 +84,9 @@ view Segment(word: Text, count: Int, full: Int, ...span) {
   </span>
 }
 
-view LineLabel(results: Results, upper: Side) {
-  live above = word_on(results, upper)
-  live below = word_on(results, upper.other())
+view LineLabel(words: List<Word>, upper: Side) {
+  live above = words[Int(upper)].text
+  live below = words[Int(upper.other())].text
 
   <span role="img" aria-label={say(:line(@above, @below))}>"↑ {@above} · {@below} ↓"</span>
 }

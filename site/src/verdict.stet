@@ -1,8 +1,7 @@
 // Puts a boundary into words.
 import messages
-import ../../share/boundary { Boundary, Line, Side }
-import ../../src/results { Results }
-import ../../src/tally { Chart }
+import ../../share/boundary { Boundary, Line }
+import ../../src/villages { Village }
 
 table Say                | text: Literal? {
   no_answers             | `Nobody has answered yet.`
@@ -15,40 +14,36 @@ table Say                | text: Literal? {
 
 Say is translated
 
-pub fn word_on(results: Results, side: Side) -> Text { results.tally.words[Int(side)].text }
+// The words come commonest first.
+pub view Verdict(villages: List<Village>, words: List<Text>, boundary: Boundary?) {
+  live positions = (boundary?.lines else []).map(line => describe(line, villages, words))
 
-pub view Verdict(results: Results, chart: Chart) {
   <div class="verdict">
-    if chart.boundary is some(found) {
-      <Positions results={results} found={found}/>
-    } else {
-      <p>
-        match results.tally.words {
-          [] => <Sentence message={:no_answers}/>
-          [only] => <Sentence message={:one_word(only.text)}/>
-          else => <Sentence message={:neither_word}/>
-        }
-      </p>
+    match @positions {
+      [] => <p><Sentence message={why_no_boundary(words)}/></p>
+      [only] => <p><Sentence message={only}/></p>
+      else => {
+        <p>{say(:tie(@positions.size))}</p>
+        <ul>
+          for i, position in @positions key i { <li><Sentence message={position}/></li> }
+        </ul>
+      }
     }
   </div>
 }
 
-view Positions(results: Results, found: Boundary) {
-  if found.lines is [only] {
-    <p><Sentence message={describe(results, only)}/></p>
-  } else {
-    <p>{say(:tie(found.lines.size))}</p>
-    <ul>
-      for i, line in found.lines key i { <li><Sentence message={describe(results, line)}/></li> }
-    </ul>
-  }
+fn describe(line: Line, villages: [Village], words: [Text]) -> Say {
+  (upper, lower) = (words[Int(line.upper)], words[Int(line.upper.other())])
+  below = villages.get(line.villages_above) else return :throughout(upper)
+  :gives_way(upper, lower, villages[line.villages_above - 1].name, below.name)
 }
 
-fn describe(results: Results, line: Line) -> Say {
-  upper = word_on(results, line.upper)
-  below = results.villages.get(line.villages_above) else return :throughout(upper)
-  above = results.villages[line.villages_above - 1]
-  :gives_way(upper, word_on(results, line.upper.other()), above.name, below.name)
+fn why_no_boundary(words: [Text]) -> Say {
+  match words {
+    [] => :no_answers
+    [only] => :one_word(only)
+    else => :neither_word
+  }
 }
 
 view Sentence(message: Say) {
