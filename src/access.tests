@@ -1,12 +1,15 @@
 import calls { Edit, Seen }
+import test_tabs
 import server/access_test { Customer }
+import server/request_search
 import server/scenarios { TestClient, anonymous }
 import server/two_worlds
 import ./account { joined, signed_in }
 import ./answers { new_survey }
 import ./main { play }
-import ./meanings { details_of, posed }
+import ./meanings { details_of, posed, seen_now }
 import ./people { invited }
+import ./spellings { Filed }
 import ./villages { add_villages }
 
 // This fails if a user can see or change what's another's, or use what's only for editors. It finds
@@ -17,7 +20,6 @@ test "each route keeps users apart" with scenarios {
     :shared("/_calls/account/join"),
     :shared("/_calls/reset/*"),
     :shared("/_calls/results/*"),
-    :shared("/_calls/villages/list"),
     // Everyone answers the same meanings, from the same villages, and may give the same word.
     :shared_input("/_calls/answers/*", "meaning_id"),
     :shared_input("/_calls/answers/*", "village_id"),
@@ -66,6 +68,41 @@ test "only editors can tell that next month's meaning has been posed" with scena
   })
 }
 
+test "a reader is refused each of the editor's screens and calls" with scenarios, test_tabs {
+  play(() => {
+    (survey, ann) = (new_survey(), joined("ann"))
+    (gate, village_id) = (survey.gate, survey.village_ids[0])
+    tab = ann.open_tab("/")
+    expect not tab.is_visible("Editor’s desk")
+    for screen in ["meanings", "meanings/{gate}", "villages", "people"] {
+      tab.visit("/desk/{screen}")
+      expect tab.is_visible("That page is for the paper’s editors.")
+    }
+
+    village = Seen.of(villages.Village { id: village_id, name: "Tregaron" })
+    (meaning, filed) = (seen_now(survey.editor, gate), Seen.of(List<Filed>()))
+    replies = [
+      ann.post_call(Server.villages.add("Cenarth")),
+      ann.post_call(Server.villages.rename(village_id, Edit.of("Tregaron", "Caron"))),
+      ann.post_call(Server.villages.move(village_id, none)),
+      ann.post_call(Server.villages.remove(village)),
+      ann.post_call(Server.meanings.pose(details_of("milk", "2027-05"))),
+      ann.post_call(Server.meanings.revise(gate, Edit.of(details_of("a gate"), details_of("tea")))),
+      ann.post_call(Server.meanings.set_closed(meaning, true)),
+      ann.post_call(Server.meanings.remove(meaning)),
+      ann.post_call(Server.spellings.group(gate, filed, "iet")),
+      ann.post_call(Server.spellings.separate(gate, filed)),
+      ann.post_call(Server.spellings.set_aside(gate, filed)),
+    ]
+    expect replies.all(reply => reply.status() == 403)
+  })
+}
+
+test "no request breaks a rule or panics" (seed: request_search.Seed) with scenarios {
+  set_time_limit(5m)
+  request_search.run(play, seed, set_up_users)
+}
+
 // List what a lower role may use after `except`, so that a route that's added later is refused too.
 const only_for_admins = """
   /_calls/people/* except /_calls/people/list /_calls/people/invite /_calls/people/withdraw
@@ -84,8 +121,7 @@ fn set_up_users(name: Str) -> Customer {
     people: [user],
     staff: [copy admin, copy clerk],  // They may see every user's data.
     staff_only: [
-      "/_calls/people/*", "/_calls/meanings/*", "/_calls/spellings/*", "/_calls/villages/add",
-      "/_calls/villages/rename", "/_calls/villages/move", "/_calls/villages/remove",
+      "/_calls/people/*", "/_calls/meanings/*", "/_calls/spellings/*", "/_calls/villages/*",
     ],
     refused: [(signed_out, "/_calls/account/my_name"), (clerk, only_for_admins)],
     leavers: [(leaver, admin.new_call(Server.people.set_disabled(leaver_id, true)))],

@@ -8,7 +8,7 @@ import ./state { State }
 pub type VillageName = state.VillageName
 pub data Village { key id: Text, name: VillageName }
 
-export query list(db: State) -> List<Village> by anyone { in_order(db) }
+export query list(_: Staff, db: State) -> List<Village> { in_order(db) }
 
 pub fn in_order(db: State) -> List<Village> {
   access.villages(db).map(((id, saved)) => Village { id, name: saved.name })

@@ -1,6 +1,6 @@
 import test_tabs { css }
-import server/scenarios { TestClient, anonymous, wait }
-import ./account { joined, signed_in }
+import server/scenarios { TestClient, wait }
+import ./account { signed_in }
 import ./main { play }
 
 with scenarios
@@ -10,8 +10,8 @@ pub fn add_villages(editor: TestClient, names: [Str]) -> List<Text> {
   names.map(name => editor.send(Server.villages.add(name)))
 }
 
-fn listed_names() -> List<Text> {
-  anonymous().send(Server.villages.list()).map(it => Text(it.name))
+fn listed_names(editor: TestClient) -> List<Text> {
+  editor.send(Server.villages.list()).map(it => Text(it.name))
 }
 
 test "an editor lists villages from the head of the valley down" with test_tabs {
@@ -57,7 +57,7 @@ test "a village that's moved shows in its new place at once, and is saved there"
     for key in ["down", "down", "space"] { tab.press(key) }
     expect tab.texts(css(".village-name")) == ["Tregaron", "Llanddewi", "Cellan"]
     wait(10s)
-    expect listed_names() == ["Tregaron", "Llanddewi", "Cellan"]
+    expect listed_names(editor) == ["Tregaron", "Llanddewi", "Cellan"]
   })
 }
 
@@ -73,6 +73,6 @@ test "a move or a removal from a list that's out of date is refused" {
     _ = editor.send(Server.villages.rename(ids[2], Edit.of("C", "E")))
     expect editor.send(Server.villages.remove(Seen.of(Village { id: ids[2], name: "C" }))) fails e
       and e.code == "changed_elsewhere"
-    expect listed_names() == ["A", "D", "E"]
+    expect listed_names(editor) == ["A", "D", "E"]
   })
 }

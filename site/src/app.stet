@@ -15,8 +15,9 @@ import ./villages_screen
 
 const config = site.Config {}
 
-table Say | text: Literal? {
-  go_home | `Go to this month’s word`
+table Say      | text: Literal? {
+  go_home      | `Go to this month’s word`
+  editors_only | `That page is for the paper’s editors.`
 }
 
 Say is translated
@@ -29,7 +30,9 @@ view ErrorPage(error: CallError) at else in Layout {
     if error.kind is :signed_out and not Server.session_ended {
       <SignInForm/>
     } else {
-      <h1>{error.message}</h1>
+      <h1>
+        {if error.kind is :forbidden { say(:editors_only) } else { error.message }}
+      </h1>
       <a href="/">{say(:go_home)}</a>
     }
   </main>
