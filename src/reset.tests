@@ -1,4 +1,4 @@
-import test_tabs { open_tab }
+import test_tabs { open_tab, role }
 import server/scenarios { anonymous, checkpoint }
 import ./account { joined, mailed_code, sign_in_by_form }
 import ./main { play }
@@ -15,8 +15,8 @@ test "a mailed link replaces a forgotten password, and works once" with scenario
     tab.type("Password", "another-password")
     tab.click("Set password")
     tab.click("Sign in with it")
-    tab.visit("/account")
     sign_in_by_form(tab, "ann", "another-password")
+    tab.click(role(:button, "Your account"))
     expect tab.is_visible("Sign out")
     expect old_session.send(Server.account.my_name()) fails e and e.kind is :signed_out
     expect anonymous().send(Server.reset.set_password(code, "a-third-password")) fails _

@@ -1,23 +1,26 @@
 // What the screens share.
 import icons { Icon }
+import locale
 import messages
 import router
 import widgets/dialog
+import widgets/menus { Menu, MenuItem, MenuLink }
 import ../../src/account
 import ./sign_in { SignInAgain }
 
-table Say       | text: Literal? {
-  app_name      | `Where the Word Changes`
-  this_month    | `This month`
-  archive       | `All words`
-  desk          | `Editor’s desk`
-  meanings      | `Meanings`
-  villages      | `Villages`
-  people        | `People`
-  account       | `Your account`
-  sign_in       | `Sign in or join`
-  sign_in_again | `Sign in again`
-  sign_out      | `Sign out`
+table Say         | text: Literal? {
+  app_name        | `Where the Word Changes`
+  this_month      | `This month`
+  archive         | `All words`
+  desk            | `Editor’s desk`
+  meanings        | `Meanings`
+  villages        | `Villages`
+  people          | `People`
+  account         | `Your account`
+  change_password | `Change your password`
+  sign_in         | `Sign in`
+  sign_in_again   | `Sign in again`
+  sign_out        | `Sign out`
 }
 
 Say is translated
@@ -57,17 +60,33 @@ pub view Shell(children: view()) in Layout {
         }
       </nav>
       <div class="row">
-        if @role is none {
-          <a href="/sign-in">{say(:sign_in)}</a>
-        } else {
-          <a href="/account">{say(:account)}</a>
-          <button class="ghost small" on.click={Server.sign_out("/")}>{say(:sign_out)}</button>
+        <LanguageLink/>
+        if @role is not none {
+          <AccountMenu/>
+        } else if router.segments() != ["sign-in"] {
+          <a class="button small" href="/sign-in">{say(:sign_in)}</a>
         }
       </div>
     </header>
     <main class="flow">children()</main>
     <dialog.ConfirmDialog/>
   </div>
+}
+
+view LanguageLink() {
+  if locale.language() == "cy" {
+    <a href="?lang=en" lang="en">"English"</a>
+  } else {
+    <a href="?lang=cy" lang="cy">"Cymraeg"</a>
+  }
+}
+
+view AccountMenu() {
+  <Menu class="ghost icon" aria-label={say(:account)}>
+    view label() { <Icon name={icons.circle_user_round}/> }
+    <MenuLink href="/account">{say(:change_password)}</MenuLink>
+    <MenuItem on.click={Server.sign_out("/")}>{say(:sign_out)}</MenuItem>
+  </Menu>
 }
 
 // Goes around the editor's screens.
