@@ -148,3 +148,18 @@ test "the archive sums up each meaning, and puts its boundaries along the valley
       == ["Tregaron", "Llanddewi a gate milk (tied)", "Cellan milk (tied)", "Llanybydder"]
   })
 }
+
+test "the results can be read in Welsh" with test_tabs {
+  play(() => {
+    _ = answered_survey([("iet", 1, :from_70), ("clwyd", 2, :under_30)])
+    tab = open_tab("/")
+    tab.click("Cymraeg")
+    expect tab.texts(css("#everyone .verdict"))
+      == ["Mae iet yn ildio i’r gair clwyd ar ôl Llanddewi, cyn cyrraedd Cellan."]
+    tab.visit("/meanings/missing")
+    expect tab.is_visible("Does dim ystyr o’r fath. Efallai ei fod wedi’i ddileu.")
+    tab.click("Mynd at air y mis")
+    tab.click("English")
+    expect tab.is_visible("Along the valley")
+  })
+}
