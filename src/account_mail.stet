@@ -48,7 +48,12 @@ pub fn send_links<D: members.Database>(database: D) {
       database,
       code => link_text(site_url, code, "awr", "an hour"),
       subject: "Ailosod eich cyfrinair / Reset your password",
-      invitation_text: code => link_text(site_url, code, "wythnos i’ch gwahoddiad", "a week of being invited"),
+      invitation_text: code => link_text(
+        site_url,
+        code,
+        "wythnos i’ch gwahoddiad",
+        "a week of being invited",
+      ),
       invitation_subject: "Gwahoddiad i chi / You're invited",
     )
   }

@@ -154,6 +154,7 @@ test "the results can be read in Welsh" with test_tabs {
     _ = answered_survey([("iet", 1, :from_70), ("clwyd", 2, :under_30)])
     tab = open_tab("/")
     tab.click("Cymraeg")
+    expect tab.has_text(css(".month"), "Mawrth 2027")
     expect tab.texts(css("#everyone .verdict"))
       == ["Mae iet yn ildio i’r gair clwyd ar ôl Llanddewi, cyn cyrraedd Cellan."]
     tab.visit("/meanings/missing")

@@ -203,6 +203,7 @@
   "site/src/villages_screen.Say.rename: Rename {name}": "Ailenwi {name}",
   "site/src/villages_screen.Say.title: Villages": "Pentrefi",
   "site/src/wording.Say.closed: Closed": "Ar gau",
+  "site/src/wording.Say.months: January February March April May June July August September October November December": "Ionawr Chwefror Mawrth Ebrill Mai Mehefin Gorffennaf Awst Medi Hydref Tachwedd Rhagfyr",
   "site/src/wording.Say.open: Open": "Ar agor",
   "site/src/wording.Say.upcoming: Not yet open": "Heb agor eto",
   "text: (what you haven't saved will be lost)": "(byddwch yn colli’r hyn sydd heb ei gadw)",

@@ -1,5 +1,4 @@
 // Words that several screens use.
-import locale
 import messages
 import time { YearMonth }
 import ../../src/meanings { Status }
@@ -8,11 +7,16 @@ table Say  | text: Literal? {
   upcoming | `Not yet open`
   open     | `Open`
   closed   | `Closed`
+  months   | `January February March April May June July August September October November December`
 }
 
 Say is translated
 
-pub fn month_name(month: YearMonth) -> Text { locale.date(month.first_day(), :month_and_year) }
+// Chromium has no Welsh dates, so `locale.date` would fall back on English.
+pub fn month_name(month: YearMonth) -> Text {
+  names = say(:months)
+  "{names.words().list()[month.month - 1]} {month.year}"
+}
 
 pub view StatusBadge(status: Status) {
   match status {
