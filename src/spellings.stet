@@ -50,17 +50,18 @@ export mutation group(
   word: Spelling,
 ) {
   var groups = checked_grouping(db, editor, meaning_id, seen)
-  (forms, named) = (forms_in(seen), plain_form(word))
-
-  // Naming a spelling that's in another group means joining that group.
-  head = if forms.has(named) {
-    named
-  } else {
-    groups.word_for(named) else fail calls.invalid("That word has been set aside. Choose another.")
-  }
-
-  groups.file(forms, head)
+  forms = forms_in(seen)
+  groups.file(forms, head_for(groups, forms, plain_form(word)))
   db.groupings.put(meaning_id, groups)
+}
+
+// Naming a spelling that's in another group means joining that group. Naming one that's moving with
+// `forms` makes it their head.
+fn head_for(groups: Grouping, forms: [Text], named: Text) -> Text {
+  if forms.has(named) { return named }
+  head =
+    groups.word_for(named) else fail calls.invalid("That word has been set aside. Choose another.")
+  if forms.has(head) { named } else { head }
 }
 
 export mutation separate(editor: Staff, edit db: State, meaning_id: Text, seen: Seen<List<Filed>>) {

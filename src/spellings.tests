@@ -39,6 +39,15 @@ test "grouping changes the counts, lasts, and leaves each reader's spelling as t
   })
 }
 
+test "a group can be renamed after one of its other spellings" {
+  play(() => {
+    survey = scattered_survey()
+    survey.editor.send(Server.spellings.group(survey.gate, ungrouped(["giât", "gât"]), "giat"))
+    survey.editor.send(Server.spellings.group(survey.gate, ungrouped(["giat"]), "giât"))
+    expect word_counts(survey) == ["giât 3", "clwyd 2", "iet 2"]
+  })
+}
+
 test "a spelling that's set aside is kept for its reader, and isn't sent to visitors" {
   play(() => {
     survey = answered_survey([("iet", 0, :from_70), ("twpsyn", 1, :under_30)])
