@@ -55,14 +55,16 @@ view SpellingTable(meaning_id: Text, listed: List<Listed>, label: Text) {
   ]
   live table = data_table.table(@rows, row => row.listed.filed.form, @columns, selectable: true)
   live is_idle = @table.selected.size == 0
-  var grouping: List<Filed>? = none
+  var grouping: Seen<List<Filed>>? = none
 
   // Gives the ticked spellings as they were when they were ticked, so that the server can tell if
   // another editor has regrouped them since.
-  fn take_ticked() -> List<Filed> {
+  fn take_ticked() -> Seen<List<Filed>> {
     ticked = @table.rows_when_selected().sorted_by(row => -row.listed.count)
     @table.clear_selection()
-    ticked.map(row => row.listed.filed)
+
+    // allow(unchecked-edit): these rows are from the tick, so no refresh has changed them.
+    Seen.of(ticked.map(row => row.listed.filed))
   }
 
   <div class="row">
@@ -72,13 +74,13 @@ view SpellingTable(meaning_id: Text, listed: List<Listed>, label: Text) {
     </button>
     <button
       disabled={@is_idle}
-      on.click={await Server.spellings.separate(meaning_id, Seen.of(take_ticked()))}
+      on.click={await Server.spellings.separate(meaning_id, take_ticked())}
     >
       {say(:separate)}
     </button>
     <button
       disabled={@is_idle}
-      on.click={await Server.spellings.set_aside(meaning_id, Seen.of(take_ticked()))}
+      on.click={await Server.spellings.set_aside(meaning_id, take_ticked())}
     >
       {say(:set_aside)}
     </button>
@@ -112,29 +114,29 @@ view CountsAs(filed: Filed) {
 }
 
 view Suggestion(meaning_id: Text, listed: Listed) {
+  live filed: List<Filed> = [listed.filed]
+  live decision = calls.deciding_on(@filed)
+
   word = Spelling.of(listed.suggestion else return) else return
 
-  <button
-    class="small"
-    on.click={await Server.spellings.group(meaning_id, Seen.of([listed.filed]), word)}
-  >
+  <button class="small" on.click={await Server.spellings.group(meaning_id, @decision.seen, word)}>
     {say(:group_with(listed.filed.form, word))}
   </button>
 }
 
 // The word starts as the commonest of the ticked spellings.
-view GroupDialog(meaning_id: Text, ticked: List<Filed>, listed: List<Listed>, on.close) {
-  var typed = ticked.first()?.form else ""
+view GroupDialog(meaning_id: Text, ticked: Seen<List<Filed>>, listed: List<Listed>, on.close) {
+  var typed = ticked.value.first()?.form else ""
   live offered = listed.map(it => it.filed.form).filter(it => text_search.contains(it, @typed))
 
   <Dialog aria-label={say(:group)} on.close={on.close()}>
-    <h2>{ticked.map(filed => filed.form).join(", ")}</h2>
+    <h2>{ticked.value.map(filed => filed.form).join(", ")}</h2>
     // The buttons are beside the field, since its list would cover them below it.
     <form
       class="field-row"
       data-never-store=""
       on.submit={
-        await Server.spellings.group(meaning_id, Seen.of(ticked), form)
+        await Server.spellings.group(meaning_id, ticked, form)
         on.close()
       }
     >
