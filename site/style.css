@@ -9,6 +9,7 @@
   --river: #6aa9c4;
 }
 
+.brand { line-height: 1.1 }
 .word { font-family: var(--font-heading); font-size: 1.1em; font-style: italic; font-weight: 700 }
 .verdict { overflow-wrap: anywhere }
 
@@ -17,6 +18,8 @@
 /* One field with its buttons beside it. A refusal wraps onto the next line. */
 .field-row { display: flex; flex-flow: row wrap; gap: .5rem }
 .field-row > :first-child { flex: 1 1 6rem; min-width: 0 }
+.field-row label { gap: 0 }
+.field-row input { margin-top: .35rem }
 .field-row > button { align-self: end }
 
 .desk-nav { display: flex; gap: 1.5rem; border-bottom: 1px solid var(--border) }

@@ -14,5 +14,11 @@ h1 em { color: #f5cd79 }
 h1 + p { max-width: 34rem; font-size: 1.1rem }
 .month { font-weight: 600 }
 
-@media (min-width: 56rem) { .question { grid-template-columns: 1fr 25rem } }
-@media print { .question { display: block; min-height: 0; padding: 0; color: inherit; background: none } h1 em { color: inherit } }
+@media (min-width: 56rem) {
+  .question { grid-template-columns: 1fr 25rem; padding-bottom: 4.5rem }
+}
+
+@media print {
+  .question { display: block; min-height: 0; padding: 0; color: inherit; background: none }
+  h1 em { color: inherit }
+}

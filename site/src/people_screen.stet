@@ -51,7 +51,7 @@ view PeopleScreen() at "/desk/people" in Desk {
   live table = data_table.table(@rows, row => row.person.id, @columns)
 
   <title>{say(:title)}</title>
-  <h1>{say(:title)}</h1>
+  <header><h1>{say(:title)}</h1></header>
   <DataTable table={@table} label={say(:title)}>
     view cell(row, field) {
       match field {

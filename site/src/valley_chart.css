@@ -38,6 +38,7 @@
 .bar { display: flex; align-items: center }
 
 .segment {
+  container: segment / inline-size;
   overflow: hidden;
   border-radius: 3px;
   box-shadow: inset -1px 0 var(--card);
@@ -45,6 +46,10 @@
   text-align: center;
   white-space: nowrap;
 }
+
+/* A clipped 12 would read as 1, so a thin segment leaves its count to the tooltip. */
+@container segment (width < .5rem) { .count { display: none } }
+@container segment (width < 1rem) { .count.long { display: none } }
 
 .line {
   position: absolute;
@@ -70,4 +75,12 @@
   font: 600 .75rem/1.2rem var(--font-sans);
   text-overflow: ellipsis;
   white-space: nowrap;
+}
+
+/* On a phone each name goes above its bar, which can then have the whole width. */
+@media (max-width: 32rem) {
+  .chart { grid-template-columns: 1.75rem minmax(0, 1fr) }
+  .chart li { padding: .55rem .5rem .8rem 0 }
+  .river { grid-area: 1 / 1 / 3; margin-block: -.55rem -.8rem }
+  .village { margin-bottom: .2rem; text-align: start }
 }

@@ -80,7 +80,7 @@ view Segment(word: Text, count: Int, full: Int, ...span) {
     data-tip="{word}: {count}"
     ...
   >
-    "{count}"
+    <span class="count" class.long={count > 9}>"{count}"</span>
   </span>
 }
 
