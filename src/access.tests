@@ -139,4 +139,14 @@ fn answer_new_meanings(editor: TestClient, reader: TestClient, name: Str) {
   reader.send(Server.answers.withdraw(withdrawn, Seen.of(answer)))
   reader.send(Server.answers.give(kept, Seen.of(Text("a gate")), answer))
   _ = reader.send(Server.answers.change(kept, Edit.of(answer, answer)))
+  regroup(editor, kept)
+  editor.send(Server.meanings.remove(seen_now(editor, posed(editor, "a fox", "2028-01"))))
 }
+
+fn regroup(editor: TestClient, meaning_id: Text) {
+  editor.send(Server.spellings.group(meaning_id, giat_seen_as("giat"), "giât"))
+  editor.send(Server.spellings.set_aside(meaning_id, giat_seen_as("giât")))
+  editor.send(Server.spellings.separate(meaning_id, giat_seen_as(none)))
+}
+
+fn giat_seen_as(word: Text?) -> Seen<List<Filed>> { Seen.of([Filed { form: "giat", word }]) }

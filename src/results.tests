@@ -67,6 +67,20 @@ test "a segment has its word's color, and is as long as its count or its share" 
   })
 }
 
+test "the words after the fifth share a segment, which counts toward the bar" with test_tabs {
+  play(() => {
+    _ = answered_survey([
+      ("clwyd", 0, :from_70), ("gât", 0, :from_70), ("giât", 0, :from_70), ("iet", 0, :from_70),
+      ("iet", 0, :from_70), ("llidiart", 0, :from_70), ("porth", 0, :from_70), ("yet", 0, :from_70),
+    ])
+    (tab, others) = (open_tab("/"), css("#everyone .segment:last-child"))
+    expect tab.texts(css(".legend li"))
+      == ["iet", "clwyd", "gât", "giât", "llidiart", "other words"]
+    expect tab.attribute(others, "aria-label") == "other words: 2"
+    expect tab.attribute(others, "style") == "width: 25%;"
+  })
+}
+
 test "the generations divide where the editor says" with test_tabs {
   play(() => {
     survey = shifting_valley()
@@ -96,6 +110,7 @@ test "equally good positions are all drawn, and a tie between words is owned up 
       "iet gives way to clwyd between Llanddewi and Cellan.",
       "iet gives way to clwyd between Cellan and Llanybydder.",
     ]
+    expect tab.count(css("#everyone .tied")) == 3
     expect tab.texts(css("#everyone .side-unsettled .village")) == ["Llanddewi", "Cellan"]
     expect tab.has_text(
       css("#everyone .alert"),
