@@ -49,6 +49,10 @@ The boundary:
   characters or the shape of an apostrophe. Accents matter, since tân isn't tan.
 - Words are shown in lower case, with the spellings that readers typed beside them.
 - A grouping belongs to one meaning, and covers later answers with those spellings too.
+- When the spelling that a group is named after is regrouped or set aside, its group goes with it.
+- The editor is offered a grouping for spellings that differ by accents and at most one letter.
+  Nothing is grouped until they accept.
+- An answer shows in the results at once, with no approval. It stays if its reader is disabled.
 - An editor can set a spelling aside, such as a joke. Its answers are kept, and count toward
   nothing. The results say only how many there are.
 - Answers that use neither of the two commonest words are drawn, but don't move the boundary.
