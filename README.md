@@ -25,7 +25,7 @@ NOTES.md has the rules and the open questions. In the code, start with share/bou
 - No reply tells anyone whose an answer is, or shows a reader next month's meaning. The compiler also checks which three functions can look inside an answer. Answers aren't anonymous to whoever runs the server, and a small village's counts can give one away.
 
 ## Stet's parts
-The page uses the starter's look, data_table, sortable, dialog, menus, combobox, tooltips and icons. It leaves out tabs, since each part of the desk has its own address; toasts, since each change shows where it was made; and MultiSelect, since spellings are ticked in a table beside their counts. Readers get no combobox, so that nothing steers their spelling. Stet has no part for charts.
+The page uses the starter's look, data_table, sortable, dialog, menus, combobox, tooltips and icons. It leaves out tabs, since each part of the desk has its own address; toasts, since each change shows where it was made; and MultiSelect, since spellings are ticked in a table beside their counts. Readers get no combobox, so that they type their own spelling. Stet has no part for charts.
 
 ## Putting it online
 Stet's pages are experimental, and `stet doc KNOWN.pages` lists their known bugs.
