@@ -24,6 +24,12 @@ spec fn on_wrong_side(valley: [Votes], villages_above: Int, upper: Side) -> Int 
   }
 }
 
+// Two lines can share a gap by facing opposite ways. The one with the commoner word above is first.
+spec fn comes_before(a: Line, b: Line) -> Bool {
+  a.villages_above < b.villages_above
+    or (a.villages_above == b.villages_above and a.upper is :first and b.upper is :second)
+}
+
 // Returns none if nobody uses either word, since every line would then be as good as any other.
 pub fn find(valley: [Votes]) -> Boundary? {
   claim (result is none) == every votes in valley { votes.first == 0 and votes.second == 0 }
@@ -43,6 +49,14 @@ pub fn find(valley: [Votes]) -> Boundary? {
         found.lines.has(Line { villages_above, upper })
           or on_wrong_side(valley, villages_above, upper) > found.wrong
       }
+    }
+  }
+
+  // The lines come from the head of the valley down. None comes twice, since the page counts them.
+  claim if result is some(found) { found.lines.strictly_sorted(comes_before) }
+  claim if result is some(found) {
+    every j in 0..found.lines.size {
+      every i in 0..j { found.lines[i] != found.lines[j] }
     }
   }
 

@@ -26,6 +26,11 @@ test "lines that tie can be far apart, and can face opposite ways" {
     == Boundary { lines: [below(1, :first), below(3, :second)], wrong: 2 }
 }
 
+test "where every line ties, each is listed once and in order" {
+  expect find(valley_of([(1, 1), (2, 2)]))?.lines
+    == [below(1, :first), below(1, :second), below(2, :first), below(2, :second)]
+}
+
 test "a word that leads everywhere has no line inside the valley" {
   expect find(valley_of([(3, 1), (2, 0), (4, 1)]))
     == Boundary { lines: [below(3, :first)], wrong: 2 }
