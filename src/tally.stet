@@ -21,6 +21,16 @@ pub data Tally { words: List<Word>, everyone: Chart, older: Chart, younger: Char
 const words_in_a_bar = 5
 
 pub fn count(replies: [Reply], village_count: Size) -> Tally {
+  claim lists_words(result.words, replies)
+
+  // No word is left out of the boundary in favor of one that fewer readers gave.
+  claim if result.words is [first, second, ..] {
+    first.text != second.text and every other: Text {
+      other == first.text
+        or uses(replies, other) <= uses(replies, second.text) <= uses(replies, first.text)
+    }
+  }
+
   words = ranked_words(replies)
   commonest = words[..min(words.size, words_in_a_bar)].map(word => word.text)
   Tally {
@@ -32,20 +42,47 @@ pub fn count(replies: [Reply], village_count: Size) -> Tally {
 }
 
 fn ranked_words(replies: [Reply]) -> List<Word> {
-  var typed_for = Map<Text, List<Text>>()
-  for reply in replies { typed_for.get_or_insert(reply.word, []).push(reply.spelling) }
+  claim lists_words(result, replies)
 
+  var typed_for = Map<Text, List<Text>>()
+  for done, reply in replies {
+    invariant every word: Text { typed_for.has(word) == (uses(replies[..done], word) > 0) }
+    invariant every word, typed in typed_for { typed == spellings_of(replies[..done], word) }
+
+    typed_for.get_or_insert(reply.word, []).push(reply.spelling)
+  }
+
+  prove every reply in replies { typed_for.has(reply.word) }
   var words = List<Word>()
   for text, typed in typed_for {
+    invariant words.all_distinct(word => word.text)
+    invariant every word in words { typed_for.has(word.text) and not _rest.has(word.text) }
+    invariant every given, _ in typed_for {
+      _rest.has(given) or words.any(word => word.text == given)
+    }
+
+    invariant every word in words {
+      word.count == uses(replies, word.text)
+        and lists_spellings(word.spellings, spellings_of(replies, word.text))
+    }
+
     words.push(Word { text, count: typed.size, spellings: ranked_spellings(typed) })
   }
 
+  prove replies.all(reply => words.any(word => word.text == reply.word))
   words.sorted_by(word => (-word.count, text_search.fold(word.text), copy word.text))
 }
 
 pub fn ranked_spellings(typed: [Text]) -> List<Spelled> {
+  claim lists_spellings(result, typed)
+
   var spellings = Map<Text, Spelled>()
-  for text in typed {
+  for done, text in typed {
+    invariant every other: Text { spellings.has(other) == typed[..done].has(other) }
+    invariant every key, spelled in spellings {
+      spelled.text == key and spelled.count == typed[..done].count(other => other == key)
+    }
+
     spellings.get_or_insert(text, Spelled { text, count: 0 }).count += 1
   }
 
@@ -66,4 +103,38 @@ fn bar(replies: [Reply], commonest: [Text], village: Int) -> Bar {
     counts: commonest.map(word => here.count(reply => reply.word == word)),
     others: here.count(reply => not commonest.has(reply.word)),
   }
+}
+
+// ## What the claims mean
+
+spec fn uses(replies: [Reply], word: Text) -> Int { replies.count(reply => reply.word == word) }
+
+spec fn spellings_of(replies: [Reply], word: Text) -> [Text] {
+  replies.filter(reply => reply.word == word).map(reply => reply.spelling)
+}
+
+// Each word that was given is listed once, with its own count and spellings.
+pub spec fn lists_words(words: [Word], replies: [Reply]) -> Bool {
+  replies.all(reply => words.any(word => word.text == reply.word))
+    and words.all_distinct(word => word.text)
+    and words.all(word => word.count == uses(replies, word.text) and word.count > 0)
+    and words.all(word => lists_spellings(word.spellings, spellings_of(replies, word.text)))
+    and words.strictly_sorted(outranks)
+}
+
+// Words that tie go from A to Z, and their accents only matter if nothing else does.
+spec fn outranks(a: Word, b: Word) -> Bool {
+  (bare_a, bare_b) = (text_search.fold(a.text), text_search.fold(b.text))
+  if a.count != b.count { return a.count > b.count }
+  if bare_a != bare_b { bare_a < bare_b } else { a.text < b.text }
+}
+
+pub spec fn lists_spellings(spellings: [Spelled], typed: [Text]) -> Bool {
+  typed.all(text => spellings.any(spelled => spelled.text == text))
+    and spellings.all(
+      spelled => spelled.count == typed.count(text => text == spelled.text) and spelled.count > 0
+    )
+    and spellings.strictly_sorted(
+      (a, b) => a.count > b.count or (a.count == b.count and a.text < b.text)
+    )
 }
