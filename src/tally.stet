@@ -1,6 +1,8 @@
 // Counts the answers to one meaning: its words, its bars and its boundaries.
+part proofs/tally
+
 import text_search
-import ../share/boundary { Boundary, Votes }
+import ../share/boundary { Boundary, Line, Side, Votes }
 
 // An answer with nothing left to say whose it is. `village` counts from the head of the valley.
 pub data Reply { spelling: Text, word: Text, village: Size, is_older: Bool }
@@ -21,7 +23,8 @@ pub data Tally { words: List<Word>, everyone: Chart, older: Chart, younger: Char
 const words_in_a_bar = 5
 
 pub fn count(replies: [Reply], village_count: Size) -> Tally {
-  claim lists_words(result.words, replies)
+  proved require every reply in replies { reply.village < village_count }
+  claim is_tally_of(result, replies, village_count)
 
   // No word is left out of the boundary in favor of one that fewer readers gave.
   claim if result.words is [first, second, ..] {
@@ -29,6 +32,28 @@ pub fn count(replies: [Reply], village_count: Size) -> Tally {
       other == first.text
         or uses(replies, other) <= uses(replies, second.text) <= uses(replies, first.text)
     }
+  }
+
+  // No answer is lost, drawn twice or drawn in another village.
+  claim every village, drawn in result.everyone.bars {
+    height(drawn) == replies.count(reply => reply.village == village)
+  }
+
+  claim result.everyone.bars.sum(height) == replies.size
+  claim result.words.sum(word => word.count) == replies.size
+
+  // The older and younger bars add up to everyone's, segment by segment.
+  claim every village, both in result.everyone.bars {
+    is_sum_of(both, result.older.bars[village], result.younger.bars[village])
+  } by {
+    generations_add_up(
+      replies,
+      charted(result.words),
+      village,
+      both,
+      result.older.bars[village],
+      result.younger.bars[village],
+    )
   }
 
   words = ranked_words(replies)
@@ -43,6 +68,7 @@ pub fn count(replies: [Reply], village_count: Size) -> Tally {
 
 fn ranked_words(replies: [Reply]) -> List<Word> {
   claim lists_words(result, replies)
+  claim result.sum(word => word.count) == replies.size
 
   var typed_for = Map<Text, List<Text>>()
   for done, reply in replies {
@@ -70,6 +96,7 @@ fn ranked_words(replies: [Reply]) -> List<Word> {
   }
 
   prove replies.all(reply => words.any(word => word.text == reply.word))
+  proof listed_words_add_up(replies, words)
   words.sorted_by(word => (-word.count, text_search.fold(word.text), copy word.text))
 }
 
@@ -90,7 +117,13 @@ pub fn ranked_spellings(typed: [Text]) -> List<Spelled> {
 }
 
 fn chart(replies: [Reply], commonest: [Text], village_count: Size) -> Chart {
+  proved require every reply in replies { reply.village < village_count }
+  proved require commonest.all_distinct(word => word)
+  claim is_chart_of(result, replies, commonest, village_count)
+  claim result.bars.sum(height) == replies.size
+
   bars = List.filled_by(village_count, village => bar(replies, commonest, village))
+  proof villages_add_up(bars, height, replies, _ => true, village_count)
   if commonest.size < 2 { return Chart { bars, boundary: none } }
 
   valley = bars.map(drawn => Votes { first: drawn.counts[0], second: drawn.counts[1] })
@@ -98,7 +131,16 @@ fn chart(replies: [Reply], commonest: [Text], village_count: Size) -> Chart {
 }
 
 fn bar(replies: [Reply], commonest: [Text], village: Int) -> Bar {
+  proved require commonest.all_distinct(word => word)
+  claim result.counts.sum()
+    == commonest.sum(word => uses(replies.filter(reply => reply.village == village), word))
+  claim is_bar_of(result, replies, commonest, village)
+
   here = replies.filter(reply => reply.village == village)
+  proof words_add_up(here, commonest)
+  prove here.count(reply => commonest.has(reply.word))
+      + here.count(reply => not commonest.has(reply.word))
+    == here.size
   Bar {
     counts: commonest.map(word => here.count(reply => reply.word == word)),
     others: here.count(reply => not commonest.has(reply.word)),
@@ -106,6 +148,44 @@ fn bar(replies: [Reply], commonest: [Text], village: Int) -> Bar {
 }
 
 // ## What the claims mean
+
+// Each generation is charted from its own answers, with the same words as everyone.
+pub spec fn is_tally_of(tally: Tally, replies: [Reply], village_count: Int) -> Bool {
+  commonest = charted(tally.words)
+  lists_words(tally.words, replies)
+    and is_chart_of(tally.everyone, replies, commonest, village_count)
+    and is_chart_of(tally.older, replies.filter(reply => reply.is_older), commonest, village_count)
+    and is_chart_of(
+      tally.younger,
+      replies.filter(reply => not reply.is_older),
+      commonest,
+      village_count,
+    )
+}
+
+spec fn charted(words: [Word]) -> [Text] { words[..min(words.size, 5)].map(word => word.text) }
+
+spec fn is_chart_of(drawn: Chart, replies: [Reply], commonest: [Text], village_count: Int) -> Bool {
+  drawn.bars.size == village_count
+    and every village, each_bar in drawn.bars { is_bar_of(each_bar, replies, commonest, village) }
+}
+
+// Each segment has the village's answers for its word, and `others` has the rest of them.
+spec fn is_bar_of(drawn: Bar, replies: [Reply], commonest: [Text], village: Int) -> Bool {
+  drawn.counts.size == commonest.size
+    and height(drawn) == replies.count(reply => reply.village == village)
+    and every rank, word in commonest {
+      drawn.counts[rank] == replies.count(reply => reply.village == village and reply.word == word)
+    }
+}
+
+spec fn is_sum_of(both: Bar, older: Bar, younger: Bar) -> Bool {
+  both.others == older.others + younger.others
+    and both.counts.size == older.counts.size == younger.counts.size
+    and every rank, total in both.counts { total == older.counts[rank] + younger.counts[rank] }
+}
+
+pub spec fn height(drawn: Bar) -> Int { drawn.counts.sum() + drawn.others }
 
 spec fn uses(replies: [Reply], word: Text) -> Int { replies.count(reply => reply.word == word) }
 
