@@ -15,7 +15,7 @@ pub data Line { villages_above: Size, upper: Side }
 pub data Boundary { lines: List<Line>, wrong: Int }
 
 // The brief's measure of a line, which the claims below are stated in.
-spec fn on_wrong_side(valley: [Votes], villages_above: Int, upper: Side) -> Int {
+pub spec fn on_wrong_side(valley: [Votes], villages_above: Int, upper: Side) -> Int {
   (above, below) = (valley[..villages_above], valley[villages_above..])
   if upper is :first {
     above.sum(votes => votes.second) + below.sum(votes => votes.first)
@@ -25,7 +25,7 @@ spec fn on_wrong_side(valley: [Votes], villages_above: Int, upper: Side) -> Int 
 }
 
 // Two lines can share a gap by facing opposite ways. The one with the commoner word above is first.
-spec fn comes_before(a: Line, b: Line) -> Bool {
+pub spec fn comes_before(a: Line, b: Line) -> Bool {
   a.villages_above < b.villages_above
     or (a.villages_above == b.villages_above and a.upper is :first and b.upper is :second)
 }

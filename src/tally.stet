@@ -2,7 +2,7 @@
 part proofs/tally
 
 import text_search
-import ../share/boundary { Boundary, Line, Side, Votes }
+import ../share/boundary { Boundary, Side, Votes }
 
 // An answer with nothing left to say whose it is. `village` counts from the head of the valley.
 pub data Reply { spelling: Text, word: Text, village: Size, is_older: Bool }
@@ -127,6 +127,7 @@ fn chart(replies: [Reply], commonest: [Text], village_count: Size) -> Chart {
   if commonest.size < 2 { return Chart { bars, boundary: none } }
 
   valley = bars.map(drawn => Votes { first: drawn.counts[0], second: drawn.counts[1] })
+  proof votes_stand_for_answers(valley, replies, commonest[0], commonest[1])
   Chart { bars, boundary: boundary.find(valley) }
 }
 
@@ -166,7 +167,14 @@ pub spec fn is_tally_of(tally: Tally, replies: [Reply], village_count: Int) -> B
 spec fn charted(words: [Word]) -> [Text] { words[..min(words.size, 5)].map(word => word.text) }
 
 spec fn is_chart_of(drawn: Chart, replies: [Reply], commonest: [Text], village_count: Int) -> Bool {
-  drawn.bars.size == village_count
+  has_its_boundary = if commonest.size < 2 {
+    drawn.boundary is none
+  } else {
+    is_boundary_of(drawn.boundary, replies, commonest[0], commonest[1], village_count)
+  }
+
+  has_its_boundary
+    and drawn.bars.size == village_count
     and every village, each_bar in drawn.bars { is_bar_of(each_bar, replies, commonest, village) }
 }
 
@@ -217,4 +225,41 @@ pub spec fn lists_spellings(spellings: [Spelled], typed: [Text]) -> Bool {
     and spellings.strictly_sorted(
       (a, b) => a.count > b.count or (a.count == b.count and a.text < b.text)
     )
+}
+
+// The brief's rule for a boundary, stated of the answers themselves and not of any count of them.
+spec fn is_boundary_of(
+  shown: Boundary?,
+  replies: [Reply],
+  first: Text,
+  second: Text,
+  village_count: Int,
+) -> Bool {
+  is_either_given = replies.any(reply => reply.word == first or reply.word == second)
+  found = shown else return not is_either_given
+  is_either_given
+    and not found.lines.is_empty()
+    and found.lines.strictly_sorted(boundary.comes_before)
+    and found.lines.all(line => {
+      1 <= line.villages_above <= village_count
+        and misplaced(replies, first, second, line.villages_above, line.upper) == found.wrong
+    })
+    and every villages_above in 1..=village_count {
+      every upper: Side {
+        found.lines.any(line => line.villages_above == villages_above and line.upper == upper)
+          or misplaced(replies, first, second, villages_above, upper) > found.wrong
+      }
+    }
+}
+
+spec fn misplaced(
+  replies: [Reply],
+  first: Text,
+  second: Text,
+  villages_above: Int,
+  upper: Side,
+) -> Int {
+  (word_above, word_below) = if upper is :first { (first, second) } else { (second, first) }
+  replies.count(reply => reply.village < villages_above and reply.word == word_below)
+    + replies.count(reply => reply.village >= villages_above and reply.word == word_above)
 }

@@ -59,3 +59,49 @@ proof fn generations_add_up(
   prove both.counts.sum() == older.counts.sum() + younger.counts.sum()
   prove height(both) == height(older) + height(younger)
 }
+
+// This carries what `boundary.find` claims of each village's votes over to the answers.
+proof fn votes_stand_for_answers(valley: [Votes], replies: [Reply], first: Text, second: Text) {
+  require every reply in replies { reply.village < valley.size }
+  require every place, votes in valley {
+    votes.first == replies.count(reply => reply.village == place and reply.word == first)
+      and votes.second == replies.count(reply => reply.village == place and reply.word == second)
+  }
+
+  claim valley.all(votes => votes.first == 0 and votes.second == 0)
+    != replies.any(reply => reply.word == first or reply.word == second)
+  claim every above in 1..=valley.size {
+    every upper: Side {
+      boundary.on_wrong_side(valley, above, upper)
+        == misplaced(replies, first, second, above, upper)
+    }
+  } by {
+    sides_add_up(valley, votes => votes.first, replies, first, above)
+    sides_add_up(valley, votes => votes.second, replies, second, above)
+  }
+
+  sides_add_up(valley, votes => votes.first, replies, first, 0)
+  sides_add_up(valley, votes => votes.second, replies, second, 0)
+}
+
+proof fn sides_add_up(
+  valley: [Votes],
+  amount: fn(Votes) -> Int,
+  replies: [Reply],
+  word: Text,
+  above: Int,
+) {
+  require 0 <= above <= valley.size
+  require every reply in replies { reply.village < valley.size }
+  require every place, votes in valley {
+    amount(votes) == replies.count(reply => reply.village == place and reply.word == word)
+  }
+
+  claim valley[..above].sum(amount)
+    == replies.count(reply => reply.village < above and reply.word == word)
+  claim valley[above..].sum(amount)
+    == replies.count(reply => reply.village >= above and reply.word == word)
+
+  villages_add_up(valley, amount, replies, reply => reply.word == word, above)
+  villages_add_up(valley, amount, replies, reply => reply.word == word, valley.size)
+}
