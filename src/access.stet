@@ -2,14 +2,17 @@
 // user themselves. An export that's only for editors says so by taking `Staff`.
 import calls
 import server/backend { Staff, User }
-import server/private_rows
+import server/private_rows { Private }
 import ./grouping { Grouping }
-import ./state { Answer, Meaning, State, Village }
+import ./state { Answer, Meaning, State, Village, answer_in }
 
 // ## Villages
 
 // Anyone may see the villages. They come with their ids, from the head of the valley down.
 pub fn villages(db: State) -> List<(Text, Village)> {
+  claim is_permutation(result, db.villages.entries())
+  claim every i in 1..result.size { result[i - 1].1.position <= result[i].1.position }
+
   db.villages.all().to_list().sorted_by(((_, village)) => village.position)
 }
 
@@ -53,6 +56,8 @@ pub fn meaning_to_answer(db: State, id: Str, now: Moment) -> Meaning {
 }
 
 pub fn grouping_of(db: State, meaning_id: Str) -> Grouping {
+  claim identical(result, db.groupings.row(meaning_id) else Grouping {})
+
   db.groupings.get(meaning_id) else Grouping {}
 }
 
@@ -79,7 +84,22 @@ pub fn latest_own_answer(db: State, user: User) -> Answer? {
 
 // Every answer to a meaning, without its reader. These are for counting, and no export sends one.
 pub fn unnamed_answers(db: State, meaning_id: Text) -> List<Answer> {
-  db.answers.all().under(meaning_id).values().map(stored => {
+  claim result == answer_rows(db, meaning_id).map(((_, stored)) => answer_in(stored))
+
+  answer_rows(db, meaning_id).map(((_, stored)) => {
     copy (stored.read(private_rows.read_as(stored.owner)) else never)
   })
+}
+
+fn answer_rows(db: State, meaning_id: Text) -> List<((Text, Text), Private<Answer>)> {
+  // These are every reader's row for this meaning, once each, and no row for any other.
+  claim every reader_id: Text {
+    db.answers.row((meaning_id, reader_id)) is none
+      or result.map(row => row.0).has((meaning_id, reader_id))
+  }
+
+  claim result.all_distinct(row => row.0)
+  claim every (key, stored) in result { key.0 == meaning_id and db.answers.row(key) == stored }
+
+  db.answers.all().under(meaning_id).to_list()
 }

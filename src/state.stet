@@ -65,6 +65,11 @@ pub type Spelling = Text where is_spelling(it), "Enter a word of up to 40 charac
 
 pub data Answer { spelling: Spelling, village_id: Text, age_group: AgeGroup }
 
+// Lets a claim say what's inside a saved answer. No code can call this.
+pub spec fn answer_in(stored: Private<Answer>) -> Answer {
+  stored.read(private_rows.read_as(stored.owner)) else never
+}
+
 pub data AnswerIndexes { village: store.Index<Text> }
 
 pub AnswerIndexes is store.Indexes<(Text, Text), Private<Answer>> {

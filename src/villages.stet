@@ -11,6 +11,9 @@ pub data Village { key id: Text, name: VillageName }
 export query list(_: Staff, db: State) -> List<Village> { in_order(db) }
 
 pub fn in_order(db: State) -> List<Village> {
+  claim result.size == access.villages(db).size
+  claim every place, (id, saved) in access.villages(db) { result[place].id == id and result[place].name == saved.name }
+
   access.villages(db).map(((id, saved)) => Village { id, name: saved.name })
 }
 
