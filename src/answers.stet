@@ -4,7 +4,7 @@ import server/backend { Now, Tx, User }
 import server/private_rows { Private }
 import ../share/ages { AgeGroup }
 import ./access
-import ./state { Spelling, State }
+import ./state { Spelling, State, answer_in }
 
 pub data Answer { spelling: Spelling, village_id: Text, age_group: AgeGroup }
 
@@ -19,6 +19,12 @@ pub data Mine { answer: Answer?, background: Background? }
 
 // Without an id, this is for the latest meaning. It's none for a visitor.
 export query mine(user: User?, db: State, now: Now, meaning_id: Text?) -> Mine? by anyone {
+  claim if user is some(reader)
+      and meaning_id is some(id)
+      and db.answers.row((id, reader.id))?.owner == reader.id {
+    succeeds and result?.answer == saved_answer(db, reader, id)
+  }
+
   reader = try user
   id = meaning_id else try access.latest_meaning_id(db, now)
   Mine {
@@ -43,6 +49,13 @@ export mutation give(
   asked: Seen<Text>,
   answer: Answer,
 ) {
+  claim succeeds
+    == (is_answerable(old db, meaning_id, answer, tx.now)
+      and (old db).meanings.row(meaning_id)?.details.prompt == asked.value
+      and saved_answer(old db, user, meaning_id) is none)
+  claim if succeeds { saved_answer(db, user, meaning_id) == answer }
+  claim db.answers.differs_only_at((old db).answers, (meaning_id, user.id))
+
   meaning = access.meaning_to_answer(db, meaning_id, tx.now)
   asked.check_unchanged(meaning.details.prompt)
   if db.answers.has((meaning_id, user.id)) {
@@ -59,6 +72,14 @@ export mutation change(
   meaning_id: Text,
   edited: Edit<Answer>,
 ) -> Answer {
+  claim if succeeds {
+    saved_answer(old db, user, meaning_id) is some(was)
+      and result == edited.over(was)
+      and saved_answer(db, user, meaning_id) == result
+  }
+
+  claim db.answers.differs_only_at((old db).answers, (meaning_id, user.id))
+
   _ = access.meaning_to_answer(db, meaning_id, tx.now)
   saved = access.own_answer(db, user, meaning_id) else fail calls.not_found(withdrawn)
   answer = edited.over(Answer(saved))
@@ -68,6 +89,12 @@ export mutation change(
 
 // This works on a closed meaning too, since what a reader has said about themselves is theirs.
 export mutation withdraw(user: User, edit db: State, meaning_id: Text, seen: Seen<Answer>) {
+  claim succeeds
+    == ((old db).answers.row((meaning_id, user.id))?.owner == user.id
+      and saved_answer(old db, user, meaning_id) == seen.value)
+  claim if succeeds { saved_answer(db, user, meaning_id) is none }
+  claim db.answers.differs_only_at((old db).answers, (meaning_id, user.id))
+
   saved = access.own_answer(db, user, meaning_id) else fail calls.not_found(withdrawn)
   seen.check_unchanged(Answer(saved))
   db.answers.remove((meaning_id, user.id))
@@ -86,4 +113,18 @@ fn save(edit db: State, user: User, meaning_id: Text, answer: Answer) {
     village_id,
     age_group,
   }))
+}
+
+// ## What the claims mean
+
+spec fn saved_answer(db: State, reader: User, meaning_id: Text) -> Answer? {
+  state.Answer { spelling, village_id, age_group } =
+    answer_in(try db.answers.row((meaning_id, reader.id)))
+  Answer { spelling, village_id, age_group }
+}
+
+spec fn is_answerable(db: State, meaning_id: Text, answer: Answer, now: Moment) -> Bool {
+  db.meanings.row(meaning_id) is some(meaning)
+    and meaning.status(now) is :open
+    and db.villages.row(answer.village_id) is not none
 }
