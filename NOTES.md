@@ -43,7 +43,8 @@ The boundary:
 ## Other rules
 - A month begins at midnight in Wales. A meaning that's posed for a past month opens at once.
 - Once a meaning has answers, its month is fixed. Its wording can still be corrected.
-- An answer is refused if the meaning was reworded after the reader saw it.
+- A new or changed answer is refused if the meaning was reworded after the reader saw it. A new hint
+  doesn't count as rewording.
 - A spelling has a letter in it, and up to 40 characters on one line.
 - Spellings count as one without the editor if they differ only in capitals, spacing, invisible
   characters or the shape of an apostrophe. Accents matter, since tân isn't tan.

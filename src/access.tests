@@ -138,7 +138,7 @@ fn answer_new_meanings(editor: TestClient, reader: TestClient, name: Str) {
   reader.send(Server.answers.give(withdrawn, Seen.of(Text("a gate")), answer))
   reader.send(Server.answers.withdraw(withdrawn, Seen.of(answer)))
   reader.send(Server.answers.give(kept, Seen.of(Text("a gate")), answer))
-  _ = reader.send(Server.answers.change(kept, Edit.of(answer, answer)))
+  _ = reader.send(Server.answers.change(kept, Seen.of(Text("a gate")), Edit.of(answer, answer)))
   regroup(editor, kept)
   editor.send(Server.meanings.remove(seen_now(editor, posed(editor, "a fox", "2028-01"))))
 }

@@ -50,8 +50,7 @@ export mutation give(
   answer: Answer,
 ) {
   claim succeeds
-    == (is_answerable(old db, meaning_id, answer, tx.now)
-      and (old db).meanings.row(meaning_id)?.details.prompt == asked.value
+    == (may_save(old db, meaning_id, asked.value, answer, tx.now)
       and saved_answer(old db, user, meaning_id) is none)
   claim if succeeds { saved_answer(db, user, meaning_id) == answer }
   claim db.answers.differs_only_at((old db).answers, (meaning_id, user.id))
@@ -70,17 +69,26 @@ export mutation change(
   edit db: State,
   edit tx: Tx,
   meaning_id: Text,
+  asked: Seen<Text>,
   edited: Edit<Answer>,
 ) -> Answer {
   claim if succeeds {
     saved_answer(old db, user, meaning_id) is some(was)
       and result == edited.over(was)
+      and may_save(old db, meaning_id, asked.value, result, tx.now)
       and saved_answer(db, user, meaning_id) == result
+  }
+
+  claim if access.own_answer(old db, user, meaning_id) is some(was)
+      and edited.over(Answer(was)) returns sent
+      and may_save(old db, meaning_id, asked.value, sent, tx.now) {
+    succeeds
   }
 
   claim db.answers.differs_only_at((old db).answers, (meaning_id, user.id))
 
-  _ = access.meaning_to_answer(db, meaning_id, tx.now)
+  meaning = access.meaning_to_answer(db, meaning_id, tx.now)
+  asked.check_unchanged(meaning.details.prompt)
   saved = access.own_answer(db, user, meaning_id) else fail calls.not_found(withdrawn)
   answer = edited.over(Answer(saved))
   save(edit db, user, meaning_id, answer)
@@ -123,8 +131,9 @@ spec fn saved_answer(db: State, reader: User, meaning_id: Text) -> Answer? {
   Answer { spelling, village_id, age_group }
 }
 
-spec fn is_answerable(db: State, meaning_id: Text, answer: Answer, now: Moment) -> Bool {
+spec fn may_save(db: State, meaning_id: Text, asked: Text, answer: Answer, now: Moment) -> Bool {
   db.meanings.row(meaning_id) is some(meaning)
     and meaning.status(now) is :open
+    and meaning.details.prompt == asked
     and db.villages.row(answer.village_id) is not none
 }

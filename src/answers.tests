@@ -31,6 +31,10 @@ pub fn Survey.giving(self, answer: Answer) -> calls.ExportCall<()> {
   Server.answers.give(@gate, Seen.of(Text("a gate")), answer)
 }
 
+pub fn Survey.changing(self, was: Answer, now: Answer) -> calls.ExportCall<Answer> {
+  Server.answers.change(@gate, Seen.of(Text("a gate")), Edit.of(was, now))
+}
+
 pub fn Survey.answer_of(self, reader: TestClient) -> Answer? {
   copy (try reader.send(Server.answers.mine(@gate))).answer
 }
@@ -65,8 +69,7 @@ test "a closed meaning takes no answers or changes, but an answer can be withdra
     ann.send(survey.giving(iet))
     survey.editor.send(Server.meanings.set_closed(seen_now(survey.editor, survey.gate), true))
     closed = "The editor has closed this meaning to answers."
-    expect ann.send(Server.answers.change(survey.gate, Edit.of(iet, clwyd))) fails e
-      and e.message == closed
+    expect ann.send(survey.changing(iet, clwyd)) fails e and e.message == closed
     ann.send(Server.answers.withdraw(survey.gate, Seen.of(iet)))
     expect ann.send(survey.giving(clwyd)) fails e and e.message == closed
     expect survey.answer_of(ann) is none
@@ -91,8 +94,8 @@ test "a screen that's out of date can't give, change or withdraw an answer" {
     (survey, ann) = (new_survey(), joined("ann"))
     (iet, clwyd) = (survey.answer("iet"), survey.answer("clwyd"))
     ann.send(survey.giving(iet))
-    _ = ann.send(Server.answers.change(survey.gate, Edit.of(iet, clwyd)))
-    expect ann.send(Server.answers.change(survey.gate, Edit.of(iet, survey.answer("gât")))) fails _
+    _ = ann.send(survey.changing(iet, clwyd))
+    expect ann.send(survey.changing(iet, survey.answer("gât"))) fails _
     expect ann.send(Server.answers.withdraw(survey.gate, Seen.of(iet))) fails _
     expect survey.answer_of(ann) == clwyd
 
@@ -176,6 +179,28 @@ test "an answer is given once, and with no error, whatever the network does" wit
     wait(45s)
     expect tab.texts(css(".own-word")) == ["iet"] and not tab.screen().contains("already answered")
     expect anonymous().send(Server.results.for_meaning(survey.gate)).tally.words[0].count == 1
+  })
+}
+
+test "a changed answer is refused if the meaning is reworded while it's on its way" with test_tabs {
+  play(() => {
+    (survey, ann) = (new_survey(), joined("ann"))
+    ann.send(survey.giving(survey.answer("iet")))
+    tab = ann.open_tab("/")
+    tab.click("Change")
+    tab.type(css(".answer input"), "clwyd")
+    tab.set_network(:late_request(2s))
+    tab.click("Save")
+    rewording = Edit.of(details_of("a gate"), details_of("a stile"))
+    _ = survey.editor.send(Server.meanings.revise(survey.gate, rewording))
+    tab.set_network(:ok)
+    wait(10s)
+    expect survey.answer_of(ann)?.spelling == "iet"
+
+    expect tab.is_visible("What’s your word for a stile?")
+    tab.type(css(".answer input"), "camfa")
+    tab.click("Save")
+    expect survey.answer_of(ann)?.spelling == "camfa"
   })
 }
 

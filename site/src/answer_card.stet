@@ -89,7 +89,7 @@ view GivenAnswer(meaning: Meaning, villages: List<Village>, answer: Answer) {
 
   if @is_changing {
     <ChangeForm
-      meaning_id={meaning.id}
+      meaning={meaning}
       villages={villages}
       answer={answer}
       on.close={@is_changing = false}
@@ -108,14 +108,15 @@ view GivenAnswer(meaning: Meaning, villages: List<Village>, answer: Answer) {
   }
 }
 
-view ChangeForm(meaning_id: Text, villages: List<Village>, answer: Answer, on.close) {
+view ChangeForm(meaning: Meaning, villages: List<Village>, answer: Answer, on.close) {
+  live asked = calls.deciding_on(Text(meaning.details.prompt))
   var draft = Draft.of(answer)
 
   <form
     edits={edit @draft}
-    key={meaning_id}
+    key={meaning.id}
     on.submit={
-      await Server.answers.change(meaning_id, form)
+      await Server.answers.change(meaning.id, @asked.seen, form)
       on.close()
     }
   >
