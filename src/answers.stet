@@ -112,6 +112,7 @@ const withdrawn = "You’ve already withdrawn that answer."
 
 fn save(edit db: State, user: User, meaning_id: Text, answer: Answer) {
   Answer { spelling, village_id, age_group } = answer
+  if has_line_break(spelling) { fail calls.invalid("Enter your word on one line.") }
   if not db.villages.has(village_id) {
     fail calls.invalid("That village is no longer on the list. Choose another.")
   }
@@ -121,6 +122,11 @@ fn save(edit db: State, user: User, meaning_id: Text, answer: Answer) {
     village_id,
     age_group,
   }))
+}
+
+// A Spelling only rules out ASCII's line breaks, and can't be narrowed now that answers are saved.
+fn has_line_break(spelling: Str) -> Bool {
+  spelling.contains("\u{85}") or spelling.contains("\u{2028}") or spelling.contains("\u{2029}")
 }
 
 // ## What the claims mean
@@ -136,4 +142,5 @@ spec fn may_save(db: State, meaning_id: Text, asked: Text, answer: Answer, now: 
     and meaning.status(now) is :open
     and meaning.details.prompt == asked
     and db.villages.row(answer.village_id) is not none
+    and not has_line_break(answer.spelling)
 }

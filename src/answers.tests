@@ -89,6 +89,19 @@ test "an answer needs an account, a listed village and a meaning that has begun"
   })
 }
 
+test "a spelling is refused if it has any of Unicode's line breaks" {
+  play(() => {
+    (survey, ann) = (new_survey(), joined("ann"))
+    (iet, broken) =
+      (survey.answer("iet"), survey.answer(each("i\u{85}et", "i\u{2028}et", "i\u{2029}et")))
+    refusal = "Enter your word on one line."
+    expect ann.send(survey.giving(broken)) fails e and e.message == refusal
+    ann.send(survey.giving(iet))
+    expect ann.send(survey.changing(iet, broken)) fails e and e.message == refusal
+    expect survey.answer_of(ann) == iet
+  })
+}
+
 test "a screen that's out of date can't give, change or withdraw an answer" {
   play(() => {
     (survey, ann) = (new_survey(), joined("ann"))

@@ -220,6 +220,7 @@
   "text: Enter a name of up to 60 characters.": "Rhowch enw o hyd at 60 nod.",
   "text: Enter a word of up to 40 characters.": "Rhowch air o hyd at 40 nod.",
   "text: Enter the year in full.": "Rhowch y flwyddyn yn llawn.",
+  "text: Enter your word on one line.": "Rhowch eich gair ar un llinell.",
   "text: Give the meaning in up to 80 characters.": "Rhowch yr ystyr mewn hyd at 80 nod.",
   "text: It will keep trying.": "Bydd yn dal i geisio.",
   "text: Keep mine": "Cadw fy un i",
