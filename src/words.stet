@@ -7,16 +7,18 @@ import unicode
 pub fn plain_form(spelling: Str) -> Text {
   var visible = ""
   for character in spelling.chars {
-    if unicode.is_default_ignorable(character) { continue }
-    visible.push_char(if character is '‘' | '’' | 'ʼ' { '\'' } else { character })
+    if not unicode.is_default_ignorable(character) { visible.push_char(character) }
   }
 
-  unicode.name_key(unicode.words(visible).join(" "))
+  // The apostrophes come last, since dropping capitals turns ŉ into ʼn.
+  key = unicode.name_key(unicode.words(visible).join(" "))
+  key.replace("‘", "'").replace("’", "'").replace("ʼ", "'")
 }
 
 expect plain_form(each("giât", " Giât ", "GIA\u{302}T", "gi\u{200b}ât")) == "giât"
 expect plain_form("Tŷ \u{a0}bach") == "tŷ bach"
 expect plain_form("Iâr fach yr ha’") == "iâr fach yr ha'"
+expect plain_form(each("mae'n", "mae‘n", "mae’n", "maeʼn", "maeŉ")) == "mae'n"
 expect plain_form("tân") != plain_form("tan")
 
 test "a plain form is its own plain form" (spelling: Text) {
