@@ -34,6 +34,8 @@ Meanings and villages:
 - Only editors change the villages, the meanings and the grouping.
 - A month has at most one meaning, and only editors can see it before that month.
 - No two villages have the same name.
+- A group stays whole: the spelling that it's named after is always in it, and two spellings only
+  part if an editor ticks one of them.
 
 The boundary:
 - No other position leaves fewer answers on the wrong side, whichever word is put above it.
@@ -51,6 +53,7 @@ The boundary:
 - Words are shown in lower case, with the spellings that readers typed beside them.
 - A grouping belongs to one meaning, and covers later answers with those spellings too.
 - When the spelling that a group is named after is regrouped or set aside, its group goes with it.
+  Counting that spelling separately changes nothing, so a group is undone by ticking the others.
 - The editor is offered a grouping for spellings that differ by accents and at most one letter.
   Nothing is grouped until they accept.
 - An answer shows in the results at once, with no approval. It stays if its reader is disabled.

@@ -8,11 +8,25 @@ pub data Grouping { filings: Map<Text, Filing> = Map() }
 
 // Returns the word that a spelling counts as, or none if it's set aside.
 pub fn Grouping.word_for(self, form: Text) -> Text? {
+  // Most claims are stated in terms of this, so they'd agree with a mistake in it.
+  claim if not @filings.has(form) { result == form }
+  claim (result is none) == (@filings.get(form) is some(:set_aside))
+
   match @filings.get(form) {
     some(:under(word)) => word
     some(:set_aside) => none
     none => form
   }
+}
+
+// Whether each group is named after a spelling that counts as itself. Otherwise some of a group's
+// answers would be counted under its name, while those with that very spelling went elsewhere.
+pub fn Grouping.is_whole(self) -> Bool {
+  claim result == every form: Text {
+    if @word_for(form) is some(word) { @word_for(word) == word }
+  }
+
+  @filings.all((_, filing) => if filing is :under(word) { @word_for(word) == word } else { true })
 }
 
 // Makes these spellings count as `word`, or sets them aside if that's none. Whatever was grouped
@@ -39,7 +53,13 @@ pub fn Grouping.file(edit self, forms: [Text], word: Text?) {
   }
 }
 
+// Makes each of these spellings count as itself. Whatever is grouped under one of them stays there.
 pub fn Grouping.separate(edit self, forms: [Text]) {
+  claim every form in forms { @word_for(form) == form }
+  claim every form: Text {
+    forms.has(form) or @word_for(form) == (old self).word_for(form)
+  }
+
   @filings.retain((form, _) => not forms.has(form))
 }
 

@@ -49,6 +49,25 @@ export mutation group(
   seen: Seen<List<Filed>>,
   word: Spelling,
 ) {
+  claim if succeeds {
+    counts_as(db, meaning_id, plain_form(word)) is some(head)
+      and moves_just(old db, db, meaning_id, forms_in(seen), head)
+  }
+
+  // The group is named as the editor asked, unless they named a spelling in another group.
+  claim if succeeds {
+    head = counts_as(db, meaning_id, plain_form(word))
+    head == plain_form(word) or head == counts_as(old db, meaning_id, plain_form(word))
+  }
+
+  claim if succeeds { is_as_seen(old db, meaning_id, seen) }
+  claim if is_as_seen(old db, meaning_id, seen)
+      and counts_as(old db, meaning_id, plain_form(word)) is not none {
+    succeeds
+  }
+
+  claim splits_nothing_else(old db, db, meaning_id, forms_in(seen))
+
   var groups = checked_grouping(db, editor, meaning_id, seen)
   forms = forms_in(seen)
   groups.file(forms, head_for(groups, forms, plain_form(word)))
@@ -65,6 +84,16 @@ fn head_for(groups: Grouping, forms: [Text], named: Text) -> Text {
 }
 
 export mutation separate(editor: Staff, edit db: State, meaning_id: Text, seen: Seen<List<Filed>>) {
+  claim succeeds == is_as_seen(old db, meaning_id, seen)
+  claim if succeeds {
+    every form: Text {
+      counts_as(db, meaning_id, form)
+        == if forms_in(seen).has(form) { some(form) } else { counts_as(old db, meaning_id, form) }
+    }
+  }
+
+  claim splits_nothing_else(old db, db, meaning_id, forms_in(seen))
+
   var groups = checked_grouping(db, editor, meaning_id, seen)
   groups.separate(forms_in(seen))
   db.groupings.put(meaning_id, groups)
@@ -76,6 +105,10 @@ export mutation set_aside(
   meaning_id: Text,
   seen: Seen<List<Filed>>,
 ) {
+  claim succeeds == is_as_seen(old db, meaning_id, seen)
+  claim if succeeds { moves_just(old db, db, meaning_id, forms_in(seen), none) }
+  claim splits_nothing_else(old db, db, meaning_id, forms_in(seen))
+
   var groups = checked_grouping(db, editor, meaning_id, seen)
   groups.file(forms_in(seen), none)
   db.groupings.put(meaning_id, groups)
@@ -98,3 +131,43 @@ fn checked_grouping(
 }
 
 fn forms_in(seen: Seen<List<Filed>>) -> List<Text> { seen.value.map(filed => filed.form) }
+
+// ## What the claims mean
+
+spec fn counts_as(db: State, meaning_id: Text, form: Text) -> Text? {
+  groups = db.groupings.row(meaning_id) else return form
+  groups.word_for(form)
+}
+
+spec fn is_as_seen(db: State, meaning_id: Text, seen: Seen<List<Filed>>) -> Bool {
+  db.meanings.row(meaning_id) is not none
+    and every filed in seen.value { counts_as(db, meaning_id, filed.form) == filed.word }
+}
+
+// The ticked spellings now count as `word`, as do the groups that were named after them.
+spec fn moves_just(
+  before: State,
+  after: State,
+  meaning_id: Text,
+  ticked: [Text],
+  word: Text?,
+) -> Bool {
+  every form: Text {
+    was = counts_as(before, meaning_id, form)
+    is_moving = ticked.has(form) or (was is some(head) and ticked.has(head))
+    counts_as(after, meaning_id, form) == if is_moving { word } else { was }
+  }
+}
+
+// Spellings that were together still are, unless the editor ticked one. No other meaning changes.
+spec fn splits_nothing_else(before: State, after: State, meaning_id: Text, ticked: [Text]) -> Bool {
+  after.groupings.differs_only_at(before.groupings, meaning_id) and every one: Text {
+    every other: Text {
+      if counts_as(before, meaning_id, one) == counts_as(before, meaning_id, other) {
+        ticked.has(one)
+          or ticked.has(other)
+          or counts_as(after, meaning_id, one) == counts_as(after, meaning_id, other)
+      }
+    }
+  }
+}

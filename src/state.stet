@@ -151,7 +151,7 @@ pub State is saved_state.Stored {
 
   // Each reference takes two tests, since saving an answer could break it, and so could a removal.
   fn invariants(before: State, after: State, edit checks: saved_state.Checks) {
-    State { villages, meanings, answers, .. } = after
+    State { villages, meanings, groupings, answers, .. } = after
 
     have_meanings = answers.all_changes(
       before.answers,
@@ -175,6 +175,15 @@ pub State is saved_state.Stored {
       )
     kept_villages = checks.keeps_rule("an answer never loses its village", have_villages)
     proved require kept_villages
+
+    // A proof starts from any rows at all, so this excuses one that was torn already. None can be,
+    // since a new row has no such excuse, and a start tests every row as new.
+    are_whole = groupings.all_changes(before.groupings, (_, was, now) => {
+      now?.is_whole() != false or was?.is_whole() == false
+    })
+
+    kept_whole = checks.keeps_rule("a group is never torn in two", are_whole)
+    proved require kept_whole
   }
 }
 

@@ -1,5 +1,6 @@
 // These tests break each rule on purpose. The mutations never do, so nothing else would notice if a
 // rule were weakened or removed.
+import ./grouping { Filing }
 
 fn sample_state() -> State {
   var sample = State {}
@@ -89,4 +90,13 @@ test "an answer never loses its meaning or its village" {
   expect not is_allowed("bo", :editor, db => db.meanings.remove("gate"))
   expect not is_allowed("bo", :editor, db => db.villages.remove("top"))
   expect not is_allowed("bo", :reader, db => put_answer(edit db, "gate", "bo", "iet", "cardiff"))
+}
+
+test "a group is never torn in two" {
+  (filing, is_whole) =
+    each((Filing.under("giât"), true), (Filing.under("iet"), false), (Filing.set_aside, false))
+  var groups = Grouping {}
+  groups.filings["giat"] = :under("giât")
+  groups.filings["giât"] = filing
+  expect is_allowed("bo", :editor, db => db.groupings.put("gate", groups)) == is_whole
 }

@@ -12,7 +12,9 @@ export query list(_: Staff, db: State) -> List<Village> { in_order(db) }
 
 pub fn in_order(db: State) -> List<Village> {
   claim result.size == access.villages(db).size
-  claim every place, (id, saved) in access.villages(db) { result[place].id == id and result[place].name == saved.name }
+  claim every place, (id, saved) in access.villages(db) {
+    result[place].id == id and result[place].name == saved.name
+  }
 
   access.villages(db).map(((id, saved)) => Village { id, name: saved.name })
 }
