@@ -1,6 +1,8 @@
+import random
 import tasks
 import test_tabs { css, role }
 import server/scenarios { anonymous, wait }
+import ../share/ages { AgeGroup }
 import ./account { joined, signed_in }
 import ./answers { Survey }
 import ./main { play, skip_days }
@@ -72,6 +74,74 @@ test "of two editors who group one spelling differently at once, the second is t
     expect replies.count(reply => reply.contains("Another editor has just regrouped")) == 1
     accepted = replies.find_where(reply => reply.status() == 200) else panic("none was accepted")
     expect word_counts(survey)[0] == "{heads[accepted]} 3"
+  })
+}
+
+// ## Against a model
+
+// A pile of spellings on the editor's desk. The one with no name is what's been set aside.
+data Pile { name: Text?, forms: List<Text> }
+
+fn pile_of(piles: [Pile], form: Text) -> Text? {
+  copy (piles.first_where(pile => pile.forms.has(form)) else panic("it's in no pile")).name
+}
+
+fn put_on_pile(edit piles: List<Pile>, forms: [Text], name: Text?) {
+  if not piles.any(pile => pile.name == name) { piles.push(Pile { name, forms: [] }) }
+  for edit pile in piles {
+    pile.forms.retain(form => not forms.has(form))
+    if pile.name == name { pile.forms.extend(forms) }
+  }
+}
+
+// Ticking the spelling that a pile is named after picks up the whole pile.
+fn picked_up(piles: [Pile], ticked: [Text]) -> List<Text> {
+  piles.flat_map(pile => {
+    pile.forms.filter(form => ticked.has(form) or ticked.any(it => pile.name == it))
+  })
+}
+
+type Step = grouping | separating | setting_aside
+
+test "groups stay whole through a long run of grouping, separating and setting aside" (seed: u32) {
+  play(() => {
+    given: List<Text> = ["clwyd", "gât", "giat", "giât", "iet", "llidiart"]
+    names = given + ["porth"]  // An editor can name a group with a spelling that nobody gave.
+    survey = answered_survey(given.map(form => (form[..], Size(0), AgeGroup.from_70)))
+    var piles = names.map(name => Pile { name, forms: [name] }), dice = random.new(seed)
+    for _ in 0..60 {
+      ticked = given.filter(_ => dice.below(4) == 0)
+      seen = Seen.of(ticked.map(form => Filed { form, word: pile_of(piles, form) }))
+      moving = picked_up(piles, ticked)
+      match [Step.grouping, :grouping, :grouping, :separating, :setting_aside][dice.below(5)] {
+        :grouping => {
+          named = names[dice.below(names.size)]
+          pile = if moving.has(named) { some(named) } else { pile_of(piles, named) }
+          call = Server.spellings.group(survey.gate, seen, named)
+          if pile is none {
+            expect survey.editor.send(call) fails e and e.message.contains("has been set aside")
+          } else {
+            survey.editor.send(call)
+            put_on_pile(edit piles, moving, pile)
+          }
+        }
+        :separating => {
+          survey.editor.send(Server.spellings.separate(survey.gate, seen))
+          for form in ticked { put_on_pile(edit piles, [form], form) }
+        }
+        :setting_aside => {
+          survey.editor.send(Server.spellings.set_aside(survey.gate, seen))
+          put_on_pile(edit piles, moving, none)
+        }
+      }
+
+      listed = survey.editor.send(Server.spellings.sheet(survey.gate)).spellings
+      expect listed.map(it => it.filed)
+        == given.sorted().map(form => Filed { form, word: pile_of(piles, form) })
+      sizes = names.map(name => (name, given.count(form => pile_of(piles, form) == name)))
+      expect word_counts(survey).sorted()
+        == sizes.filter(it => it.1 > 0).map(((name, size)) => "{name} {size}").sorted()
+    }
   })
 }
 
