@@ -147,6 +147,13 @@ pub State is saved_state.Stored {
 
     kept_while_open = tx.keeps_rule("a meaning is only answered while it's open", only_while_open)
     proved require kept_while_open
+
+    are_months_fixed = meanings.all_changes(before.meanings, (id, was, now) => {
+      was is none or was?.details.month == now?.details.month or answers.count_under(id) == 0
+    })
+
+    kept_months = tx.keeps_rule("a meaning that has answers keeps its month", are_months_fixed)
+    proved require kept_months
   }
 
   // Each reference takes two tests, since saving an answer could break it, and so could a removal.
@@ -175,6 +182,22 @@ pub State is saved_state.Stored {
       )
     kept_villages = checks.keeps_rule("an answer never loses its village", have_villages)
     proved require kept_villages
+
+    have_own_months = meanings.all_new_values(
+      before.meanings,
+      meaning => meaning.details.month.first_day(),
+      month => meanings.count_by(it => it.month, month) <= 1,
+    )
+    kept_own_months = checks.keeps_rule("a month has at most one meaning", have_own_months)
+    proved require kept_own_months
+
+    have_own_names = villages.all_new_values(
+      before.villages,
+      village => unicode.name_key(village.name),
+      name => villages.count_by(it => it.name, name) <= 1,
+    )
+    kept_own_names = checks.keeps_rule("no two villages have the same name", have_own_names)
+    proved require kept_own_names
 
     // A proof starts from any rows at all, so this excuses one that was torn already. None can be,
     // since a new row has no such excuse, and a start tests every row as new.

@@ -55,7 +55,9 @@ test "only editors change the survey" {
   cellan = Village { name: "Cellan", position: 2 }
   expect is_allowed("bo", role, db => db.villages.put(each("top", "new"), cellan))
     == (role is :editor)
-  expect is_allowed("bo", role, db => db.meanings.put("gate", meaning_for(1950)))
+  expect is_allowed("bo", role, db => db.meanings.put("upcoming", meaning_for(1950)))
+    == (role is :editor)
+  expect is_allowed("bo", role, db => db.meanings.put("gate", meaning_for(1969, is_closed: true)))
     == (role is :editor)
   expect is_allowed("bo", role, db => db.groupings.put("gate", Grouping {})) == (role is :editor)
 }
@@ -99,4 +101,24 @@ test "a group is never torn in two" {
   groups.filings["giat"] = :under("giât")
   groups.filings["giât"] = filing
   expect is_allowed("bo", :editor, db => db.groupings.put("gate", groups)) == is_whole
+}
+
+test "a meaning that has answers keeps its month" {
+  expect is_allowed("bo", :editor, db => db.meanings.put("upcoming", meaning_for(1950)))
+  expect not is_allowed("bo", :editor, db => db.meanings.put("gate", meaning_for(1950)))
+}
+
+test "a month has at most one meaning" {
+  expect is_allowed("bo", :editor, db => db.meanings.put("fox", meaning_for(1950)))
+  expect not is_allowed(
+    "bo",
+    :editor,
+    db => db.meanings.put(each("fox", "upcoming"), meaning_for(1969)),
+  )
+}
+
+test "no two villages have the same name" {
+  shouted = Village { name: "TREGARON ", position: 2 }
+  expect is_allowed("bo", :editor, db => db.villages.put("top", shouted))
+  expect not is_allowed("bo", :editor, db => db.villages.put("new", shouted))
 }

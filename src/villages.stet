@@ -53,8 +53,8 @@ export mutation move(_: Staff, edit db: State, id: Text, before: Text?) {
   }
 
   order.insert(place, (id, moved))
-  for position, (village_id, village) in order {
-    db.villages.put(village_id, state.Village { ..village, position })
+  for position, (village_id, _) in order {
+    _ = db.villages.update(village_id, village => { village.position = position })
   }
 }
 
