@@ -97,6 +97,16 @@ test "the generations divide where the editor says" with test_tabs {
   })
 }
 
+test "a village's answers go with it when it's moved and renamed" with test_tabs {
+  play(() => {
+    Survey { editor, village_ids, .. } = shifting_valley()
+    editor.send(Server.villages.move(village_ids[0], none))
+    _ = editor.send(Server.villages.rename(village_ids[0], Edit.of("Tregaron", "Caron")))
+    expect open_tab("/").texts(css("#everyone .chart li"))
+      == ["Llanddewi 2 1 1", "Cellan 1 1", "Llanybydder 2 ↑ iet · llidiart ↓", "Caron 2"]
+  })
+}
+
 test "equally good positions are all drawn, and a tie between words is owned up to" with test_tabs {
   play(() => {
     _ = answered_survey([("iet", 0, :from_70), ("llidiart", 1, :under_30), ("clwyd", 3, :from_70)])

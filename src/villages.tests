@@ -76,3 +76,35 @@ test "a move or a removal from a list that's out of date is refused" {
     expect listed_names(editor) == ["A", "D", "E"]
   })
 }
+
+type Place = Int where 0 <= it <= 5
+type Step = adding | renaming(Place) | moving(Place, Place) | removing(Place)
+type Steps = List<Step> where it.size <= 24
+
+test "the villages keep the order that a plain list would" (steps: Steps) {
+  play(() => {
+    editor = signed_in("admin")
+    _ = add_villages(editor, ["D", "C", "B", "A"])
+    var model = editor.send(Server.villages.list())
+    for number, step in steps {
+      name: VillageName = "Village {number}"
+      match step {
+        :adding => model.push(Village { id: editor.send(Server.villages.add(name)), name })
+        :renaming(place) => if model.get(place) is some(village) {
+          _ = editor.send(Server.villages.rename(village.id, Edit.of(village.name, name)))
+          model[place].name = name
+        }
+        :moving(from, to) => if from < model.size {
+          moved = model.remove(from)
+          editor.send(Server.villages.move(moved.id, model.get(to)?.id))
+          model.insert(min(to, model.size), moved)
+        }
+        :removing(place) => if place < model.size {
+          editor.send(Server.villages.remove(Seen.of(model.remove(place))))
+        }
+      }
+
+      expect editor.send(Server.villages.list()) == model
+    }
+  })
+}
