@@ -4,6 +4,9 @@
 - **Can the best boundary be no boundary?** If the young all say one word, any line through the
   valley would mislead. So "one word throughout" competes with the gaps between villages, and is
   reported when it does best. Any gaps that tie with it are shown too.
+- **Is a gap one position or two, if either word could go above it?** Two. Each reads differently,
+  so both are listed, and both count in "4 positions fit equally well". That only happens when the
+  two words are level in every village.
 - **Who is older?** Readers choose under 30, 30 to 49, 50 to 69, or 70 and over. Older means 50 and
   over, unless the editor chooses 30 or 70 for a meaning.
 - **What if words tie for second place?** The first from A to Z is taken, and the page says so.

@@ -131,6 +131,18 @@ test "equally good positions are all drawn, and a tie between words is owned up 
   })
 }
 
+test "a gap that fits either way round is listed once for each way" with test_tabs {
+  play(() => {
+    _ = answered_survey([("iet", 0, :from_70), ("clwyd", 0, :from_70)])
+    tab = open_tab("/")
+    positions = tab.texts(css("#everyone .verdict li"))
+    expect tab.texts(css("#everyone .verdict p")) == ["8 positions fit equally well:"]
+    expect positions.size == 8 and Set.of(positions).size == 8
+    expect tab.texts(css("#everyone .chart li:first-child .line span"))
+      == ["↑ clwyd · iet ↓", "↑ iet · clwyd ↓"]
+  })
+}
+
 test "an open page follows the survey from nothing to its first answer" with test_tabs {
   play(() => {
     tab = open_tab("/")
