@@ -4,11 +4,12 @@ import server/access_test { Customer }
 import server/request_search
 import server/scenarios { TestClient, anonymous }
 import server/two_worlds
+import ../share/ages { AgeGroup }
 import ./account { joined, signed_in }
 import ./answers { new_survey }
 import ./main { play }
 import ./meanings { details_of, posed, seen_now }
-import ./people { invited }
+import ./people { invited, pending_invitation }
 import ./spellings { Filed }
 import ./villages { add_villages }
 
@@ -116,6 +117,10 @@ fn set_up_users(name: Str) -> Customer {
   expect signed_out.post("/_calls/sign_out", "").status() == 204
   ((clerk, _), (leaver, leaver_id)) =
     (invited("clerk-{name}", :editor), invited("left-{name}", :editor))
+  _ = pending_invitation("late-{name}")  // for the search to withdraw
+  (guest_id, _) = pending_invitation("guest-{name}")
+  admin.send(Server.people.set_role(guest_id, :editor))
+  admin.send(Server.people.withdraw(guest_id))
   answer_new_meanings(admin, user, name)
   Customer {
     people: [user],
@@ -130,7 +135,15 @@ fn set_up_users(name: Str) -> Customer {
 
 fn answer_new_meanings(editor: TestClient, reader: TestClient, name: Str) {
   number = (access_test.names.find(name) else panic("not a customer")) + 1
-  village_ids = add_villages(editor, ["Upper {number}", "Lower {number}"])
+  village_ids = add_villages(editor, ["Upper {number}", "Lowr {number}", "Spare {number}"])
+  _ = editor.send(
+    Server.villages.rename(village_ids[1], Edit.of("Lowr {number}", "Lower {number}"))
+  )
+  editor.send(Server.villages.remove(Seen.of(villages.Village {
+    id: village_ids[2],
+    name: "Spare {number}",
+  })))
+
   editor.send(Server.villages.move(village_ids[1], village_ids[0]))
   (kept, withdrawn) =
     (posed(editor, "a gate", "2027-0{number}"), posed(editor, "a gate", "2026-0{number}"))
@@ -138,9 +151,22 @@ fn answer_new_meanings(editor: TestClient, reader: TestClient, name: Str) {
   reader.send(Server.answers.give(withdrawn, Seen.of(Text("a gate")), answer))
   reader.send(Server.answers.withdraw(withdrawn, Seen.of(answer)))
   reader.send(Server.answers.give(kept, Seen.of(Text("a gate")), answer))
-  _ = reader.send(Server.answers.change(kept, Seen.of(Text("a gate")), Edit.of(answer, answer)))
+  var saved = copy answer
+  for age_group in [AgeGroup.from_30, :from_70, :from_50] {
+    edited = Edit.of(saved, answers.Answer { ..saved, age_group })
+    saved = reader.send(Server.answers.change(kept, Seen.of(Text("a gate")), edited))
+  }
+
   regroup(editor, kept)
-  editor.send(Server.meanings.remove(seen_now(editor, posed(editor, "a fox", "2028-01"))))
+  fox = posed(editor, "a fx", "2028-01")
+  _ = editor.send(
+    Server.meanings.revise(
+      fox,
+      Edit.of(details_of("a fx", "2028-01"), details_of("a fox", "2028-02")),
+    )
+  )
+  editor.send(Server.meanings.set_closed(seen_now(editor, fox), true))
+  editor.send(Server.meanings.remove(seen_now(editor, fox)))
 }
 
 fn regroup(editor: TestClient, meaning_id: Text) {
