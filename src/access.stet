@@ -75,12 +75,10 @@ pub fn own_answer(db: State, user: User, meaning_id: Text) -> Answer? {
 }
 
 pub fn latest_own_answer(db: State, user: User) -> Answer? {
-  for (meaning_id, _) in latest_first(db) {
-    if own_answer(db, user, meaning_id) is some(answer) { return answer }
-  }
-
-  none
+  first_given(latest_first(db).map(((meaning_id, _)) => own_answer(db, user, meaning_id)))
 }
+
+fn first_given(answers: [Answer?]) -> Answer? { copy try answers.first_where(it => it is not none) }
 
 // Every answer to a meaning, without its reader. These are for counting, and no export sends one.
 pub fn unnamed_answers(db: State, meaning_id: Text) -> List<Answer> {

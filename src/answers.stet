@@ -35,6 +35,11 @@ export query mine(user: User?, db: State, now: Now, meaning_id: Text?) -> Mine? 
 }
 
 export query answered_meanings(user: User?, db: State, now: Now) -> List<Text> by anyone {
+  claim succeeds
+    and result == access.published_meanings(db, now)
+      .map(((id, _)) => id)
+      .filter(id => user is some(asker) and db.answers.row((id, asker.id))?.owner == asker.id)
+
   reader = user else return []
   ids = access.published_meanings(db, now).map(((id, _)) => id)
   ids.filter(id => access.own_answer(db, reader, id) is not none)

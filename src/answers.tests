@@ -136,6 +136,20 @@ test "an answer keeps its village on the list, and its meaning in its month" {
   })
 }
 
+test "a reader's background is from the latest meaning that they themselves answered" {
+  play(() => {
+    (survey, ann) = (new_survey(), joined("ann"))
+    for (month, village) in [("2027-02", 2), ("2027-01", 1)] {
+      milk = posed(survey.editor, "milk", month)
+      ann.send(Server.answers.give(milk, Seen.of(Text("milk")), survey.answer("llaeth", village)))
+    }
+
+    joined("bo").send(survey.giving(survey.answer("iet", 3, :under_30)))
+    background = Background { village_id: survey.village_ids[2], age_group: :from_50 }
+    expect ann.send(Server.answers.mine(none)) == Mine { answer: none, background }
+  })
+}
+
 // ## Through the page
 
 fn fill_in(tab: BrowserTab, spelling: Str) {
