@@ -57,6 +57,44 @@ test "not even an admin can tell which of two readers gave an answer" with scena
   })
 }
 
+// Answers are stored in the order of their readers' ids, which an editor can see. These answers tie
+// as words or as spellings, so a list that kept them in that order would give their readers away.
+test "nobody else can tell if two readers swap their answers" with scenarios {
+  set_time_limit(5m)
+  two_worlds.run(play, worlds => {
+    (survey, ann, bo) = (new_survey(), joined("ann"), joined("bo"))
+    (milk, asked) = (posed(survey.editor, "milk", "2027-02"), Seen.of(Text("milk")))
+    pairs = [
+      (survey.giving(survey.answer("iet", 0, :under_30)), survey.giving(survey.answer("clwyd", 2))),
+      (
+        Server.answers.give(milk, asked, survey.answer("llaeth")),
+        Server.answers.give(milk, asked, survey.answer("Llaeth")),
+      ),
+    ]
+    _ = worlds.secretly_either(
+      owner: ann,
+      outsiders: [copy survey.editor, anonymous()],
+      () => answer_in_pairs(ann, bo, pairs),
+      () => answer_in_pairs(ann, bo, pairs.map(((one, other)) => (other, one))),
+    )
+  })
+}
+
+type Giving = calls.ExportCall<()>
+
+fn answer_in_pairs(
+  one: TestClient,
+  other: TestClient,
+  pairs: [(Giving, Giving)],
+) -> scenarios.Reply {
+  for (first, second) in pairs {
+    one.send(first)
+    other.send(second)
+  }
+
+  one.post_call(Server.answers.mine(none))
+}
+
 test "only editors can tell that next month's meaning has been posed" with scenarios {
   set_time_limit(5m)
   two_worlds.run(play, worlds => {

@@ -66,6 +66,16 @@ pub fn count(replies: [Reply], village_count: Size) -> Tally {
   }
 }
 
+// The replies come in the order of their readers' ids, so any trace of it could say whose is whose.
+pub proof fn order_is_hidden(replies: [Reply], shuffled: [Reply], village_count: Size) {
+  require is_permutation(replies, shuffled)
+  require every reply in replies { reply.village < village_count }
+  claim count(replies, village_count) == count(shuffled, village_count)
+
+  (one, other) = (count(replies, village_count), count(shuffled, village_count))
+  tallies_agree(one, other, replies, shuffled, village_count)
+}
+
 fn ranked_words(replies: [Reply]) -> List<Word> {
   claim lists_words(result, replies)
   claim result.sum(word => word.count) == replies.size

@@ -1,5 +1,7 @@
-// The lemmas behind tally.stet's claims. Each says that some counts add up to another.
+// The lemmas behind tally.stet's claims.
 part of tally
+
+// ## Counts that add up
 
 proof fn words_add_up(replies: [Reply], words: [Text]) {
   require words.all_distinct(word => word)
@@ -104,4 +106,127 @@ proof fn sides_add_up(
 
   villages_add_up(valley, amount, replies, reply => reply.word == word, above)
   villages_add_up(valley, amount, replies, reply => reply.word == word, valley.size)
+}
+
+// ## The same replies in another order
+
+proof fn tallies_agree(
+  one: Tally,
+  other: Tally,
+  replies: [Reply],
+  shuffled: [Reply],
+  village_count: Int,
+) {
+  require is_permutation(replies, shuffled)
+  require is_tally_of(one, replies, village_count), is_tally_of(other, shuffled, village_count)
+  claim one == other
+
+  words_agree(one.words, other.words, replies, shuffled)
+  commonest = charted(one.words)
+  charts_agree(one.everyone, other.everyone, replies, shuffled, commonest, village_count)
+  charts_agree(
+    one.older,
+    other.older,
+    replies.filter(it => it.is_older),
+    shuffled.filter(it => it.is_older),
+    commonest,
+    village_count,
+  )
+  charts_agree(
+    one.younger,
+    other.younger,
+    replies.filter(it => not it.is_older),
+    shuffled.filter(it => not it.is_older),
+    commonest,
+    village_count,
+  )
+}
+
+proof fn spellings_agree(one: [Spelled], other: [Spelled], typed: [Text], shuffled: [Text]) {
+  require is_permutation(typed, shuffled)
+  require lists_spellings(one, typed), lists_spellings(other, shuffled)
+  claim identical(one, other)
+
+  prove every spelled in one { typed.has(spelled.text) and other.has(spelled) }
+  prove every spelled in other { shuffled.has(spelled.text) and one.has(spelled) }
+
+  same_members_sorted(
+    one,
+    other,
+    (a, b) => a.count > b.count or (a.count == b.count and a.text < b.text),
+  )
+}
+
+proof fn words_agree(one: [Word], other: [Word], replies: [Reply], shuffled: [Reply]) {
+  require is_permutation(replies, shuffled)
+  require lists_words(one, replies), lists_words(other, shuffled)
+  claim identical(one, other)
+
+  prove every word in one { other.has(word) } by { word_is_in_both(word, other, replies, shuffled) }
+  prove every word in other { one.has(word) } by { word_is_in_both(word, one, shuffled, replies) }
+
+  same_members_sorted(one, other, outranks)
+}
+
+proof fn word_is_in_both(word: Word, other: [Word], replies: [Reply], shuffled: [Reply]) {
+  require is_permutation(replies, shuffled), lists_words(other, shuffled)
+  require word.count == uses(replies, word.text), word.count > 0
+  require lists_spellings(word.spellings, spellings_of(replies, word.text))
+  claim other.has(word)
+
+  prove uses(shuffled, word.text) == word.count
+
+  if other.first_where(it => it.text == word.text) is some(twin) {
+    spellings_agree(
+      word.spellings,
+      twin.spellings,
+      spellings_of(replies, word.text),
+      spellings_of(shuffled, word.text),
+    )
+  }
+}
+
+proof fn charts_agree(
+  one: Chart,
+  other: Chart,
+  replies: [Reply],
+  shuffled: [Reply],
+  commonest: [Text],
+  village_count: Int,
+) {
+  require is_permutation(replies, shuffled)
+  require is_chart_of(one, replies, commonest, village_count)
+  require is_chart_of(other, shuffled, commonest, village_count)
+  claim one == other
+
+  prove every village, drawn in one.bars { drawn.counts == other.bars[village].counts }
+  prove every village, drawn in one.bars { drawn == other.bars[village] }
+
+  if one.boundary is some(a) and other.boundary is some(b) {
+    prove every above in 1..=village_count {
+      every upper: Side {
+        misplaced(replies, commonest[0], commonest[1], above, upper)
+          == misplaced(shuffled, commonest[0], commonest[1], above, upper)
+      }
+    }
+
+    prove misplaced(
+      shuffled,
+      commonest[0],
+      commonest[1],
+      a.lines[0].villages_above,
+      a.lines[0].upper,
+    ) >= b.wrong
+    prove misplaced(
+      replies,
+      commonest[0],
+      commonest[1],
+      b.lines[0].villages_above,
+      b.lines[0].upper,
+    ) >= a.wrong
+    prove a.wrong == b.wrong
+    prove every line in a.lines { b.lines.has(line) }
+    prove every line in b.lines { a.lines.has(line) }
+    same_members_sorted(a.lines, b.lines, boundary.comes_before)
+  }
 }
