@@ -84,11 +84,12 @@ fn first_given(answers: [Answer?]) -> Answer? { copy try answers.first_where(it 
 pub fn unnamed_answers(db: State, meaning_id: Text) -> List<Answer> {
   claim result == answer_rows(db, meaning_id).map(((_, stored)) => answer_in(stored))
 
-  answer_rows(db, meaning_id).map(((_, stored)) => {
+  db.answers.all().under(meaning_id).values().map(stored => {
     copy (stored.read(private_rows.read_as(stored.owner)) else never)
   })
 }
 
+// Only the claim above uses this, since it needs the keys to say that no answer is missed.
 fn answer_rows(db: State, meaning_id: Text) -> List<((Text, Text), Private<Answer>)> {
   // These are every reader's row for this meaning, once each, and no row for any other.
   claim every reader_id: Text {
@@ -98,6 +99,7 @@ fn answer_rows(db: State, meaning_id: Text) -> List<((Text, Text), Private<Answe
 
   claim result.all_distinct(row => row.0)
   claim every (key, stored) in result { key.0 == meaning_id and db.answers.row(key) == stored }
+  claim identical(result.map(row => row.1), db.answers.all().under(meaning_id).values())
 
   db.answers.all().under(meaning_id).to_list()
 }

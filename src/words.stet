@@ -7,12 +7,15 @@ import unicode
 pub fn plain_form(spelling: Str) -> Text {
   var visible = ""
   for character in spelling.chars {
-    if not unicode.is_default_ignorable(character) { visible.push_char(character) }
+    if unicode.is_default_ignorable(character) { continue }
+    match character {
+      '‘' | '’' | 'ʼ' => visible.push('\'')
+      'ŉ' => visible.add("'n")  // name_key would make this ʼn.
+      else => visible.push_char(character)
+    }
   }
 
-  // The apostrophes come last, since dropping capitals turns ŉ into ʼn.
-  key = unicode.name_key(unicode.words(visible).join(" "))
-  key.replace("‘", "'").replace("’", "'").replace("ʼ", "'")
+  unicode.name_key(unicode.words(visible).join(" "))
 }
 
 expect plain_form(each("giât", " Giât ", "GIA\u{302}T", "gi\u{200b}ât")) == "giât"
