@@ -9,20 +9,53 @@ Open http://127.0.0.1:8081, sign in, and go to the editor's desk to list the vil
 NOTES.md has the rules and the open questions. In the code, start with share/boundary.stet, src/state.stet and src/access.stet. The page is in site/. Its Welsh, in site/catalogs/cy.json, hasn't been checked by a native speaker.
 
 ## What's proved
-`stet prove` shows these for every input, taking the store's library on trust.
-- Given each village's counts of two words, the boundary leaves the fewest answers on the wrong side, and has every position that's equally good. Choosing the two words, counting them for each generation and drawing the result are only tested.
+`stet prove` shows these for every input. The proofs are about the server, from a call's arguments to its result. They take Stet's libraries on trust for storing rows, knowing who's signed in, and carrying calls and edits from the page.
+
+**The results** (src/results.stet, src/tally.stet and share/boundary.stet)
+- Each saved answer to a meaning is counted once, under its word, in its own village and its own generation, unless its spelling is set aside. Nothing else is counted, and the number set aside is right.
+- The older and younger bars add up to everyone's, segment by segment.
+- All three boundaries are between the valley's two commonest words. Words that tie go from A to Z.
+- Each boundary leaves the fewest of its own readers' answers on the wrong side, and says how many. It has every position that's equally good, once each and in order down the valley. It's only missing if there aren't two words, or its readers gave neither.
+- Each meaning in the archive has the same two words, total and boundary as its own results.
+- These proofs take each spelling's plain form, the alphabet's order and the villages' saved positions as they come. Working those out is only tested, and so is drawing the results.
+
+**Answers** (src/answers.stet)
+- The answer that's saved is the one that the reader sent, with its exact spelling, village and age group. It's what they get when they ask for their answer to that meaning, and no other answer changes.
+- A first answer is accepted exactly when the meaning is open and worded as the reader saw it, the village is listed and the spelling is valid. A second is refused. A change has the same conditions, and has to start from the saved answer. What makes a spelling valid is only tested.
+- A reader can always withdraw their answer as it stands.
+
+**Grouping** (src/spellings.stet and src/grouping.stet)
+- Grouping or setting aside moves just the ticked spellings, and the groups that are named after them. Counting separately makes just the ticked spellings count as themselves.
+- None of those parts two spellings that weren't ticked, or touches another meaning's grouping.
+- Each is accepted exactly when the meaning exists and the ticked spellings are as the editor saw them, except that grouping under a word that's set aside may be refused.
+
+**Every change, by any route** (src/state.stet)
 - An answer is only ever saved or removed by its own reader, in the one place that they have for that meaning.
 - No change to the grouping, the villages or the meanings alters any answer, and only an editor or an admin can make one.
 - No answer is saved to a meaning that's closed or whose month hasn't begun. Working out the month in Wales is only tested.
-- No answer loses its village or its meaning.
+- No answer loses its village or its meaning, and a meaning that has answers keeps its month.
+- No month gets a second meaning, and no village gets another's name.
+- The spelling that a group is named after is always in that group.
+
+**Secrets** (src/privacy.stet, and claims in the files above)
+- The results and the archive never include a meaning before its month, and asking for its results gets the same refusal as for one that doesn't exist.
+- What a reader is told of their own answers doesn't depend on anyone else's.
+- The words, bars and boundaries are the same whatever order the answers come in, so their order can't say whose is whose.
+
+## What's checked as it runs
+- The rules for every change are also checked before each save. That only editors can set someone else's name is checked there, and isn't proved.
+- The limits on a spelling, a name, a meaning and a hint are checked as each call arrives.
 
 ## What's only tested
 `stet test --thorough --scripts` covers the rest.
-- A valid answer is accepted, once and just as it was typed, through races, lost replies and crashes.
-- Grouping and setting aside change the counts as they should.
-- The bars, sentences and tables match figures that were worked out by hand, and the boundaries match a slow search.
-- Months and village names aren't repeated, and a screen that's out of date can't overwrite a newer answer or grouping.
-- No reply tells anyone whose an answer is, or shows a reader next month's meaning. The compiler also checks which three functions can look inside an answer. Answers aren't anonymous to whoever runs the server, and a small village's counts can give one away.
+- An answer gets from the form to the disk once and just as it was typed, through races, lost replies and crashes.
+- The page's bars, sentences and tables match figures that were worked out by hand. The front page has the latest meaning, and the archive has them all.
+- Which spellings count as one without an editor, and which are suggested.
+- The editor's list of spellings matches a model through long runs of grouping, separating and setting aside. The villages keep the order that a plain list would, as they're added, renamed, moved and removed.
+- A screen that's out of date can't remove a village or a meaning that has changed.
+- Joining, signing in, roles and invitations. Withdrawing an invitation ends its link and frees its address, and is refused once it's been accepted.
+- No other reply tells anyone whose an answer is, or shows a reader next month's meaning. The compiler also checks which three functions can look inside an answer. Answers aren't anonymous to whoever runs the server, and a small village's counts can give one away.
+- A search of generated requests finds none that breaks a rule or panics.
 
 ## Stet's parts
 The page uses the starter's look, data_table, sortable, dialog, menus, combobox, tooltips and icons. It leaves out tabs, since each part of the desk has its own address; toasts, since each change shows where it was made; and MultiSelect, since spellings are ticked in a table beside their counts. Readers get no combobox, so that they type their own spelling. Stet has no part for charts.
