@@ -34,7 +34,7 @@ NOTES.md has the rules and the open questions. In the code, start with share/bou
 - No change to the grouping, the villages or the meanings alters any answer, and only an editor or an admin can make one.
 - No answer is saved to a meaning that's closed or whose month hasn't begun. Working out the month in Wales is only tested.
 - No answer loses its village or its meaning, and a meaning that has answers keeps its month.
-- No month gets a second meaning, and no village gets another's name.
+- No month gets a second meaning, and no village gets another's name. The indexes that find them by month and by name are only tested.
 - The spelling that a group is named after is always in that group.
 
 **Secrets** (src/privacy.stet, and claims in the files above)
@@ -54,8 +54,8 @@ NOTES.md has the rules and the open questions. In the code, start with share/bou
 - The editor's list of spellings matches a model through long runs of grouping, separating and setting aside. The villages keep the order that a plain list would, as they're added, renamed, moved and removed.
 - A screen that's out of date can't remove a village or a meaning that has changed.
 - Joining, signing in, roles and invitations. Withdrawing an invitation ends its link and frees its address, and is refused once it's been accepted.
-- No other reply tells anyone whose an answer is, or shows a reader next month's meaning. The compiler also checks which three functions can look inside an answer. Answers aren't anonymous to whoever runs the server, and a small village's counts can give one away.
-- A search of generated requests finds none that breaks a rule or panics.
+- No route tells anyone whose an answer is, or shows a reader next month's meaning. The compiler also checks which three functions can look inside an answer. Answers aren't anonymous to whoever runs the server, and a small village's counts can give one away.
+- A search of generated requests finds none that breaks a rule or panics. It saves through every route that edits the survey, an answer or an invitation, but never sets a password by a mailed link.
 
 ## Stet's parts
 The page uses the starter's look, data_table, sortable, dialog, menus, combobox, tooltips and icons. It leaves out tabs, since each part of the desk has its own address; toasts, since each change shows where it was made; and MultiSelect, since spellings are ticked in a table beside their counts. Readers get no combobox, so that they type their own spelling. Stet has no part for charts.
