@@ -2,6 +2,7 @@ import test_tabs { open_tab, role }
 import server/scenarios { anonymous, checkpoint }
 import ./account { joined, mailed_code, sign_in_by_form }
 import ./main { play }
+import ./people { pending_invitation }
 
 test "a mailed link replaces a forgotten password, and works once" with scenarios, test_tabs {
   play(() => {
@@ -20,5 +21,15 @@ test "a mailed link replaces a forgotten password, and works once" with scenario
     expect tab.is_visible("Sign out")
     expect old_session.send(Server.account.my_name()) fails e and e.kind is :signed_out
     expect anonymous().send(Server.reset.set_password(code, "a-third-password")) fails _
+  })
+}
+
+test "an invitation still works after its page is switched to Welsh" with scenarios, test_tabs {
+  play(() => {
+    tab = open_tab("/reset#{pending_invitation("ann").1}")
+    tab.click("Cymraeg")
+    tab.type("Cyfrinair", "a-password")
+    tab.click("Gosod y cyfrinair")
+    expect tab.is_visible("Mae eich cyfrinair wedi’i osod.")
   })
 }
