@@ -75,10 +75,18 @@ pub view Shell(children: view()) in Layout {
 
 view LanguageLink() {
   if locale.language() == "cy" {
-    <a href="?lang=en" lang="en">"English"</a>
+    <a href={address_in("en")} lang="en">"English"</a>
   } else {
-    <a href="?lang=cy" lang="cy">"Cymraeg"</a>
+    <a href={address_in("cy")} lang="cy">"Cymraeg"</a>
   }
+}
+
+// The rest of the address stays, since it may hold a mailed code or the meaning to go back to.
+fn address_in(language: Str) -> Href {
+  fragment = router.fragment()
+  router.with_current_query(
+    if fragment.is_empty() { "?lang={language}" } else { "?lang={language}#{fragment}" }
+  )
 }
 
 view AccountMenu() {
