@@ -196,3 +196,20 @@ test "a spelling that was regrouped after it was ticked isn't set aside" with te
     expect word_counts(survey)[0] == "iet 3"
   })
 }
+
+test "a group that formed under a spelling after it was ticked isn't set aside" with test_tabs {
+  play(() => {
+    survey = scattered_survey()
+    tab = invited("nia", :editor).0.open_tab("/desk/meanings/{survey.gate}")
+    tab.click("Select gât")
+    survey.editor.send(Server.spellings.group(survey.gate, ungrouped(["giat", "giât"]), "gât"))
+    wait(10s)
+    tab.click("Set aside")
+    expect word_counts(survey)[0] == "gât 3"
+    expect tab.screen().contains("Another editor has just regrouped")
+
+    tab.click("Select gât")
+    tab.click("Set aside")
+    expect word_counts(survey) == ["clwyd 2", "iet 2"]
+  })
+}
