@@ -9,8 +9,9 @@ import ./words { look_alike, plain_form }
 
 pub type Spelling = state.Spelling
 
-// `word` is none for a spelling that's set aside.
-pub data Filed { form: Text, word: Text? }
+// `word` is none for a spelling that's set aside. `followers` are the others in the group that's
+// named after it, which go wherever it does.
+pub data Filed { form: Text, word: Text?, followers: List<Text> = [] }
 
 // `suggestion` is a commoner word that this may be a spelling of.
 pub data Listed { filed: Filed, count: Int, suggestion: Text? }
@@ -67,6 +68,7 @@ export mutation group(
   }
 
   claim splits_nothing_else(old db, db, meaning_id, forms_in(seen))
+  claim moves_nothing_unseen(old db, db, meaning_id, seen)
 
   var groups = checked_grouping(db, editor, meaning_id, seen)
   forms = forms_in(seen)
@@ -93,6 +95,7 @@ export mutation separate(editor: Staff, edit db: State, meaning_id: Text, seen: 
   }
 
   claim splits_nothing_else(old db, db, meaning_id, forms_in(seen))
+  claim moves_nothing_unseen(old db, db, meaning_id, seen)
 
   var groups = checked_grouping(db, editor, meaning_id, seen)
   groups.separate(forms_in(seen))
@@ -108,6 +111,7 @@ export mutation set_aside(
   claim succeeds == is_as_seen(old db, meaning_id, seen)
   claim if succeeds { moves_just(old db, db, meaning_id, forms_in(seen), none) }
   claim splits_nothing_else(old db, db, meaning_id, forms_in(seen))
+  claim moves_nothing_unseen(old db, db, meaning_id, seen)
 
   var groups = checked_grouping(db, editor, meaning_id, seen)
   groups.file(forms_in(seen), none)
@@ -169,5 +173,18 @@ spec fn splits_nothing_else(before: State, after: State, meaning_id: Text, ticke
           or counts_as(after, meaning_id, one) == counts_as(after, meaning_id, other)
       }
     }
+  }
+}
+
+// Every spelling that moves was on the editor's screen, either ticked or in a ticked one's group.
+spec fn moves_nothing_unseen(
+  before: State,
+  after: State,
+  meaning_id: Text,
+  seen: Seen<List<Filed>>,
+) -> Bool {
+  every form: Text {
+    counts_as(after, meaning_id, form) == counts_as(before, meaning_id, form)
+      or seen.value.any(filed => filed.form == form or filed.followers.has(form))
   }
 }
