@@ -29,6 +29,18 @@ pub fn Grouping.is_whole(self) -> Bool {
   @filings.all((_, filing) => if filing is :under(word) { @word_for(word) == word } else { true })
 }
 
+// The other spellings in the group that's named after `head`.
+pub fn Grouping.followers_of(self, head: Text) -> List<Text> {
+  claim every form: Text { result.has(form) == (form != head and @word_for(form) == head) }
+
+  var followers = List<Text>()
+  for form, filing in @filings {
+    if filing is :under(word) and word == head and form != head { followers.push(form) }
+  }
+
+  followers.sorted()
+}
+
 // Makes these spellings count as `word`, or sets them aside if that's none. Whatever was grouped
 // under one of them goes with it, so that a group is never torn in two.
 pub fn Grouping.file(edit self, forms: [Text], word: Text?) {

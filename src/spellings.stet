@@ -13,6 +13,10 @@ pub type Spelling = state.Spelling
 // named after it, which go wherever it does.
 pub data Filed { form: Text, word: Text?, followers: List<Text> = [] }
 
+fn Filed.of(form: Text, groups: Grouping) -> Filed {
+  Filed { form, word: groups.word_for(form), followers: groups.followers_of(form) }
+}
+
 // `suggestion` is a commoner word that this may be a spelling of.
 pub data Listed { filed: Filed, count: Int, suggestion: Text? }
 
@@ -24,7 +28,7 @@ export query sheet(editor: Staff, db: State, meaning_id: Text) -> Sheet {
   forms = access.unnamed_answers(db, meaning_id).map(answer => plain_form(answer.spelling))
   var spellings = List<Listed>()
   for spelled in tally.ranked_spellings(forms) {
-    filed = Filed { form: spelled.text, word: groups.word_for(spelled.text) }
+    filed = Filed.of(spelled.text, groups)
     suggestion = suggestion_for(filed, spellings)
     spellings.push(Listed { filed, count: spelled.count, suggestion })
   }
@@ -118,7 +122,8 @@ export mutation set_aside(
   db.groupings.put(meaning_id, groups)
 }
 
-// Refuses if another editor has regrouped any of these spellings since this one saw them.
+// Refuses if another editor has regrouped any of these spellings since this one saw them, or
+// changed a group that's named after one.
 fn checked_grouping(
   db: State,
   editor: Staff,
@@ -128,7 +133,7 @@ fn checked_grouping(
   _ = access.meaning_to_edit(db, editor, meaning_id)
   groups = access.grouping_of(db, meaning_id)
   seen.check_unchanged(
-    forms_in(seen).map(form => Filed { form, word: groups.word_for(form) }),
+    forms_in(seen).map(form => Filed.of(form, groups)),
     "Another editor has just regrouped some of those spellings. Choose them again.",
   )
   groups
@@ -144,8 +149,10 @@ spec fn counts_as(db: State, meaning_id: Text, form: Text) -> Text? {
 }
 
 spec fn is_as_seen(db: State, meaning_id: Text, seen: Seen<List<Filed>>) -> Bool {
-  db.meanings.row(meaning_id) is not none
-    and every filed in seen.value { counts_as(db, meaning_id, filed.form) == filed.word }
+  db.meanings.row(meaning_id) is not none and every filed in seen.value {
+    counts_as(db, meaning_id, filed.form) == filed.word
+      and access.grouping_of(db, meaning_id).followers_of(filed.form) == filed.followers
+  }
 }
 
 // The ticked spellings now count as `word`, as do the groups that were named after them.

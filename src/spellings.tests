@@ -45,7 +45,8 @@ test "a group can be renamed after one of its other spellings" {
   play(() => {
     survey = scattered_survey()
     survey.editor.send(Server.spellings.group(survey.gate, ungrouped(["giât", "gât"]), "giat"))
-    survey.editor.send(Server.spellings.group(survey.gate, ungrouped(["giat"]), "giât"))
+    head = Filed { form: "giat", word: "giat", followers: ["giât", "gât"] }
+    survey.editor.send(Server.spellings.group(survey.gate, Seen.of([head]), "giât"))
     expect word_counts(survey) == ["giât 3", "clwyd 2", "iet 2"]
   })
 }
@@ -86,6 +87,15 @@ fn pile_of(piles: [Pile], form: Text) -> Text? {
   copy (piles.first_where(pile => pile.forms.has(form)) else panic("it's in no pile")).name
 }
 
+fn filed_in(piles: [Pile], form: Text) -> Filed {
+  named_after_it = piles.filter(pile => pile.name == form).flat_map(pile => copy pile.forms)
+  Filed {
+    form,
+    word: pile_of(piles, form),
+    followers: named_after_it.filter(it => it != form).sorted(),
+  }
+}
+
 fn put_on_pile(edit piles: List<Pile>, forms: [Text], name: Text?) {
   if not piles.any(pile => pile.name == name) { piles.push(Pile { name, forms: [] }) }
   for edit pile in piles {
@@ -111,7 +121,7 @@ test "groups stay whole through a long run of grouping, separating and setting a
     var piles = names.map(name => Pile { name, forms: [name] }), dice = random.new(seed)
     for _ in 0..60 {
       ticked = given.filter(_ => dice.below(4) == 0)
-      seen = Seen.of(ticked.map(form => Filed { form, word: pile_of(piles, form) }))
+      seen = Seen.of(ticked.map(form => filed_in(piles, form)))
       moving = picked_up(piles, ticked)
       match [Step.grouping, :grouping, :grouping, :separating, :setting_aside][dice.below(5)] {
         :grouping => {
@@ -136,8 +146,7 @@ test "groups stay whole through a long run of grouping, separating and setting a
       }
 
       listed = survey.editor.send(Server.spellings.sheet(survey.gate)).spellings
-      expect listed.map(it => it.filed)
-        == given.sorted().map(form => Filed { form, word: pile_of(piles, form) })
+      expect listed.map(it => it.filed) == given.sorted().map(form => filed_in(piles, form))
       sizes = names.map(name => (name, given.count(form => pile_of(piles, form) == name)))
       expect word_counts(survey).sorted()
         == sizes.filter(it => it.1 > 0).map(((name, size)) => "{name} {size}").sorted()
