@@ -222,3 +222,24 @@ test "a group that formed under a spelling after it was ticked isn't set aside" 
     expect word_counts(survey) == ["clwyd 2", "iet 2"]
   })
 }
+
+test "a spelling that was filed by mistake can be freed after its answer has gone" with test_tabs {
+  play(() => {
+    survey = scattered_survey()
+    survey.editor.send(
+      each(
+        Server.spellings.set_aside(survey.gate, ungrouped(["giât"])),
+        Server.spellings.group(survey.gate, ungrouped(["giât"]), "iet"),
+      )
+    )
+    withdrawal = Server.answers.withdraw(survey.gate, Seen.of(survey.answer("giât", 2, :from_70)))
+    signed_in("reader4").send(withdrawal)
+
+    tab = survey.editor.open_tab("/desk/meanings/{survey.gate}")
+    tab.click("Select giât")
+    tab.click("Count separately")
+    expect not tab.is_visible("Select giât")
+    survey.editor.send(Server.spellings.group(survey.gate, ungrouped(["giat", "gât"]), "giât"))
+    expect word_counts(survey) == ["clwyd 2", "giât 2", "iet 2"]
+  })
+}
