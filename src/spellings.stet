@@ -23,6 +23,20 @@ pub data Listed { filed: Filed, count: Int, suggestion: Text? }
 pub data Sheet { prompt: Text, spellings: List<Listed> }
 
 export query sheet(editor: Staff, db: State, meaning_id: Text) -> Sheet {
+  // Whatever an editor has done to a spelling, they can see it and undo it.
+  claim if succeeds {
+    every form: Text {
+      counts_as(db, meaning_id, form) == form
+        or result.spellings.any(listed => listed.filed.form == form)
+    }
+  }
+
+  claim if succeeds {
+    every listed in result.spellings {
+      listed.filed.word == counts_as(db, meaning_id, listed.filed.form)
+    }
+  }
+
   prompt = access.meaning_to_edit(db, editor, meaning_id).details.prompt
   groups = access.grouping_of(db, meaning_id)
   forms = access.unnamed_answers(db, meaning_id).map(answer => plain_form(answer.spelling))
