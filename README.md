@@ -28,7 +28,8 @@ NOTES.md has the rules and the open questions. In the code, start with share/bou
 - Grouping or setting aside moves just the ticked spellings, and the groups that are named after them. Counting separately makes just the ticked spellings count as themselves.
 - None of those parts two spellings that weren't ticked, or touches another meaning's grouping.
 - No spelling moves unless the editor ticked it, or saw it in a ticked one's group.
-- Each is accepted exactly when the meaning exists, and the ticked spellings and the groups that are named after them are as the editor saw them, except that grouping under a word that's set aside may be refused.
+- The editor's list has every spelling that's grouped or set aside, with what it counts as, even if nobody gives it any more. The rest of the list is only tested.
+- Each of those changes is accepted exactly when the meaning exists, and the ticked spellings and the groups that are named after them are as the editor saw them, except that grouping under a word that's set aside may be refused.
 
 **Every change, by any route** (src/state.stet)
 - An answer is only ever saved or removed by its own reader, in the one place that they have for that meaning.

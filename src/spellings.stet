@@ -4,6 +4,7 @@ import server/backend { Staff }
 import ./access
 import ./grouping { Grouping }
 import ./state { State }
+import ./tally { Spelled }
 import ./tally
 import ./words { look_alike, plain_form }
 
@@ -41,13 +42,27 @@ export query sheet(editor: Staff, db: State, meaning_id: Text) -> Sheet {
   groups = access.grouping_of(db, meaning_id)
   forms = access.unnamed_answers(db, meaning_id).map(answer => plain_form(answer.spelling))
   var spellings = List<Listed>()
-  for spelled in tally.ranked_spellings(forms) {
+  for spelled in with_leftovers(tally.ranked_spellings(forms), groups) {
     filed = Filed.of(spelled.text, groups)
     suggestion = suggestion_for(filed, spellings)
     spellings.push(Listed { filed, count: spelled.count, suggestion })
   }
 
   Sheet { prompt, spellings }
+}
+
+// A spelling stays grouped or set aside after its last answer has gone, so it stays on the list.
+fn with_leftovers(given: [Spelled], groups: Grouping) -> List<Spelled> {
+  claim every form: Text {
+    result.any(spelled => spelled.text == form)
+      == (given.any(spelled => spelled.text == form) or groups.word_for(form) != form)
+  }
+
+  leftovers = groups.filings.keys().filter(form => {
+    groups.word_for(form) != form and not given.any(spelled => spelled.text == form)
+  })
+
+  given + leftovers.sorted().map(text => Spelled { text, count: 0 })
 }
 
 fn suggestion_for(filed: Filed, commoner: [Listed]) -> Text? {
