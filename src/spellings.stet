@@ -39,8 +39,12 @@ export query sheet(editor: Staff, db: State, meaning_id: Text) -> Sheet {
   }
 
   prompt = access.meaning_to_edit(db, editor, meaning_id).details.prompt
-  groups = access.grouping_of(db, meaning_id)
   forms = access.unnamed_answers(db, meaning_id).map(answer => plain_form(answer.spelling))
+  Sheet { prompt, spellings: listing(forms, access.grouping_of(db, meaning_id)) }
+}
+
+// The spellings come commonest first.
+fn listing(forms: [Text], groups: Grouping) -> List<Listed> {
   var spellings = List<Listed>()
   for spelled in with_leftovers(tally.ranked_spellings(forms), groups) {
     filed = Filed.of(spelled.text, groups)
@@ -48,7 +52,7 @@ export query sheet(editor: Staff, db: State, meaning_id: Text) -> Sheet {
     spellings.push(Listed { filed, count: spelled.count, suggestion })
   }
 
-  Sheet { prompt, spellings }
+  spellings
 }
 
 // A spelling stays grouped or set aside after its last answer has gone, so it stays on the list.

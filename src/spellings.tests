@@ -78,6 +78,22 @@ test "of two editors who group one spelling differently at once, the second is t
   })
 }
 
+// ## At size
+
+// Spellings of the greatest length, none of which looks like another.
+fn junk(count: Size) -> List<Text> {
+  var dice = random.new(1)
+  letters = ["â", "ê", "î", "ô", "ŵ", "ŷ", "b", "c", "d", "f"]
+  List.filled_by(count, _ => List.filled_by(40, _ => Text(letters[dice.below(10)])).join(""))
+}
+
+const request_limits = tasks.Limits { cpu: :total(10s) }
+
+test "the editor can still list the spellings after a flood of junk" {
+  forms = junk(3000)
+  expect tasks.isolated(limits: request_limits, () => listing(forms, Grouping {})).size == 3000
+}
+
 // ## Against a model
 
 // A pile of spellings on the editor's desk. The one with no name is what's been set aside.
