@@ -80,18 +80,27 @@ test "of two editors who group one spelling differently at once, the second is t
 
 // ## At size
 
-// Spellings of the greatest length, none of which looks like another.
-fn junk(count: Size) -> List<Text> {
+// Spellings of the greatest length, whose last `varied` letters are drawn at random.
+fn junk(count: Size, varied: Size) -> List<Text> {
   var dice = random.new(1)
   letters = ["â", "ê", "î", "ô", "ŵ", "ŷ", "b", "c", "d", "f"]
-  List.filled_by(count, _ => List.filled_by(40, _ => Text(letters[dice.below(10)])).join(""))
+  List.filled_by(count, _ => {
+    "ŵ".repeat(40 - varied) + List.filled_by(varied, _ => Text(letters[dice.below(10)])).join("")
+  })
 }
 
 const request_limits = tasks.Limits { cpu: :total(10s) }
 
-test "the editor can still list the spellings after a flood of junk" {
-  forms = junk(3000)
-  expect tasks.isolated(limits: request_limits, () => listing(forms, Grouping {})).size == 3000
+test "a flood of junk can be listed and counted within a request's limits, however it's filed" {
+  forms = junk(3000, each(40, 12))
+  var groups = Grouping {}
+  for form in forms[..each(0, 1500)] { groups.filings[form] = :under("junk") }
+  for form in forms[forms.size - each(0, 1500)..] { groups.filings[form] = :set_aside }
+  expect tasks.isolated(limits: request_limits, () => listing(forms, groups)).size == 3000
+
+  replies =
+    forms.map(form => tally.Reply { spelling: form, word: form, village: 0, is_older: true })
+  expect tasks.isolated(limits: request_limits, () => tally.count(replies, 30)).words.size == 3000
 }
 
 // ## Against a model
