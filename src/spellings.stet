@@ -6,7 +6,7 @@ import ./grouping { Grouping }
 import ./state { State }
 import ./tally { Spelled }
 import ./tally
-import ./words { look_alike, plain_form }
+import ./words { Bare, look_alike, plain_form }
 
 pub type Spelling = state.Spelling
 
@@ -45,10 +45,11 @@ export query sheet(editor: Staff, db: State, meaning_id: Text) -> Sheet {
 
 // The spellings come commonest first.
 fn listing(forms: [Text], groups: Grouping) -> List<Listed> {
-  var spellings = List<Listed>()
+  var spellings = List<Listed>(), commoner = List<(Bare, Text)>()
   for spelled in with_leftovers(tally.ranked_spellings(forms), groups) {
-    filed = Filed.of(spelled.text, groups)
-    suggestion = suggestion_for(filed, spellings)
+    (filed, bare) = (Filed.of(spelled.text, groups), Bare(spelled.text))
+    suggestion = suggestion_for(filed, bare, commoner)
+    if filed.word is some(word) { commoner.push((bare, word)) }
     spellings.push(Listed { filed, count: spelled.count, suggestion })
   }
 
@@ -69,15 +70,10 @@ fn with_leftovers(given: [Spelled], groups: Grouping) -> List<Spelled> {
   given + leftovers.sorted().map(text => Spelled { text, count: 0 })
 }
 
-fn suggestion_for(filed: Filed, commoner: [Listed]) -> Text? {
+// `commoner` has each commoner spelling that's counted, with the word that it counts as.
+fn suggestion_for(filed: Filed, bare: Bare, commoner: [(Bare, Text)]) -> Text? {
   if filed.word != filed.form { return none }
-  similar = try commoner.first_where(other => {
-    other.filed.word is some(word)
-      and word != filed.form
-      and look_alike(other.filed.form, filed.form)
-  })
-
-  similar.filed.word
+  commoner.first_where(((other, word)) => look_alike(other, bare) and word != filed.form)?.1
 }
 
 export mutation group(

@@ -28,20 +28,26 @@ test "a plain form is its own plain form" (spelling: Text) {
   expect plain_form(plain_form(spelling)) == plain_form(spelling)
 }
 
-// Whether two spellings differ by no more than their accents and one letter. This is only ever
-// offered to the editor as a suggestion.
-pub fn look_alike(one: Str, other: Str) -> Bool {
-  (a, b) = (bare_letters(one), bare_letters(other))
-  start = shared_start(a, b)
-  end = shared_start(a[start..].reversed(), b[start..].reversed())
-  longer = max(a.size, b.size)
-  a == b or (longer >= 3 and longer - start - end == 1)
-}
+// A spelling without its accents. Every pair of spellings is compared, so this is worked out once.
+pub type Bare { letters: List<Char> }
 
-fn bare_letters(spelling: Str) -> List<Char> {
+pub fn Bare.new(spelling: Str) -> Bare {
   var letters = List<Char>()
   for letter in text_search.fold(spelling).chars { letters.push(letter) }
-  letters
+  Bare { letters }
+}
+
+// Whether two spellings differ by no more than their accents and one letter. This is only ever
+// offered to the editor as a suggestion.
+pub fn look_alike(one: Bare, other: Bare) -> Bool {
+  (a, b) = (one.letters[..], other.letters[..])
+  longer = max(a.size, b.size)
+  if longer < 3 { return a == b }
+
+  // What follows the odd letter has to match, and is the same length in both.
+  start = shared_start(a, b)
+  rest = max(longer - start - 1, 0)
+  start + rest <= min(a.size, b.size) and a[a.size - rest..] == b[b.size - rest..]
 }
 
 fn shared_start(a: [Char], b: [Char]) -> Size {
@@ -53,6 +59,28 @@ fn shared_start(a: [Char], b: [Char]) -> Size {
   shorter
 }
 
-expect look_alike("giât", each("giat", "gât", "giatt", "iât", "giad"))
-expect not look_alike("giât", each("iet", "gate", "clwyd"))
-expect look_alike("tŷ", "ty") and not look_alike("fe", "fo")
+expect look_alike(Bare("giât"), Bare(each("giat", "gât", "giatt", "iât", "giad")))
+expect not look_alike(Bare("giât"), Bare(each("iet", "gate", "clwyd")))
+expect look_alike(Bare("tŷ"), Bare("ty")) and not look_alike(Bare("fe"), Bare("fo"))
+
+test "two spellings look alike just when one edit, or none, makes one into the other" {
+  var spellings: List<Text> = [""]
+  for _ in 0..5 {
+    spellings = [Text("")] + spellings.flat_map(it => ["{it}a", "{it}b", "{it}c"])
+  }
+
+  for one in spellings {
+    var edits = Set<Text>()
+    for at in 0..=one.size {
+      for put in ["", "a", "b", "c"] {
+        edits.add("{one[..at]}{put}{one[at..]}")
+        edits.add("{one[..at]}{put}{one[min(at + 1, one.size)..]}")
+      }
+    }
+
+    for other in spellings {
+      is_near = edits.has(other) and max(one.size, other.size) >= 3
+      expect look_alike(Bare(one), Bare(other)) == (one == other or is_near)
+    }
+  }
+}
