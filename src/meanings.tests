@@ -91,3 +91,22 @@ test "an editor poses, edits, closes and removes meanings at the desk" with test
     expect tab.texts(css("tbody .badge")) == ["Not yet open", "Open"]
   })
 }
+
+test "a closed meaning that's put off to a later month can be reopened in time" with test_tabs {
+  play(() => {
+    editor = signed_in("admin")
+    gate = posed(editor, "a gate")
+    editor.send(Server.meanings.set_closed(seen_now(editor, gate), true))
+    to_april = Edit.of(details_of("a gate"), details_of("a gate", "2027-04"))
+    _ = editor.send(Server.meanings.revise(gate, to_april))
+
+    tab = editor.open_tab("/desk/meanings")
+    expect tab.texts(css("tbody .badge")) == ["Not yet open", "Closed"]
+    tab.click("Actions for a gate")
+    tab.click("Reopen")
+    expect tab.texts(css("tbody .badge")) == ["Not yet open"]
+    tab.close()
+    skip_days(31)
+    expect statuses(signed_in("admin")) == ["a gate: open"]
+  })
+}
