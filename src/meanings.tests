@@ -110,3 +110,22 @@ test "a closed meaning that's put off to a later month can be reopened in time" 
     expect statuses(signed_in("admin")) == ["a gate: open"]
   })
 }
+
+test "in its month, a meaning is open unless the desk said that it's closed" with test_tabs {
+  play(() => {
+    (editor, months) = (signed_in("admin"), ["2027-02", "2027-03", "2027-04"])
+    (from, to) = (months[each(0..3)], months[each(0..3)])
+    gate = posed(editor, "a gate", from)
+    editor.send(Server.meanings.set_closed(seen_now(editor, gate), each(false, true)))
+    moving = Edit.of(details_of("a gate", from), details_of("a gate", to))
+    _ = editor.send(Server.meanings.revise(gate, moving))
+
+    tab = editor.open_tab("/desk/meanings")
+    was_shown_closed = tab.texts(css("tbody .badge")).has("Closed")
+    tab.click("Actions for a gate")
+    expect tab.is_visible("Reopen") == was_shown_closed
+    tab.close()
+    skip_days(31)
+    expect (statuses(signed_in("admin")) == ["a gate: closed"]) == was_shown_closed
+  })
+}
