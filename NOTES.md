@@ -47,6 +47,7 @@ The boundary:
 
 ## Other rules
 - A month begins at midnight in Wales. A meaning that's posed for a past month opens at once.
+- A closed meaning stays closed if it's moved to another month, until an editor reopens it.
 - Once a meaning has answers, its month is fixed. Its wording can still be corrected.
 - A new or changed answer is refused if the meaning was reworded after the reader saw it. A new hint
   doesn't count as rewording.

@@ -8,10 +8,12 @@ import ./state { State }
 
 pub type Details = state.Details
 pub type Status = state.Status
-pub data Meaning { key id: Text, details: Details, status: Status }
+
+// One that's upcoming can be closed too, if it was closed and then put off.
+pub data Meaning { key id: Text, details: Details, status: Status, is_closed: Bool }
 
 pub fn Meaning.new(id: Str, saved: state.Meaning, now: Moment) -> Meaning {
-  Meaning { id, details: saved.details, status: saved.status(now) }
+  Meaning { id, details: saved.details, status: saved.status(now), is_closed: saved.is_closed }
 }
 
 // The meanings come latest first. The counts are by id, and are kept out of `Meaning` so that a new

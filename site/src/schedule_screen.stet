@@ -68,7 +68,10 @@ view ScheduleScreen() at "/desk/meanings" in Desk {
       meaning = row.meaning
       match field {
         "month" => "{month_name(meaning.details.month)}"
-        "meaning.status" => <StatusBadge status={meaning.status}/>
+        "meaning.status" => {
+          <StatusBadge status={meaning.status}/>
+          if meaning.status is :upcoming and meaning.is_closed { " " <StatusBadge status={:closed}/> }
+        }
         "spellings" => if row.answers > 0 {
           <a href="/desk/meanings/{meaning.id}">{say(:group)}</a>
         }
@@ -103,7 +106,7 @@ view Actions(meaning: Meaning, on.revise) {
     if meaning.status is :open {
       <MenuItem on.click={await set_closed(true)}>{say(:close)}</MenuItem>
     }
-    if meaning.status is :closed {
+    if meaning.is_closed {
       <MenuItem on.click={await set_closed(false)}>{say(:reopen)}</MenuItem>
     }
     <MenuItem on.click={await remove()}>{say(:remove)}</MenuItem>
