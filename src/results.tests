@@ -143,6 +143,13 @@ test "a gap that fits either way round is listed once for each way" with test_ta
   })
 }
 
+test "a generation that hasn't answered isn't said to use a word" with test_tabs {
+  play(() => {
+    _ = answered_survey([("iet", 0, :under_30)])
+    expect open_tab("/").texts(css("#older .verdict")) == ["No answers have been counted yet."]
+  })
+}
+
 test "an open page follows the survey from nothing to its first answer" with test_tabs {
   play(() => {
     tab = open_tab("/")
