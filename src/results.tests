@@ -7,6 +7,7 @@ import ./account { joined, signed_in }
 import ./answers { Survey, new_survey }
 import ./main { play, skip_days }
 import ./meanings { Details, details_of, posed }
+import ./spellings { Filed }
 
 with scenarios
 
@@ -147,6 +148,36 @@ test "a generation that hasn't answered isn't said to use a word" with test_tabs
   play(() => {
     _ = answered_survey([("iet", 0, :under_30)])
     expect open_tab("/").texts(css("#older .verdict")) == ["No answers have been counted yet."]
+  })
+}
+
+test "each reason for having no boundary is true of the readers that it's about" with test_tabs {
+  play(() => {
+    older: List<Str> = each([], ["iet"], ["twpsyn"], ["iet", "iet", "clwyd", "clwyd"])
+    younger: List<Str> = each([], ["iet"], ["porth"])
+    survey = answered_survey(
+      older.map(word => (word, Size(0), AgeGroup.from_70))
+        + younger.map(word => (word, Size(1), AgeGroup.under_30))
+    )
+    joke: Seen<List<Filed>> = Seen.of([Filed { form: "twpsyn", word: "twpsyn" }])
+    survey.editor.send(Server.spellings.set_aside(survey.gate, joke))
+
+    for (address, card, given) in [
+      ("/", css("#everyone .verdict"), older + younger),
+      ("/", css("#older .verdict"), older),
+      ("/", css("#younger .verdict"), younger),
+      ("/meanings", css(".verdict"), older + younger),
+    ] {
+      counted = given.filter(word => word != "twpsyn")
+      for verdict in open_tab(address).texts(card) {
+        expect (verdict == "No answers have been counted yet.") == counted.is_empty()
+        if verdict.starts_with("Everyone") {
+          expect counted.all(word => verdict.starts_with("Everyone so far says {word},"))
+        }
+
+        if verdict.starts_with("Nobody") { expect counted == ["porth"] and older.size == 4 }
+      }
+    }
   })
 }
 
