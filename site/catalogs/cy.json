@@ -189,7 +189,7 @@
   "site/src/valley_chart.Say.other_words: other words": "geiriau eraill",
   "site/src/verdict.Say.gives_way: <b>{upper}</b> gives way to <b>{lower}</b> between {above} and {below}.": "Mae <b>{upper}</b> yn ildio i’r gair <b>{lower}</b> ar ôl {above}, cyn cyrraedd {below}.",
   "site/src/verdict.Say.neither_word: Nobody in this group has given either word yet.": "Does neb yn y grŵp hwn wedi rhoi’r naill air na’r llall eto.",
-  "site/src/verdict.Say.no_answers: Nobody has answered yet.": "Does neb wedi ateb eto.",
+  "site/src/verdict.Say.no_answers: No answers have been counted yet.": "Does dim atebion wedi’u cyfrif eto.",
   "site/src/verdict.Say.one_word: Everyone so far says <b>{word}</b>, so there’s no boundary to draw.": "Mae pawb hyd yma’n dweud <b>{word}</b>, felly does dim ffin i’w thynnu.",
   "site/src/verdict.Say.throughout: <b>{word}</b> holds throughout the valley, with no boundary.": "Mae <b>{word}</b> yn dal ei dir drwy’r dyffryn, heb ffin.",
   "site/src/verdict.Say.tie: {count} positions fit equally well:": "Mae {count} safle cystal â’i gilydd:",

@@ -6,7 +6,7 @@ import extra/data_table
 import widgets/tooltips
 import ../../src/results { Results }
 import ../../src/tally { Chart, Word }
-import ./valley_chart { Legend, Scale, ValleyChart }
+import ./valley_chart { Legend, Scale, ValleyChart, answers_in }
 import ./verdict { Verdict }
 
 table Say                     | text: Literal? {
@@ -66,6 +66,7 @@ view Finding(results: Results, chart: Chart, scale: Scale) {
     <Verdict
       villages={results.villages}
       words={results.tally.words.map(word => word.text)}
+      counted={chart.bars.sum(answers_in)}
       boundary={chart.boundary}
     />
     if chart.boundary is some(found) {

@@ -17,7 +17,7 @@ pub type Scale = counts | shares
 
 pub view ValleyChart(results: Results, chart: Chart, scale: Scale) {
   live lines = chart.boundary?.lines else []
-  live longest = chart.bars.map(total).max() else 0
+  live longest = chart.bars.map(answers_in).max() else 0
 
   <ol class="chart">
     for place, village in results.villages {
@@ -28,7 +28,7 @@ pub view ValleyChart(results: Results, chart: Chart, scale: Scale) {
         <StackedBar
           bar={bar}
           words={results.tally.words}
-          full={if scale is :counts { @longest } else { total(bar) }}
+          full={if scale is :counts { @longest } else { answers_in(bar) }}
         />
         lines_here = @lines.filter(line => line.villages_above == place + 1)
         if not lines_here.is_empty() and place + 1 < results.villages.size {
@@ -67,7 +67,7 @@ view StackedBar(bar: Bar, words: List<Word>, full: Int) {
     if bar.others > 0 {
       <Segment word={say(:other_words)} count={bar.others} full={full}/>
     }
-    if total(bar) == 0 { <small class="muted">{say(:no_answers)}</small> }
+    if answers_in(bar) == 0 { <small class="muted">{say(:no_answers)}</small> }
   </div>
 }
 
@@ -91,7 +91,7 @@ view LineLabel(words: List<Word>, upper: Side) {
   <span role="img" aria-label={say(:line(@above, @below))}>"↑ {@above} · {@below} ↓"</span>
 }
 
-fn total(bar: Bar) -> Int { bar.counts.sum() + bar.others }
+pub fn answers_in(bar: Bar) -> Int { bar.counts.sum() + bar.others }
 
 // Returns the word that a village falls under, unless equally good lines disagree about that.
 fn side_of(place: Int, lines: [Line]) -> Side? {

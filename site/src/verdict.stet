@@ -4,7 +4,7 @@ import ../../share/boundary { Boundary, Line }
 import ../../src/villages { Village }
 
 table Say                | text: Literal? {
-  no_answers             | `Nobody has answered yet.`
+  no_answers             | `No answers have been counted yet.`
   one_word(word: Text)   | `Everyone so far says <b>{word}</b>, so there’s no boundary to draw.`
   neither_word           | `Nobody in this group has given either word yet.`
   gives_way(upper: Text, lower: Text, above: Text, below: Text) | `<b>{upper}</b> gives way to <b>{lower}</b> between {above} and {below}.`
@@ -14,13 +14,13 @@ table Say                | text: Literal? {
 
 Say is translated
 
-// The words come commonest first.
-pub view Verdict(villages: List<Village>, words: List<Text>, boundary: Boundary?) {
+// The words are the whole valley's, commonest first. `counted` is just the answers that this is about.
+pub view Verdict(villages: List<Village>, words: List<Text>, counted: Int, boundary: Boundary?) {
   live positions = (boundary?.lines else []).map(line => describe(line, villages, words))
 
   <div class="verdict">
     match @positions {
-      [] => <p><Sentence message={why_no_boundary(words)}/></p>
+      [] => <p><Sentence message={why_no_boundary(words, counted)}/></p>
       [only] => <p><Sentence message={only}/></p>
       else => {
         <p>{say(:tie(@positions.size))}</p>
@@ -38,12 +38,9 @@ fn describe(line: Line, villages: [Village], words: [Text]) -> Say {
   :gives_way(upper, lower, villages[line.villages_above - 1].name, below.name)
 }
 
-fn why_no_boundary(words: [Text]) -> Say {
-  match words {
-    [] => :no_answers
-    [only] => :one_word(only)
-    else => :neither_word
-  }
+fn why_no_boundary(words: [Text], counted: Int) -> Say {
+  if counted == 0 { return :no_answers }
+  if words is [only] { :one_word(only) } else { :neither_word }
 }
 
 view Sentence(message: Say) {
