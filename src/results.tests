@@ -181,6 +181,13 @@ test "each reason for having no boundary is true of the readers that it's about"
   })
 }
 
+test "one reader's spelling can't turn the others backward" with test_tabs {
+  play(() => {
+    _ = answered_survey([("I\u{202e}et", 0, :from_70), ("iet", 0, :from_70)])
+    expect open_tab("/").texts(css("tbody tr")) == ["iet 2 100% Iet (1), iet (1)"]
+  })
+}
+
 test "an open page follows the survey from nothing to its first answer" with test_tabs {
   play(() => {
     tab = open_tab("/")
