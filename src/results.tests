@@ -188,6 +188,20 @@ test "one reader's spelling can't turn the others backward" with test_tabs {
   })
 }
 
+test "nothing that steers the direction of text reaches another person's screen" with test_tabs {
+  play(() => {
+    steering = "\u{61c}\u{200e}\u{200f}\u{202a}\u{202b}\u{202c}\u{202d}\u{202e}"
+      + "\u{2066}\u{2067}\u{2068}\u{2069}"
+    (iet, clwyd) = ("i{steering}et", "{steering}clwyd")
+    survey = answered_survey([(iet[..], 0, :from_70), (clwyd[..], 1, :under_30)])
+    for address in ["/", "/meanings", "/desk/meanings/{survey.gate}"] {
+      shown = survey.editor.open_tab(address).texts(css("main")).join("")
+      for character in steering.chars { expect not shown.contains("{character}") }
+      expect shown.contains("iet") and shown.contains("clwyd")
+    }
+  })
+}
+
 test "an open page follows the survey from nothing to its first answer" with test_tabs {
   play(() => {
     tab = open_tab("/")
