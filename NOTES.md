@@ -54,7 +54,8 @@ The boundary:
 - A spelling has a letter in it, and up to 40 characters on one line.
 - Spellings count as one without the editor if they differ only in capitals, spacing, invisible
   characters or the shape of an apostrophe. Accents matter, since tân isn't tan.
-- Words are shown in lower case, with the spellings that readers typed beside them.
+- Words are shown in lower case, with the spellings that readers typed beside them, less any
+  invisible characters.
 - A grouping belongs to one meaning, and covers later answers with those spellings too. So a
   spelling that's grouped or set aside stays on the editor's list after its last answer has gone.
 - When the spelling that a group is named after is regrouped or set aside, its group goes with it.

@@ -1,21 +1,21 @@
 // When two spellings are the same without an editor's help, and when they might be.
 import text_search
 import unicode
+import ../share/visible_text { visible }
 
 // Drops the differences that a keyboard or a phone makes: capitals, spacing, invisible characters
 // and curly apostrophes. Accents stay, since in Welsh they tell words apart.
 pub fn plain_form(spelling: Str) -> Text {
-  var visible = ""
-  for character in spelling.chars {
-    if unicode.is_default_ignorable(character) { continue }
+  var plain = ""
+  for character in visible(spelling).chars {
     match character {
-      '‘' | '’' | 'ʼ' => visible.push('\'')
-      'ŉ' => visible.add("'n")  // name_key would make this ʼn.
-      else => visible.push_char(character)
+      '‘' | '’' | 'ʼ' => plain.push('\'')
+      'ŉ' => plain.add("'n")  // name_key would make this ʼn.
+      else => plain.push_char(character)
     }
   }
 
-  unicode.name_key(unicode.words(visible).join(" "))
+  unicode.name_key(unicode.words(plain).join(" "))
 }
 
 expect plain_form(each("giât", " Giât ", "GIA\u{302}T", "gi\u{200b}ât")) == "giât"

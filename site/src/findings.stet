@@ -4,6 +4,7 @@ import locale
 import messages
 import extra/data_table
 import widgets/tooltips
+import ../../share/visible_text { visible }
 import ../../src/results { Results }
 import ../../src/tally { Chart, Word }
 import ./valley_chart { Legend, Scale, ValleyChart, answers_in }
@@ -102,7 +103,7 @@ view WordTable(words: List<Word>) {
     word: word.text,
     count: word.count,
     share: F64(word.count) / F64(@total),
-    spellings: word.spellings.map(spelled => "{spelled.text} ({spelled.count})").join(", "),
+    spellings: word.spellings.map(spelled => "{visible(spelled.text)} ({spelled.count})").join(", "),
   })
 
   live columns = [
