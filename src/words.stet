@@ -22,6 +22,8 @@ expect plain_form(each("giât", " Giât ", "GIA\u{302}T", "gi\u{200b}ât")) == "
 expect plain_form("Tŷ \u{a0}bach") == "tŷ bach"
 expect plain_form("Iâr fach yr ha’") == "iâr fach yr ha'"
 expect plain_form(each("mae'n", "mae‘n", "mae’n", "maeʼn", "maeŉ")) == "mae'n"
+expect plain_form(each("mae`n", "mae´n")) == "mae'n"
+expect plain_form("iet\u{7f}") == "iet"
 expect plain_form("tân") != plain_form("tan")
 
 test "a plain form is its own plain form" (spelling: Text) {
