@@ -26,6 +26,19 @@ expect plain_form(each("mae`n", "mae´n")) == "mae'n"
 expect plain_form("iet\u{7f}") == "iet"
 expect plain_form("tân") != plain_form("tan")
 
+test "no control or invisible character makes another word" {
+  for code in 0..0x110000 {
+    character = Char.of(code) else continue
+    if unicode.category(character) is :control or unicode.is_default_ignorable(character) {
+      expect plain_form("{character}iet{character}") == "iet"
+    }
+  }
+}
+
+test "nor does any mark that's typed for an apostrophe" {
+  for mark in "'‘’‛ʼʻʽʹˈ′\u{2035}`´＇ꞌ".chars { expect plain_form("mae{mark}n") == "mae'n" }
+}
+
 test "a plain form is its own plain form" (spelling: Text) {
   expect plain_form(plain_form(spelling)) == plain_form(spelling)
 }
