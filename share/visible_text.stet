@@ -5,8 +5,17 @@ import unicode
 pub fn visible(text: Str) -> Text {
   var seen = ""
   for character in text.chars {
-    if not unicode.is_default_ignorable(character) { seen.push_char(character) }
+    if not is_invisible(character) { seen.push_char(character) }
   }
 
   seen
+}
+
+// Tabs and line breaks are control characters too, but they show as spacing.
+fn is_invisible(character: Char) -> Bool {
+  match character {
+    '\t'..='\r' | '\u{85}' => false
+    '\u{0}'..='\u{1f}' | '\u{7f}'..='\u{9f}' => true
+    else => unicode.is_default_ignorable(character)
+  }
 }

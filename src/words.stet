@@ -3,19 +3,20 @@ import text_search
 import unicode
 import ../share/visible_text { visible }
 
+const apostrophes = "‘’‛ʼʻʽʹˈ′\u{2035}`´＇ꞌ"
+
 // Drops the differences that a keyboard or a phone makes: capitals, spacing, invisible characters
-// and curly apostrophes. Accents stay, since in Welsh they tell words apart.
+// and the shape of an apostrophe. Accents stay, since in Welsh they tell words apart.
+//
+// Groupings are saved by plain form, so a spelling whose form is changed here leaves its group.
 pub fn plain_form(spelling: Str) -> Text {
+  // The key comes first, since it can make an apostrophe, as when ŉ becomes ʼn.
   var plain = ""
-  for character in visible(spelling).chars {
-    match character {
-      '‘' | '’' | 'ʼ' => plain.push('\'')
-      'ŉ' => plain.add("'n")  // name_key would make this ʼn.
-      else => plain.push_char(character)
-    }
+  for character in unicode.name_key(unicode.words(visible(spelling)).join(" ")).chars {
+    plain.push_char(if apostrophes.chars.any(it => it == character) { '\'' } else { character })
   }
 
-  unicode.name_key(unicode.words(plain).join(" "))
+  plain
 }
 
 expect plain_form(each("giât", " Giât ", "GIA\u{302}T", "gi\u{200b}ât")) == "giât"
