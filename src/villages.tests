@@ -77,6 +77,19 @@ test "a move or a removal from a list that's out of date is refused" {
   })
 }
 
+test "a village can't be listed again under a name that looks the same" {
+  play(() => {
+    editor = signed_in("admin")
+    ids = add_villages(editor, ["Pont Tre’r-ddôl", "Cellan"])
+    twin: VillageName = each("Pont Tre'r-ddôl", "Pont  Tre’r-ddôl", "Pont Tre’r-\u{ad}ddôl")
+    refusal = "That village is already on the list."
+    expect editor.send(Server.villages.add(twin)) fails e and e.message == refusal
+    expect editor.send(Server.villages.rename(ids[1], Edit.of("Cellan", twin))) fails e
+      and e.message == refusal
+    expect editor.send(Server.villages.rename(ids[0], Edit.of("Pont Tre’r-ddôl", twin))) == twin
+  })
+}
+
 type Place = Int where 0 <= it <= 5
 type Step = adding | renaming(Place) | moving(Place, Place) | removing(Place)
 type Steps = List<Step> where it.size <= 24
