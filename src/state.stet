@@ -11,6 +11,7 @@ import ../share/spelling_limits { is_spelling }
 import ./grouping { Grouping }
 import ./months { month_in_wales }
 import ./roles { Role }
+import ./words { plain_form }
 
 // A form shows the message that follows each `where`.
 pub type UserName = Text
@@ -123,6 +124,14 @@ pub State is saved_state.Stored {
       and groupings.all_changes(before.groupings, (_, _, _) => false)
     kept_survey = tx.keeps_rule("only editors change the survey", is_editor or is_survey_unchanged)
     proved require kept_survey
+
+    // This isn't an invariant, so that a list which already has such a pair can be put right.
+    look_different = villages.all_new_values(
+      before.villages,
+      village => plain_form(village.name),
+      name => villages.all().values().count(village => plain_form(village.name) == name) <= 1,
+    )
+    tx.guard_rule("no village is given a name that looks like another's", look_different)
 
     only_own_answers = answers.all_changes(before.answers, ((_, reader_id), _, stored) => {
       reader_id == tx.user_id and (stored is none or stored?.owner == reader_id)

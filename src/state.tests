@@ -122,3 +122,9 @@ test "no two villages have the same name" {
   expect is_allowed("bo", :editor, db => db.villages.put("top", shouted))
   expect not is_allowed("bo", :editor, db => db.villages.put("new", shouted))
 }
+
+test "no village is given a name that looks like another's" {
+  twin = Village { name: "Tre\u{200b}garon", position: 2 }
+  expect is_allowed("bo", :editor, db => db.villages.put("top", twin))
+  expect not is_allowed("bo", :editor, db => db.villages.put("new", twin))
+}
