@@ -36,7 +36,7 @@ Answers:
 Meanings and villages:
 - Only editors change the villages, the meanings and the grouping.
 - A month has at most one meaning, and only editors can see it before that month.
-- No two villages have the same name.
+- No two villages have the same name. Names are compared as spellings are.
 - A group stays whole: the spelling that it's named after is always in it, and two spellings only
   part if an editor ticks one of them.
 

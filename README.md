@@ -45,7 +45,7 @@ NOTES.md has the rules and the open questions. In the code, start with share/bou
 - The words, bars and boundaries are the same whatever order the answers come in, so their order can't say whose is whose.
 
 ## What's checked as it runs
-- The rules for every change are also checked before each save. That only editors can set someone else's name is checked there, and isn't proved.
+- The rules for every change are also checked before each save. Two are checked there and aren't proved: only editors can set someone else's name, and no village's name differs from another's just by its spacing, its apostrophes or invisible characters.
 - The limits on a spelling, a name, a meaning and a hint are checked as each call arrives.
 
 ## What's only tested

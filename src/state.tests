@@ -128,3 +128,12 @@ test "no village is given a name that looks like another's" {
   expect is_allowed("bo", :editor, db => db.villages.put("top", twin))
   expect not is_allowed("bo", :editor, db => db.villages.put("new", twin))
 }
+
+test "villages that already look alike can still be moved and renamed" {
+  var before = sample_state(), tx = saved_state.fake_tx("bo", Moment.epoch(), Role.editor.rank())
+  before.villages.put("twin", Village { name: "Tre\u{200b}garon", position: 2 })
+  var after = copy before
+  after.villages.put("twin", Village { name: each("Tre\u{200b}garon", "Cellan"), position: 0 })
+  saved_state.run_rules(before, after, edit tx)
+  expect tx.broken_rule is none
+}

@@ -4,6 +4,7 @@ import unicode
 import server/backend { Staff, Tx }
 import ./access
 import ./state { State }
+import ./words { plain_form }
 
 pub type VillageName = state.VillageName
 pub data Village { key id: Text, name: VillageName }
@@ -69,6 +70,10 @@ export mutation remove(_: Staff, edit db: State, seen: Seen<Village>) {
 }
 
 fn check_name_is_free(db: State, id: Str, name: Str) {
-  (holder, _) = db.villages.find(it => it.name, unicode.name_key(name)) else return
-  if holder != id { fail calls.invalid("That village is already on the list.") }
+  // A name that the index holds would also be a twin, but the proof of its keys needs the lookup.
+  is_held =
+    db.villages.find(it => it.name, unicode.name_key(name)) is some((holder, _)) and holder != id
+  has_twin = access.villages(db)
+    .any(((other_id, other)) => other_id != id and plain_form(other.name) == plain_form(name))
+  if is_held or has_twin { fail calls.invalid("That village is already on the list.") }
 }
