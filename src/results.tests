@@ -1,7 +1,7 @@
 // These read the results back from the page. Every figure was worked out by hand.
 import calls { Edit, Seen }
 import test_tabs { css, open_tab }
-import server/scenarios { becomes_true }
+import server/scenarios { becomes_true, wait }
 import ../share/ages { AgeGroup }
 import ./account { joined, signed_in }
 import ./answers { Survey, new_survey }
@@ -79,6 +79,17 @@ test "the words after the fifth share a segment, which counts toward the bar" wi
       == ["iet", "clwyd", "gât", "giât", "llidiart", "other words"]
     expect tab.attribute(others, "aria-label") == "other words: 2"
     expect tab.attribute(others, "style") == "width: 25%;"
+  })
+}
+
+test "the keyboard can bring up a bar's counts, which a thin segment has no room for"
+    with test_tabs {
+  play(() => {
+    (_, tab) = (shifting_valley(), open_tab("/"))
+    tab.press_in(css(".segmented button", text: "Shares"), "tab")
+    tab.press("tab")
+    wait(1s)
+    expect tab.texts(css("[role=tooltip]")) == ["iet: 2, llidiart: 1, clwyd: 1"]
   })
 }
 
