@@ -93,6 +93,14 @@ test "the keyboard can bring up a bar's counts, which a thin segment has no room
   })
 }
 
+test "whatever has a tooltip can take the keyboard's focus" with test_tabs {
+  play(() => {
+    (_, tab) = (shifting_valley(), open_tab("/"))
+    expect tab.count(css("[data-tip]")) > 0
+    expect tab.count(css("[data-tip]:not(a, button, [tabindex='0'])")) == 0
+  })
+}
+
 test "the generations divide where the editor says" with test_tabs {
   play(() => {
     survey = shifting_valley()
