@@ -58,17 +58,31 @@ pub view Legend(results: Results) {
   </ul>
 }
 
-// `full` is how many answers would fill the width.
+// `full` is how many answers would fill the width. The tooltip is on the whole bar, so that the
+// keyboard has one stop for each village.
 view StackedBar(bar: Bar, words: List<Word>, full: Int) {
-  <div class="bar">
-    for rank, count in bar.counts if count > 0 key rank {
-      <Segment class="rank-{rank}" word={words[rank].text} count={count} full={full}/>
-    }
-    if bar.others > 0 {
-      <Segment word={say(:other_words)} count={bar.others} full={full}/>
-    }
-    if answers_in(bar) == 0 { <small class="muted">{say(:no_answers)}</small> }
-  </div>
+  if answers_in(bar) == 0 {
+    <div class="bar"><small class="muted">{say(:no_answers)}</small></div>
+  } else {
+    <div class="bar" role="group" tabindex="0" data-tip={counts_in(bar, words)}>
+      for rank, count in bar.counts if count > 0 key rank {
+        <Segment class="rank-{rank}" word={words[rank].text} count={count} full={full}/>
+      }
+      if bar.others > 0 {
+        <Segment word={say(:other_words)} count={bar.others} full={full}/>
+      }
+    </div>
+  }
+}
+
+fn counts_in(bar: Bar, words: [Word]) -> Text {
+  var parts = List<Text>()
+  for rank, count in bar.counts {
+    if count > 0 { parts.push("{words[rank].text}: {count}") }
+  }
+
+  if bar.others > 0 { parts.push("{say(:other_words)}: {bar.others}") }
+  parts.join(", ")
 }
 
 view Segment(word: Text, count: Int, full: Int, ...span) {
@@ -77,7 +91,6 @@ view Segment(word: Text, count: Int, full: Int, ...span) {
     style.width="{F64(count) * 100.0 / F64(full)}%"
     role="img"
     aria-label="{word}: {count}"
-    data-tip="{word}: {count}"
     ...
   >
     <span class="count" class.long={count > 9}>"{count}"</span>
