@@ -31,7 +31,9 @@ pub fn Grouping.is_whole(self) -> Bool {
 
 // The other spellings in the group that's named after `head`.
 pub fn Grouping.followers_of(self, head: Text) -> List<Text> {
-  claim every form: Text { result.has(form) == (form != head and @word_for(form) == head) }
+  claim every form: Text {
+    result.has(form) == (form != head and @word_for(form) == head)
+  }
 
   var followers = List<Text>()
   for form, filing in @filings {

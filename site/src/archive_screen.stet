@@ -56,7 +56,12 @@ view SummaryCard(summary: Summary, villages: List<Village>, is_answered: Bool) {
     <small class="muted">
       "{month_name(@meaning.details.month)} · {say(:answers(summary.counted))}"
     </small>
-    <Verdict villages={villages} words={summary.commonest} counted={summary.counted} boundary={summary.boundary}/>
+    <Verdict
+      villages={villages}
+      words={summary.commonest}
+      counted={summary.counted}
+      boundary={summary.boundary}
+    />
   </article>
 }
 

@@ -103,7 +103,9 @@ view WordTable(words: List<Word>) {
     word: word.text,
     count: word.count,
     share: F64(word.count) / F64(@total),
-    spellings: word.spellings.map(spelled => "{visible(spelled.text)} ({spelled.count})").join(", "),
+    spellings: word.spellings
+      .map(spelled => "{visible(spelled.text)} ({spelled.count})")
+      .join(", "),
   })
 
   live columns = [

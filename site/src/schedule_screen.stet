@@ -70,7 +70,9 @@ view ScheduleScreen() at "/desk/meanings" in Desk {
         "month" => "{month_name(meaning.details.month)}"
         "meaning.status" => {
           <StatusBadge status={meaning.status}/>
-          if meaning.status is :upcoming and meaning.is_closed { " " <StatusBadge status={:closed}/> }
+          if meaning.status is :upcoming and meaning.is_closed {
+            " " <StatusBadge status={:closed}/>
+          }
         }
         "spellings" => if row.answers > 0 {
           <a href="/desk/meanings/{meaning.id}">{say(:group)}</a>

@@ -14,7 +14,8 @@ table Say                | text: Literal? {
 
 Say is translated
 
-// The words are the whole valley's, commonest first. `counted` is just the answers that this is about.
+// The words are the whole valley's, commonest first. `counted` is just the answers that this is
+// about.
 pub view Verdict(villages: List<Village>, words: List<Text>, counted: Int, boundary: Boundary?) {
   live positions = (boundary?.lines else []).map(line => describe(line, villages, words))
 
