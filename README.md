@@ -16,16 +16,17 @@ NOTES.md has the rules and the open questions. In the code, start with share/bou
 - The older and younger bars add up to everyone's, segment by segment.
 - All three boundaries are between the valley's two commonest words. Words that tie go from A to Z.
 - Each boundary leaves the fewest of its own readers' answers on the wrong side, and says how many. It has every position that's equally good, once each and in order down the valley. It's only missing if there aren't two words, or its readers gave neither.
-- Each meaning in the archive has the same two words, total and boundary as its own results.
+- The archive has every meaning whose month has begun, each with the same two words, total and boundary as its own results. The front page has the archive's first.
 - These proofs take each spelling's plain form, the alphabet's order and the villages' saved positions as they come. Working those out is only tested, and so is drawing the results.
 
 **Answers** (src/answers.stet)
-- The answer that's saved is the one that the reader sent, with its exact spelling, village and age group. It's what they get when they ask for their answer to that meaning, and no other answer changes.
+- The answer that's saved is the one that the reader sent, with its exact spelling, village and age group. It's what they get when they ask for their answer to that meaning or to the front page's, and they get none if they haven't answered. No other answer changes.
 - A first answer is accepted exactly when the meaning is open and worded as the reader saw it, the village is listed and the spelling is valid. A second is refused. A change has the same conditions, and has to start from the saved answer. What makes a spelling valid is only tested.
 - A reader can always withdraw their answer as it stands.
 
 **Grouping** (src/spellings.stet and src/grouping.stet)
 - Grouping or setting aside moves just the ticked spellings, and the groups that are named after them. Counting separately makes just the ticked spellings count as themselves.
+- A group gets the name that the editor typed, unless that spelling stays in another group, which the ticked ones then join.
 - None of those parts two spellings that weren't ticked, or touches another meaning's grouping.
 - No spelling moves unless the editor ticked it, or saw it in a ticked one's group.
 - The editor's list has every spelling that's grouped or set aside, with what it counts as, even if nobody gives it any more. The rest of the list is only tested.
@@ -51,7 +52,7 @@ NOTES.md has the rules and the open questions. In the code, start with share/bou
 ## What's only tested
 `stet test --thorough --scripts` covers the rest.
 - An answer gets from the form to the disk once and just as it was typed, through races, lost replies and crashes.
-- The page's bars, sentences and tables match figures that were worked out by hand. The front page has the latest meaning, and the archive has them all.
+- The page's bars, sentences and tables match figures that were worked out by hand. The archive goes from the latest month back, so the front page has the latest meaning.
 - Which spellings count as one without an editor, and which are suggested.
 - The editor's list of spellings matches a model through long runs of grouping, separating and setting aside. The villages keep the order that a plain list would, as they're added, renamed, moved and removed.
 - A screen that's out of date can't remove a village or a meaning that has changed.

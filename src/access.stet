@@ -32,6 +32,12 @@ pub fn meaning_to_edit(db: State, _editor: Staff, id: Str) -> Meaning {
 }
 
 pub fn published_meanings(db: State, now: Moment) -> List<(Text, Meaning)> {
+  claim every id: Text {
+    if db.meanings.row(id) is some(meaning) and meaning.status(now) is not :upcoming {
+      result.any(((listed_id, _)) => listed_id == id)
+    }
+  }
+
   latest_first(db).filter(((_, meaning)) => meaning.status(now) is not :upcoming)
 }
 

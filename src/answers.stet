@@ -20,9 +20,11 @@ pub data Mine { answer: Answer?, background: Background? }
 // Without an id, this is for the latest meaning. It's none for a visitor.
 export query mine(user: User?, db: State, now: Now, meaning_id: Text?) -> Mine? by anyone {
   claim if user is some(reader)
-      and meaning_id is some(id)
-      and db.answers.row((id, reader.id))?.owner == reader.id {
-    succeeds and result?.answer == saved_answer(db, reader, id)
+      and (meaning_id else access.latest_meaning_id(db, now)) is some(id) {
+    stored = db.answers.row((id, reader.id))
+    succeeds
+      and result?.answer
+        == if stored?.owner == reader.id { saved_answer(db, reader, id) } else { none }
   }
 
   reader = try user

@@ -19,6 +19,8 @@ export query latest(db: State, now: Now) -> Results? by anyone {
     counts_what_is_saved(shown, db) and is_published(shown.meaning, db, now)
   }
 
+  claim if succeeds { result?.meaning.id == access.latest_meaning_id(db, now) }
+
   id = try access.latest_meaning_id(db, now)
   results_of(db, Meaning(id, access.published_meaning(db, id, now), now))
 }
@@ -47,6 +49,10 @@ export query archive(db: State, now: Now) -> Archive by anyone {
     is_published(summary.meaning, db, now)
       and sums_up(summary, results_of(db, summary.meaning).tally)
   }
+
+  claim succeeds
+    and result.summaries.map(summary => summary.meaning.id)
+      == access.published_meanings(db, now).map(((id, _)) => id)
 
   published = access.published_meanings(db, now)
   summaries = published.map(((id, saved)) => summary_of(db, Meaning(id, saved, now)))

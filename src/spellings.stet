@@ -45,6 +45,12 @@ export query sheet(editor: Staff, db: State, meaning_id: Text) -> Sheet {
 
 // The spellings come commonest first.
 fn listing(forms: [Text], groups: Grouping) -> List<Listed> {
+  claim every form: Text {
+    groups.word_for(form) == form or result.any(listed => listed.filed.form == form)
+  }
+
+  claim every listed in result { listed.filed.word == groups.word_for(listed.filed.form) }
+
   var spellings = List<Listed>(), commoner = List<(Bare, Text)>()
   for spelled in with_leftovers(tally.ranked_spellings(forms), groups) {
     (filed, bare) = (Filed.of(spelled.text, groups), Bare(spelled.text))
@@ -90,8 +96,10 @@ export mutation group(
 
   // The group is named as the editor asked, unless they named a spelling in another group.
   claim if succeeds {
-    head = counts_as(db, meaning_id, plain_form(word))
-    head == plain_form(word) or head == counts_as(old db, meaning_id, plain_form(word))
+    (named, ticked) = (plain_form(word), forms_in(seen))
+    was = counts_as(old db, meaning_id, named)
+    is_moving = ticked.has(named) or (was is some(head) and ticked.has(head))
+    counts_as(db, meaning_id, named) == if is_moving { some(named) } else { was }
   }
 
   claim if succeeds { is_as_seen(old db, meaning_id, seen) }
