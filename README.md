@@ -39,6 +39,7 @@ NOTES.md has the rules and the open questions. In the code, start with share/bou
 - No answer loses its village or its meaning, and a meaning that has answers keeps its month.
 - No month gets a second meaning, and no village gets another's name. The indexes that find them by month and by name are only tested.
 - The spelling that a group is named after is always in that group.
+- Only an editor or an admin can set someone else's name.
 
 **Secrets** (src/privacy.stet, and claims in the files above)
 - The results and the archive never include a meaning before its month, and asking for its results gets the same refusal as for one that doesn't exist.
@@ -46,7 +47,7 @@ NOTES.md has the rules and the open questions. In the code, start with share/bou
 - The words, bars and boundaries are the same whatever order the answers come in, so their order can't say whose is whose.
 
 ## What's checked as it runs
-- The rules for every change are also checked before each save. Two are checked there and aren't proved: only editors can set someone else's name, and no village's name differs from another's just by its spacing, its apostrophes or invisible characters.
+- The rules for every change are also checked before each save. One is checked there and isn't proved: no village is given a name that differs from another's just by its spacing, its apostrophes or invisible characters.
 - The limits on a spelling, a name, a meaning and a hint are checked as each call arrives.
 
 ## What's only tested

@@ -117,7 +117,9 @@ pub State is saved_state.Stored {
     is_editor = tx.role >= Role.editor.rank()
 
     only_own_name = names.all_changes(before.names, (user_id, _, _) => user_id == tx.user_id)
-    tx.guard_rule("only editors can set someone else's name", only_own_name or is_editor)
+    kept_names =
+      tx.keeps_rule("only editors can set someone else's name", only_own_name or is_editor)
+    proved require kept_names
 
     is_survey_unchanged = villages.all_changes(before.villages, (_, _, _) => false)
       and meanings.all_changes(before.meanings, (_, _, _) => false)
