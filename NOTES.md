@@ -1,6 +1,14 @@
 # Notes
 
 ## Open questions
+- **Can one person answer twice?** Yes, with two addresses, and ann+1@ counts as another. Disabling
+  an account doesn't take its answers out, so an editor can't undo a flood of a real word. The
+  alternatives are to join by invitation only (share/joining.stet), or not to count disabled
+  readers, which would let an editor find out anyone's answer by disabling them.
+- **Should answers show at once?** They do, so an editor who sees someone join, and then sees one
+  bar grow, can guess their word. The alternative is to publish answers in batches.
+- **Should a disabled reader be able to withdraw?** They can't sign in, so they can't, and nobody
+  can do it for them. An editor has to enable them first.
 - **Can the best boundary be no boundary?** If the young all say one word, any line through the
   valley would mislead. So "one word throughout" competes with the gaps between villages, and is
   reported when it does best. Any gaps that tie with it are shown too.
@@ -10,6 +18,7 @@
 - **Who is older?** Readers choose under 30, 30 to 49, 50 to 69, or 70 and over. Older means 50 and
   over, unless the editor chooses 30 or 70 for a meaning.
 - **What if words tie for second place?** The first from A to Z is taken, and the page says so.
+  That's letter by letter, so llidiart comes before lôn. In the Welsh alphabet it would come after.
 - **Does a meaning close when its month ends?** No. A small paper needs every answer, so it stays
   open until an editor closes it.
 - **What about readers who grew up elsewhere?** They have no village to choose, and are asked not to
@@ -30,7 +39,8 @@ Answers:
 - Each reader has at most one answer to a meaning.
 - Only I can give, change or withdraw my answer. So grouping never alters the spelling that I typed.
 - Nobody else, not even an editor, is told which answer is mine.
-- Nobody answers a meaning before its month or while it's closed. I can always withdraw.
+- Nobody answers a meaning before its month or while it's closed. I can withdraw whenever I can
+  sign in.
 - My answer never loses its village or its meaning: neither can be removed while an answer has it.
 
 Meanings and villages:

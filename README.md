@@ -22,7 +22,7 @@ NOTES.md has the rules and the open questions. In the code, start with share/bou
 **Answers** (src/answers.stet)
 - The answer that's saved is the one that the reader sent, with its exact spelling, village and age group. It's what they get when they ask for their answer to that meaning or to the front page's, and they get none if they haven't answered. No other answer changes.
 - A first answer is accepted exactly when the meaning is open and worded as the reader saw it, the village is listed and the spelling is valid. A second is refused. A change has the same conditions, and has to start from the saved answer. What makes a spelling valid is only tested.
-- A reader can always withdraw their answer as it stands.
+- A reader who is signed in can always withdraw their answer as it stands.
 
 **Grouping** (src/spellings.stet and src/grouping.stet)
 - Grouping or setting aside moves just the ticked spellings, and the groups that are named after them. Counting separately makes just the ticked spellings count as themselves.
@@ -54,11 +54,13 @@ NOTES.md has the rules and the open questions. In the code, start with share/bou
 `stet test --thorough --scripts` covers the rest.
 - An answer gets from the form to the disk once and just as it was typed, through races, lost replies and crashes.
 - The page's bars, sentences and tables match figures that were worked out by hand. The archive goes from the latest month back, so the front page has the latest meaning.
-- Which spellings count as one without an editor, and which are suggested.
+- Which spellings count as one without an editor, and which are suggested. 3,000 different spellings are listed and counted within a request's CPU limit.
+- The keyboard can reach each bar's counts, and no direction control in a spelling reaches anyone else's screen. A change of language keeps the rest of the address.
+- The desk says whether a meaning will take answers when its month comes.
 - The editor's list of spellings matches a model through long runs of grouping, separating and setting aside. The villages keep the order that a plain list would, as they're added, renamed, moved and removed.
 - A screen that's out of date can't remove a village or a meaning that has changed.
 - Joining, signing in, roles and invitations. Withdrawing an invitation ends its link and frees its address, and is refused once it's been accepted.
-- No route tells anyone whose an answer is, or shows a reader next month's meaning. The compiler also checks which three functions can look inside an answer. Answers aren't anonymous to whoever runs the server, and a small village's counts can give one away.
+- No route tells anyone whose an answer is, or shows a reader next month's meaning. The compiler also checks which three functions can look inside an answer. Answers aren't anonymous to whoever runs the server, and a small village's counts, or the moment that a bar grows, can give one away.
 - A search of generated requests finds none that breaks a rule or panics. It saves through every route that edits the survey, an answer or an invitation, but never sets a password by a mailed link.
 
 ## Stet's parts
