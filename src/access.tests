@@ -12,6 +12,7 @@ import ./meanings { details_of, posed, seen_now }
 import ./people { invited, pending_invitation }
 import ./spellings { Filed }
 import ./villages { add_villages }
+import ./roles
 
 // This fails if a user can see or change what's another's, or use what's only for editors. It finds
 // each export by itself. If the app is meant to share something, list that here.
@@ -159,6 +160,7 @@ fn set_up_users(name: Str) -> Customer {
   (guest_id, _) = pending_invitation("guest-{name}")
   admin.send(Server.people.set_role(guest_id, :editor))
   admin.send(Server.people.withdraw(guest_id))
+  for role in [roles.Role.reader, :editor] { admin.send(Server.people.set_role(leaver_id, role)) }
   answer_new_meanings(admin, user, name)
   Customer {
     people: [user],
