@@ -1,47 +1,43 @@
 # Notes
 
 ## Open questions
-- **Can one person answer twice?** Yes, with two addresses, and ann+1@ counts as another. Disabling
-  an account doesn't take its answers out, so an editor can't undo a flood of a real word. The
-  alternatives are to join by invitation only (share/joining.stet), or not to count disabled
-  readers, which would let an editor find out anyone's answer by disabling them.
-- **Should answers show at once?** They do, so an editor who sees someone join, and then sees one
-  bar grow, can guess their word. The alternative is to publish answers in batches.
-- **Should a disabled reader be able to withdraw?** They can't sign in, so they can't, and nobody
-  can do it for them. An editor has to enable them first.
-- **Can the best boundary be no boundary?** If the young all say one word, any line through the
-  valley would mislead. So "one word throughout" competes with the gaps between villages, and is
-  reported when it does best. Any gaps that tie with it are shown too.
-- **Is a gap one position or two, if either word could go above it?** Two. Each reads differently,
-  so both are listed, and both count in "4 positions fit equally well". That only happens when the
-  two words are level in every village.
-- **Who is older?** Readers choose under 30, 30 to 49, 50 to 69, or 70 and over. Older means 50 and
-  over, unless the editor chooses 30 or 70 for a meaning.
-- **What if words tie for second place?** The first from A to Z is taken, and the page says so.
-  That's letter by letter, so llidiart comes before lôn. In the Welsh alphabet it would come after.
-- **Does a meaning close when its month ends?** No. A small paper needs every answer, so it stays
-  open until an editor closes it.
-- **What about readers who grew up elsewhere?** They have no village to choose, and are asked not to
-  answer.
-- **Should small counts be hidden?** They aren't, since the boundary has to match the bars. Someone
-  who knows that only one young reader comes from a village can work out their word, and the form
-  warns of that.
+- **Can a paper reader who has moved online be removed?** Yes, as can any other who has no slips.
+  Their name is then free, so nothing stops an editor from listing them again and entering a slip.
+  The alternative is to keep them on the list for good.
 
 ## Rules that always hold
 Who may do what:
 - A **visitor** may see the villages, and the results of each meaning whose month has begun.
 - A **reader** may also give, change and withdraw their own answers. Anyone may join as one.
-- An **editor** may also list the villages, pose and close meanings, group spellings, and invite or
-  disable readers.
+- An **editor** may also list the villages, pose and close meanings, group spellings, invite or
+  disable readers, and keep the paper readers and their slips.
 - An **admin** may also give out roles.
 
 Answers:
-- Each reader has at most one answer to a meaning.
-- Only I can give, change or withdraw my answer. So grouping never alters the spelling that I typed.
-- Nobody else, not even an editor, is told which answer is mine.
-- Nobody answers a meaning before its month or while it's closed. I can withdraw whenever I can
-  sign in.
+- Each reader, on paper or online, has at most one answer to a meaning.
+- Only I can give, change or withdraw my online answer, even if it began as a slip. So grouping
+  never alters the spelling that I typed.
+- Nobody else, not even an editor, is told which online answer is mine.
+- Nobody answers a meaning before its month or while it's closed, though my slip for a closed one
+  still moves online with me. I can withdraw whenever I can sign in.
 - My answer never loses its village or its meaning: neither can be removed while an answer has it.
+
+Slips:
+- A slip counts just as an online answer does, and the public results are the same either way.
+- A slip has the same limits and refusals as an online answer, and grouping never alters it.
+- Only editors see a paper reader's name, or which slip is whose.
+- Only editors enter, correct or withdraw a slip, and never one that has changed since they saw it.
+  They can correct it while its meaning is open, and withdraw it at any time.
+- No two paper readers have the same name. Names are compared as spellings are.
+- A slip never loses its paper reader.
+
+Moving online:
+- A code can't be guessed, and works once. A new code ends the earlier one, and so does removing the
+  paper reader. A wrong, used or ended code gets the same refusal, and changes nothing.
+- All at once, each slip becomes the account's own answer, unaltered. Where the account has already
+  answered, its answer stays and the slip is dropped. No other answer is lost or altered.
+- A paper reader who is online stays online, has no slips, and gets no new slip or code.
+- Editors aren't told which account it was, or how many slips moved or were dropped.
 
 Meanings and villages:
 - Only editors change the villages, the meanings and the grouping.
@@ -58,9 +54,14 @@ The boundary:
 ## Other rules
 - A month begins at midnight in Wales. A meaning that's posed for a past month opens at once.
 - A closed meaning stays closed if it's moved to another month, until an editor reopens it.
-- Once a meaning has answers, its month is fixed. Its wording can still be corrected.
-- A new or changed answer is refused if the meaning was reworded after the reader saw it. A new hint
-  doesn't count as rewording.
+- A meaning doesn't close when its month ends, but stays open until an editor closes it.
+- Once a meaning has answers or slips, its month is fixed. Its wording can still be corrected.
+- A new or changed answer or slip is refused if the meaning was reworded after the reader or the
+  editor saw it. A new hint doesn't count as rewording.
+- Each account is one reader, and so is each paper reader. ann+1@ counts as another address.
+- Readers who grew up elsewhere have no village to choose, and are asked not to answer.
+- Readers choose under 30, 30 to 49, 50 to 69, or 70 and over. Older means 50 and over, unless the
+  editor chooses 30 or 70 for a meaning.
 - A spelling has a letter in it, and up to 40 characters on one line.
 - Spellings count as one without the editor if they differ only in capitals, spacing, invisible
   characters or the shape of an apostrophe. Accents matter, since tân isn't tan.
@@ -73,8 +74,25 @@ The boundary:
 - The editor is offered a grouping for spellings that differ by accents and at most one letter.
   Nothing is grouped until they accept.
 - An answer shows in the results at once, with no approval. It stays if its reader is disabled.
+- A disabled reader can't withdraw until an editor enables them, and nobody can do it for them.
+- Small counts aren't hidden, and the form warns that a neighbour might guess a word from them.
 - An editor can set a spelling aside, such as a joke. Its answers are kept, and count toward
   nothing. The results say only how many there are.
 - Answers that use neither of the two commonest words are drawn, but don't move the boundary.
+- If words tie for first or second place, they're taken from A to Z, and the page says so. That's
+  letter by letter, so llidiart comes before lôn.
+- "One word throughout" competes with the gaps between villages, and is reported when it does best.
+  Any gaps that tie with it are shown too.
+- A gap where either word could go above is two positions, which are both listed and both counted.
 - A village with no answers keeps its place, so the gaps on either side of it tie.
 - Renaming or moving a village changes the results of past meanings too.
+- A paper reader's name has something visible in it, and up to 100 characters on one line.
+- A new slip's village and age group start as on that reader's slip for the latest month, whichever
+  was entered last. They start blank for a reader who has no slips.
+- A paper reader who is added from the slip form is listed at once, even if no slip follows.
+- A correction changes a slip's word, village or age group. One that's under the wrong name has to
+  be withdrawn and entered again.
+- A slip has changed if its word, village or age group isn't what the editor saw.
+- A code is 20 letters and digits, which the editor is shown once. It has no time limit, and its
+  capitals and spacing don't matter.
+- A code works for any account that enters it, even an editor's, and one account may use several.
