@@ -4,7 +4,7 @@ import calls
 import server/backend { Staff, User }
 import server/private_rows { Private }
 import ./grouping { Grouping }
-import ./state { Answer, Meaning, State, Village, answer_in }
+import ./state { Answer, Meaning, PaperReader, State, Village, answer_in }
 
 // ## Villages
 
@@ -108,4 +108,15 @@ fn answer_rows(db: State, meaning_id: Text) -> List<((Text, Text), Private<Answe
   claim identical(result.map(row => row.1), db.answers.all().under(meaning_id).values())
 
   db.answers.all().under(meaning_id).to_list()
+}
+
+// ## Paper readers
+
+// Only an editor may see their names.
+pub fn paper_readers(db: State, _editor: Staff) -> List<(Text, PaperReader)> {
+  db.paper_readers.all_by(it => it.name).to_list()
+}
+
+pub fn paper_reader(db: State, _editor: Staff, id: Str) -> PaperReader {
+  db.paper_readers.get(id) else fail calls.not_found("That paper reader has been removed.")
 }

@@ -9,6 +9,7 @@ import ./account { joined, signed_in }
 import ./answers { new_survey }
 import ./main { play }
 import ./meanings { details_of, posed, seen_now }
+import ./paper_readers { removing }
 import ./people { invited, pending_invitation }
 import ./spellings { Filed }
 import ./villages { add_villages }
@@ -114,7 +115,7 @@ test "a reader is refused each of the editor's screens and calls" with scenarios
     (gate, village_id) = (survey.gate, survey.village_ids[0])
     tab = ann.open_tab("/")
     expect not tab.is_visible("Editor’s desk")
-    for screen in ["meanings", "meanings/{gate}", "villages", "people"] {
+    for screen in ["meanings", "meanings/{gate}", "villages", "paper-readers", "people"] {
       tab.visit("/desk/{screen}")
       expect tab.is_visible("That page is for the paper’s editors.")
     }
@@ -167,6 +168,7 @@ fn set_up_users(name: Str) -> Customer {
     staff: [copy admin, copy clerk],  // They may see every user's data.
     staff_only: [
       "/_calls/people/*", "/_calls/meanings/*", "/_calls/spellings/*", "/_calls/villages/*",
+      "/_calls/paper_readers/*",
     ],
     refused: [(signed_out, "/_calls/account/my_name"), (clerk, only_for_admins)],
     leavers: [(leaver, admin.new_call(Server.people.set_disabled(leaver_id, true)))],
@@ -198,6 +200,7 @@ fn answer_new_meanings(editor: TestClient, reader: TestClient, name: Str) {
   }
 
   regroup(editor, kept)
+  use_paper(editor, number)
   fox = posed(editor, "a fx", "2028-01")
   _ = editor.send(
     Server.meanings.revise(
@@ -207,6 +210,12 @@ fn answer_new_meanings(editor: TestClient, reader: TestClient, name: Str) {
   )
   editor.send(Server.meanings.set_closed(seen_now(editor, fox), true))
   editor.send(Server.meanings.remove(seen_now(editor, fox)))
+}
+
+fn use_paper(editor: TestClient, number: Int) {
+  spare = editor.send(Server.paper_readers.add("Bti {number}"))
+  _ = editor.send(Server.paper_readers.rename(spare, Edit.of("Bti {number}", "Beti {number}")))
+  editor.send(removing(editor, spare))
 }
 
 fn regroup(editor: TestClient, meaning_id: Text) {

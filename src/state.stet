@@ -7,6 +7,7 @@ import server/private_rows { Private }
 import server/saved_state
 import server/store
 import ../share/ages { AgeGroup, Divide }
+import ../share/name_limits { is_paper_name }
 import ../share/spelling_limits { is_spelling }
 import ./grouping { Grouping }
 import ./months { month_in_wales }
@@ -79,6 +80,17 @@ pub AnswerIndexes is store.Indexes<(Text, Text), Private<Answer>> {
   }
 }
 
+pub type PaperName = Text where is_paper_name(it), "Enter a name of up to 100 characters."
+
+pub data PaperReader { name: PaperName }
+
+// A rule keeps the names apart. A unique index would stop the server if plain forms were changed.
+pub data PaperReaderIndexes { name: store.Index<Text> }
+
+pub PaperReaderIndexes is store.Indexes<Text, PaperReader> {
+  fn add_keys(edit self, _id: Text, reader: PaperReader) { @name.add(plain_form(reader.name)) }
+}
+
 pub type State {
   pub names: store.Table<Text, UserName> = store.Table(),  // by user id
   pub villages: store.Table<Text, Village, store.InMemory, VillageIndexes> = store.Table(),
@@ -87,6 +99,9 @@ pub type State {
 
   // The key is the meaning's id and the reader's, so there's no room for a second answer.
   pub answers: store.Table<(Text, Text), Private<Answer>, store.InMemory, AnswerIndexes> =
+    store.Table(),
+
+  pub paper_readers: store.Table<Text, PaperReader, store.InMemory, PaperReaderIndexes> =
     store.Table(),
 }
 
@@ -113,7 +128,7 @@ pub State is saved_state.Stored {
   // This runs after every change. If a rule is broken, nothing is saved. Each `proved require` also
   // has `stet prove` show that no mutation can break its rule.
   fn rules(before: State, after: State, edit tx: saved_state.Tx) {
-    State { names, villages, meanings, groupings, answers } = after
+    State { names, villages, meanings, groupings, answers, paper_readers } = after
     is_editor = tx.role >= Role.editor.rank()
 
     only_own_name = names.all_changes(before.names, (user_id, _, _) => user_id == tx.user_id)
@@ -165,6 +180,19 @@ pub State is saved_state.Stored {
 
     kept_months = tx.keeps_rule("a meaning that has answers keeps its month", are_months_fixed)
     proved require kept_months
+
+    are_readers_unchanged = paper_readers.all_changes(before.paper_readers, (_, _, _) => false)
+    kept_paper_readers =
+      tx.keeps_rule("only editors change the paper readers", is_editor or are_readers_unchanged)
+    proved require kept_paper_readers
+
+    have_own_names = paper_readers.all_new_values(
+      before.paper_readers,
+      reader => plain_form(reader.name),
+      name => paper_readers.count_by(it => it.name, name) <= 1,
+    )
+    kept_paper_names = tx.keeps_rule("no paper reader is given another's name", have_own_names)
+    proved require kept_paper_names
   }
 
   // Each reference takes two tests, since saving an answer could break it, and so could a removal.

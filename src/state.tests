@@ -10,6 +10,7 @@ fn sample_state() -> State {
   sample.meanings.insert("upcoming", meaning_for(1970))
   put_answer(edit sample, "gate", "ann", "iet")
   put_answer(edit sample, "closed", "ann", "iet")
+  sample.paper_readers.insert("mair", PaperReader { name: "Mair" })
   sample
 }
 
@@ -136,4 +137,17 @@ test "villages that already look alike can still be moved and renamed" {
   after.villages.put("twin", Village { name: each("Tre\u{200b}garon", "Cellan"), position: 0 })
   saved_state.run_rules(before, after, edit tx)
   expect tx.broken_rule is none
+}
+
+test "only editors change the paper readers" {
+  role = each(Role.reader, Role.editor)
+  dai = PaperReader { name: "Dai" }
+  expect is_allowed("bo", role, db => db.paper_readers.put(each("mair", "new"), dai))
+    == (role is :editor)
+}
+
+test "no paper reader is given another's name" {
+  twin = PaperReader { name: " MA\u{200b}IR" }
+  expect is_allowed("bo", :editor, db => db.paper_readers.put("mair", twin))
+  expect not is_allowed("bo", :editor, db => db.paper_readers.put("new", twin))
 }

@@ -97,6 +97,7 @@
   "site/src/layout.Say.change_password: Change your password": "Newid eich cyfrinair",
   "site/src/layout.Say.desk: Editor’s desk": "Desg y golygydd",
   "site/src/layout.Say.meanings: Meanings": "Ystyron",
+  "site/src/layout.Say.paper_readers: Paper readers": "Darllenwyr papur",
   "site/src/layout.Say.people: People": "Pobl",
   "site/src/layout.Say.sign_in: Sign in": "Mewngofnodi",
   "site/src/layout.Say.sign_in_again: Sign in again": "Mewngofnodi eto",
@@ -117,6 +118,20 @@
   "site/src/meaning_screen.Say.nothing_yet: Each month we ask for the word you grew up with, and find where along the valley it gives way to another. The first meaning is on its way.": "Bob mis rydym yn holi am y gair y cawsoch eich magu gydag ef, ac yn canfod ble ar hyd y dyffryn mae’n ildio i air arall. Mae’r ystyr cyntaf ar ei ffordd.",
   "site/src/meaning_screen.Say.question: What’s your word for <b>{prompt}</b>?": "Beth yw eich gair chi am <b>{prompt}</b>?",
   "site/src/meaning_screen.Say.welcome: Where does your word stop, and your neighbour’s begin?": "Ble mae eich gair chi’n gorffen, a gair eich cymydog yn dechrau?",
+  "site/src/paper_readers_screen.Say.actions: Actions": "Camau",
+  "site/src/paper_readers_screen.Say.actions_for: Actions for {name}": "Camau ar gyfer {name}",
+  "site/src/paper_readers_screen.Say.add: Add": "Ychwanegu",
+  "site/src/paper_readers_screen.Say.ask_to_remove: Take {name} off the list?": "Tynnu {name} oddi ar y rhestr?",
+  "site/src/paper_readers_screen.Say.cancel: Cancel": "Canslo",
+  "site/src/paper_readers_screen.Say.empty: There are no paper readers yet.": "Does dim darllenwyr papur eto.",
+  "site/src/paper_readers_screen.Say.introduction: Readers who answer by post or phone. Only editors see their names.": "Darllenwyr sy’n ateb drwy’r post neu dros y ffôn. Dim ond golygyddion sy’n gweld eu henwau.",
+  "site/src/paper_readers_screen.Say.name: Name": "Enw",
+  "site/src/paper_readers_screen.Say.new_reader: New paper reader": "Darllenydd papur newydd",
+  "site/src/paper_readers_screen.Say.remove: Remove": "Dileu",
+  "site/src/paper_readers_screen.Say.rename: Rename": "Ailenwi",
+  "site/src/paper_readers_screen.Say.rename_title: Rename {name}": "Ailenwi {name}",
+  "site/src/paper_readers_screen.Say.save: Save": "Cadw",
+  "site/src/paper_readers_screen.Say.title: Paper readers": "Darllenwyr papur",
   "site/src/people_screen.Say.actions: Actions": "Camau",
   "site/src/people_screen.Say.actions_for: Actions for {email}": "Camau ar gyfer {email}",
   "site/src/people_screen.Say.admin_warning: An admin can demote or disable any other admin, including you.": "Gall gweinyddwr ddiraddio neu analluogi unrhyw weinyddwr arall, gan eich cynnwys chi.",
@@ -255,6 +270,7 @@
   "text: That month already has a meaning. Choose another month.": "Mae ystyr gan y mis hwnnw eisoes. Dewiswch fis arall.",
   "text: That name or email address already has an account.": "Mae cyfrif gan yr enw neu’r cyfeiriad e-bost hwnnw eisoes.",
   "text: That name or email address already has an account. If it's yours, sign in.": "Mae cyfrif gan yr enw neu’r cyfeiriad e-bost hwnnw eisoes. Os chi biau ef, mewngofnodwch.",
+  "text: That paper reader has been removed.": "Mae’r darllenydd papur hwnnw wedi’i ddileu.",
   "text: That password is too common.": "Mae’r cyfrinair hwnnw’n rhy gyffredin.",
   "text: That village has been taken off the list.": "Mae’r pentref hwnnw wedi’i dynnu oddi ar y rhestr.",
   "text: That village is already on the list.": "Mae’r pentref hwnnw ar y rhestr eisoes.",
@@ -283,6 +299,7 @@
   "text: There have been too many attempts. Try again later.": "Bu gormod o ymdrechion. Rhowch gynnig arall arni yn nes ymlaen.",
   "text: There have been too many tries. Please wait a while, and try again.": "Bu gormod o ymdrechion. Arhoswch ychydig, a rhowch gynnig arall arni.",
   "text: There's nothing at this address.": "Does dim byd yn y cyfeiriad hwn.",
+  "text: There’s already a paper reader with that name.": "Mae darllenydd papur â’r enw hwnnw eisoes.",
   "text: There’s no such meaning. It may have been removed.": "Does dim ystyr o’r fath. Efallai ei fod wedi’i ddileu.",
   "text: This browser is too old for this page, so parts of it may not work.": "Mae’r porwr hwn yn rhy hen i’r dudalen, felly efallai na fydd popeth yn gweithio.",
   "text: This changed to “{text}” while you were editing.": "Newidiodd hyn i “{text}” tra oeddech yn golygu.",

@@ -6,6 +6,7 @@ import ./account_screen
 import ./archive_screen
 import ./layout { Layout }
 import ./meaning_screen
+import ./paper_readers_screen
 import ./people_screen
 import ./reset_screens
 import ./schedule_screen

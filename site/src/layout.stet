@@ -15,6 +15,7 @@ table Say         | text: Literal? {
   desk            | `Editor’s desk`
   meanings        | `Meanings`
   villages        | `Villages`
+  paper_readers   | `Paper readers`
   people          | `People`
   account         | `Your account`
   change_password | `Change your password`
@@ -102,6 +103,9 @@ pub view Desk(children: view()) in Shell {
   <nav class="desk-nav" aria-label={say(:desk)}>
     <a href="/desk/meanings" aria-current={current_if(1, "meanings")}>{say(:meanings)}</a>
     <a href="/desk/villages" aria-current={current_if(1, "villages")}>{say(:villages)}</a>
+    <a href="/desk/paper-readers" aria-current={current_if(1, "paper-readers")}>
+      {say(:paper_readers)}
+    </a>
     <a href="/desk/people" aria-current={current_if(1, "people")}>{say(:people)}</a>
   </nav>
   children()
