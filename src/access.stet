@@ -86,16 +86,21 @@ pub fn latest_own_answer(db: State, user: User) -> Answer? {
 
 fn first_given(answers: [Answer?]) -> Answer? { copy try answers.first_where(it => it is not none) }
 
-// Every answer to a meaning, without its reader. These are for counting, and no export sends one.
+// Every answer to a meaning, online or on a slip, without its reader. These are for counting, and no
+// export sends one.
 pub fn unnamed_answers(db: State, meaning_id: Text) -> List<Answer> {
-  claim result == answer_rows(db, meaning_id).map(((_, stored)) => answer_in(stored))
+  claim result
+    == answer_rows(db, meaning_id).map(((_, stored)) => answer_in(stored))
+      + slip_rows(db, meaning_id).map(((_, saved)) => saved)
 
-  db.answers.all().under(meaning_id).values().map(stored => {
+  online = db.answers.all().under(meaning_id).values().map(stored => {
     copy (stored.read(private_rows.read_as(stored.owner)) else never)
   })
+
+  online + db.slips.all().under(meaning_id).values()
 }
 
-// Only the claim above uses this, since it needs the keys to say that no answer is missed.
+// Only the claim above uses these two, since it needs the keys to say that no answer is missed.
 fn answer_rows(db: State, meaning_id: Text) -> List<((Text, Text), Private<Answer>)> {
   // These are every reader's row for this meaning, once each, and no row for any other.
   claim every reader_id: Text {
@@ -110,13 +115,30 @@ fn answer_rows(db: State, meaning_id: Text) -> List<((Text, Text), Private<Answe
   db.answers.all().under(meaning_id).to_list()
 }
 
+fn slip_rows(db: State, meaning_id: Text) -> List<((Text, Text), Answer)> {
+  claim every reader_id: Text {
+    db.slips.row((meaning_id, reader_id)) is none
+      or result.map(row => row.0).has((meaning_id, reader_id))
+  }
+
+  claim result.all_distinct(row => row.0)
+  claim every (key, saved) in result { key.0 == meaning_id and db.slips.row(key) == saved }
+  claim identical(result.map(row => row.1), db.slips.all().under(meaning_id).values())
+
+  db.slips.all().under(meaning_id).to_list()
+}
+
 // ## Paper readers
 
-// Only an editor may see their names.
+// Only an editor may see their names, or which slip is whose.
 pub fn paper_readers(db: State, _editor: Staff) -> List<(Text, PaperReader)> {
   db.paper_readers.all_by(it => it.name).to_list()
 }
 
 pub fn paper_reader(db: State, _editor: Staff, id: Str) -> PaperReader {
   db.paper_readers.get(id) else fail calls.not_found("That paper reader has been removed.")
+}
+
+pub fn slip(db: State, _editor: Staff, meaning_id: Text, reader_id: Text) -> Answer? {
+  db.slips.get((meaning_id, reader_id))
 }

@@ -14,6 +14,7 @@ import ./people { invited, pending_invitation }
 import ./spellings { Filed }
 import ./villages { add_villages }
 import ./roles
+import ./slips
 
 // This fails if a user can see or change what's another's, or use what's only for editors. It finds
 // each export by itself. If the app is meant to share something, list that here.
@@ -168,7 +169,7 @@ fn set_up_users(name: Str) -> Customer {
     staff: [copy admin, copy clerk],  // They may see every user's data.
     staff_only: [
       "/_calls/people/*", "/_calls/meanings/*", "/_calls/spellings/*", "/_calls/villages/*",
-      "/_calls/paper_readers/*",
+      "/_calls/paper_readers/*", "/_calls/slips/*",
     ],
     refused: [(signed_out, "/_calls/account/my_name"), (clerk, only_for_admins)],
     leavers: [(leaver, admin.new_call(Server.people.set_disabled(leaver_id, true)))],
@@ -200,7 +201,7 @@ fn answer_new_meanings(editor: TestClient, reader: TestClient, name: Str) {
   }
 
   regroup(editor, kept)
-  use_paper(editor, number)
+  use_paper(editor, number, kept, answers.Answer { ..answer, spelling: "iet" })
   fox = posed(editor, "a fx", "2028-01")
   _ = editor.send(
     Server.meanings.revise(
@@ -212,10 +213,13 @@ fn answer_new_meanings(editor: TestClient, reader: TestClient, name: Str) {
   editor.send(Server.meanings.remove(seen_now(editor, fox)))
 }
 
-fn use_paper(editor: TestClient, number: Int) {
+fn use_paper(editor: TestClient, number: Int, meaning_id: Text, answer: answers.Answer) {
   spare = editor.send(Server.paper_readers.add("Bti {number}"))
   _ = editor.send(Server.paper_readers.rename(spare, Edit.of("Bti {number}", "Beti {number}")))
   editor.send(removing(editor, spare))
+
+  mair = editor.send(Server.paper_readers.add("Mair {number}"))
+  editor.send(Server.slips.enter(meaning_id, Seen.of(Text("a gate")), mair, answer))
 }
 
 fn regroup(editor: TestClient, meaning_id: Text) {

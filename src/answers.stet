@@ -8,7 +8,7 @@ import ./state { Spelling, State, answer_in }
 
 pub data Answer { spelling: Spelling, village_id: Text, age_group: AgeGroup }
 
-fn Answer.new(saved: state.Answer) -> Answer {
+pub fn Answer.new(saved: state.Answer) -> Answer {
   Answer { spelling: saved.spelling, village_id: saved.village_id, age_group: saved.age_group }
 }
 
@@ -118,17 +118,18 @@ export mutation withdraw(user: User, edit db: State, meaning_id: Text, seen: See
 const withdrawn = "You’ve already withdrawn that answer."
 
 fn save(edit db: State, user: User, meaning_id: Text, answer: Answer) {
+  db.answers.put((meaning_id, user.id), Private(user.id, checked(db, answer)))
+}
+
+// Gives an answer as it's saved, online or on a slip, or refuses it.
+pub fn checked(db: State, answer: Answer) -> state.Answer {
   Answer { spelling, village_id, age_group } = answer
   if has_line_break(spelling) { fail calls.invalid("Enter your word on one line.") }
   if not db.villages.has(village_id) {
     fail calls.invalid("That village is no longer on the list. Choose another.")
   }
 
-  db.answers.put((meaning_id, user.id), Private(user.id, state.Answer {
-    spelling,
-    village_id,
-    age_group,
-  }))
+  state.Answer { spelling, village_id, age_group }
 }
 
 // A Spelling only rules out ASCII's line breaks, and can't be narrowed now that answers are saved.
@@ -144,7 +145,7 @@ spec fn saved_answer(db: State, reader: User, meaning_id: Text) -> Answer? {
   Answer { spelling, village_id, age_group }
 }
 
-spec fn may_save(db: State, meaning_id: Text, asked: Text, answer: Answer, now: Moment) -> Bool {
+pub spec fn may_save(db: State, meaning_id: Text, asked: Text, answer: Answer, now: Moment) -> Bool {
   db.meanings.row(meaning_id) is some(meaning)
     and meaning.status(now) is :open
     and meaning.details.prompt == asked

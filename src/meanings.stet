@@ -22,7 +22,7 @@ pub data Schedule { this_month: YearMonth, meanings: List<Meaning>, answer_count
 
 export query schedule(editor: Staff, db: State, now: Now) -> Schedule {
   meanings = access.all_meanings(db, editor).map(((id, saved)) => Meaning(id, saved, now))
-  answer_counts = Map.of(meanings, meaning => (meaning.id, db.answers.count_under(meaning.id)))
+  answer_counts = Map.of(meanings, meaning => (meaning.id, db.answer_count(meaning.id)))
   Schedule { this_month: month_in_wales(now), meanings, answer_counts }
 }
 
@@ -36,7 +36,7 @@ export mutation pose(_: Staff, edit db: State, edit tx: Tx, details: Details) ->
 export mutation revise(editor: Staff, edit db: State, id: Text, change: Edit<Details>) -> Details {
   saved = access.meaning_to_edit(db, editor, id)
   details = change.over(saved.details)
-  if details.month != saved.details.month and db.answers.count_under(id) > 0 {
+  if details.month != saved.details.month and db.answer_count(id) > 0 {
     fail calls.invalid("Readers have answered this meaning, so its month is fixed.")
   }
 
@@ -61,7 +61,7 @@ export mutation set_closed(
 export mutation remove(editor: Staff, edit db: State, now: Now, seen: Seen<Meaning>) {
   id = seen.value.id
   seen.check_unchanged(Meaning(id, access.meaning_to_edit(db, editor, id), now))
-  if db.answers.count_under(id) > 0 {
+  if db.answer_count(id) > 0 {
     fail calls.invalid("Readers have answered this meaning. You can close it instead.")
   }
 

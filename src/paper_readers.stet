@@ -40,6 +40,10 @@ export mutation rename(
 export mutation remove(editor: Staff, edit db: State, seen: Seen<PaperReader>) {
   id = seen.value.id
   seen.check_unchanged(PaperReader(id, access.paper_reader(db, editor, id)))
+  if db.slips.count_by(it => it.reader, id) > 0 {
+    fail calls.invalid("That reader has slips, so they have to stay on the list.")
+  }
+
   db.paper_readers.remove(id)
 }
 

@@ -9,6 +9,7 @@ import ./paper_readers
 import ./people
 import ./reset
 import ./results
+import ./slips
 import ./spellings
 import ./state { database }
 import ./villages
@@ -29,6 +30,7 @@ pub fn add(edit router: backend.Router) {
   people.add_routes(edit router)
   reset.add_routes(edit router)
   results.add_routes(edit router)
+  slips.add_routes(edit router)
   spellings.add_routes(edit router)
   villages.add_routes(edit router)
   backend.add_sign_out(edit router, database)

@@ -91,6 +91,15 @@ pub PaperReaderIndexes is store.Indexes<Text, PaperReader> {
   fn add_keys(edit self, _id: Text, reader: PaperReader) { @name.add(plain_form(reader.name)) }
 }
 
+pub data SlipIndexes { reader: store.Index<Text>, village: store.Index<Text> }
+
+pub SlipIndexes is store.Indexes<(Text, Text), Answer> {
+  fn add_keys(edit self, key: (Text, Text), slip: Answer) {
+    @reader.add(key.1)
+    @village.add(slip.village_id)
+  }
+}
+
 pub type State {
   pub names: store.Table<Text, UserName> = store.Table(),  // by user id
   pub villages: store.Table<Text, Village, store.InMemory, VillageIndexes> = store.Table(),
@@ -103,9 +112,23 @@ pub type State {
 
   pub paper_readers: store.Table<Text, PaperReader, store.InMemory, PaperReaderIndexes> =
     store.Table(),
+
+  // The key is the meaning's id and the paper reader's. Slips are kept apart from online answers,
+  // so that no rule which lets an editor change one can reach the other.
+  pub slips: store.Table<(Text, Text), Answer, store.InMemory, SlipIndexes> = store.Table(),
 }
 
 pub State is store.Tables
+
+// How many answers a meaning has, online and on slips.
+pub fn State.answer_count(self, meaning_id: Text) -> Int {
+  @answers.count_under(meaning_id) + @slips.count_under(meaning_id)
+}
+
+pub fn State.has_answers_from(self, village_id: Text) -> Bool {
+  @answers.count_by(it => it.village, village_id) > 0
+    or @slips.count_by(it => it.village, village_id) > 0
+}
 
 pub const database = saved_state.Database<State>.new()
 
@@ -128,7 +151,7 @@ pub State is saved_state.Stored {
   // This runs after every change. If a rule is broken, nothing is saved. Each `proved require` also
   // has `stet prove` show that no mutation can break its rule.
   fn rules(before: State, after: State, edit tx: saved_state.Tx) {
-    State { names, villages, meanings, groupings, answers, paper_readers } = after
+    State { names, villages, meanings, groupings, answers, paper_readers, slips } = after
     is_editor = tx.role >= Role.editor.rank()
 
     only_own_name = names.all_changes(before.names, (user_id, _, _) => user_id == tx.user_id)
@@ -160,31 +183,36 @@ pub State is saved_state.Stored {
 
     // The rule above would still let an editor's grouping rewrite the editor's own answer.
     are_answers_unchanged = answers.all_changes(before.answers, (_, _, _) => false)
+    are_slips_unchanged = slips.all_changes(before.slips, (_, _, _) => false)
     kept_spellings = tx.keeps_rule(
       "editing the survey never alters an answer",
-      is_survey_unchanged or are_answers_unchanged,
+      is_survey_unchanged or (are_answers_unchanged and are_slips_unchanged),
     )
     proved require kept_spellings
 
     only_while_open = answers.all_changes(before.answers, ((meaning_id, _), _, stored) => {
-      stored is none
-        or (meanings.get(meaning_id) is some(meaning) and meaning.status(tx.now) is :open)
+      stored is none or after.is_open(meaning_id, tx.now)
     })
+      and slips.all_changes(before.slips, ((meaning_id, _), _, slip) => {
+        slip is none or after.is_open(meaning_id, tx.now)
+      })
 
     kept_while_open = tx.keeps_rule("a meaning is only answered while it's open", only_while_open)
     proved require kept_while_open
 
     are_months_fixed = meanings.all_changes(before.meanings, (id, was, now) => {
-      was is none or was?.details.month == now?.details.month or answers.count_under(id) == 0
+      was is none or was?.details.month == now?.details.month or after.answer_count(id) == 0
     })
 
     kept_months = tx.keeps_rule("a meaning that has answers keeps its month", are_months_fixed)
     proved require kept_months
 
     are_readers_unchanged = paper_readers.all_changes(before.paper_readers, (_, _, _) => false)
-    kept_paper_readers =
-      tx.keeps_rule("only editors change the paper readers", is_editor or are_readers_unchanged)
-    proved require kept_paper_readers
+    kept_paper = tx.keeps_rule(
+      "only editors change the paper readers and their slips",
+      is_editor or (are_readers_unchanged and are_slips_unchanged),
+    )
+    proved require kept_paper
 
     have_own_names = paper_readers.all_new_values(
       before.paper_readers,
@@ -197,15 +225,16 @@ pub State is saved_state.Stored {
 
   // Each reference takes two tests, since saving an answer could break it, and so could a removal.
   fn invariants(before: State, after: State, edit checks: saved_state.Checks) {
-    State { villages, meanings, groupings, answers, .. } = after
+    State { villages, meanings, groupings, answers, paper_readers, slips, .. } = after
 
     have_meanings = answers.all_changes(
       before.answers,
       ((id, _), _, stored) => stored is none or meanings.has(id),
     )
+      and slips.all_changes(before.slips, ((id, _), _, slip) => slip is none or meanings.has(id))
       and meanings.all_changes(
         before.meanings,
-        (id, _, _) => meanings.has(id) or answers.count_under(id) == 0,
+        (id, _, _) => meanings.has(id) or after.answer_count(id) == 0,
       )
     kept_meanings = checks.keeps_rule("an answer never loses its meaning", have_meanings)
     proved require kept_meanings
@@ -215,12 +244,24 @@ pub State is saved_state.Stored {
       stored => village_of(stored),
       id => villages.has(id),
     )
+      and slips.all_new_values(before.slips, slip => slip.village_id, id => villages.has(id))
       and villages.all_changes(
         before.villages,
-        (id, _, _) => villages.has(id) or answers.count_by(it => it.village, id) == 0,
+        (id, _, _) => villages.has(id) or not after.has_answers_from(id),
       )
     kept_villages = checks.keeps_rule("an answer never loses its village", have_villages)
     proved require kept_villages
+
+    have_readers = slips.all_changes(
+      before.slips,
+      ((_, id), _, slip) => slip is none or paper_readers.has(id),
+    )
+      and paper_readers.all_changes(
+        before.paper_readers,
+        (id, _, _) => paper_readers.has(id) or slips.count_by(it => it.reader, id) == 0,
+      )
+    kept_readers = checks.keeps_rule("a slip never loses its paper reader", have_readers)
+    proved require kept_readers
 
     have_own_months = meanings.all_new_values(
       before.meanings,
@@ -247,6 +288,10 @@ pub State is saved_state.Stored {
     kept_whole = checks.keeps_rule("a group is never torn in two", are_whole)
     proved require kept_whole
   }
+}
+
+fn State.is_open(self, meaning_id: Text, now: Moment) -> Bool {
+  @meanings.get(meaning_id) is some(meaning) and meaning.status(now) is :open
 }
 
 fn village_of(stored: Private<Answer>) -> Text {

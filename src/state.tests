@@ -11,6 +11,12 @@ fn sample_state() -> State {
   put_answer(edit sample, "gate", "ann", "iet")
   put_answer(edit sample, "closed", "ann", "iet")
   sample.paper_readers.insert("mair", PaperReader { name: "Mair" })
+  sample.paper_readers.insert("beti", PaperReader { name: "Beti" })
+
+  // Only slips have this village and this meaning.
+  sample.villages.insert("foot", Village { name: "Llanybydder", position: 9 })
+  sample.meanings.insert("milk", meaning_for(1967, is_closed: true))
+  for meaning_id in ["gate", "milk"] { sample.slips.insert((meaning_id, "mair"), slip_of("clwyd")) }
   sample
 }
 
@@ -26,6 +32,10 @@ fn put_answer(
     village_id,
     age_group: :from_70,
   }))
+}
+
+fn slip_of(spelling: Spelling, village_id: Text = "foot") -> Answer {
+  Answer { spelling, village_id, age_group: :from_70 }
 }
 
 // The rules are run at the start of 1970.
@@ -139,15 +149,44 @@ test "villages that already look alike can still be moved and renamed" {
   expect tx.broken_rule is none
 }
 
-test "only editors change the paper readers" {
+test "only editors change the paper readers and their slips" {
   role = each(Role.reader, Role.editor)
   dai = PaperReader { name: "Dai" }
   expect is_allowed("bo", role, db => db.paper_readers.put(each("mair", "new"), dai))
     == (role is :editor)
+  expect is_allowed("bo", role, db => db.slips.put(("gate", each("mair", "beti")), slip_of("iet")))
+    == (role is :editor)
+  expect is_allowed("bo", role, db => db.slips.remove(("milk", "mair"))) == (role is :editor)
 }
 
 test "no paper reader is given another's name" {
   twin = PaperReader { name: " MA\u{200b}IR" }
   expect is_allowed("bo", :editor, db => db.paper_readers.put("mair", twin))
   expect not is_allowed("bo", :editor, db => db.paper_readers.put("new", twin))
+}
+
+test "editing the survey never alters a slip" {
+  expect not is_allowed("bo", :editor, db => {
+    db.groupings.put("gate", Grouping {})
+    db.slips.put(("gate", "mair"), slip_of("giât"))
+  })
+}
+
+test "a slip is only saved while its meaning is open" {
+  key: (Text, Text) = (each("milk", "closed", "upcoming"), "mair")
+  expect not is_allowed("bo", :editor, db => db.slips.put(key, slip_of("iet")))
+}
+
+test "a slip keeps its meaning in its month, and never loses its village or its reader" {
+  expect not is_allowed("bo", :editor, db => db.meanings.put("milk", meaning_for(1950)))
+  expect not is_allowed("bo", :editor, db => db.meanings.remove("milk"))
+  expect not is_allowed("bo", :editor, db => db.villages.remove("foot"))
+  expect not is_allowed(
+    "bo",
+    :editor,
+    db => db.slips.put(("gate", "mair"), slip_of("a", "cardiff")),
+  )
+  expect is_allowed("bo", :editor, db => db.paper_readers.remove("beti"))
+  expect not is_allowed("bo", :editor, db => db.paper_readers.remove("mair"))
+  expect not is_allowed("bo", :editor, db => db.slips.put(("gate", "nobody"), slip_of("iet")))
 }

@@ -62,7 +62,7 @@ export mutation move(_: Staff, edit db: State, id: Text, before: Text?) {
 export mutation remove(_: Staff, edit db: State, seen: Seen<Village>) {
   id = seen.value.id
   seen.check_unchanged(Village { id, name: access.village(db, id).name })
-  if db.answers.count_by(it => it.village, id) > 0 {
+  if db.has_answers_from(id) {
     fail calls.invalid("Readers have answered from that village, so it has to stay on the list.")
   }
 

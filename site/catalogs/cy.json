@@ -272,6 +272,8 @@
   "text: That name or email address already has an account. If it's yours, sign in.": "Mae cyfrif gan yr enw neu’r cyfeiriad e-bost hwnnw eisoes. Os chi biau ef, mewngofnodwch.",
   "text: That paper reader has been removed.": "Mae’r darllenydd papur hwnnw wedi’i ddileu.",
   "text: That password is too common.": "Mae’r cyfrinair hwnnw’n rhy gyffredin.",
+  "text: That reader already has a slip for this meaning. You can correct it instead.": "Mae gan y darllenydd hwnnw slip ar gyfer yr ystyr hwn eisoes. Gallwch ei gywiro yn lle hynny.",
+  "text: That reader has slips, so they have to stay on the list.": "Mae slipiau gan y darllenydd hwnnw, felly rhaid iddo aros ar y rhestr.",
   "text: That village has been taken off the list.": "Mae’r pentref hwnnw wedi’i dynnu oddi ar y rhestr.",
   "text: That village is already on the list.": "Mae’r pentref hwnnw ar y rhestr eisoes.",
   "text: That village is no longer on the list. Choose another.": "Nid yw’r pentref hwnnw ar y rhestr mwyach. Dewiswch un arall.",

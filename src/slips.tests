@@ -1,0 +1,162 @@
+// The numbered cases are those of the ticket that brought slips in.
+import tasks
+import test_tabs { css, open_tab }
+import server/scenarios { TestClient, anonymous }
+import ./account { joined, signed_in }
+import ./answers { Survey }
+import ./main { play }
+import ./meanings { details_of, posed, seen_now }
+import ./paper_readers { removing }
+import ./people { invited }
+import ./results { Results }
+import ./spellings { Filed }
+import ./villages { add_villages }
+
+with scenarios
+
+// A valley of three villages, where Ann and Bob have answered "a gate" online, and Mair and Dai are
+// listed as paper readers.
+pub data Paper { survey: Survey, ann: TestClient, bob: TestClient, mair: Text, dai: Text }
+
+pub fn before_slips() -> Paper {
+  editor = signed_in("admin")
+  village_ids = add_villages(editor, ["Tregaron", "Llanddewi", "Cellan"])
+  survey = Survey { gate: posed(editor, "a gate"), editor, village_ids }
+  (ann, bob) = (joined("ann"), joined("bob"))
+  ann.send(survey.giving(survey.answer("iet", 0, :under_30)))
+  bob.send(survey.giving(survey.answer("clwyd", 2, :under_30)))
+  mair = survey.editor.send(Server.paper_readers.add("Mair Jones, Tŷ Isaf"))
+  dai = survey.editor.send(Server.paper_readers.add("Dai Evans"))
+  Paper { survey, ann, bob, mair, dai }
+}
+
+// The end of case 1, where each of them has a slip.
+pub fn with_slips() -> Paper {
+  paper = before_slips()
+  Paper { survey, mair, dai, .. } = paper
+  survey.editor.send(entering(survey, mair, survey.answer("Iet", 1, :from_70)))
+  survey.editor.send(entering(survey, dai, survey.answer("clwyd", 2, :from_70)))
+  paper
+}
+
+pub fn entering(survey: Survey, reader_id: Text, answer: Answer) -> calls.ExportCall<()> {
+  Server.slips.enter(survey.gate, Seen.of(Text("a gate")), reader_id, answer)
+}
+
+pub fn slips_for(survey: Survey, meaning_id: Text) -> List<Text> {
+  survey.editor.send(Server.slips.pile(meaning_id)).slips
+    .map(slip => "{slip.name}: {slip.answer.spelling}")
+}
+
+pub fn results_for(meaning_id: Text) -> Results {
+  anonymous().send(Server.results.for_meaning(meaning_id))
+}
+
+pub fn desk_count(survey: Survey) -> Int? {
+  copy try survey.editor.send(Server.meanings.schedule()).answer_counts.get(survey.gate)
+}
+
+test "case 1: slips count in the bars, the boundaries, the archive and the desk" with test_tabs {
+  play(() => {
+    (survey, tab) = (with_slips().survey, open_tab("/"))
+    expect tab.texts(css("#everyone .chart li"))
+      == ["Tregaron 1", "Llanddewi 1 ↑ iet · clwyd ↓", "Cellan 2"]
+    expect tab.texts(css("#everyone .verdict, #older .verdict"))
+      == List.filled(2, Text("iet gives way to clwyd between Llanddewi and Cellan."))
+    expect tab.texts(css("#younger .verdict li")) == [
+      "iet gives way to clwyd between Tregaron and Llanddewi.",
+      "iet gives way to clwyd between Llanddewi and Cellan.",
+    ]
+    expect tab.texts(css(".fit")) == ["0 of 4", "0 of 2", "0 of 2"].map(
+      figures => "On the wrong side: {figures} who gave one of these two words."
+    )
+
+    tab.visit("/meanings")
+    expect tab.texts(css("article small")) == ["March 2027 · 4 answers"]
+    expect desk_count(survey) == 4
+    sheet = survey.editor.send(Server.spellings.sheet(survey.gate))
+    expect sheet.spellings.map(it => "{it.filed.form} {it.count}") == ["clwyd 2", "iet 2"]
+  })
+}
+
+test "case 2: a second slip is refused, even if two editors enter them at once" {
+  play(() => {
+    Paper { survey, dai, .. } = with_slips()
+    refusal = "That reader already has a slip for this meaning. You can correct it instead."
+    expect survey.editor.send(entering(survey, dai, survey.answer("gât"))) fails e
+      and e.message == refusal
+
+    other_mair = survey.editor.send(Server.paper_readers.add("Mair Jones, Y Felin"))
+    (editors, words) = ([copy survey.editor, invited("nia", :editor).0], ["giât", "llidiart"])
+    replies = tasks.map_index(2, i => {
+      editors[i].post_call(entering(survey, other_mair, survey.answer(words[i])))
+    })
+
+    expect replies.count(reply => reply.contains(refusal)) == 1 and desk_count(survey) == 5
+    accepted = replies.find_where(reply => reply.status() == 200) else panic("none was accepted")
+    expect slips_for(survey, survey.gate)
+      == ["Dai Evans: clwyd", "Mair Jones, Tŷ Isaf: Iet", "Mair Jones, Y Felin: {words[accepted]}"]
+  })
+}
+
+test "a slip keeps its village and its reader on their lists, and its meaning in its month" {
+  play(() => {
+    Paper { survey, dai, .. } = with_slips()
+    editor = survey.editor
+    llanddewi = Seen.of(Village { id: survey.village_ids[1], name: "Llanddewi" })
+    expect editor.send(Server.villages.remove(llanddewi)) fails e
+      and e.message.starts_with("Readers have answered from")
+    expect editor.send(removing(editor, dai)) fails e
+      and e.message.starts_with("That reader has slips")
+
+    milk = posed(editor, "milk", "2027-02")
+    editor.send(Server.slips.enter(milk, Seen.of(Text("milk")), dai, survey.answer("llaeth")))
+    expect editor.send(Server.meanings.remove(seen_now(editor, milk))) fails e
+      and e.message.ends_with("You can close it instead.")
+    to_june = calls.Edit.of(details_of("milk", "2027-02"), details_of("milk", "2027-06"))
+    expect editor.send(Server.meanings.revise(milk, to_june)) fails e
+      and e.message.ends_with("its month is fixed.")
+  })
+}
+
+test "setting a spelling aside covers slips, and doesn't alter them" {
+  play(() => {
+    survey = with_slips().survey
+    iet: Seen<List<Filed>> = Seen.of([Filed { form: "iet", word: "iet" }])
+    survey.editor.send(Server.spellings.set_aside(survey.gate, iet))
+    expect results_for(survey.gate).set_aside == 2
+    expect slips_for(survey, survey.gate) == ["Dai Evans: clwyd", "Mair Jones, Tŷ Isaf: Iet"]
+  })
+}
+
+test "a slip gets the refusal that an online answer would" {
+  play(() => {
+    Paper { survey, dai, .. } = before_slips()
+    (editor, cy, iet) = (survey.editor, joined("cy"), survey.answer("iet"))
+    (fox, milk) = (posed(editor, "a fox", "2027-04"), posed(editor, "milk", "2027-02"))
+    editor.send(Server.meanings.set_closed(seen_now(editor, milk), true))
+    for (meaning_id, asked, answer) in [
+      (copy fox, Text("a fox"), copy iet),
+      (copy milk, Text("milk"), copy iet),
+      (copy survey.gate, Text("a stile"), copy iet),
+      (copy survey.gate, Text("a gate"), Answer { ..iet, village_id: "cardiff" }),
+      (copy survey.gate, Text("a gate"), survey.answer("i\u{2028}et")),
+    ] {
+      online = cy.post_call(Server.answers.give(meaning_id, Seen.of(asked), answer))
+      slip = editor.post_call(Server.slips.enter(meaning_id, Seen.of(asked), dai, answer))
+      expect 400 <= slip.status() < 500 and slip.status() == online.status()
+      expect slip.body == online.body and slips_for(survey, meaning_id).is_empty()
+    }
+  })
+}
+
+test "a slip is saved once and just as it was typed, even if the server crashes" {
+  play(() => {
+    Paper { survey, dai, .. } = before_slips()
+    typed = survey.answer(" Gia\u{302}t  ")
+    same_call = survey.editor.with_header("idempotency-key", "first-slip")
+    _ = simulate(() => same_call.post_call(entering(survey, dai, typed)))
+    same_call.send(entering(survey, dai, typed))
+    expect survey.editor.send(Server.slips.pile(survey.gate)).slips.map(it => it.answer) == [typed]
+  })
+}
