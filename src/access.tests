@@ -218,8 +218,12 @@ fn use_paper(editor: TestClient, number: Int, meaning_id: Text, answer: answers.
   _ = editor.send(Server.paper_readers.rename(spare, Edit.of("Bti {number}", "Beti {number}")))
   editor.send(removing(editor, spare))
 
-  mair = editor.send(Server.paper_readers.add("Mair {number}"))
-  editor.send(Server.slips.enter(meaning_id, Seen.of(Text("a gate")), mair, answer))
+  (mair, asked) = (editor.send(Server.paper_readers.add("Mair {number}")), Seen.of(Text("a gate")))
+  editor.send(Server.slips.enter(meaning_id, asked, mair, answer))
+  edited = Edit.of(answer, answers.Answer { ..answer, age_group: :from_70 })
+  corrected = editor.send(Server.slips.correct(meaning_id, asked, mair, edited))
+  editor.send(Server.slips.withdraw(meaning_id, mair, Seen.of(corrected)))
+  editor.send(Server.slips.enter(meaning_id, asked, mair, answer))
 }
 
 fn regroup(editor: TestClient, meaning_id: Text) {

@@ -1,5 +1,5 @@
 // The answers that come by post or phone, which editors enter for paper readers.
-import calls { Seen }
+import calls { Edit, Seen }
 import server/backend { Now, Staff, Tx }
 import ./access
 import ./answers { Answer, may_save }
@@ -50,6 +50,54 @@ export mutation enter(
 
   db.slips.put((meaning_id, reader_id), answers.checked(db, answer))
 }
+
+export mutation correct(
+  editor: Staff,
+  edit db: State,
+  edit tx: Tx,
+  meaning_id: Text,
+  asked: Seen<Text>,
+  reader_id: Text,
+  edited: Edit<Answer>,
+) -> Answer {
+  claim succeeds
+    == (saved_slip(old db, meaning_id, reader_id) is some(was)
+      and edited.over(was) returns sent
+      and may_save(old db, meaning_id, asked.value, sent, tx.now))
+  claim if succeeds {
+    saved_slip(old db, meaning_id, reader_id) is some(was)
+      and result == edited.over(was)
+      and saved_slip(db, meaning_id, reader_id) == result
+  }
+
+  claim db.slips.differs_only_at((old db).slips, (meaning_id, reader_id))
+
+  meaning = access.meaning_to_answer(db, meaning_id, tx.now)
+  asked.check_unchanged(meaning.details.prompt)
+  saved = access.slip(db, editor, meaning_id, reader_id) else fail calls.not_found(gone)
+  answer = edited.over(Answer(saved))
+  db.slips.put((meaning_id, reader_id), answers.checked(db, answer))
+  answer
+}
+
+// This works on a closed meaning too.
+export mutation withdraw(
+  editor: Staff,
+  edit db: State,
+  meaning_id: Text,
+  reader_id: Text,
+  seen: Seen<Answer>,
+) {
+  claim succeeds == (saved_slip(old db, meaning_id, reader_id) == seen.value)
+  claim if succeeds { saved_slip(db, meaning_id, reader_id) is none }
+  claim db.slips.differs_only_at((old db).slips, (meaning_id, reader_id))
+
+  saved = access.slip(db, editor, meaning_id, reader_id) else fail calls.not_found(gone)
+  seen.check_unchanged(Answer(saved))
+  db.slips.remove((meaning_id, reader_id))
+}
+
+const gone = "That slip is no longer on the list."
 
 // ## What the claims mean
 

@@ -43,6 +43,19 @@ pub fn entering(survey: Survey, reader_id: Text, answer: Answer) -> calls.Export
   Server.slips.enter(survey.gate, Seen.of(Text("a gate")), reader_id, answer)
 }
 
+pub fn correcting(
+  survey: Survey,
+  reader_id: Text,
+  was: Answer,
+  now: Answer,
+) -> calls.ExportCall<Answer> {
+  Server.slips.correct(survey.gate, Seen.of(Text("a gate")), reader_id, Edit.of(was, now))
+}
+
+pub fn withdrawing(survey: Survey, reader_id: Text, seen: Answer) -> calls.ExportCall<()> {
+  Server.slips.withdraw(survey.gate, reader_id, Seen.of(seen))
+}
+
 pub fn slips_for(survey: Survey, meaning_id: Text) -> List<Text> {
   survey.editor.send(Server.slips.pile(meaning_id)).slips
     .map(slip => "{slip.name}: {slip.answer.spelling}")
@@ -99,6 +112,59 @@ test "case 2: a second slip is refused, even if two editors enter them at once" 
   })
 }
 
+test "case 3: a corrected slip can be grouped, but not changed from an older screen" {
+  play(() => {
+    Paper { survey, dai, .. } = with_slips()
+    (editor, nia) = (copy survey.editor, invited("nia", :editor).0)
+    (was, now) = (survey.answer("clwyd", 2, :from_70), survey.answer("Clwydd", 2, :from_70))
+    expect editor.send(correcting(survey, dai, was, now)) == now
+    clwydd: Seen<List<Filed>> = Seen.of([Filed { form: "clwydd", word: "clwydd" }])
+    editor.send(Server.spellings.group(survey.gate, clwydd, "clwyd"))
+    word = copy results_for(survey.gate).tally.words[0]
+    expect word.text == "clwyd" and word.count == 2
+    expect word.spellings.map(it => "{it.text} {it.count}") == ["Clwydd 1", "clwyd 1"]
+
+    expect nia.send(withdrawing(survey, dai, was)) fails e and e.code == "changed_elsewhere"
+    expect nia.send(correcting(survey, dai, was, survey.answer("gât"))) fails e
+      and e.code == "changed_elsewhere"
+    expect slips_for(survey, survey.gate) == ["Dai Evans: Clwydd", "Mair Jones, Tŷ Isaf: Iet"]
+    nia.send(withdrawing(survey, dai, now))
+  })
+}
+
+test "case 4: a closed meaning takes no slips or corrections, but a slip can be withdrawn" {
+  play(() => {
+    Paper { survey, dai, .. } = with_slips()
+    (editor, clwyd) = (copy survey.editor, survey.answer("clwyd", 2, :from_70))
+    beti = editor.send(Server.paper_readers.add("Beti Huws"))
+    editor.send(Server.meanings.set_closed(seen_now(editor, survey.gate), true))
+    closed = "The editor has closed this meaning to answers."
+    expect editor.send(entering(survey, beti, clwyd)) fails e and e.message == closed
+    expect editor.send(correcting(survey, dai, clwyd, survey.answer("gât"))) fails e
+      and e.message == closed
+
+    editor.send(withdrawing(survey, dai, clwyd))
+    expect desk_count(survey) == 3
+    editor.send(removing(editor, dai))
+    expect slips_for(survey, survey.gate) == ["Mair Jones, Tŷ Isaf: Iet"]
+  })
+}
+
+test "of two editors who correct a slip at once, one succeeds" {
+  play(() => {
+    Paper { survey, dai, .. } = with_slips()
+    (editors, words) = ([copy survey.editor, invited("nia", :editor).0], ["giât", "llidiart"])
+    was = survey.answer("clwyd", 2, :from_70)
+    replies = tasks.map_index(2, i => {
+      editors[i].post_call(correcting(survey, dai, was, survey.answer(words[i])))
+    })
+
+    expect replies.count(reply => reply.status() == 200) == 1
+    accepted = replies.find_where(reply => reply.status() == 200) else panic("none was accepted")
+    expect slips_for(survey, survey.gate)[0] == "Dai Evans: {words[accepted]}"
+  })
+}
+
 test "a slip keeps its village and its reader on their lists, and its meaning in its month" {
   play(() => {
     Paper { survey, dai, .. } = with_slips()
@@ -113,7 +179,7 @@ test "a slip keeps its village and its reader on their lists, and its meaning in
     editor.send(Server.slips.enter(milk, Seen.of(Text("milk")), dai, survey.answer("llaeth")))
     expect editor.send(Server.meanings.remove(seen_now(editor, milk))) fails e
       and e.message.ends_with("You can close it instead.")
-    to_june = calls.Edit.of(details_of("milk", "2027-02"), details_of("milk", "2027-06"))
+    to_june = Edit.of(details_of("milk", "2027-02"), details_of("milk", "2027-06"))
     expect editor.send(Server.meanings.revise(milk, to_june)) fails e
       and e.message.ends_with("its month is fixed.")
   })

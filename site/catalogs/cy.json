@@ -274,6 +274,7 @@
   "text: That password is too common.": "Mae’r cyfrinair hwnnw’n rhy gyffredin.",
   "text: That reader already has a slip for this meaning. You can correct it instead.": "Mae gan y darllenydd hwnnw slip ar gyfer yr ystyr hwn eisoes. Gallwch ei gywiro yn lle hynny.",
   "text: That reader has slips, so they have to stay on the list.": "Mae slipiau gan y darllenydd hwnnw, felly rhaid iddo aros ar y rhestr.",
+  "text: That slip is no longer on the list.": "Nid yw’r slip hwnnw ar y rhestr mwyach.",
   "text: That village has been taken off the list.": "Mae’r pentref hwnnw wedi’i dynnu oddi ar y rhestr.",
   "text: That village is already on the list.": "Mae’r pentref hwnnw ar y rhestr eisoes.",
   "text: That village is no longer on the list. Choose another.": "Nid yw’r pentref hwnnw ar y rhestr mwyach. Dewiswch un arall.",
