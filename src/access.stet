@@ -86,8 +86,8 @@ pub fn latest_own_answer(db: State, user: User) -> Answer? {
 
 fn first_given(answers: [Answer?]) -> Answer? { copy try answers.first_where(it => it is not none) }
 
-// Every answer to a meaning, online or on a slip, without its reader. These are for counting, and no
-// export sends one.
+// Every answer to a meaning, online or on a slip, without its reader. These are for counting, and
+// no export sends one.
 pub fn unnamed_answers(db: State, meaning_id: Text) -> List<Answer> {
   claim result
     == answer_rows(db, meaning_id).map(((_, stored)) => answer_in(stored))

@@ -116,7 +116,14 @@ test "a reader is refused each of the editor's screens and calls" with scenarios
     (gate, village_id) = (survey.gate, survey.village_ids[0])
     tab = ann.open_tab("/")
     expect not tab.is_visible("Editor’s desk")
-    for screen in ["meanings", "meanings/{gate}", "villages", "paper-readers", "people"] {
+    for screen in [
+      "meanings",
+      "meanings/{gate}",
+      "meanings/{gate}/slips",
+      "villages",
+      "paper-readers",
+      "people",
+    ] {
       tab.visit("/desk/{screen}")
       expect tab.is_visible("That page is for the paper’s editors.")
     }

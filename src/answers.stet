@@ -145,7 +145,13 @@ spec fn saved_answer(db: State, reader: User, meaning_id: Text) -> Answer? {
   Answer { spelling, village_id, age_group }
 }
 
-pub spec fn may_save(db: State, meaning_id: Text, asked: Text, answer: Answer, now: Moment) -> Bool {
+pub spec fn may_save(
+  db: State,
+  meaning_id: Text,
+  asked: Text,
+  answer: Answer,
+  now: Moment,
+) -> Bool {
   db.meanings.row(meaning_id) is some(meaning)
     and meaning.status(now) is :open
     and meaning.details.prompt == asked

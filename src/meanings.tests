@@ -84,7 +84,7 @@ test "an editor poses, edits, closes and removes meanings at the desk" with test
     tab.click("Remove")
     tab.click("Remove")
     expect tab.texts(css("tbody tr"))
-      == ["a fox April 2027 Not yet open 0", "a gate March 2027 Closed 0"]
+      == ["a fox April 2027 Not yet open 0", "a gate March 2027 Closed 0 Paper slips"]
 
     tab.click("Actions for a gate")
     tab.click("Reopen")

@@ -1,7 +1,7 @@
 // The numbered cases are those of the ticket that brought slips in.
 import tasks
 import test_tabs { css, open_tab }
-import server/scenarios { TestClient, anonymous }
+import server/scenarios { TestClient, anonymous, wait }
 import ./account { joined, signed_in }
 import ./answers { Survey }
 import ./main { play }
@@ -224,5 +224,52 @@ test "a slip is saved once and just as it was typed, even if the server crashes"
     _ = simulate(() => same_call.post_call(entering(survey, dai, typed)))
     same_call.send(entering(survey, dai, typed))
     expect survey.editor.send(Server.slips.pile(survey.gate)).slips.map(it => it.answer) == [typed]
+  })
+}
+
+// ## Through the page
+
+const rows = "tbody tr"
+
+test "an editor sees a meaning's slips, and corrects and withdraws them" with test_tabs {
+  play(() => {
+    survey = with_slips().survey
+    tab = survey.editor.open_tab("/desk/meanings")
+    tab.click("Paper slips")
+    expect tab.texts(css(rows))
+      == ["Dai Evans clwyd Cellan 70 and over", "Mair Jones, Tŷ Isaf Iet Llanddewi 70 and over"]
+
+    tab.click("Actions for Dai Evans")
+    tab.click("Correct")
+    tab.type(css("dialog input"), "a".repeat(41))
+    tab.click("Save")
+    expect tab.is_visible("Enter a word of up to 40 characters.")
+    tab.type(css("dialog input"), "Clw\u{202e}ydd")
+    tab.click("Save")
+    expect tab.texts(css(rows))[0] == "Dai Evans Clwydd Cellan 70 and over"
+
+    survey.editor.send(Server.meanings.set_closed(seen_now(survey.editor, survey.gate), true))
+    wait(5s)
+    expect tab.screen().contains("This meaning is closed.")
+    tab.click("Actions for Mair Jones, Tŷ Isaf")
+    expect tab.texts(css("[role=menuitem]")) == ["Withdraw"]
+    tab.click("Withdraw")
+    tab.click("Withdraw it")
+    expect slips_for(survey, survey.gate) == ["Dai Evans: Clw\u{202e}ydd"]
+  })
+}
+
+test "a slip that's corrected while an editor is asked to withdraw it stays" with test_tabs {
+  play(() => {
+    Paper { survey, dai, .. } = with_slips()
+    tab = invited("nia", :editor).0.open_tab("/desk/meanings/{survey.gate}/slips")
+    tab.click("Actions for Dai Evans")
+    tab.click("Withdraw")
+    (was, now) = (survey.answer("clwyd", 2, :from_70), survey.answer("Clwydd", 2, :from_70))
+    _ = survey.editor.send(correcting(survey, dai, was, now))
+    wait(5s)
+    tab.click("Withdraw it")
+    expect tab.screen().contains("That wasn't saved, because this has changed")
+    expect slips_for(survey, survey.gate)[0] == "Dai Evans: Clwydd"
   })
 }

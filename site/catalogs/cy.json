@@ -105,7 +105,7 @@
   "site/src/layout.Say.this_month: This month": "Y mis hwn",
   "site/src/layout.Say.villages: Villages": "Pentrefi",
   "site/src/meaning_forms.Say.aged: {age} and over": "{age} a throsodd",
-  "site/src/meaning_forms.Say.answered: Readers have answered this, so correct a slip but keep the sense.": "Mae darllenwyr wedi ateb hwn, felly cywirwch wall ond cadwch y synnwyr.",
+  "site/src/meaning_forms.Say.answered: Readers have answered this, so correct a mistake but keep the sense.": "Mae darllenwyr wedi ateb hwn, felly cywirwch wall ond cadwch y synnwyr.",
   "site/src/meaning_forms.Say.divide: Older readers are": "Oedran y darllenwyr hŷn",
   "site/src/meaning_forms.Say.hint: Hint for readers (optional)": "Awgrym i’r darllenwyr (dewisol)",
   "site/src/meaning_forms.Say.month: Month": "Mis",
@@ -169,10 +169,12 @@
   "site/src/schedule_screen.Say.group: Group spellings": "Grwpio sillafiadau",
   "site/src/schedule_screen.Say.introduction: One for each month. Plan as far ahead as you like: only editors see what’s coming.": "Un i bob mis. Cynlluniwch ymlaen llaw: dim ond golygyddion sy’n gweld beth sydd i ddod.",
   "site/src/schedule_screen.Say.meaning: Meaning": "Ystyr",
+  "site/src/schedule_screen.Say.paper_slips: Paper slips": "Slipiau papur",
   "site/src/schedule_screen.Say.pose: Pose a meaning": "Gosod ystyr",
   "site/src/schedule_screen.Say.remove: Remove": "Dileu",
   "site/src/schedule_screen.Say.reopen: Reopen": "Ailagor",
   "site/src/schedule_screen.Say.revise: Edit": "Golygu",
+  "site/src/schedule_screen.Say.slips: Slips": "Slipiau",
   "site/src/schedule_screen.Say.spellings: Spellings": "Sillafiadau",
   "site/src/schedule_screen.Say.status: Status": "Statws",
   "site/src/schedule_screen.Say.title: Meanings": "Ystyron",
@@ -185,6 +187,19 @@
   "site/src/sign_in.Say.join: Join": "Ymuno",
   "site/src/sign_in.Say.sign_in: Sign in": "Mewngofnodi",
   "site/src/sign_in.Say.welcome: Welcome": "Croeso",
+  "site/src/slip_forms.Say.correct_title: Correct the slip from {name}": "Cywiro slip {name}",
+  "site/src/slip_forms.Say.word: The word, just as it was written": "Y gair, yn union fel y’i hysgrifennwyd",
+  "site/src/slips_screen.Say.actions_for: Actions for {name}": "Camau ar gyfer {name}",
+  "site/src/slips_screen.Say.ask_to_withdraw: Withdraw the slip from {name}?": "Tynnu slip {name} yn ôl?",
+  "site/src/slips_screen.Say.closed: This meaning is closed. A slip can be withdrawn, but not entered or corrected.": "Mae’r ystyr hwn ar gau. Gellir tynnu slip yn ôl, ond nid ei gofnodi na’i gywiro.",
+  "site/src/slips_screen.Say.correct: Correct": "Cywiro",
+  "site/src/slips_screen.Say.empty: There are no slips for this meaning.": "Does dim slipiau ar gyfer yr ystyr hwn.",
+  "site/src/slips_screen.Say.reader: Paper reader": "Darllenydd papur",
+  "site/src/slips_screen.Say.title: Slips for “{prompt}”": "Slipiau ar gyfer “{prompt}”",
+  "site/src/slips_screen.Say.upcoming: This meaning takes no slips until its month begins.": "Nid yw’r ystyr hwn yn derbyn slipiau nes bydd ei fis yn dechrau.",
+  "site/src/slips_screen.Say.village: Childhood village": "Pentref magwraeth",
+  "site/src/slips_screen.Say.withdraw: Withdraw": "Tynnu’n ôl",
+  "site/src/slips_screen.Say.word: Word": "Gair",
   "site/src/spellings_screen.Say.answers: Answers": "Atebion",
   "site/src/spellings_screen.Say.confirm: Group them": "Eu grwpio",
   "site/src/spellings_screen.Say.counts_as: Counts as": "Yn cyfrif fel",

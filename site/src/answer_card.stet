@@ -68,7 +68,7 @@ view NewAnswerForm(meaning: Meaning, villages: List<Village>, background: Backgr
     key={meaning.id}
     on.submit={await Server.answers.give(meaning.id, @asked.seen, form)}
   >
-    <AnswerFields draft={edit @draft} villages={villages}/>
+    <OwnFields draft={edit @draft} villages={villages}/>
     <button class="primary">{say(:send)}</button>
     <small class="muted">{say(:small_print)}</small>
   </form>
@@ -120,7 +120,7 @@ view ChangeForm(meaning: Meaning, villages: List<Village>, answer: Answer, on.cl
       on.close()
     }
   >
-    <AnswerFields draft={edit @draft} villages={villages}/>
+    <OwnFields draft={edit @draft} villages={villages}/>
     <footer>
       <button type="button" on.click={on.close()}>{say(:cancel)}</button>
       <button class="primary">{say(:save)}</button>
@@ -128,17 +128,34 @@ view ChangeForm(meaning: Meaning, villages: List<Village>, answer: Answer, on.cl
   </form>
 }
 
-view AnswerFields(edit draft: Draft<Answer>, villages: List<Village>) {
-  // A phone would otherwise "correct" a dialect word into a standard one.
-  <Field
+view OwnFields(edit draft: Draft<Answer>, villages: List<Village>) {
+  <AnswerFields
+    draft={edit @draft}
+    villages={villages}
     label={say(:spelling)}
     hint={say(:spelling_hint)}
+  />
+}
+
+// The label, the hint and any other attributes are for the spelling's field.
+pub view AnswerFields(
+  edit draft: Draft<Answer>,
+  villages: List<Village>,
+  label: Str,
+  hint: Str = "",
+  ...Field,
+) {
+  // A phone would otherwise "correct" a dialect word into a standard one.
+  <Field
+    label={label}
+    hint={hint}
     value={edit @draft.spelling}
     required
     autocomplete="off"
     autocapitalize="none"
     autocorrect="off"
     spellcheck="false"
+    ...
   />
   <div class="background">
     <div>
@@ -162,7 +179,7 @@ view AnswerFields(edit draft: Draft<Answer>, villages: List<Village>) {
   </div>
 }
 
-fn age_label(group: AgeGroup) -> Text {
+pub fn age_label(group: AgeGroup) -> Text {
   match group {
     :under_30 => say(:under_30)
     :from_30 => say(:from_30)

@@ -11,6 +11,7 @@ import ./people_screen
 import ./reset_screens
 import ./schedule_screen
 import ./sign_in { SignInForm }
+import ./slips_screen
 import ./spellings_screen
 import ./villages_screen
 

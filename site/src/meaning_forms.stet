@@ -11,7 +11,7 @@ import ./wording { month_name }
 table Say        | text: Literal? {
   pose_title     | `Pose a meaning`
   revise_title   | `Edit this meaning`
-  answered       | `Readers have answered this, so correct a slip but keep the sense.`
+  answered       | `Readers have answered this, so correct a mistake but keep the sense.`
   prompt         | `Meaning`
   prompt_hint    | `Such as “a gate”. Avoid the words that you expect to hear.`
   hint           | `Hint for readers (optional)`

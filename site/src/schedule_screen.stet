@@ -23,6 +23,8 @@ table Say                     | text: Literal? {
   answers                     | `Answers`
   spellings                   | `Spellings`
   group                       | `Group spellings`
+  slips                       | `Slips`
+  paper_slips                 | `Paper slips`
   actions                     | `Actions`
   actions_for(prompt: Text)   | `Actions for {prompt}`
   revise                      | `Edit`
@@ -52,6 +54,7 @@ view ScheduleScreen() at "/desk/meanings" in Desk {
     data_table.column("meaning.status", say(:status), searchable: false),
     data_table.column("answers", say(:answers)),
     data_table.column("spellings", say(:spellings), has_data: false),
+    data_table.column("slips", say(:slips), has_data: false),
     data_table.actions_column(say(:actions)),
   ]
   live table = data_table.table(@rows, row => row.meaning.id, @columns)
@@ -76,6 +79,9 @@ view ScheduleScreen() at "/desk/meanings" in Desk {
         }
         "spellings" => if row.answers > 0 {
           <a href="/desk/meanings/{meaning.id}">{say(:group)}</a>
+        }
+        "slips" => if meaning.status is not :upcoming {
+          <a href="/desk/meanings/{meaning.id}/slips">{say(:paper_slips)}</a>
         }
         "actions" => <Actions meaning={meaning} on.revise={@revising_id = meaning.id}/>
         else => "{@table.cell_text(row, field)}"
