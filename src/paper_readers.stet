@@ -2,6 +2,7 @@
 import calls { Edit, Seen }
 import server/backend { Staff, Tx }
 import ./access
+import ./answers { Background }
 import ./state { State }
 import ./words { plain_form }
 
@@ -12,9 +13,32 @@ fn PaperReader.new(id: Str, saved: state.PaperReader) -> PaperReader {
   PaperReader { id, name: saved.name }
 }
 
-// They come from A to Z.
-export query list(editor: Staff, db: State) -> List<PaperReader> {
-  access.paper_readers(db, editor).map(((id, saved)) => PaperReader(id, saved))
+// `background` is from their slip for the latest month. It's kept out of `PaperReader` so that a
+// new slip doesn't make an editor's screen out of date.
+pub data Listed { reader: PaperReader, background: Background? }
+
+// They come in the order of their names.
+export query list(editor: Staff, db: State) -> List<Listed> {
+  meanings = access.all_meanings(db, editor)
+  access.paper_readers(db, editor).map(((id, saved)) => Listed {
+    reader: PaperReader(id, saved),
+    background: latest_background(db, editor, meanings, id),
+  })
+}
+
+// The meanings come latest first.
+fn latest_background(
+  db: State,
+  editor: Staff,
+  meanings: [(Text, state.Meaning)],
+  id: Text,
+) -> Background? {
+  for (meaning_id, _) in meanings {
+    slip = access.slip(db, editor, meaning_id, id) else continue
+    return Background { village_id: slip.village_id, age_group: slip.age_group }
+  }
+
+  none
 }
 
 export mutation add(_: Staff, edit db: State, edit tx: Tx, name: PaperName) -> Text {

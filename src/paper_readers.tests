@@ -12,12 +12,12 @@ const name_is_taken = "There’s already a paper reader with that name."
 // The call that removes a paper reader, as the editor would see them now.
 pub fn removing(editor: TestClient, id: Str) -> calls.ExportCall<()> {
   listed = editor.send(Server.paper_readers.list())
-  reader = listed.first_where(it => it.id == id) else panic("not listed")
+  reader = listed.first_where(it => it.reader.id == id)?.reader else panic("not listed")
   Server.paper_readers.remove(Seen.of(reader))
 }
 
 fn listed_names(editor: TestClient) -> List<Text> {
-  editor.send(Server.paper_readers.list()).map(it => Text(it.name))
+  editor.send(Server.paper_readers.list()).map(it => Text(it.reader.name))
 }
 
 test "no two paper readers have the same name, compared as spellings are" {

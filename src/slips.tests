@@ -1,6 +1,6 @@
 // The numbered cases are those of the ticket that brought slips in.
 import tasks
-import test_tabs { css, open_tab }
+import test_tabs { BrowserTab, css, open_tab }
 import server/scenarios { TestClient, anonymous, wait }
 import ./account { joined, signed_in }
 import ./answers { Survey }
@@ -271,5 +271,86 @@ test "a slip that's corrected while an editor is asked to withdraw it stays" wit
     tab.click("Withdraw it")
     expect tab.screen().contains("That wasn't saved, because this has changed")
     expect slips_for(survey, survey.gate)[0] == "Dai Evans: Clwydd"
+  })
+}
+
+const reader_field = "#slip-reader"
+const word_field = "#slip-word"
+const village_field = "form .background > :first-child select"
+const age_field = "form .background > :last-child select"
+
+// Types in a field that has to have the focus already, and then presses some keys.
+fn key_in(tab: BrowserTab, field: Str, text: Str, keys: [Str]) {
+  expect tab.is_focused(css(field))
+  tab.type(css(field), text)
+  for key in keys { tab.press(key) }
+  wait(1s)
+}
+
+fn background_shown(tab: BrowserTab) -> (Text, Text) {
+  (tab.value(css(village_field)), tab.value(css(age_field)))
+}
+
+test "a pile is entered by keyboard alone, with a reader added on the spot" with test_tabs {
+  play(() => {
+    survey = with_slips().survey
+    milk = posed(survey.editor, "milk", "2027-02")
+    tab = survey.editor.open_tab("/desk/meanings/{milk}/slips")
+    tab.focus(css(reader_field))
+    key_in(tab, reader_field, "mair isaf", ["enter"])
+    key_in(tab, word_field, "Llaeth", ["enter"])
+    expect tab.is_visible("Saved the slip from Mair Jones, Tŷ Isaf.")
+    expect tab.value(css(word_field)) == "" and background_shown(tab) == ("", "")
+
+    key_in(tab, reader_field, "Beti Huws", ["down", "enter"])
+    key_in(tab, word_field, "llefrith", ["tab"])
+    key_in(tab, village_field, "Tregaron", ["tab"])
+    key_in(tab, age_field, "50 to 69", ["tab", "enter"])
+
+    key_in(tab, reader_field, "dai", ["enter"])
+    key_in(tab, word_field, "llâth ", ["enter"])
+    expect tab.texts(css(rows)) == [
+      "Beti Huws llefrith Tregaron 50 to 69",
+      "Dai Evans llâth Cellan 70 and over",
+      "Mair Jones, Tŷ Isaf Llaeth Llanddewi 70 and over",
+    ]
+    expect slips_for(survey, milk)[1] == "Dai Evans: llâth "
+  })
+}
+
+test "the village and age group start as on the reader's slip for the latest month" with test_tabs {
+  play(() => {
+    Paper { survey, mair, .. } = with_slips()
+    (editor, fox) = (copy survey.editor, posed(survey.editor, "a fox", "2027-01"))
+    editor.send(Server.slips.enter(fox, Seen.of(Text("a fox")), mair, survey.answer("cadno", 0)))
+    _ = editor.send(Server.paper_readers.add("Beti Huws"))
+    tab = editor.open_tab("/desk/meanings/{posed(editor, "milk", "2027-02")}/slips")
+    for (typed, village_id, age_group) in [
+      ("mair", survey.village_ids[1][..], "from_70"),
+      ("beti", "", ""),
+      ("dai", survey.village_ids[2][..], "from_70"),
+    ] {
+      tab.focus(css(reader_field))
+      key_in(tab, reader_field, typed, ["enter"])
+      expect background_shown(tab) == (Text(village_id), Text(age_group))
+    }
+  })
+}
+
+test "a slip that's refused stays in the form, and a mistyped name adds nobody" with test_tabs {
+  play(() => {
+    survey = with_slips().survey
+    tab = survey.editor.open_tab("/desk/meanings/{survey.gate}/slips")
+    tab.focus(css(reader_field))
+    key_in(tab, reader_field, "Dai Evns", ["enter"])
+    expect tab.is_visible("Pick a paper reader, or add a new one.")
+    expect survey.editor.send(Server.paper_readers.list()).size == 2
+
+    key_in(tab, reader_field, "Dai Evans", ["enter"])
+    key_in(tab, word_field, "a".repeat(41), ["enter"])
+    expect tab.is_visible("Enter a word of up to 40 characters.")
+    key_in(tab, word_field, "gât", ["enter"])
+    expect tab.screen().contains("That reader already has a slip for this meaning.")
+    expect tab.value(css(word_field)) == "gât" and desk_count(survey) == 4
   })
 }

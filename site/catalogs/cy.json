@@ -187,17 +187,25 @@
   "site/src/sign_in.Say.join: Join": "Ymuno",
   "site/src/sign_in.Say.sign_in: Sign in": "Mewngofnodi",
   "site/src/sign_in.Say.welcome: Welcome": "Croeso",
+  "site/src/slip_forms.Say.add: Add “{name}” as a new paper reader": "Ychwanegu “{name}” yn ddarllenydd papur newydd",
   "site/src/slip_forms.Say.correct_title: Correct the slip from {name}": "Cywiro slip {name}",
+  "site/src/slip_forms.Say.enter: Save the slip": "Cadw’r slip",
+  "site/src/slip_forms.Say.enter_title: Enter a slip": "Cofnodi slip",
+  "site/src/slip_forms.Say.entered: Saved the slip from {name}.": "Cadwyd slip {name}.",
+  "site/src/slip_forms.Say.not_picked: Pick a paper reader, or add a new one.": "Dewiswch ddarllenydd papur, neu ychwanegwch un newydd.",
+  "site/src/slip_forms.Say.reader: Paper reader": "Darllenydd papur",
+  "site/src/slip_forms.Say.reader_hint: Type part of a name and pick it, or type a new one in full.": "Teipiwch ran o enw a’i ddewis, neu teipiwch enw newydd yn llawn.",
   "site/src/slip_forms.Say.word: The word, just as it was written": "Y gair, yn union fel y’i hysgrifennwyd",
   "site/src/slips_screen.Say.actions_for: Actions for {name}": "Camau ar gyfer {name}",
   "site/src/slips_screen.Say.ask_to_withdraw: Withdraw the slip from {name}?": "Tynnu slip {name} yn ôl?",
   "site/src/slips_screen.Say.closed: This meaning is closed. A slip can be withdrawn, but not entered or corrected.": "Mae’r ystyr hwn ar gau. Gellir tynnu slip yn ôl, ond nid ei gofnodi na’i gywiro.",
   "site/src/slips_screen.Say.correct: Correct": "Cywiro",
   "site/src/slips_screen.Say.empty: There are no slips for this meaning.": "Does dim slipiau ar gyfer yr ystyr hwn.",
+  "site/src/slips_screen.Say.no_villages: List the villages before you enter a slip.": "Rhestrwch y pentrefi cyn cofnodi slip.",
   "site/src/slips_screen.Say.reader: Paper reader": "Darllenydd papur",
   "site/src/slips_screen.Say.title: Slips for “{prompt}”": "Slipiau ar gyfer “{prompt}”",
   "site/src/slips_screen.Say.upcoming: This meaning takes no slips until its month begins.": "Nid yw’r ystyr hwn yn derbyn slipiau nes bydd ei fis yn dechrau.",
-  "site/src/slips_screen.Say.village: Childhood village": "Pentref magwraeth",
+  "site/src/slips_screen.Say.village: Village": "Pentref",
   "site/src/slips_screen.Say.withdraw: Withdraw": "Tynnu’n ôl",
   "site/src/slips_screen.Say.word: Word": "Gair",
   "site/src/spellings_screen.Say.answers: Answers": "Atebion",

@@ -35,7 +35,7 @@ Row is fields.Fields
 
 view PaperReadersScreen() at "/desk/paper-readers" in Desk {
   live listed = await Server.paper_readers.list()
-  live rows = @listed.map(reader => Row { reader })
+  live rows = @listed.map(it => Row { reader: it.reader })
   live columns = [
     data_table.column("reader.name", say(:name), cell_class: "wrap"),
     data_table.actions_column(say(:actions)),

@@ -1,14 +1,25 @@
-// The dialog in which an editor corrects a slip.
+// The forms in which an editor enters a slip, or corrects one.
 import calls
 import editing { Draft }
 import messages
+import text_search
+import widgets/combobox { Combobox }
 import widgets/dialog { Dialog }
+import ../../src/answers { Answer }
 import ../../src/meanings { Meaning }
+import ../../src/paper_readers { Listed, PaperName }
 import ../../src/slips { Slip }
 import ../../src/villages { Village }
 import ./answer_card { AnswerFields }
 
 table Say                   | text: Literal? {
+  enter_title               | `Enter a slip`
+  reader                    | `Paper reader`
+  reader_hint               | `Type part of a name and pick it, or type a new one in full.`
+  not_picked                | `Pick a paper reader, or add a new one.`
+  add(name: Text)           | `Add “{name}” as a new paper reader`
+  enter                     | `Save the slip`
+  entered(name: Text)       | `Saved the slip from {name}.`
   word                      | `The word, just as it was written`
   correct_title(name: Text) | `Correct the slip from {name}`
   save                      | `Save`
@@ -16,6 +27,104 @@ table Say                   | text: Literal? {
 }
 
 Say is translated
+
+pub view NewSlipForm(meaning: Meaning, villages: List<Village>, readers: List<Listed>) {
+  live asked = calls.deciding_on(Text(meaning.details.prompt))
+  var typed_name = ""
+
+  // No two paper readers have the same name, so the field's text says who is picked.
+  live picked = readers.first_where(it => it.reader.name == @typed_name)
+  live background = @picked?.background
+  var draft = Draft<Answer>.blank()
+  var entered_name: Text? = none
+
+  // Each slip starts from its own reader's background, and never from the last one picked.
+  task fill_in_background {
+    restart on @typed_name
+
+    @draft.village_id.set(@background?.village_id else "")
+    editing.enter(edit @draft.age_group, @background?.age_group.name else "")
+  }
+
+  <form
+    class="card short-form"
+    aria-label={say(:enter_title)}
+    data-never-store=""
+    edits={edit @draft}
+    key={meaning.id}
+    on.submit={
+      @entered_name = none
+      await Server.slips.enter(meaning.id, @asked.seen, form)
+      form.reset()
+      @entered_name = replace(edit @typed_name, "")
+      Window.focus("slip-reader")
+    }
+  >
+    <h2>{say(:enter_title)}</h2>
+    <ReaderPicker
+      typed={edit @typed_name}
+      readers={readers}
+      id="slip-reader"
+      name="reader_id"
+      form-value={@picked?.reader.id else ""}
+      form-problem={if @picked is none { say(:not_picked) }}
+      on.pick={Window.focus("slip-word")}
+    />
+    <AnswerFields draft={edit @draft} villages={villages} label={say(:word)} id="slip-word"/>
+    <button class="primary">{say(:enter)}</button>
+    <p role="status">
+      if @entered_name is some(name) { {say(:entered(name))} }
+    </p>
+  </form>
+}
+
+data Choice { name: PaperName, is_new: Bool }
+
+const most_offered = 50
+
+view ReaderPicker(edit typed: Text, readers: List<Listed>, on.pick, ...Combobox) {
+  live names = readers.map(it => it.reader.name)
+  live matches = @names.filter(name => @typed.words().all(word => text_search.contains(name, word)))
+  live offered = choices(@matches, @typed)
+
+  // The editor can go on typing while a new reader is being added.
+  fn pick(choice: Choice) {
+    @typed = choice.name
+    on.pick()
+    if choice.is_new { _ = await Server.paper_readers.add(choice.name) }
+  }
+
+  <div>
+    <label>
+      {say(:reader)}
+      // Enter alone never adds a reader, since a name that has no match is often a mistyped one.
+      <Combobox
+        text={@typed}
+        options={@offered}
+        mode={if @matches.is_empty() { :suggest } else { :auto_highlight }}
+        on.input={@typed = value}
+        on.pick={await pick(value)}
+        ...
+      >
+        view row(choice) {
+          if choice.is_new { {say(:add(choice.name))} } else { {choice.name} }
+        }
+      </Combobox>
+      <small>{say(:reader_hint)}</small>
+    </label>
+  </div>
+}
+
+// A name that was typed in full comes first, ahead of any longer one that has it inside.
+fn choices(matches: [PaperName], typed: Str) -> List<Choice> {
+  ranked = matches.sorted_by(name => not text_search.equals_no_case(name, typed.trim()))
+  var offered = ranked[..min(ranked.size, most_offered)].map(name => Choice { name, is_new: false })
+  if PaperName.of(typed.trim()) is some(name) and not matches.has(name) {
+    offered.push(Choice { name, is_new: true })
+  }
+
+  offered
+}
 
 pub view CorrectDialog(meaning: Meaning, villages: List<Village>, slip: Slip, on.close) {
   live asked = calls.deciding_on(Text(meaning.details.prompt))

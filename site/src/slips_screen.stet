@@ -11,18 +11,20 @@ import ../../src/meanings { Meaning }
 import ../../src/slips { Pile, Slip }
 import ./answer_card { age_label }
 import ./layout { Desk }
-import ./slip_forms { CorrectDialog }
+import ./slip_forms { CorrectDialog, NewSlipForm }
 import ./wording { month_name }
+import ../../src/paper_readers
 
 table Say                     | text: Literal? {
   title(prompt: Text)         | `Slips for “{prompt}”`
   results                     | `See the results`
   upcoming                    | `This meaning takes no slips until its month begins.`
   closed                      | `This meaning is closed. A slip can be withdrawn, but not entered or corrected.`
+  no_villages                 | `List the villages before you enter a slip.`
   empty                       | `There are no slips for this meaning.`
   reader                      | `Paper reader`
   word                        | `Word`
-  village                     | `Childhood village`
+  village                     | `Village`
   age_group                   | `Age group`
   actions                     | `Actions`
   actions_for(name: Text)     | `Actions for {name}`
@@ -36,6 +38,7 @@ Say is translated
 
 view SlipsScreen(id: Text) at "/desk/meanings/{id}/slips" in Desk {
   live pile = await Server.slips.pile(id)
+  live readers = await Server.paper_readers.list()
   live title = say(:title(@pile.meaning.details.prompt))
 
   <title>{@title}</title>
@@ -48,7 +51,8 @@ view SlipsScreen(id: Text) at "/desk/meanings/{id}/slips" in Desk {
   match @pile.meaning.status {
     :upcoming => <p class="alert">{say(:upcoming)}</p>
     :closed => <p class="alert">{say(:closed)}</p>
-    :open => {}
+    :open if @pile.villages.is_empty() => <p class="alert">{say(:no_villages)}</p>
+    :open => <NewSlipForm meaning={@pile.meaning} villages={@pile.villages} readers={@readers}/>
   }
   <SlipTable pile={@pile} label={@title}/>
 }
