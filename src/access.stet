@@ -4,7 +4,7 @@ import calls
 import server/backend { Staff, User }
 import server/private_rows { Private }
 import ./grouping { Grouping }
-import ./state { Answer, Meaning, PaperReader, State, Village, answer_in }
+import ./state { Answer, CodeHash, Meaning, PaperReader, State, Village, answer_in }
 
 // ## Villages
 
@@ -137,6 +137,19 @@ pub fn paper_readers(db: State, _editor: Staff) -> List<(Text, PaperReader)> {
 
 pub fn paper_reader(db: State, _editor: Staff, id: Str) -> PaperReader {
   db.paper_readers.get(id) else fail calls.not_found("That paper reader has been removed.")
+}
+
+pub fn reader_on_paper(db: State, editor: Staff, id: Str) -> PaperReader {
+  reader = paper_reader(db, editor, id)
+  if reader.standing is :online { fail calls.invalid("That reader now answers online.") }
+  reader
+}
+
+// Whoever has a code may take over its paper reader. One that's used or ended is no longer saved,
+// so it gets the same refusal as one that's made up.
+pub fn holder_of_code(db: State, hash: CodeHash) -> (Text, PaperReader) {
+  db.paper_readers.find(it => it.code, hash)
+    else fail calls.invalid("That code doesn’t work. Check it, or ask the editor for a new one.")
 }
 
 pub fn slip(db: State, _editor: Staff, meaning_id: Text, reader_id: Text) -> Answer? {

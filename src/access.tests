@@ -13,6 +13,7 @@ import ./paper_readers { removing }
 import ./people { invited, pending_invitation }
 import ./spellings { Filed }
 import ./villages { add_villages }
+import ./moving
 import ./roles
 import ./slips
 
@@ -28,6 +29,8 @@ test "each route keeps users apart" with scenarios {
     :shared_input("/_calls/answers/*", "meaning_id"),
     :shared_input("/_calls/answers/*", "village_id"),
     :shared_input("/_calls/answers/*", "spelling"),
+    // A paper reader's code works for whoever has it.
+    :shared_input("/_calls/moving/enter_code", "code"),
   ])
 }
 
@@ -176,7 +179,7 @@ fn set_up_users(name: Str) -> Customer {
     staff: [copy admin, copy clerk],  // They may see every user's data.
     staff_only: [
       "/_calls/people/*", "/_calls/meanings/*", "/_calls/spellings/*", "/_calls/villages/*",
-      "/_calls/paper_readers/*", "/_calls/slips/*",
+      "/_calls/paper_readers/*", "/_calls/slips/*", "/_calls/moving/get_code",
     ],
     refused: [(signed_out, "/_calls/account/my_name"), (clerk, only_for_admins)],
     leavers: [(leaver, admin.new_call(Server.people.set_disabled(leaver_id, true)))],
@@ -208,7 +211,7 @@ fn answer_new_meanings(editor: TestClient, reader: TestClient, name: Str) {
   }
 
   regroup(editor, kept)
-  use_paper(editor, number, kept, answers.Answer { ..answer, spelling: "iet" })
+  use_paper(editor, reader, number, kept, withdrawn, answers.Answer { ..answer, spelling: "iet" })
   fox = posed(editor, "a fx", "2028-01")
   _ = editor.send(
     Server.meanings.revise(
@@ -220,7 +223,14 @@ fn answer_new_meanings(editor: TestClient, reader: TestClient, name: Str) {
   editor.send(Server.meanings.remove(seen_now(editor, fox)))
 }
 
-fn use_paper(editor: TestClient, number: Int, meaning_id: Text, answer: answers.Answer) {
+fn use_paper(
+  editor: TestClient,
+  reader: TestClient,
+  number: Int,
+  meaning_id: Text,
+  unanswered: Text,
+  answer: answers.Answer,
+) {
   spare = editor.send(Server.paper_readers.add("Bti {number}"))
   _ = editor.send(Server.paper_readers.rename(spare, Edit.of("Bti {number}", "Beti {number}")))
   editor.send(removing(editor, spare))
@@ -231,6 +241,11 @@ fn use_paper(editor: TestClient, number: Int, meaning_id: Text, answer: answers.
   corrected = editor.send(Server.slips.correct(meaning_id, asked, mair, edited))
   editor.send(Server.slips.withdraw(meaning_id, mair, Seen.of(corrected)))
   editor.send(Server.slips.enter(meaning_id, asked, mair, answer))
+
+  // One of these slips moves, and the other is dropped.
+  dai = editor.send(Server.paper_readers.add("Dai {number}"))
+  for id in [meaning_id, unanswered] { editor.send(Server.slips.enter(id, asked, dai, answer)) }
+  _ = reader.send(Server.moving.enter_code(editor.send(Server.moving.get_code(dai))))
 }
 
 fn regroup(editor: TestClient, meaning_id: Text) {

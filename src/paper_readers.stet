@@ -7,10 +7,17 @@ import ./state { State }
 import ./words { plain_form }
 
 pub type PaperName = state.PaperName
-pub data PaperReader { key id: Text, name: PaperName }
+pub type Standing = on_paper | has_code | online
+pub data PaperReader { key id: Text, name: PaperName, standing: Standing }
 
 fn PaperReader.new(id: Str, saved: state.PaperReader) -> PaperReader {
-  PaperReader { id, name: saved.name }
+  standing: Standing = match saved.standing {
+    :on_paper => :on_paper
+    :has_code(_) => :has_code
+    :online => :online
+  }
+
+  PaperReader { id, name: saved.name, standing }
 }
 
 // `background` is from their slip for the latest month. It's kept out of `PaperReader` so that a

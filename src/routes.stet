@@ -5,6 +5,7 @@ import ./account
 import ./account_mail
 import ./answers
 import ./meanings
+import ./moving
 import ./paper_readers
 import ./people
 import ./reset
@@ -26,6 +27,7 @@ pub fn add(edit router: backend.Router) {
   account.add_routes(edit router)
   answers.add_routes(edit router)
   meanings.add_routes(edit router)
+  moving.add_routes(edit router)
   paper_readers.add_routes(edit router)
   people.add_routes(edit router)
   reset.add_routes(edit router)

@@ -34,14 +34,14 @@ export mutation enter(
 ) {
   claim succeeds
     == (may_save(old db, meaning_id, asked.value, answer, tx.now)
-      and (old db).paper_readers.row(reader_id) is not none
+      and (old db).paper_readers.row(reader_id)?.standing is some(:on_paper | :has_code(_))
       and saved_slip(old db, meaning_id, reader_id) is none)
   claim if succeeds { saved_slip(db, meaning_id, reader_id) == answer }
   claim db.slips.differs_only_at((old db).slips, (meaning_id, reader_id))
 
   meaning = access.meaning_to_answer(db, meaning_id, tx.now)
   asked.check_unchanged(meaning.details.prompt)
-  _ = access.paper_reader(db, editor, reader_id)
+  _ = access.reader_on_paper(db, editor, reader_id)
   if db.slips.has((meaning_id, reader_id)) {
     fail calls.invalid(
       "That reader already has a slip for this meaning. You can correct it instead."

@@ -82,13 +82,21 @@ pub AnswerIndexes is store.Indexes<(Text, Text), Private<Answer>> {
 
 pub type PaperName = Text where is_paper_name(it), "Enter a name of up to 100 characters."
 
-pub data PaperReader { name: PaperName }
+pub type CodeHash = [u8; 32]
+
+// There's room for one code, so a new one ends the last. Nothing says which account has used it.
+pub type Standing = on_paper | has_code(CodeHash) | online
+
+pub data PaperReader { name: PaperName, standing: Standing = :on_paper }
 
 // A rule keeps the names apart. A unique index would stop the server if plain forms were changed.
-pub data PaperReaderIndexes { name: store.Index<Text> }
+pub data PaperReaderIndexes { name: store.Index<Text>, code: store.Index<CodeHash> }
 
 pub PaperReaderIndexes is store.Indexes<Text, PaperReader> {
-  fn add_keys(edit self, _id: Text, reader: PaperReader) { @name.add(plain_form(reader.name)) }
+  fn add_keys(edit self, _id: Text, reader: PaperReader) {
+    @name.add(plain_form(reader.name))
+    if reader.standing is :has_code(hash) { @code.add_unique(hash) }
+  }
 }
 
 pub data SlipIndexes { reader: store.Index<Text>, village: store.Index<Text> }
@@ -190,14 +198,19 @@ pub State is saved_state.Stored {
     )
     proved require kept_spellings
 
-    only_while_open = answers.all_changes(before.answers, ((meaning_id, _), _, stored) => {
-      stored is none or after.is_open(meaning_id, tx.now)
+    only_while_open = answers.all_changes(before.answers, ((meaning_id, _), was, stored) => {
+      stored is none
+        or after.is_open(meaning_id, tx.now)
+        or (was is none and moves_a_slip_for(before, after, meaning_id))
     })
       and slips.all_changes(before.slips, ((meaning_id, _), _, slip) => {
         slip is none or after.is_open(meaning_id, tx.now)
       })
 
-    kept_while_open = tx.keeps_rule("a meaning is only answered while it's open", only_while_open)
+    kept_while_open = tx.keeps_rule(
+      "a meaning is only answered while it's open, or by moving a slip online",
+      only_while_open,
+    )
     proved require kept_while_open
 
     are_months_fixed = meanings.all_changes(before.meanings, (id, was, now) => {
@@ -207,12 +220,40 @@ pub State is saved_state.Stored {
     kept_months = tx.keeps_rule("a meaning that has answers keeps its month", are_months_fixed)
     proved require kept_months
 
-    are_readers_unchanged = paper_readers.all_changes(before.paper_readers, (_, _, _) => false)
+    only_moves = paper_readers.all_changes(before.paper_readers, (id, was, now) => {
+      moves_online(before, after, id) and was?.name == now?.name
+    }) and slips.all_changes(before.slips, ((_, id), _, _) => moves_online(before, after, id))
+
     kept_paper = tx.keeps_rule(
-      "only editors change the paper readers and their slips",
-      is_editor or (are_readers_unchanged and are_slips_unchanged),
+      "only editors change the paper readers and their slips, except by moving them online",
+      is_editor or only_moves,
     )
     proved require kept_paper
+
+    in_order = paper_readers.all_changes(before.paper_readers, (_, was, now) => {
+      match (was?.standing, now?.standing) {
+        (some(:online), some(:on_paper | :has_code(_))) => false
+        (none | some(:on_paper), some(:online)) => false
+        else => true
+      }
+    })
+
+    kept_order = tx.keeps_rule("moving online takes a code, and isn't undone", in_order)
+    proved require kept_order
+
+    // A reader who is online has no slips, so each of theirs is among these changes.
+    are_moved_whole = slips.all_changes(before.slips, ((meaning_id, id), was, _) => {
+      slip = was else return true
+      key = (meaning_id, copy tx.user_id)
+      not moves_online(before, after, id)
+        or answers.get(key) == (before.answers.get(key) else Private(tx.user_id, slip))
+    })
+
+    kept_moved = tx.keeps_rule(
+      "a slip that moves online is unaltered, and is only dropped for the reader's own answer",
+      are_moved_whole,
+    )
+    proved require kept_moved
 
     have_own_names = paper_readers.all_new_values(
       before.paper_readers,
@@ -254,13 +295,13 @@ pub State is saved_state.Stored {
 
     have_readers = slips.all_changes(
       before.slips,
-      ((_, id), _, slip) => slip is none or paper_readers.has(id),
+      ((_, id), _, slip) => slip is none or after.is_on_paper(id),
     )
       and paper_readers.all_changes(
         before.paper_readers,
-        (id, _, _) => paper_readers.has(id) or slips.count_by(it => it.reader, id) == 0,
+        (id, _, _) => after.is_on_paper(id) or slips.count_by(it => it.reader, id) == 0,
       )
-    kept_readers = checks.keeps_rule("a slip never loses its paper reader", have_readers)
+    kept_readers = checks.keeps_rule("a slip's reader is listed, and isn't online", have_readers)
     proved require kept_readers
 
     have_own_months = meanings.all_new_values(
@@ -292,6 +333,20 @@ pub State is saved_state.Stored {
 
 fn State.is_open(self, meaning_id: Text, now: Moment) -> Bool {
   @meanings.get(meaning_id) is some(meaning) and meaning.status(now) is :open
+}
+
+fn State.is_on_paper(self, reader_id: Text) -> Bool {
+  @paper_readers.get(reader_id) is some(reader) and reader.standing is not :online
+}
+
+fn moves_online(before: State, after: State, reader_id: Text) -> Bool {
+  before.is_on_paper(reader_id) and after.paper_readers.get(reader_id)?.standing is some(:online)
+}
+
+fn moves_a_slip_for(before: State, after: State, meaning_id: Text) -> Bool {
+  not after.paper_readers.all_changes(before.paper_readers, (id, _, _) => {
+    not (moves_online(before, after, id) and before.slips.has((meaning_id, id)))
+  })
 }
 
 fn village_of(stored: Private<Answer>) -> Text {

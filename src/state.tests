@@ -10,7 +10,8 @@ fn sample_state() -> State {
   sample.meanings.insert("upcoming", meaning_for(1970))
   put_answer(edit sample, "gate", "ann", "iet")
   put_answer(edit sample, "closed", "ann", "iet")
-  sample.paper_readers.insert("mair", PaperReader { name: "Mair" })
+  sample.paper_readers.insert("mair", PaperReader { name: "Mair", standing: :has_code([7; 32]) })
+  sample.paper_readers.insert("wil", PaperReader { name: "Wil", standing: :online })
   sample.paper_readers.insert("beti", PaperReader { name: "Beti" })
 
   // Only slips have this village and this meaning.
@@ -189,4 +190,47 @@ test "a slip keeps its meaning in its month, and never loses its village or its 
   expect is_allowed("bo", :editor, db => db.paper_readers.remove("beti"))
   expect not is_allowed("bo", :editor, db => db.paper_readers.remove("mair"))
   expect not is_allowed("bo", :editor, db => db.slips.put(("gate", "nobody"), slip_of("iet")))
+}
+
+// Ann has answered "gate" herself, so Mair's slip for it is dropped. "milk" is closed.
+fn move_mair_to_ann(edit db: State) {
+  db.paper_readers.put("mair", PaperReader { name: "Mair", standing: :online })
+  for meaning_id in ["gate", "milk"] { db.slips.remove((meaning_id, "mair")) }
+  put_answer(edit db, "milk", "ann", "clwyd", "foot")
+}
+
+fn may_move_and(role: Role, also: fn(edit State)) -> Bool {
+  is_allowed("ann", role, db => {
+    move_mair_to_ann(edit db)
+    also(edit db)
+  })
+}
+
+test "moving online loses no answer but a dropped slip, and alters none" {
+  role = each(Role.reader, Role.editor)
+  expect may_move_and(role, _ => {})
+  expect not may_move_and(role, db => db.answers.remove((each("milk", "gate"), "ann")))
+  expect not may_move_and(role, db => put_answer(edit db, "milk", "ann", "Clwyd", "foot"))
+  expect not may_move_and(role, db => put_answer(edit db, "milk", "ann", "clwyd", "top"))
+  expect not may_move_and(role, db => put_answer(edit db, "gate", "ann", "clwyd", "foot"))
+  expect not may_move_and(role, db => db.slips.put(("gate", "mair"), slip_of("clwyd")))
+}
+
+test "moving online lets a reader do nothing else that's for editors, or to a closed meaning" {
+  renamed = PaperReader { name: "Mari", standing: :online }
+  expect not may_move_and(:reader, db => db.paper_readers.put("mair", renamed))
+  expect not may_move_and(:reader, db => db.slips.put(("gate", "beti"), slip_of("iet")))
+  expect not may_move_and(
+    :reader,
+    db => put_answer(edit db, each("closed", "upcoming"), "ann", "a"),
+  )
+  expect not is_allowed("ann", :reader, db => put_answer(edit db, "milk", "ann", "clwyd", "foot"))
+}
+
+test "moving online takes a code, and a reader who has moved gets no slip or code" {
+  online = PaperReader { name: "Beti", standing: :online }
+  expect not is_allowed("bo", :editor, db => db.paper_readers.put("beti", online))
+  back = PaperReader { name: "Wil", standing: each(Standing.on_paper, Standing.has_code([8; 32])) }
+  expect not is_allowed("bo", :editor, db => db.paper_readers.put("wil", back))
+  expect not is_allowed("bo", :editor, db => db.slips.put(("gate", "wil"), slip_of("iet")))
 }

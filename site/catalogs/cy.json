@@ -282,6 +282,7 @@
   "text: That account has been disabled.": "Mae’r cyfrif hwnnw wedi’i analluogi.",
   "text: That account needs a code to sign in, and this page can't take one.": "Mae angen cod ar y cyfrif hwnnw i fewngofnodi, ac ni all y dudalen hon dderbyn un.",
   "text: That changed just as you pressed it, so nothing was done. Please check it and press again.": "Newidiodd hynny wrth i chi ei bwyso, felly ni wnaed dim. Gwiriwch, a phwyswch eto.",
+  "text: That code doesn’t work. Check it, or ask the editor for a new one.": "Nid yw’r cod hwnnw’n gweithio. Gwiriwch ef, neu gofynnwch i’r golygydd am un newydd.",
   "text: That code is wrong or has expired.": "Mae’r cod yn anghywir neu wedi dod i ben.",
   "text: That didn't get through, and wasn't saved. Please try again.": "Ni chyrhaeddodd hynny, ac ni chafodd ei gadw. Rhowch gynnig arall arni.",
   "text: That didn't go through, because this has changed since you saw it. Please check it and try again.": "Ni wnaed hynny, am fod hyn wedi newid ers i chi ei weld. Gwiriwch, a rhowch gynnig arall arni.",
@@ -297,6 +298,7 @@
   "text: That password is too common.": "Mae’r cyfrinair hwnnw’n rhy gyffredin.",
   "text: That reader already has a slip for this meaning. You can correct it instead.": "Mae gan y darllenydd hwnnw slip ar gyfer yr ystyr hwn eisoes. Gallwch ei gywiro yn lle hynny.",
   "text: That reader has slips, so they have to stay on the list.": "Mae slipiau gan y darllenydd hwnnw, felly rhaid iddo aros ar y rhestr.",
+  "text: That reader now answers online.": "Mae’r darllenydd hwnnw’n ateb ar-lein bellach.",
   "text: That slip is no longer on the list.": "Nid yw’r slip hwnnw ar y rhestr mwyach.",
   "text: That village has been taken off the list.": "Mae’r pentref hwnnw wedi’i dynnu oddi ar y rhestr.",
   "text: That village is already on the list.": "Mae’r pentref hwnnw ar y rhestr eisoes.",

@@ -1,0 +1,160 @@
+// The numbered cases go on from those in slips.tests.
+import calls { Seen }
+import tasks
+import server/scenarios { TestClient }
+import ./account { joined }
+import ./answers { Survey }
+import ./main { play }
+import ./meanings { posed, seen_now }
+import ./paper_readers { removing }
+import ./slips {
+  Paper, correcting, desk_count, entering, results_for, slips_for, with_slips, withdrawing,
+}
+
+with scenarios
+
+fn code_for(survey: Survey, reader_id: Text) -> Text {
+  survey.editor.send(Server.moving.get_code(reader_id))
+}
+
+fn standings(survey: Survey) -> List<Text> {
+  survey.editor.send(Server.paper_readers.list())
+    .map(it => "{it.reader.name}: {it.reader.standing.name}")
+}
+
+fn is_refused_as_made_up(reader: TestClient, code: Text) -> Bool {
+  made_up = reader.post_call(Server.moving.enter_code("k7qm2x9dht4bc8wnz3rf"))
+  reply = reader.post_call(Server.moving.enter_code(code))
+  reply.contains("That code doesn’t work.")
+    and (reply.status(), reply.body) == (made_up.status(), made_up.body)
+}
+
+// Gives Mair a slip for last month's "milk", which is then closed. Returns its id.
+fn closed_milk(survey: Survey, mair: Text) -> Text {
+  (editor, milk) = (copy survey.editor, posed(survey.editor, "milk", "2027-02"))
+  llaeth = survey.answer("Llaeth", 1, :from_70)
+  editor.send(Server.slips.enter(milk, Seen.of(Text("milk")), mair, llaeth))
+  editor.send(Server.meanings.set_closed(seen_now(editor, milk), true))
+  milk
+}
+
+test "case 5: a slip moves even if its meaning is closed, unless the reader has answered" {
+  play(() => {
+    Paper { survey, mair, .. } = with_slips()
+    (milk, llaeth) = (closed_milk(survey, mair), survey.answer("Llaeth", 1, :from_70))
+    (code, online, milk_before) = (code_for(survey, mair), joined("mair"), results_for(milk))
+    online.send(survey.giving(survey.answer("giât", 1, :from_70)))
+    expect desk_count(survey) == 5
+
+    expect online.send(Server.moving.enter_code(code)) == Outcome { moved: 1, dropped: 1 }
+    expect results_for(survey.gate).tally.words.map(word => "{word.text} {word.count}")
+      == ["clwyd 2", "giât 1", "iet 1"]
+    expect results_for(milk) == milk_before and slips_for(survey, milk).is_empty()
+    expect online.send(Server.answers.mine(milk))?.answer == llaeth
+
+    edited = calls.Edit.of(llaeth, survey.answer("llefrith"))
+    expect online.send(Server.answers.change(milk, Seen.of(Text("milk")), edited)) fails e
+      and e.message == "The editor has closed this meaning to answers."
+    online.send(Server.answers.withdraw(milk, Seen.of(llaeth)))
+    expect results_for(milk).tally.words.is_empty()
+  })
+}
+
+test "case 6: only the latest code works, and only once" {
+  play(() => {
+    Paper { survey, bob, dai, .. } = with_slips()
+    (before, online) = (results_for(survey.gate), joined("dai"))
+    (first, second) = (code_for(survey, dai), code_for(survey, dai))
+    expect second.size == 20 and is_refused_as_made_up(online, first)
+    expect is_refused_as_made_up(online, "") and is_refused_as_made_up(online, second[..19])
+    expect standings(survey) == ["Dai Evans: has_code", "Mair Jones, Tŷ Isaf: on_paper"]
+
+    expect online.send(Server.moving.enter_code(second)) == Outcome { moved: 1, dropped: 0 }
+    expect is_refused_as_made_up(bob, second) and is_refused_as_made_up(online, second)
+    expect results_for(survey.gate) == before
+  })
+}
+
+test "case 7: once a reader is online, no editor can touch their answer" {
+  play(() => {
+    Paper { survey, dai, .. } = with_slips()
+    (editor, online) = (copy survey.editor, joined("dai"))
+    _ = online.send(Server.moving.enter_code(code_for(survey, dai)))
+    expect standings(survey) == ["Dai Evans: online", "Mair Jones, Tŷ Isaf: on_paper"]
+
+    (clwyd, llidiart) =
+      (survey.answer("clwyd", 2, :from_70), survey.answer("llidiart", 2, :from_70))
+    is_online = "That reader now answers online."
+    expect editor.send(entering(survey, dai, clwyd)) fails e and e.message == is_online
+    expect code_for(survey, dai) fails e and e.message == is_online
+    expect editor.send(correcting(survey, dai, clwyd, llidiart)) fails e and e.kind is :not_found
+    expect editor.send(withdrawing(survey, dai, clwyd)) fails e and e.kind is :not_found
+    expect survey.answer_of(online) == clwyd
+
+    expect online.send(survey.changing(clwyd, llidiart)) == llidiart
+    expect slips_for(survey, survey.gate) == ["Mair Jones, Tŷ Isaf: Iet"]
+    expect editor.send(Server.paper_readers.list())[0].background is none
+  })
+}
+
+test "a code outlasts a new name, and ends when its paper reader is removed" {
+  play(() => {
+    Paper { survey, ann, .. } = with_slips()
+    editor = copy survey.editor
+    ids = ["Beti", "Wil"].map(name => editor.send(Server.paper_readers.add(name)))
+    codes = ids.map(id => code_for(survey, id))
+    editor.send(removing(editor, ids[0]))
+    _ = editor.send(Server.paper_readers.add("Beti"))
+    expect is_refused_as_made_up(ann, codes[0])
+
+    _ = editor.send(Server.paper_readers.rename(ids[1], calls.Edit.of("Wil", "Wil Huws")))
+    expect ann.send(Server.moving.enter_code(codes[1])) == Outcome { moved: 0, dropped: 0 }
+  })
+}
+
+test "one account takes over two paper readers, whatever their codes' capitals and spacing" {
+  play(() => {
+    Paper { survey, mair, dai, .. } = with_slips()
+    (_, online) = (closed_milk(survey, mair), joined("mair"))
+    (one, other) = (code_for(survey, dai), code_for(survey, mair))
+    spaced = " {other[..3]} \u{a0}{other[3..11].upper_ascii()}\t{other[11..]}\n"
+    expect online.send(Server.moving.enter_code(one.upper_ascii())).moved == 1
+    expect online.send(Server.moving.enter_code(spaced)) == Outcome { moved: 1, dropped: 1 }
+    expect survey.answer_of(online)?.spelling == "clwyd" and desk_count(survey) == 3
+  })
+}
+
+test "if two people enter a code while its slip is being corrected, one gets the slip" {
+  play(() => {
+    Paper { survey, dai, .. } = with_slips()
+    (code, people) = (code_for(survey, dai), [joined("dai"), joined("cy")])
+    (was, now) = (survey.answer("clwyd", 2, :from_70), survey.answer("Clwydd", 2, :from_70))
+    editors_turn = each(0..3)
+    statuses = tasks.map_index(3, i => {
+      turn = (i + editors_turn) % 3
+      if turn == 2 {
+        return survey.editor.post_call(correcting(survey, dai, was, now)).status()
+      }
+
+      people[turn].post_call(Server.moving.enter_code(code)).status()
+    })
+
+    is_corrected = statuses[2 - editors_turn] == 200
+    expect statuses.count(status => status == 200) == if is_corrected { 2 } else { 1 }
+    expect people.filter_map(it => survey.answer_of(it)) == [if is_corrected { now } else { was }]
+    expect desk_count(survey) == 4
+  })
+}
+
+test "a move happens whole and once, even if the server crashes or its disk fails" {
+  play(() => {
+    Paper { survey, ann, mair, .. } = with_slips()
+    (milk, moving) = (closed_milk(survey, mair), Server.moving.enter_code(code_for(survey, mair)))
+    same_call = ann.with_header("idempotency-key", "moving")
+    _ = simulate(() => same_call.post_call(moving))
+    has_moved = ann.send(Server.answers.mine(milk))?.answer is not none
+    expect slips_for(survey, milk).is_empty() == has_moved
+    expect desk_count(survey) == if has_moved { 3 } else { 4 }
+    expect same_call.send(moving) == Outcome { moved: 1, dropped: 1 }
+  })
+}
