@@ -22,7 +22,7 @@
 .field-row input { margin-top: .35rem }
 .field-row > button { align-self: end }
 
-.desk-nav { display: flex; gap: 1.5rem; border-bottom: 1px solid var(--border) }
+.desk-nav { display: flex; gap: min(1.5rem, 4vw); border-bottom: 1px solid var(--border) }
 .desk-nav a { padding-block: .5rem; color: var(--muted-foreground); text-decoration: none }
 .desk-nav a[aria-current] { color: var(--foreground); font-weight: 600; box-shadow: 0 2px var(--primary) }
 

@@ -1,7 +1,8 @@
 // The numbered cases go on from those in slips.tests.
 import calls { Seen }
 import tasks
-import server/scenarios { TestClient }
+import test_tabs { css, role }
+import server/scenarios { TestClient, wait }
 import ./account { joined }
 import ./answers { Survey }
 import ./main { play }
@@ -156,5 +157,91 @@ test "a move happens whole and once, even if the server crashes or its disk fail
     expect slips_for(survey, milk).is_empty() == has_moved
     expect desk_count(survey) == if has_moved { 3 } else { 4 }
     expect same_call.send(moving) == Outcome { moved: 1, dropped: 1 }
+  })
+}
+
+// ## Through the page
+
+test "an editor gets a code at the desk, and a reader enters it on their account page"
+    with test_tabs {
+  play(() => {
+    Paper { survey, mair, .. } = with_slips()
+    (milk, online) = (closed_milk(survey, mair), joined("mair"))
+    online.send(survey.giving(survey.answer("giât", 1, :from_70)))
+    desk = survey.editor.open_tab("/desk/paper-readers")
+    var codes = List<Text>()
+    for is_second in [false, true] {
+      desk.click("Actions for Mair Jones, Tŷ Isaf")
+      desk.click(role(:menuitem, "Get a code"))
+      if is_second {
+        expect desk.is_visible("Their earlier code will stop working.")
+        desk.click(css("dialog button", text: "Get a code"))
+      }
+
+      codes.extend(desk.texts(css(".paper-code")))
+      desk.click("Done")
+      expect desk.texts(css("tbody tr")) == ["Dai Evans", "Mair Jones, Tŷ Isaf Has a code"]
+    }
+
+    tab = online.open_tab("/")
+    tab.click("Your account")
+    tab.click("Enter a code from the editor")
+    tab.type("Code from the editor", codes[0])
+    tab.click("Use the code")
+    expect tab.is_visible("That code doesn’t work. Check it, or ask the editor for a new one.")
+    tab.type("Code from the editor", codes[1])
+    tab.click("Use the code")
+    expect tab.is_visible("1 slip moved to your account. 1 was dropped.")
+
+    tab.visit("/meanings/{milk}")
+    expect tab.texts(css(".answer p")) == ["Llaeth", "Llanddewi · 70 and over"]
+    expect tab.texts(css(".answer button")) == ["Withdraw"]
+
+    wait(5s)
+    expect desk.texts(css("tbody tr")) == ["Dai Evans", "Mair Jones, Tŷ Isaf Online"]
+    desk.click("Actions for Mair Jones, Tŷ Isaf")
+    expect desk.texts(css("[role=menuitem]")) == ["Rename", "Remove"]
+    desk.visit("/desk/meanings/{survey.gate}/slips")
+    desk.type(css("#slip-reader"), "Mair Jones, Tŷ Isaf")
+    expect desk.texts(css("[role=option]")) == ["Mair Jones, Tŷ Isaf Online"]
+  })
+}
+
+test "a code and its outcome are shown even if the first replies are lost" with test_tabs {
+  play(() => {
+    survey = with_slips().survey
+    (desk, tab) =
+      (survey.editor.open_tab("/desk/paper-readers"), joined("dai").open_tab("/account"))
+    desk.click("Actions for Dai Evans")
+    desk.set_network(:lost_reply(1), only: "/_calls/moving/")
+    desk.click("Get a code")
+    wait(45s)
+    tab.type("Code from the editor", desk.texts(css(".paper-code"))[0])
+    tab.set_network(:lost_reply(1), only: "/_calls/moving/")
+    tab.click("Use the code")
+    wait(45s)
+    expect tab.is_visible("1 slip moved to your account. None was dropped.")
+  })
+}
+
+test "the screens for paper are in Welsh too, and fit a small phone" with test_tabs {
+  play(() => {
+    Paper { survey, dai, .. } = with_slips()
+    long_name = survey.editor.send(Server.paper_readers.add("W".repeat(100)))
+    survey.editor.send(entering(survey, long_name, survey.answer("w".repeat(40))))
+    tab = survey.editor.open_tab("/?lang=cy")
+    tab.resize(320, 640)
+    for (address, words) in [
+      ("/desk/paper-readers", "Darllenydd papur newydd"),
+      ("/desk/meanings/{survey.gate}/slips"[..], "Cofnodi slip"),
+      ("/account", "Cod gan y golygydd"),
+    ] {
+      tab.visit(address)
+      expect tab.is_visible(words) and not tab.overflows_horizontally(css("html"))
+    }
+
+    tab.type("Cod gan y golygydd", code_for(survey, dai))
+    tab.click("Defnyddio’r cod")
+    expect tab.is_visible("Symudwyd 1 slip i’ch cyfrif. Ni hepgorwyd yr un.")
   })
 }

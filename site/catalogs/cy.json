@@ -40,9 +40,15 @@
   "document: Where the Word Changes": "Lle Mae’r Gair yn Newid",
   "site/src/account_screen.Say.change: Change password": "Newid y cyfrinair",
   "site/src/account_screen.Say.changed: Your password has been changed.": "Mae eich cyfrinair wedi’i newid.",
+  "site/src/account_screen.Say.code: Code from the editor": "Cod gan y golygydd",
+  "site/src/account_screen.Say.code_introduction: Ask the editor for a code, and the slips with your answers become your own. Where you’ve also answered here, that answer stays and the slip is dropped.": "Gofynnwch i’r golygydd am god, a daw’r slipiau â’ch atebion yn eiddo i chi. Lle rydych wedi ateb yma hefyd, mae’r ateb hwnnw’n aros a chaiff y slip ei hepgor.",
+  "site/src/account_screen.Say.code_title: Have you answered by post or phone?": "Ydych chi wedi ateb drwy’r post neu dros y ffôn?",
+  "site/src/account_screen.Say.dropped: {count, plural, =0 {None was dropped} one {# was dropped} other {# were dropped}}.": "{count, plural, =0 {Ni hepgorwyd yr un} other {Hepgorwyd #}}.",
+  "site/src/account_screen.Say.moved: {count, plural, =0 {No slips moved} one {# slip moved} other {# slips moved}} to your account.": "{count, plural, =0 {Ni symudwyd unrhyw slip} other {Symudwyd # slip}} i’ch cyfrif.",
   "site/src/account_screen.Say.new_password: New password": "Cyfrinair newydd",
   "site/src/account_screen.Say.old_password: Current password": "Cyfrinair presennol",
   "site/src/account_screen.Say.title: Your account": "Eich cyfrif",
+  "site/src/account_screen.Say.use_code: Use the code": "Defnyddio’r cod",
   "site/src/answer_card.Say.age_group: Age group": "Grŵp oedran",
   "site/src/answer_card.Say.ask_to_withdraw: Withdraw your answer?": "Tynnu eich ateb yn ôl?",
   "site/src/answer_card.Say.cancel: Cancel": "Canslo",
@@ -96,6 +102,7 @@
   "site/src/layout.Say.archive: All words": "Yr holl eiriau",
   "site/src/layout.Say.change_password: Change your password": "Newid eich cyfrinair",
   "site/src/layout.Say.desk: Editor’s desk": "Desg y golygydd",
+  "site/src/layout.Say.enter_code: Enter a code from the editor": "Rhoi cod gan y golygydd",
   "site/src/layout.Say.meanings: Meanings": "Ystyron",
   "site/src/layout.Say.paper_readers: Paper readers": "Darllenwyr papur",
   "site/src/layout.Say.people: People": "Pobl",
@@ -121,9 +128,15 @@
   "site/src/paper_readers_screen.Say.actions: Actions": "Camau",
   "site/src/paper_readers_screen.Say.actions_for: Actions for {name}": "Camau ar gyfer {name}",
   "site/src/paper_readers_screen.Say.add: Add": "Ychwanegu",
+  "site/src/paper_readers_screen.Say.ask_for_new_code: Get a new code for {name}?": "Cael cod newydd ar gyfer {name}?",
   "site/src/paper_readers_screen.Say.ask_to_remove: Take {name} off the list?": "Tynnu {name} oddi ar y rhestr?",
   "site/src/paper_readers_screen.Say.cancel: Cancel": "Canslo",
+  "site/src/paper_readers_screen.Say.code_title: Code for {name}": "Cod ar gyfer {name}",
+  "site/src/paper_readers_screen.Say.done: Done": "Wedi gorffen",
   "site/src/paper_readers_screen.Say.empty: There are no paper readers yet.": "Does dim darllenwyr papur eto.",
+  "site/src/paper_readers_screen.Say.ends_earlier_code: Their earlier code will stop working.": "Bydd eu cod blaenorol yn peidio â gweithio.",
+  "site/src/paper_readers_screen.Say.get_code: Get a code": "Cael cod",
+  "site/src/paper_readers_screen.Say.how_to_use_code: Post it to them or read it out. They sign in, and enter it on their account page. It works once, for whoever has it, and won’t be shown again.": "Postiwch ef atynt neu ei ddarllen yn uchel. Byddant yn mewngofnodi, ac yn ei roi ar dudalen eu cyfrif. Mae’n gweithio unwaith, i bwy bynnag sydd ag ef, ac ni chaiff ei ddangos eto.",
   "site/src/paper_readers_screen.Say.introduction: Readers who answer by post or phone. Only editors see their names.": "Darllenwyr sy’n ateb drwy’r post neu dros y ffôn. Dim ond golygyddion sy’n gweld eu henwau.",
   "site/src/paper_readers_screen.Say.name: Name": "Enw",
   "site/src/paper_readers_screen.Say.new_reader: New paper reader": "Darllenydd papur newydd",
@@ -131,6 +144,7 @@
   "site/src/paper_readers_screen.Say.rename: Rename": "Ailenwi",
   "site/src/paper_readers_screen.Say.rename_title: Rename {name}": "Ailenwi {name}",
   "site/src/paper_readers_screen.Say.save: Save": "Cadw",
+  "site/src/paper_readers_screen.Say.standing: Status": "Statws",
   "site/src/paper_readers_screen.Say.title: Paper readers": "Darllenwyr papur",
   "site/src/people_screen.Say.actions: Actions": "Camau",
   "site/src/people_screen.Say.actions_for: Actions for {email}": "Camau ar gyfer {email}",
@@ -241,7 +255,9 @@
   "site/src/villages_screen.Say.rename: Rename {name}": "Ailenwi {name}",
   "site/src/villages_screen.Say.title: Villages": "Pentrefi",
   "site/src/wording.Say.closed: Closed": "Ar gau",
+  "site/src/wording.Say.has_code: Has a code": "Wedi cael cod",
   "site/src/wording.Say.months: January February March April May June July August September October November December": "Ionawr Chwefror Mawrth Ebrill Mai Mehefin Gorffennaf Awst Medi Hydref Tachwedd Rhagfyr",
+  "site/src/wording.Say.online: Online": "Ar-lein",
   "site/src/wording.Say.open: Open": "Ar agor",
   "site/src/wording.Say.upcoming: Not yet open": "Heb agor eto",
   "text: (what you haven't saved will be lost)": "(byddwch yn colli’r hyn sydd heb ei gadw)",

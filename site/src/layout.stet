@@ -19,6 +19,7 @@ table Say         | text: Literal? {
   people          | `People`
   account         | `Your account`
   change_password | `Change your password`
+  enter_code      | `Enter a code from the editor`
   sign_in         | `Sign in`
   sign_in_again   | `Sign in again`
   sign_out        | `Sign out`
@@ -94,6 +95,7 @@ view AccountMenu() {
   <Menu class="ghost icon" aria-label={say(:account)}>
     view label() { <Icon name={icons.circle_user_round}/> }
     <MenuLink href="/account">{say(:change_password)}</MenuLink>
+    <MenuLink href="/account#code">{say(:enter_code)}</MenuLink>
     <MenuItem on.click={Server.sign_out("/")}>{say(:sign_out)}</MenuItem>
   </Menu>
 }

@@ -11,6 +11,7 @@ import ../../src/paper_readers { Listed, PaperName }
 import ../../src/slips { Slip }
 import ../../src/villages { Village }
 import ./answer_card { AnswerFields }
+import ./wording { StandingBadge }
 
 table Say                   | text: Literal? {
   enter_title               | `Enter a slip`
@@ -108,6 +109,9 @@ view ReaderPicker(edit typed: Text, readers: List<Listed>, on.pick, ...Combobox)
       >
         view row(choice) {
           if choice.is_new { {say(:add(choice.name))} } else { {choice.name} }
+          if readers.any(it => it.reader.name == choice.name and it.reader.standing is :online) {
+            " " <StandingBadge standing={:online}/>
+          }
         }
       </Combobox>
       <small>{say(:reader_hint)}</small>

@@ -2,11 +2,14 @@
 import messages
 import time { YearMonth }
 import ../../src/meanings { Status }
+import ../../src/paper_readers { Standing }
 
 table Say  | text: Literal? {
   upcoming | `Not yet open`
   open     | `Open`
   closed   | `Closed`
+  has_code | `Has a code`
+  online   | `Online`
   months   | `January February March April May June July August September October November December`
 }
 
@@ -23,5 +26,13 @@ pub view StatusBadge(status: Status) {
     :upcoming => <span class="badge warning">{say(:upcoming)}</span>
     :open => <span class="badge success">{say(:open)}</span>
     :closed => <span class="badge">{say(:closed)}</span>
+  }
+}
+
+pub view StandingBadge(standing: Standing) {
+  match standing {
+    :on_paper => {}
+    :has_code => <span class="badge">{say(:has_code)}</span>
+    :online => <span class="badge success">{say(:online)}</span>
   }
 }
