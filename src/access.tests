@@ -11,11 +11,11 @@ import ./main { play }
 import ./meanings { details_of, posed, seen_now }
 import ./paper_readers { removing }
 import ./people { invited, pending_invitation }
+import ./slips { Paper, before_slips, correcting, entering, with_slips, withdrawing }
 import ./spellings { Filed }
 import ./villages { add_villages }
 import ./moving
 import ./roles
-import ./slips
 
 // This fails if a user can see or change what's another's, or use what's only for editors. It finds
 // each export by itself. If the app is meant to share something, list that here.
@@ -110,6 +110,91 @@ test "only editors can tell that next month's meaning has been posed" with scena
     })
 
     ann.send(survey.giving(survey.answer("iet")))
+  })
+}
+
+test "only editors can tell what a paper reader is called, or which slip is whose" with scenarios {
+  set_time_limit(5m)
+  two_worlds.run(play, worlds => {
+    Paper { survey, ann, mair, dai, .. } = before_slips()
+    (editor, iet) = (survey.editor, survey.answer("Iet", 1, :from_70))
+    _ = worlds.secretly_either(
+      owner: editor,
+      outsiders: [ann, anonymous()],
+      () => {
+        editor.send(entering(survey, mair, iet))
+        editor.post_call(Server.paper_readers.add("Beti Huws"))
+      },
+      () => {
+        editor.send(entering(survey, dai, iet))
+        editor.post_call(Server.paper_readers.add("Wil Huws"))
+      },
+    )
+  })
+}
+
+test "the public can't tell whether an answer came on a slip or online" with scenarios {
+  set_time_limit(5m)
+  two_worlds.run(play, worlds => {
+    (Paper { survey, ann, mair, .. }, cy) = (before_slips(), joined("cy"))
+    iet = survey.answer("Iet", 1, :from_70)
+    _ = worlds.secretly_either(
+      owner: survey.editor,
+      outsiders: [ann, anonymous()],
+      () => survey.editor.post_call(entering(survey, mair, iet)),
+      () => cy.post_call(survey.giving(iet)),
+    )
+  })
+}
+
+test "not even an admin can tell which account has used a code" with scenarios {
+  set_time_limit(5m)
+  two_worlds.run(play, worlds => {
+    (Paper { survey, dai, .. }, cy, di) = (with_slips(), joined("cy"), joined("di"))
+    using = Server.moving.enter_code(survey.editor.send(Server.moving.get_code(dai)))
+    _ = worlds.secretly_either(
+      owner: cy,
+      outsiders: [copy survey.editor],
+      () => cy.post_call(using),
+      () => di.post_call(using),
+    )
+  })
+}
+
+test "case 8: visitors and readers are refused everything on paper, and sent no name"
+    with scenarios, test_tabs {
+  play(() => {
+    Paper { survey, ann, dai, .. } = with_slips()
+    (outsider, status) = each((anonymous(), 401), (copy ann, 403))
+    (gate, clwyd) = (survey.gate, survey.answer("clwyd", 2, :from_70))
+    replies = [
+      outsider.post_call(Server.paper_readers.list()),
+      outsider.post_call(Server.paper_readers.add("Beti Huws")),
+      outsider.post_call(Server.paper_readers.rename(dai, Edit.of("Dai Evans", "Dewi"))),
+      outsider.post_call(removing(survey.editor, dai)),
+      outsider.post_call(Server.slips.pile(gate)),
+      outsider.post_call(entering(survey, dai, clwyd)),
+      outsider.post_call(correcting(survey, dai, clwyd, survey.answer("gât"))),
+      outsider.post_call(withdrawing(survey, dai, clwyd)),
+      outsider.post_call(Server.moving.get_code(dai)),
+    ]
+    expect replies.all(reply => reply.status() == status)
+    expect anonymous().post_call(Server.moving.enter_code("a code")).status() == 401
+
+    tab = if status == 401 { test_tabs.open_tab("/") } else { ann.open_tab("/") }
+    var sent = replies.map(reply => reply.body).join("")
+    for address in [
+      "/meanings",
+      "/meanings/{gate}",
+      "/account",
+      "/desk/paper-readers",
+      "/desk/meanings/{gate}/slips",
+    ] {
+      tab.visit(address)
+      sent.add("{tab.received_text()}{tab.screen()}")
+    }
+
+    expect sent.contains("Llanddewi") and not sent.contains("Mair") and not sent.contains("Dai")
   })
 }
 
@@ -237,9 +322,13 @@ fn use_paper(
 
   (mair, asked) = (editor.send(Server.paper_readers.add("Mair {number}")), Seen.of(Text("a gate")))
   editor.send(Server.slips.enter(meaning_id, asked, mair, answer))
-  edited = Edit.of(answer, answers.Answer { ..answer, age_group: :from_70 })
-  corrected = editor.send(Server.slips.correct(meaning_id, asked, mair, edited))
-  editor.send(Server.slips.withdraw(meaning_id, mair, Seen.of(corrected)))
+  var saved = copy answer
+  for age_group in [AgeGroup.from_30, :from_70, :from_50] {
+    edited = Edit.of(saved, answers.Answer { ..saved, age_group })
+    saved = editor.send(Server.slips.correct(meaning_id, asked, mair, edited))
+  }
+
+  editor.send(Server.slips.withdraw(meaning_id, mair, Seen.of(saved)))
   editor.send(Server.slips.enter(meaning_id, asked, mair, answer))
 
   // One of these slips moves, and the other is dropped.
