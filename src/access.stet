@@ -152,6 +152,19 @@ pub fn holder_of_code(db: State, hash: CodeHash) -> (Text, PaperReader) {
     else fail calls.invalid("That code doesn’t work. Check it, or ask the editor for a new one.")
 }
 
+// A paper reader's slips, for whoever has their code.
+pub fn slips_of(db: State, reader_id: Text) -> List<((Text, Text), Answer)> {
+  claim every meaning_id: Text {
+    db.slips.row((meaning_id, reader_id)) is none
+      or result.map(row => row.0).has((meaning_id, reader_id))
+  }
+
+  claim result.all_distinct(row => row.0)
+  claim every (key, saved) in result { key.1 == reader_id and db.slips.row(key) == saved }
+
+  db.slips.all_with_key(it => it.reader, reader_id).to_list()
+}
+
 pub fn slip(db: State, _editor: Staff, meaning_id: Text, reader_id: Text) -> Answer? {
   db.slips.get((meaning_id, reader_id))
 }

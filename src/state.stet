@@ -295,11 +295,13 @@ pub State is saved_state.Stored {
 
     have_readers = slips.all_changes(
       before.slips,
-      ((_, id), _, slip) => slip is none or after.is_on_paper(id),
+      ((_, id), was, _) => was is not none or after.is_on_paper(id),
     )
       and paper_readers.all_changes(
         before.paper_readers,
-        (id, _, _) => after.is_on_paper(id) or slips.count_by(it => it.reader, id) == 0,
+        (id, _, _) => after.is_on_paper(id)
+          or not before.is_on_paper(id)
+          or slips.count_by(it => it.reader, id) == 0,
       )
     kept_readers = checks.keeps_rule("a slip's reader is listed, and isn't online", have_readers)
     proved require kept_readers
