@@ -19,6 +19,12 @@ data NewCode { reader_id: Text, code: NewToken }
 
 NewCode is backend.Change {
   fn save(self, editor: Staff, edit db: State, edit _tx: Tx) -> ShownOnce {
+    claim succeeds
+      == ((old db).paper_readers.row(@reader_id)?.standing is some(:on_paper | :has_code(_)))
+    claim if succeeds {
+      db.paper_readers.row(@reader_id)?.standing == Standing.has_code(@code.hash)
+    }
+
     reader = access.reader_on_paper(db, editor, @reader_id)
     db.paper_readers.put(@reader_id, PaperReader { ..reader, standing: :has_code(@code.hash) })
     backend.show_once(@code)

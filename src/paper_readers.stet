@@ -69,6 +69,14 @@ export mutation rename(
 }
 
 export mutation remove(editor: Staff, edit db: State, seen: Seen<PaperReader>) {
+  claim succeeds
+    == ((old db).paper_readers.row(seen.value.id) is some(saved)
+      and PaperReader(seen.value.id, saved) == seen.value
+      and (old db).slips.count_by(it => it.reader, seen.value.id) == 0)
+
+  // Their code was in that row, so it ends too.
+  claim if succeeds { db.paper_readers.row(seen.value.id) is none }
+
   id = seen.value.id
   seen.check_unchanged(PaperReader(id, access.paper_reader(db, editor, id)))
   if db.slips.count_by(it => it.reader, id) > 0 {

@@ -1,11 +1,13 @@
 // Proves that some replies don't depend on what their caller mustn't know. Nothing calls this code.
 // access.tests tries the same of every route, with a few secrets.
-import server/backend { Now, User }
+import server/backend { Now, Staff, User }
 import server/private_rows { Private }
 import ./answers
 import ./months { month_in_wales }
+import ./paper_readers
 import ./results
-import ./state { Answer, Meaning, State }
+import ./slips
+import ./state { Answer, Meaning, PaperReader, State }
 
 // A refusal can give a secret away too, so it's compared like a reply.
 type Outcome<T, E> = replied(T) | refused(E)
@@ -53,5 +55,50 @@ pub fn own_answers_ignore_others(
   }
 
   after = outcome(() => answers.mine(user, db, now, asked_id))
+  proof_only(identical(before, after))
+}
+
+// The paper readers and their slips look the same to an editor whatever anyone has answered online,
+// so neither list can say what became of a slip, or whose it now is.
+pub fn paper_ignores_online_answers(
+  edit db: State,
+  editor: Staff,
+  now: Now,
+  asked_id: Text,
+  key: (Text, Text),
+  theirs: Answer?,
+) -> ProofOnly<Bool> fails nothing {
+  claim result
+
+  before = (
+    outcome(() => paper_readers.list(editor, db)),
+    outcome(() => slips.pile(editor, db, now, asked_id)),
+  )
+  if theirs is some(answer) {
+    db.answers.put(key, Private(key.1, answer))
+  } else {
+    db.answers.remove(key)
+  }
+
+  after = (
+    outcome(() => paper_readers.list(editor, db)),
+    outcome(() => slips.pile(editor, db, now, asked_id)),
+  )
+  proof_only(identical(before, after))
+}
+
+// A meaning's results are the same whatever a paper reader is called.
+pub fn results_ignore_paper_readers(
+  edit db: State,
+  now: Now,
+  meaning_id: Text,
+  reader_id: Text,
+  reader: PaperReader,
+) -> ProofOnly<Bool> fails nothing {
+  claim result
+
+  before = outcome(() => results.for_meaning(db, now, meaning_id))
+  db.paper_readers.put(reader_id, reader)
+  after = outcome(() => results.for_meaning(db, now, meaning_id))
   proof_only(identical(before, after))
 }

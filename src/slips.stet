@@ -13,6 +13,13 @@ pub data Slip { key reader_id: Text, name: PaperName, answer: Answer }
 pub data Pile { meaning: Meaning, villages: List<Village>, slips: List<Slip> }
 
 export query pile(editor: Staff, db: State, now: Now, meaning_id: Text) -> Pile {
+  claim if succeeds {
+    every slip in result.slips {
+      saved_slip(db, meaning_id, slip.reader_id) == slip.answer
+        and db.paper_readers.row(slip.reader_id)?.name == slip.name
+    }
+  }
+
   meaning = Meaning(meaning_id, access.meaning_to_edit(db, editor, meaning_id), now)
   slips = access.paper_readers(db, editor).filter_map(((reader_id, reader)) => {
     saved = try access.slip(db, editor, meaning_id, reader_id)
