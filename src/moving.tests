@@ -1,16 +1,19 @@
 // The numbered cases go on from those in slips.tests.
 import calls { Seen }
+import random
 import tasks
 import test_tabs { css, role }
 import server/scenarios { TestClient, wait }
+import ../share/ages { AgeGroup }
 import ./account { joined }
-import ./answers { Survey }
+import ./answers { Answer, Survey, new_survey }
 import ./main { play }
 import ./meanings { posed, seen_now }
 import ./paper_readers { removing }
 import ./slips {
   Paper, correcting, desk_count, entering, results_for, slips_for, with_slips, withdrawing,
 }
+import ./tally
 
 with scenarios
 
@@ -157,6 +160,96 @@ test "a move happens whole and once, even if the server crashes or its disk fail
     expect slips_for(survey, milk).is_empty() == has_moved
     expect desk_count(survey) == if has_moved { 3 } else { 4 }
     expect same_call.send(moving) == Outcome { moved: 1, dropped: 1 }
+  })
+}
+
+// ## Against a model
+
+// One list has every answer, so the model's results can't depend on how any of them came.
+type Giver = paper(Int) | account(Int)
+data Given { meaning: Int, giver: Giver, answer: Answer }
+
+fn answer_by(given: [Given], meaning: Int, giver: Giver) -> Answer? {
+  given.first_where(it => it.meaning == meaning and it.giver == giver)?.answer
+}
+
+fn hand_over(edit given: List<Given>, from: Giver, to: Giver) -> Outcome {
+  (answered, size) = (given.filter(it => it.giver == to).map(it => it.meaning), given.size)
+  given.retain(it => it.giver != from or not answered.has(it.meaning))
+  outcome = Outcome { moved: given.count(it => it.giver == from), dropped: size - given.size }
+  for edit one in given {
+    if one.giver == from { one.giver = to }
+  }
+
+  outcome
+}
+
+fn tally_of(survey: Survey, given: [Given]) -> tally.Tally {
+  replies = given.map(it => tally.Reply {
+    spelling: it.answer.spelling,
+    word: it.answer.spelling.lower_ascii(),
+    village: survey.village_ids.find(it.answer.village_id) else panic("not a village"),
+    is_older: it.answer.age_group is :from_50 | :from_70,
+  })
+
+  tally.count(replies, survey.village_ids.size)
+}
+
+type Step = enter | give | withdraw_slip | close_or_reopen | move_online
+
+test "nobody is counted twice or lost through a long run of slips, answers and moves" (seed: u32) {
+  play(() => {
+    (survey, asked) = (new_survey(), Seen.of(Text("a gate")))
+    (editor, accounts) = (copy survey.editor, [joined("ann"), joined("bob")])
+    ids = [copy survey.gate, posed(editor, "a gate", "2027-02"), posed(editor, "a gate", "2026-12")]
+    readers = List.filled_by(5, i => editor.send(Server.paper_readers.add("Reader {i}")))
+    var given = List<Given>(), is_closed = [false; 3], is_online = [false; 5]
+    var dice = random.new(seed)
+    for _ in 0..40 {
+      (meaning, reader, account) = (dice.below(3), dice.below(5), dice.below(2))
+      word = ["iet", "Iet", "clwyd", "gât"][dice.below(4)]
+      answer = survey.answer(word, dice.below(4), AgeGroup.all[dice.below(4)])
+      (id, slip) = (ids[meaning], answer_by(given, meaning, :paper(reader)))
+      match if dice.below(2) == 0 { Step.enter } else { Step.all[dice.below(5)] } {
+        :enter => {
+          may = not is_closed[meaning] and not is_online[reader] and slip is none
+          reply = editor.post_call(Server.slips.enter(id, asked, readers[reader], answer))
+          expect reply.status() == if may { 200 } else { 400 }
+          if may { given.push(Given { meaning, giver: :paper(reader), answer }) }
+        }
+        :give => {
+          may = not is_closed[meaning] and answer_by(given, meaning, :account(account)) is none
+          reply = accounts[account].post_call(Server.answers.give(id, asked, answer))
+          expect reply.status() == if may { 200 } else { 400 }
+          if may {
+            given.push(Given { meaning, giver: :account(account), answer })
+          }
+        }
+        :withdraw_slip => {
+          editor.send(Server.slips.withdraw(id, readers[reader], Seen.of(slip else continue)))
+          given.retain(it => it.meaning != meaning or it.giver != :paper(reader))
+        }
+        :close_or_reopen => {
+          is_closed[meaning] = not is_closed[meaning]
+          editor.send(Server.meanings.set_closed(seen_now(editor, id), is_closed[meaning]))
+        }
+        :move_online => {
+          if replace(edit is_online[reader], true) { continue }
+          told = accounts[account].send(Server.moving.enter_code(code_for(survey, readers[reader])))
+          expect told == hand_over(edit given, :paper(reader), :account(account))
+        }
+      }
+    }
+
+    for meaning, id in ids {
+      expect results_for(id).tally == tally_of(survey, given.filter(it => it.meaning == meaning))
+      expect editor.send(Server.slips.pile(id)).slips.map(it => it.answer)
+        == List.filled_by(5, i => answer_by(given, meaning, :paper(i))).filter_map(it => it)
+      for i, client in accounts {
+        expect client.send(Server.answers.mine(id))?.answer
+          == answer_by(given, meaning, :account(i))
+      }
+    }
   })
 }
 
