@@ -1,13 +1,13 @@
 // How a paper reader moves online: an editor gets them a code, and they enter it in an account.
 import calls
 import sha256
+import unicode
 import client/new_token { NewToken }
 import server/auth
 import server/backend { After, ShownOnce, Staff, Tx, User }
 import server/private_rows { Private }
 import ./access
 import ./state { CodeHash, PaperReader, Standing, State }
-import ./words { plain_form }
 
 // A code has 99 random bits. It's read out and copied by hand, so it has no 0, o, 1, i or l.
 export mutation get_code(_: Staff, reader_id: Text) -> After<NewCode, ShownOnce> {
@@ -92,7 +92,8 @@ export mutation enter_code(user: User, edit db: State, code: Text) -> Outcome {
   Outcome { moved: kept.size, dropped: slips.size - kept.size }
 }
 
-fn hash_of(typed: Str) -> CodeHash { sha256.sha256(plain_form(typed).replace(" ", "")) }
+// Other saves wait while this runs on whatever was sent, so it does less than `plain_form` would.
+fn hash_of(typed: Str) -> CodeHash { sha256.sha256(unicode.words(typed).join("").lower_ascii()) }
 
 // ## What the claims mean
 
