@@ -6,23 +6,39 @@ A dialect survey for a Welsh community paper, in Welsh and English. Each month a
 
 Open http://127.0.0.1:8081, sign in, and go to the editor's desk to list the villages and pose a meaning. Anyone can join as a reader, with a code that's mailed to them, which `stet run` prints. Admins appoint editors under People, and can demote or disable each other. The tests and `--watch` need Node 22.15 or later.
 
-NOTES.md has the rules and the open questions. In the code, start with share/boundary.stet, src/state.stet and src/access.stet. The page is in site/. Its Welsh, in site/catalogs/cy.json, hasn't been checked by a native speaker.
+Readers with no email can answer by post or phone. An editor lists them under Paper readers, and enters their answers at a meaning's Paper slips. To move one online, the editor gets them a code from that list, and they enter it on their account page.
+
+**The app can't know that two accounts, or an account and a paper reader, are one person.** Someone with two addresses is counted twice. So is someone who answers a meaning both on paper and online, until they enter their code.
+
+NOTES.md has the rules and the open question. In the code, start with share/boundary.stet, src/state.stet and src/access.stet. The page is in site/. Its Welsh, in site/catalogs/cy.json, hasn't been checked by a native speaker.
 
 ## What's proved
 `stet prove` shows these for every input. The proofs are about the server, from a call's arguments to its result. They take Stet's libraries on trust for storing rows, knowing who's signed in, and carrying calls and edits from the page.
 
 **The results** (src/results.stet, src/tally.stet and share/boundary.stet)
-- Each saved answer to a meaning is counted once, under its word, in its own village and its own generation, unless its spelling is set aside. Nothing else is counted, and the number set aside is right.
+- Each saved answer to a meaning, online or on a slip, is counted once, under its word, in its own village and its own generation, unless its spelling is set aside. Nothing else is counted, and the number set aside is right.
 - The older and younger bars add up to everyone's, segment by segment.
 - All three boundaries are between the valley's two commonest words. Words that tie go from A to Z.
 - Each boundary leaves the fewest of its own readers' answers on the wrong side, and says how many. It has every position that's equally good, once each and in order down the valley. It's only missing if there aren't two words, or its readers gave neither.
 - The archive has every meaning whose month has begun, each with the same two words, total and boundary as its own results. The front page has the archive's first.
 - These proofs take each spelling's plain form, the alphabet's order and the villages' saved positions as they come. Working those out is only tested, and so is drawing the results.
 
-**Answers** (src/answers.stet)
+**Online answers** (src/answers.stet)
 - The answer that's saved is the one that the reader sent, with its exact spelling, village and age group. It's what they get when they ask for their answer to that meaning or to the front page's, and they get none if they haven't answered. No other answer changes.
 - A first answer is accepted exactly when the meaning is open and worded as the reader saw it, the village is listed and the spelling is valid. A second is refused. A change has the same conditions, and has to start from the saved answer. What makes a spelling valid is only tested.
 - A reader who is signed in can always withdraw their answer as it stands.
+
+**Slips** (src/slips.stet and src/paper_readers.stet)
+- The slip that's saved is the one that the editor sent, and no other slip changes.
+- A slip is accepted exactly when an online answer would be, and its reader is listed, isn't online and has no slip for that meaning.
+- A correction is accepted exactly when it starts from the saved slip, and an online answer would be accepted. A withdrawal is accepted exactly when the slip is as the editor saw it.
+- Each slip that an editor is shown is a saved one, under its own reader's name. That they're all shown is only tested.
+- A paper reader can be removed exactly when they have no slips and are as the editor saw them.
+
+**Moving online** (src/moving.stet)
+- A code is accepted exactly when its hash is found under a paper reader, and a refusal changes nothing. A new code takes the place of that reader's last, and is refused once they're online. Making and hashing a code are only tested.
+- That reader is then online, with no code and no slips. The account has each of their slips, unaltered, for every meaning that it hadn't answered. Every other answer, slip and paper reader is as it was.
+- The numbers moved and dropped are right.
 
 **Grouping** (src/spellings.stet and src/grouping.stet)
 - Grouping or setting aside moves just the ticked spellings, and the groups that are named after them. Counting separately makes just the ticked spellings count as themselves.
@@ -33,21 +49,26 @@ NOTES.md has the rules and the open questions. In the code, start with share/bou
 - Each of those changes is accepted exactly when the meaning exists, and the ticked spellings and the groups that are named after them are as the editor saw them, except that grouping under a word that's set aside may be refused.
 
 **Every change, by any route** (src/state.stet)
-- An answer is only ever saved or removed by its own reader, in the one place that they have for that meaning.
-- No change to the grouping, the villages or the meanings alters any answer, and only an editor or an admin can make one.
-- No answer is saved to a meaning that's closed or whose month hasn't begun. Working out the month in Wales is only tested.
-- No answer loses its village or its meaning, and a meaning that has answers keeps its month.
-- No month gets a second meaning, and no village gets another's name. The indexes that find them by month and by name are only tested.
+- An online answer is only ever saved or removed by its own reader, in the one place that they have for that meaning. That includes one that began as a slip.
+- Only an editor or an admin changes a paper reader or a slip, except by moving that reader online. A move alters no slip, and only drops one where the account has its own answer.
+- A paper reader only goes online if they had a code, and never comes back. A slip's reader is always listed, and not online.
+- No change to the grouping, the villages or the meanings alters any answer or slip, and only an editor or an admin can make one.
+- No answer or slip is saved to a meaning that's closed or whose month hasn't begun, except a slip that's moving online. Working out the month in Wales is only tested.
+- No answer or slip loses its village or its meaning, and a meaning that has either keeps its month.
+- No month gets a second meaning, and no village or paper reader gets another's name. The indexes that find them by month and by name are only tested.
 - The spelling that a group is named after is always in that group.
 - Only an editor or an admin can set someone else's name.
 
 **Secrets** (src/privacy.stet, and claims in the files above)
 - The results and the archive never include a meaning before its month, and asking for its results gets the same refusal as for one that doesn't exist.
 - What a reader is told of their own answers doesn't depend on anyone else's.
-- The words, bars and boundaries are the same whatever order the answers come in, so their order can't say whose is whose.
+- The words, bars and boundaries are the same whatever order the answers come in, so their order can't say whose is whose, or which were slips.
+- A meaning's results don't depend on any paper reader's name, or on whether they have a code or are online.
+- The editors' lists of paper readers and slips don't depend on any online answer.
 
 ## What's checked as it runs
 - The rules for every change are also checked before each save. One is checked there and isn't proved: no village is given a name that differs from another's just by its spacing, its apostrophes or invisible characters.
+- A move checks that each slip still has its meaning and its village, and that none is left behind. The proofs about moving take those checks as passed.
 - The limits on a spelling, a name, a meaning and a hint are checked as each call arrives.
 
 ## What's only tested
@@ -59,12 +80,16 @@ NOTES.md has the rules and the open questions. In the code, start with share/bou
 - The desk says whether a meaning will take answers when its month comes.
 - The editor's list of spellings matches a model through long runs of grouping, separating and setting aside. The villages keep the order that a plain list would, as they're added, renamed, moved and removed.
 - A screen that's out of date can't remove a village or a meaning that has changed.
+- Long runs of slips, online answers and moves give the results of a model that keeps them all in one list. The desk's counts and the list of spellings include slips.
+- Two editors can't both enter or correct one slip, and two people can't both use one code. A move happens whole and once, through crashes and lost replies. A wrong, used or ended code gets the same refusal.
+- A pile of slips can be entered by keyboard, and each starts from its reader's slip for the latest month. The screens for paper fit a phone, and are in Welsh too.
+- No route tells a visitor or a reader a paper reader's name, which slip is whose or whether an answer was a slip. None tells an editor which account used a code. But an editor who watches the totals can work out that a slip was dropped, and may remember what a slip said.
 - Joining, signing in, roles and invitations. Withdrawing an invitation ends its link and frees its address, and is refused once it's been accepted.
-- No route tells anyone whose an answer is, or shows a reader next month's meaning. The compiler also checks which three functions can look inside an answer. Answers aren't anonymous to whoever runs the server, and a small village's counts, or the moment that a bar grows, can give one away.
-- A search of generated requests finds none that breaks a rule or panics. It saves through every route that edits the survey, an answer or an invitation, but never sets a password by a mailed link.
+- No route tells anyone whose an online answer is, or shows a reader next month's meaning. The compiler also checks which three functions can look inside an online answer. Answers aren't anonymous to whoever runs the server, and a small village's counts, or the moment that a bar grows, can give one away.
+- A search of generated requests finds none that breaks a rule or panics. It saves through every route that edits the survey, an answer, a slip, a paper reader or an invitation, but never sets a password by a mailed link.
 
 ## Stet's parts
-The page uses the starter's look, data_table, sortable, dialog, menus, combobox, tooltips and icons. It leaves out tabs, since each part of the desk has its own address; toasts, since each change shows where it was made; and MultiSelect, since spellings are ticked in a table beside their counts. Readers get no combobox, so that they type their own spelling. Stet has no part for charts.
+The page uses the starter's look, data_table, sortable, dialog, menus, combobox, tooltips and icons. It leaves out tabs, since each part of the desk has its own address; toasts, since each change shows where it was made; MultiSelect, since spellings are ticked in a table beside their counts; and SearchableSelect, since the field that picks a paper reader also adds one. Readers get no combobox, so that they type their own spelling. Stet has no part for charts.
 
 ## Putting it online
 Stet's pages are experimental, and `stet doc KNOWN.pages` lists their known bugs.
@@ -72,6 +97,6 @@ Stet's pages are experimental, and `stet doc KNOWN.pages` lists their known bugs
 For a hosting service, run `stet release --verify --target x86_64-linux-gnu` and then `stet deploy docker`, which adds a Dockerfile and out/backup. Ship everything in out/, and give it these settings. `stet doc DEPLOY BACKUPS` has the rest.
 - HOST=0.0.0.0 serves other machines, and PORT is 8080 by default. HOSTS lists the names that people call it by, separated by commas, such as notes.example.com or a router's nas.lan or nas.fritz.box. The server refuses any other, apart from an address or a local name such as localhost.
 - STET_BEHIND_PROXY=https says that a proxy in front of it handles TLS. With no proxy, as on a local network, set it to `none`. Passwords and cookies then travel unencrypted.
-- DATA is the folder that it saves in, which has to be on a disk that lasts. After the first start, set DATA_THERE=1, so that it won't start empty if that disk is missing. Back it up with `out/backup --from FOLDER --to NEW_FOLDER`, and never with cp.
+- DATA is the folder that it saves in, which has to be on a disk that lasts. After the first start, set DATA_THERE=1, so that it won't start empty if that disk is missing. Back it up with `out/backup --from FOLDER --to NEW_FOLDER`, and never with cp. A release from before paper slips refuses data that has them, so going back to one takes a backup.
 - ADMIN_EMAIL and ADMIN_PASSWORD add an admin. Use an address that's yours, since its mail can reset the password. If no admin can sign in, a new address adds another.
 - SMTP is the mail relay's HOST:PORT, and SMTP_LOGIN is user:password@HOST if it needs a login. MAIL_FROM is the sender's address, and SITE_URL is where a mail's links lead.
