@@ -186,7 +186,7 @@ test "an editor groups spellings, and the boundary moves" with test_tabs {
     tab = scattered_survey().editor.open_tab("/")
     expect tab.has_text(css("#everyone .verdict"), "iet gives way to clwyd between Tregaron and")
     tab.click("Editor’s desk")
-    expect tab.texts(css("tbody tr")) == ["a gate March 2027 Open 7 Group spellings"]
+    expect tab.texts(css("tbody tr")) == ["a gate March 2027 Open 7 Group spellings Paper slips"]
     tab.click("Group spellings")
     for form in ["giat", "giât"] { tab.click("Select {form}") }
     tab.click(role(:button, "Group as one word"))
