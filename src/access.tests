@@ -21,7 +21,7 @@ import ./roles
 // each export by itself. If the app is meant to share something, list that here.
 test "each route keeps users apart" with scenarios {
   set_time_limit(5m)
-  access_test.run(play, set_up_users, [
+  access_test.run(play, set_up_with_every_option, [
     :shared("/_calls/account/join"),
     :shared("/_calls/reset/*"),
     :shared("/_calls/results/*"),
@@ -237,7 +237,7 @@ test "a reader is refused each of the editor's screens and calls" with scenarios
 
 test "no request breaks a rule or panics" (seed: request_search.Seed) with scenarios {
   set_time_limit(5m)
-  request_search.run(play, seed, set_up_users)
+  request_search.run(play, seed, set_up_briefly)
 }
 
 // List what a lower role may use after `except`, so that a route that's added later is refused too.
@@ -246,9 +246,16 @@ const only_for_admins = """
   /_calls/people/set_disabled
   """
 
+fn set_up_with_every_option(name: Str) -> Customer {
+  set_up_users(name, corrections: [:from_30, :from_70, :from_50])
+}
+
+// The search repeats its set-up so often that each further correction of a slip costs minutes.
+fn set_up_briefly(name: Str) -> Customer { set_up_users(name, corrections: [:from_70]) }
+
 // This is called for each of two users, on one server. If the test can't make an export work, it
 // prints a line to add here, and a release waits for that.
-fn set_up_users(name: Str) -> Customer {
+fn set_up_users(name: Str, corrections: [AgeGroup]) -> Customer {
   (user, signed_out, admin) = (joined(name), joined("old-{name}"), signed_in("admin"))
   expect signed_out.post("/_calls/sign_out", "").status() == 204
   ((clerk, _), (leaver, leaver_id)) =
@@ -258,7 +265,7 @@ fn set_up_users(name: Str) -> Customer {
   admin.send(Server.people.set_role(guest_id, :editor))
   admin.send(Server.people.withdraw(guest_id))
   for role in [roles.Role.reader, :editor] { admin.send(Server.people.set_role(leaver_id, role)) }
-  answer_new_meanings(admin, user, name)
+  answer_new_meanings(admin, user, name, corrections)
   Customer {
     people: [user],
     staff: [copy admin, copy clerk],  // They may see every user's data.
@@ -271,7 +278,7 @@ fn set_up_users(name: Str) -> Customer {
   }
 }
 
-fn answer_new_meanings(editor: TestClient, reader: TestClient, name: Str) {
+fn answer_new_meanings(editor: TestClient, reader: TestClient, name: Str, corrections: [AgeGroup]) {
   number = (access_test.names.find(name) else panic("not a customer")) + 1
   village_ids = add_villages(editor, ["Upper {number}", "Lowr {number}", "Spare {number}"])
   _ = editor.send(
@@ -296,7 +303,15 @@ fn answer_new_meanings(editor: TestClient, reader: TestClient, name: Str) {
   }
 
   regroup(editor, kept)
-  use_paper(editor, reader, number, kept, withdrawn, answers.Answer { ..answer, spelling: "iet" })
+  use_paper(
+    editor,
+    reader,
+    number,
+    kept,
+    withdrawn,
+    answers.Answer { ..answer, spelling: "iet" },
+    corrections,
+  )
   fox = posed(editor, "a fx", "2028-01")
   _ = editor.send(
     Server.meanings.revise(
@@ -315,6 +330,7 @@ fn use_paper(
   meaning_id: Text,
   unanswered: Text,
   answer: answers.Answer,
+  corrections: [AgeGroup],
 ) {
   spare = editor.send(Server.paper_readers.add("Bti {number}"))
   _ = editor.send(Server.paper_readers.rename(spare, Edit.of("Bti {number}", "Beti {number}")))
@@ -323,7 +339,7 @@ fn use_paper(
   (mair, asked) = (editor.send(Server.paper_readers.add("Mair {number}")), Seen.of(Text("a gate")))
   editor.send(Server.slips.enter(meaning_id, asked, mair, answer))
   var saved = copy answer
-  for age_group in [AgeGroup.from_30, :from_70, :from_50] {
+  for age_group in corrections {
     edited = Edit.of(saved, answers.Answer { ..saved, age_group })
     saved = editor.send(Server.slips.correct(meaning_id, asked, mair, edited))
   }
