@@ -1,9 +1,12 @@
 # Notes
 
 ## Open questions
-- **Can a paper reader who has moved online be removed?** Yes, as can any other who has no slips.
-  Their name is then free, so nothing stops an editor from listing them again and entering a slip.
-  The alternative is to keep them on the list for good.
+- **Has the line moved, if a generation has several equally good positions?** The ticket doesn't
+  say. The answer names them all, and only says what's true whichever is taken: "The line has moved
+  1 to 2 villages down the valley", or else "It isn't clear whether the line has moved", even if
+  both generations have the same ones. If one of them is "one word throughout", or has the words the
+  other way round, it just says what each generation does. The alternative is to give no distance
+  for any tie.
 
 ## Rules that always hold
 Who may do what:
@@ -51,6 +54,16 @@ The boundary:
 - Every position that's equally good is shown.
 - Older and younger readers each get a boundary from their own answers, between the same two words.
 
+Whether the line has moved:
+- A meaning's page and its card in the archive give the same answer, from the boundaries that the
+  generations' charts show. A meaning with fewer than two words has none.
+- It's too early to say if either generation gave neither of the two words.
+- The answer goes from the older readers' line to the younger readers'. Down is toward the foot of
+  the valley, and the distance is the number of villages between the two lines.
+- If one word holds throughout for either generation, or they have the words the other way round,
+  the answer says what each does. It gives no distance, and doesn't say that the line hasn't moved.
+- The answer never picks one of several equally good positions.
+
 ## Other rules
 - A month begins at midnight in Wales. A meaning that's posed for a past month opens at once.
 - A closed meaning stays closed if it's moved to another month, until an editor reopens it.
@@ -93,6 +106,8 @@ The boundary:
 - A correction changes a slip's word, village or age group. One that's under the wrong name has to
   be withdrawn and entered again.
 - A slip has changed if its word, village or age group isn't what the editor saw.
+- A paper reader who has moved online can be removed, as can any other who has no slips. Their
+  answers stay with the account, and their name is free to be listed again.
 - A code is 20 letters and digits, which the editor is shown once. It has no time limit, and its
   capitals and spacing don't matter.
 - A code works for any account that enters it, even an editor's, and one account may use several.
