@@ -116,6 +116,22 @@ test "a code outlasts a new name, and ends when its paper reader is removed" {
   })
 }
 
+test "a paper reader who has moved online can be removed, which frees their name" {
+  play(() => {
+    (Paper { survey, dai, .. }, online) = (with_slips(), joined("dai"))
+    editor = copy survey.editor
+    _ = online.send(Server.moving.enter_code(code_for(survey, dai)))
+    before = results_for(survey.gate)
+    editor.send(removing(editor, dai))
+    expect standings(survey) == ["Mair Jones, Tŷ Isaf: on_paper"]
+    expect survey.answer_of(online) == survey.answer("clwyd", 2, :from_70)
+    expect results_for(survey.gate) == before
+
+    _ = editor.send(Server.paper_readers.add("Dai Evans"))
+    expect standings(survey) == ["Dai Evans: on_paper", "Mair Jones, Tŷ Isaf: on_paper"]
+  })
+}
+
 test "one account takes over two paper readers, whatever their codes' capitals and spacing" {
   play(() => {
     Paper { survey, mair, dai, .. } = with_slips()
