@@ -11,7 +11,7 @@
 
 .brand { line-height: 1.1 }
 .word { font-family: var(--font-heading); font-size: 1.1em; font-style: italic; font-weight: 700 }
-.verdict { overflow-wrap: anywhere }
+.verdict, .shift { overflow-wrap: anywhere }
 
 .short-form { max-width: 36rem }
 

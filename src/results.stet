@@ -38,7 +38,15 @@ export query for_meaning(db: State, now: Now, id: Text) -> Results by anyone {
 }
 
 // `commonest` has the two words that the boundary is between, or as many as there are.
-pub data Summary { meaning: Meaning, counted: Int, commonest: List<Text>, boundary: Boundary? }
+// `boundary` is everyone's, and `older` and `younger` are the generations' own.
+pub data Summary {
+  meaning: Meaning,
+  counted: Int,
+  commonest: List<Text>,
+  boundary: Boundary?,
+  older: Boundary?,
+  younger: Boundary?,
+}
 
 // The summaries come latest first.
 pub data Archive { villages: List<Village>, summaries: List<Summary> }
@@ -68,6 +76,8 @@ fn summary_of(db: State, meaning: Meaning) -> Summary {
     counted: found.words.sum(word => word.count),
     commonest: found.words[..min(found.words.size, 2)].map(word => word.text),
     boundary: found.everyone.boundary,
+    older: found.older.boundary,
+    younger: found.younger.boundary,
   }
 }
 
@@ -129,6 +139,8 @@ spec fn is_published(meaning: Meaning, db: State, now: Moment) -> Bool {
 
 spec fn sums_up(summary: Summary, found: Tally) -> Bool {
   summary.boundary == found.everyone.boundary
+    and summary.older == found.older.boundary
+    and summary.younger == found.younger.boundary
     and summary.counted == found.words.sum(word => word.count)
     and summary.commonest.size == min(found.words.size, 2)
     and every rank, text in summary.commonest { text == found.words[rank].text }

@@ -1,13 +1,16 @@
 // These read the results back from the page. Every figure was worked out by hand.
 import calls { Edit, Seen }
-import test_tabs { css, open_tab }
+import test_tabs { BrowserTab, css, open_tab }
 import server/scenarios { becomes_true, wait }
 import ../share/ages { AgeGroup }
 import ./account { joined, signed_in }
 import ./answers { Survey, new_survey }
 import ./main { play, skip_days }
 import ./meanings { Details, details_of, posed }
+import ./slips { entering }
 import ./spellings { Filed }
+import ./villages { add_villages }
+import ./paper_readers
 
 with scenarios
 
@@ -277,5 +280,149 @@ test "the results can be read in Welsh" with test_tabs {
     tab.click("Mynd at air y mis")
     tab.click("English")
     expect tab.is_visible("Along the valley")
+  })
+}
+
+// ## Whether the line has moved
+// The numbered cases are those of the ticket that asked for an answer.
+
+// Two older readers and a younger one in each village give the words that are listed for it, from
+// Tregaron down. A "-" is no answer. The younger readers are "younger0" and so on.
+fn two_generations(
+  older: Str,
+  younger: Str,
+  younger_group: AgeGroup = :under_30,
+  older_use_slips: Bool = false,
+) -> Survey {
+  editor = signed_in("admin")
+  village_ids = add_villages(editor, ["Tregaron", "Llanddewi", "Llanfair", "Cellan"])
+  survey = Survey { gate: posed(editor, "a gate"), editor, village_ids }
+  for village, word in older.words().list() {
+    if word == "-" { continue }
+    answer = survey.answer(word, village, :from_70)
+    for name in ["older{village}a", "older{village}b"] {
+      if older_use_slips {
+        reader_id = survey.editor.send(Server.paper_readers.add(name))
+        survey.editor.send(entering(survey, reader_id, answer))
+      } else {
+        joined(name).send(survey.giving(answer))
+      }
+    }
+  }
+
+  for village, word in younger.words().list() {
+    if word == "-" { continue }
+    joined("younger{village}").send(survey.giving(survey.answer(word, village, younger_group)))
+  }
+
+  survey
+}
+
+// A visitor's two tabs, which stay open.
+type Visitor { page: BrowserTab, archive: BrowserTab }
+
+fn Visitor.new(survey: Survey, language: Str = "en") -> Visitor {
+  Visitor {
+    page: open_tab("/meanings/{survey.gate}?lang={language}"),
+    archive: open_tab("/meanings?lang={language}"),
+  }
+}
+
+// The answer just under the page's heading, and then the one on each of the archive's cards.
+fn Visitor.answers(self) -> List<Text> {
+  @page.texts(css("h2 + .shift")) + @archive.texts(css("article .shift"))
+}
+
+fn Visitor.expect_told(self, answer: Str) {
+  _ = becomes_true(15s, () => @answers() == [answer, answer])
+  expect @answers() == [answer, answer]
+}
+
+const too_early = "It’s too early to say whether the line has moved."
+
+const two_down = "The line has moved 2 villages down the valley. It’s just below Tregaron for "
+  + "older readers, and just below Llanfair for younger ones."
+
+fn moved_two_down(older_use_slips: Bool = false) -> Survey {
+  two_generations("iet clwyd clwyd clwyd", "iet iet iet clwyd", older_use_slips: older_use_slips)
+}
+
+test "case 1: the line has moved down, whether the older readers are online or on paper"
+    with test_tabs {
+  play(() => {
+    visitor = Visitor(moved_two_down(older_use_slips: each(false, true)))
+    visitor.expect_told(two_down)
+    visitor.page.visit("/")
+    visitor.expect_told(two_down)
+  })
+}
+
+test "case 2: the line has moved one village up" with test_tabs {
+  play(() => {
+    Visitor(two_generations("iet iet clwyd clwyd", "iet clwyd clwyd clwyd")).expect_told(
+      "The line has moved 1 village up the valley. It’s just below Llanddewi for older readers, "
+        + "and just below Tregaron for younger ones."
+    )
+  })
+}
+
+test "case 3: the line hasn't moved, until a reader changes their word" with test_tabs {
+  play(() => {
+    survey = two_generations("iet clwyd clwyd clwyd", "iet clwyd clwyd clwyd")
+    visitor = Visitor(survey)
+    visitor.expect_told(
+      "The line hasn’t moved. It’s just below Tregaron for older and younger readers."
+    )
+    (clwyd, iet) = (survey.answer("clwyd", 1, :under_30), survey.answer("iet", 1, :under_30))
+    _ = signed_in("younger1").send(survey.changing(clwyd, iet))
+    visitor.expect_told(
+      "The line has moved 1 village down the valley. It’s just below Tregaron for older readers, "
+        + "and just below Llanddewi for younger ones."
+    )
+  })
+}
+
+test "case 4: there's no distance if one word holds throughout" with test_tabs {
+  play(() => {
+    Visitor(two_generations("iet clwyd clwyd clwyd", "clwyd clwyd clwyd clwyd")).expect_told(
+      "For older readers, iet gives way to clwyd just below Tregaron. "
+        + "For younger readers, clwyd holds throughout."
+    )
+  })
+}
+
+test "case 5: nor if the generations have the words the other way round" with test_tabs {
+  play(() => {
+    Visitor(two_generations("iet clwyd clwyd clwyd", "clwyd iet iet iet")).expect_told(
+      "For older readers, iet gives way to clwyd just below Tregaron. "
+        + "For younger readers, clwyd gives way to iet just below Tregaron."
+    )
+  })
+}
+
+test "case 6: it's too early to say, until the editor moves the divide" with test_tabs {
+  play(() => {
+    survey = two_generations("iet clwyd clwyd clwyd", "iet iet iet clwyd", younger_group: :from_50)
+    visitor = Visitor(survey)
+    visitor.expect_told(too_early)
+    at_70 = Edit.of(details_of("a gate"), Details { ..details_of("a gate"), divide: :at_70 })
+    _ = survey.editor.send(Server.meanings.revise(survey.gate, at_70))
+    visitor.expect_told(two_down)
+  })
+}
+
+test "case 7: a meaning with one word, or none, gets no answer" with test_tabs {
+  play(() => {
+    survey = moved_two_down()
+    (milk, visitor) = (posed(survey.editor, "milk", "2027-02"), Visitor(survey))
+    visitor.expect_told(two_down)
+    iet: Seen<List<Filed>> = Seen.of([Filed { form: "iet", word: "iet" }])
+    survey.editor.send(Server.spellings.set_aside(survey.gate, iet))
+    expect becomes_true(15s, () => visitor.answers().is_empty())
+    expect visitor.page.screen().contains("Everyone so far says clwyd")
+    expect visitor.archive.count(css("article")) == 2
+
+    visitor.page.visit("/meanings/{milk}")
+    expect visitor.page.screen().contains("No words yet.") and visitor.answers().is_empty()
   })
 }

@@ -4,6 +4,7 @@ import ../../src/answers
 import ../../src/results { Archive, Summary }
 import ../../src/villages { Village }
 import ./layout { Shell }
+import ./shift_verdict { ShiftVerdict }
 import ./verdict { Verdict }
 import ./wording { StatusBadge, month_name }
 
@@ -61,6 +62,12 @@ view SummaryCard(summary: Summary, villages: List<Village>, is_answered: Bool) {
       words={summary.commonest}
       counted={summary.counted}
       boundary={summary.boundary}
+    />
+    <ShiftVerdict
+      villages={villages}
+      words={summary.commonest}
+      older={summary.older}
+      younger={summary.younger}
     />
   </article>
 }

@@ -7,6 +7,7 @@ import widgets/tooltips
 import ../../share/visible_text { visible }
 import ../../src/results { Results }
 import ../../src/tally { Chart, Word }
+import ./shift_verdict { ShiftVerdict }
 import ./valley_chart { Legend, Scale, ValleyChart, answers_in }
 import ./verdict { Verdict }
 
@@ -45,6 +46,12 @@ pub view Findings(results: Results) {
       <TieNotice words={@tally.words}/>
     </section>
     <h2>{say(:generations)}</h2>
+    <ShiftVerdict
+      villages={results.villages}
+      words={@tally.words.map(word => word.text)}
+      older={@tally.older.boundary}
+      younger={@tally.younger.boundary}
+    />
     <div class="generations">
       <section id="older" class="card">
         <h3>{say(:older(@age))}</h3>

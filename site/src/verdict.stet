@@ -1,5 +1,5 @@
 // Puts a boundary into words.
-import messages
+import messages { Part }
 import ../../share/boundary { Boundary, Line }
 import ../../src/villages { Village }
 
@@ -21,12 +21,12 @@ pub view Verdict(villages: List<Village>, words: List<Text>, counted: Int, bound
 
   <div class="verdict">
     match @positions {
-      [] => <p><Sentence message={why_no_boundary(words, counted)}/></p>
-      [only] => <p><Sentence message={only}/></p>
+      [] => <p><Sentence parts={say_parts(why_no_boundary(words, counted))}/></p>
+      [only] => <p><Sentence parts={say_parts(only)}/></p>
       else => {
         <p>{say(:tie(@positions.size))}</p>
         <ul>
-          for i, position in @positions key i { <li><Sentence message={position}/></li> }
+          for i, position in @positions key i { <li><Sentence parts={say_parts(position)}/></li> }
         </ul>
       }
     }
@@ -44,8 +44,8 @@ fn why_no_boundary(words: [Text], counted: Int) -> Say {
   if words is [only] { :one_word(only) } else { :neither_word }
 }
 
-view Sentence(message: Say) {
-  for i, part in say_parts(message) key i {
+pub view Sentence(parts: List<Part>) {
+  for i, part in parts key i {
     if part.tag == "b" { <b class="word" lang="cy">{part.text}</b> } else { {part.text} }
   }
 }
