@@ -426,3 +426,101 @@ test "case 7: a meaning with one word, or none, gets no answer" with test_tabs {
     expect visitor.page.screen().contains("No words yet.") and visitor.answers().is_empty()
   })
 }
+
+test "the answer keeps up with slips, grouping and the villages" with test_tabs {
+  play(() => {
+    survey = two_generations("iet clwyd clwyd clwyd", "iet - iet clwyd")
+    (editor, ids, visitor) = (copy survey.editor, copy survey.village_ids, Visitor(survey))
+    visitor.expect_told(two_down)
+
+    // Two slips outvote the younger reader from Llanfair, but only once they count as clwyd.
+    for name in ["Mair", "Dai"] {
+      reader_id = editor.send(Server.paper_readers.add(name))
+      editor.send(entering(survey, reader_id, survey.answer("clwydd", 2, :under_30)))
+    }
+
+    visitor.expect_told(two_down)
+    clwydd: Seen<List<Filed>> = Seen.of([Filed { form: "clwydd", word: "clwydd" }])
+    editor.send(Server.spellings.group(survey.gate, clwydd, "clwyd"))
+    visitor.expect_told(
+      "It isn’t clear whether the line has moved. It’s just below Tregaron for older readers, "
+        + "and just below Tregaron or Llanddewi for younger ones."
+    )
+
+    beti = editor.send(Server.paper_readers.add("Beti"))
+    editor.send(entering(survey, beti, survey.answer("iet", 1, :under_30)))
+    visitor.expect_told(
+      "The line has moved 1 village down the valley. It’s just below Tregaron for older readers, "
+        + "and just below Llanddewi for younger ones."
+    )
+
+    // The valley is turned end to end.
+    for place in 1..4 {
+      editor.send(Server.villages.move(ids[place], ids[place - 1]))
+    }
+
+    _ = editor.send(Server.villages.rename(ids[2], Edit.of("Llanfair", "Llanfair Clydogau")))
+    visitor.expect_told(
+      "The line has moved 1 village up the valley. It’s just below Llanddewi for older readers, "
+        + "and just below Llanfair Clydogau for younger ones."
+    )
+  })
+}
+
+test "each card has its own meaning's answer, by its own divide" with test_tabs {
+  play(() => {
+    survey = moved_two_down()
+    details = Details { ..details_of("milk", "2027-02"), divide: :at_30 }
+    (milk, asked) = (survey.editor.send(Server.meanings.pose(details)), Seen.of(Text("milk")))
+    for (name, answer) in [
+      ("older0a", survey.answer("llefrith", 0, :from_30)),
+      ("older3a", survey.answer("llefrith", 3, :from_30)),
+      ("younger0", survey.answer("llaeth", 0, :under_30)),
+      ("younger3", survey.answer("llaeth", 3, :under_30)),
+    ] {
+      signed_in(name).send(Server.answers.give(milk, asked, answer))
+    }
+
+    of_milk =
+      "For older readers, llefrith holds throughout. For younger readers, llaeth holds throughout."
+    visitor = Visitor(survey)
+    visitor.page.visit("/meanings/{milk}")
+    expect visitor.answers() == [of_milk, two_down, of_milk]
+  })
+}
+
+test "it's too early to say if a generation only gave a third word" with test_tabs {
+  play(() => {
+    Visitor(two_generations("iet clwyd clwyd clwyd", "giât - - -")).expect_told(too_early)
+  })
+}
+
+test "tied positions are all named, and give a range if they all lie one way" with test_tabs {
+  play(() => {
+    Visitor(two_generations("iet - clwyd clwyd", "iet iet iet clwyd")).expect_told(
+      "The line has moved 1 to 2 villages down the valley. It’s just below Tregaron or Llanddewi "
+        + "for older readers, and just below Llanfair for younger ones."
+    )
+  })
+}
+
+test "the same tied positions for both generations don't show that it hasn't moved" with test_tabs {
+  play(() => {
+    places = "just below Tregaron, Llanddewi or Llanfair"
+    Visitor(two_generations("iet - - clwyd", "iet - - clwyd")).expect_told(
+      "It isn’t clear whether the line has moved. It’s {places} for older readers, and {places} "
+        + "for younger ones."
+    )
+  })
+}
+
+test "a tie with one word throughout, or with the other way round, gives no distance"
+    with test_tabs {
+  play(() => {
+    Visitor(two_generations("iet iet - -", "iet clwyd clwyd iet")).expect_told(
+      "For older readers, iet gives way to clwyd just below Llanddewi or Llanfair, or iet holds "
+        + "throughout. For younger readers, iet gives way to clwyd just below Tregaron, or clwyd "
+        + "gives way to iet just below Llanfair."
+    )
+  })
+}
