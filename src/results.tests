@@ -524,3 +524,61 @@ test "a tie with one word throughout, or with the other way round, gives no dist
     )
   })
 }
+
+test "case 1 is in Welsh too, and so is each other kind of answer" with test_tabs {
+  play(() => {
+    (older, younger, answer) = each(
+      (
+        "iet clwyd clwyd clwyd",
+        "iet iet iet clwyd",
+        "Mae’r ffin wedi symud 2 bentref i lawr y dyffryn. Mae hi ychydig islaw Tregaron i "
+          + "ddarllenwyr hŷn, ac ychydig islaw Llanfair i rai iau.",
+      ),
+      (
+        "iet iet iet clwyd",
+        "iet - clwyd clwyd",
+        "Mae’r ffin wedi symud 1 i 2 bentref i fyny’r dyffryn. Mae hi ychydig islaw Llanfair i "
+          + "ddarllenwyr hŷn, ac ychydig islaw Tregaron neu islaw Llanddewi i rai iau.",
+      ),
+      (
+        "iet clwyd - -",
+        "iet clwyd - -",
+        "Dydy’r ffin ddim wedi symud. Mae hi ychydig islaw Tregaron i ddarllenwyr hŷn " + "ac iau.",
+      ),
+      (
+        "iet clwyd - -",
+        "iet - clwyd -",
+        "Dydy hi ddim yn glir a yw’r ffin wedi symud. Mae hi ychydig islaw Tregaron i ddarllenwyr "
+          + "hŷn, ac ychydig islaw Tregaron neu islaw Llanddewi i rai iau.",
+      ),
+      (
+        "iet clwyd - -",
+        "clwyd - clwyd -",
+        "I ddarllenwyr hŷn, mae iet yn ildio i’r gair clwyd ychydig islaw Tregaron. I ddarllenwyr "
+          + "iau, mae clwyd yn ildio i’r gair iet ychydig islaw Llanfair, neu mae clwyd yn dal ei "
+          + "dir drwy’r dyffryn.",
+      ),
+      ("iet clwyd - -", "- - - -", Text("Mae’n rhy gynnar i ddweud a yw’r ffin wedi symud.")),
+    )
+    visitor = Visitor(two_generations(older, younger))
+    visitor.page.click("Cymraeg")
+    visitor.archive.click("Cymraeg")
+    visitor.expect_told(answer)
+  })
+}
+
+test "the answer fits a small phone, with the longest word and village" with test_tabs {
+  play(() => {
+    (word, name) = ("w".repeat(40), "W".repeat(60))
+    survey = two_generations("{word} clwyd clwyd clwyd", "clwyd clwyd clwyd clwyd")
+    renaming = Server.villages.rename(survey.village_ids[0], Edit.of("Tregaron", name))
+    _ = survey.editor.send(renaming)
+    visitor = Visitor(survey, language: each("en", "cy"))
+    for tab in [copy visitor.page, copy visitor.archive] {
+      tab.resize(320, 640)
+      expect tab.has_text(css(".shift"), word) and tab.has_text(css(".shift"), name)
+      expect not tab.overflows_horizontally(css(".shift"))
+      expect not tab.overflows_horizontally(css("html"))
+    }
+  })
+}

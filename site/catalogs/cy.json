@@ -192,6 +192,18 @@
   "site/src/schedule_screen.Say.spellings: Spellings": "Sillafiadau",
   "site/src/schedule_screen.Say.status: Status": "Statws",
   "site/src/schedule_screen.Say.title: Meanings": "Ystyron",
+  "site/src/shift_verdict.Say.either_place: {others} or {last}": "{others} neu islaw {last}",
+  "site/src/shift_verdict.Say.for_older: For older readers,": "I ddarllenwyr hŷn,",
+  "site/src/shift_verdict.Say.for_younger: For younger readers,": "I ddarllenwyr iau,",
+  "site/src/shift_verdict.Say.gives_way: <b>{upper}</b> gives way to <b>{lower}</b> just below {place}": "mae <b>{upper}</b> yn ildio i’r gair <b>{lower}</b> ychydig islaw {place}",
+  "site/src/shift_verdict.Say.moved: The line has moved {count, plural, one {# village} other {# villages}} {way, select, down {down} other {up}} the valley.": "Mae’r ffin wedi symud {count, plural, =2 {# bentref} =3 {# phentref} =6 {# phentref} other {# pentref}} {way, select, down {i lawr y} other {i fyny’r}} dyffryn.",
+  "site/src/shift_verdict.Say.moved_range: The line has moved {least} to {most} villages {way, select, down {down} other {up}} the valley.": "Mae’r ffin wedi symud {least} i {most, plural, =2 {# bentref} =3 {# phentref} =6 {# phentref} other {# pentref}} {way, select, down {i lawr y} other {i fyny’r}} dyffryn.",
+  "site/src/shift_verdict.Say.or_else: or": "neu",
+  "site/src/shift_verdict.Say.places: It’s just below {older} for older readers, and just below {younger} for younger ones.": "Mae hi ychydig islaw {older} i ddarllenwyr hŷn, ac ychydig islaw {younger} i rai iau.",
+  "site/src/shift_verdict.Say.throughout: <b>{word}</b> holds throughout": "mae <b>{word}</b> yn dal ei dir drwy’r dyffryn",
+  "site/src/shift_verdict.Say.too_early: It’s too early to say whether the line has moved.": "Mae’n rhy gynnar i ddweud a yw’r ffin wedi symud.",
+  "site/src/shift_verdict.Say.unclear: It isn’t clear whether the line has moved.": "Dydy hi ddim yn glir a yw’r ffin wedi symud.",
+  "site/src/shift_verdict.Say.unmoved: The line hasn’t moved. It’s just below {place} for older and younger readers.": "Dydy’r ffin ddim wedi symud. Mae hi ychydig islaw {place} i ddarllenwyr hŷn ac iau.",
   "site/src/sign_in.Say.again: Sign in again": "Mewngofnodi eto",
   "site/src/sign_in.Say.as_visitor: Continue as a visitor": "Parhau fel ymwelydd",
   "site/src/sign_in.Say.code: Code": "Cod",

@@ -2,10 +2,10 @@
 @media (min-width: 56rem) { .archive { grid-template-columns: 1fr 21rem } }
 
 article { display: grid; gap: .4rem }
-article > * { margin: 0 }
+article > *, article > :global(.shift) { margin: 0 }
 article h2 { margin-inline-end: auto; font: 700 1.5rem var(--font-heading); overflow-wrap: anywhere }
 
-.course { margin: 0; padding: 0; list-style: none; print-color-adjust: exact }
+.course { margin: 0; padding: 0; list-style: none; overflow-wrap: anywhere; print-color-adjust: exact }
 
 .course li {
   margin: 0;

@@ -7,7 +7,7 @@
 .rank-4 { --fill: #b5483f; --ink: #fff }
 
 .chart, .legend { margin: 0; padding: 0; list-style: none; print-color-adjust: exact }
-.legend { display: flex; flex-wrap: wrap; gap: .25rem 1.25rem }
+.legend { display: flex; flex-wrap: wrap; gap: .25rem 1.25rem; overflow-wrap: anywhere }
 .legend li { display: flex; align-items: center; gap: .4rem; margin: 0 }
 .swatch { flex: none; width: .9rem; height: .9rem; border-radius: 3px }
 
