@@ -1,5 +1,5 @@
 // Says whether the line has moved, from the older readers' boundary to the younger readers'.
-import ./boundary { Line }
+import ./boundary { Line, Side, Votes }
 
 // Down is toward the foot of the valley.
 pub type Direction = down | up
@@ -62,7 +62,48 @@ fn span(lines: [Line]) -> (Int, Int)? {
   (try places.min(), try places.max())
 }
 
+// The paper never prints a move that the answers don't bear out. In the villages that the line is
+// said to have crossed, taken together, one of the two words leads among older readers and the
+// other among younger ones. That's so for any of the tied lines.
+pub proof fn a_move_is_in_the_answers(older: [Votes], younger: [Votes], from: Line, to: Line) {
+  require older.size == younger.size
+  require lines_for(older).has(from) and lines_for(younger).has(to)
+  claim if between(lines_for(older), lines_for(younger), older.size) is :moved(way, _, _) {
+    (top, bottom) = if way is :down { (from, to) } else { (to, from) }
+    gained = if way is :down { from.upper } else { from.upper.other() }
+    lead(younger[top.villages_above..bottom.villages_above], gained) > 0
+      and lead(older[top.villages_above..bottom.villages_above], gained) < 0
+  }
+
+  // Each generation's line fits its own answers better than the other's line does.
+  high = min(from.villages_above, to.villages_above)
+  low = max(from.villages_above, to.villages_above)
+  cost_of_lowering(older, high, low, from.upper)
+  cost_of_lowering(younger, high, low, from.upper)
+  if between(lines_for(older), lines_for(younger), older.size) is :moved(_, _, _) {
+    prove from.upper == to.upper
+    prove not lines_for(older).has(to) and not lines_for(younger).has(from)
+  }
+}
+
+proof fn cost_of_lowering(valley: [Votes], high: Int, low: Int, upper: Side) {
+  require 0 <= high <= low <= valley.size
+  claim boundary.on_wrong_side(valley, low, upper)
+    == boundary.on_wrong_side(valley, high, upper) - lead(valley[high..low], upper)
+}
+
 // ## What the claims mean
+
+spec fn lines_for(valley: [Votes]) -> [Line] {
+  found = boundary.find(valley) else return []
+  found.lines
+}
+
+// How many more answers in these villages use one word than the other.
+spec fn lead(villages: [Votes], side: Side) -> Int {
+  (first, second) = (villages.sum(votes => votes.first), villages.sum(votes => votes.second))
+  if side is :first { first - second } else { second - first }
+}
 
 // Both lines are inside the valley, with the same word above them.
 spec fn has_distance(a: Line, b: Line, village_count: Int) -> Bool {

@@ -5,19 +5,19 @@ import ../../share/shift { Direction }
 import ../../src/villages { Village }
 import ./verdict { Sentence }
 
-table Say | text: Literal? {
-  too_early | `It’s too early to say whether the line has moved.`
-  unmoved(place: Text) | `The line hasn’t moved. It’s just below {place} for older and younger readers.`
-  moved(way: Direction, count: Int) | `The line has moved {count, plural, one {# village} other {# villages}} {way, select, down {down} other {up}} the valley.`
+table Say                                | text: Literal? {
+  too_early                              | `It’s too early to say whether the line has moved.`
+  unmoved(place: Text)                   | `The line hasn’t moved. It’s just below {place} for older and younger readers.`
+  moved(way: Direction, count: Int)      | `The line has moved {count, plural, one {# village} other {# villages}} {way, select, down {down} other {up}} the valley.`
   moved_range(way: Direction, least: Int, most: Int) | `The line has moved {least} to {most} villages {way, select, down {down} other {up}} the valley.`
-  unclear | `It isn’t clear whether the line has moved.`
-  places(older: Text, younger: Text) | `It’s just below {older} for older readers, and just below {younger} for younger ones.`
+  unclear                                | `It isn’t clear whether the line has moved.`
+  places(older: Text, younger: Text)     | `It’s just below {older} for older readers, and just below {younger} for younger ones.`
   either_place(others: Text, last: Text) | `{others} or {last}`
-  for_older | `For older readers,`
-  for_younger | `For younger readers,`
+  for_older                              | `For older readers,`
+  for_younger                            | `For younger readers,`
   gives_way(upper: Text, lower: Text, place: Text) | `<b>{upper}</b> gives way to <b>{lower}</b> just below {place}`
-  throughout(word: Text) | `<b>{word}</b> holds throughout`
-  or_else | `or`
+  throughout(word: Text)                 | `<b>{word}</b> holds throughout`
+  or_else                                | `or`
 }
 
 Say is translated
@@ -60,7 +60,10 @@ fn usage(opening: Say, lines: [Line], villages: [Village], words: [Text]) -> Lis
     (upper, lower) = (words[Int(side)], words[Int(side.other())])
     facing = lines.filter(line => line.upper == side)
     inside = facing.filter(line => line.villages_above < villages.size)
-    if not inside.is_empty() { clauses.push(:gives_way(upper, lower, places(inside, villages))) }
+    if not inside.is_empty() {
+      clauses.push(:gives_way(upper, lower, places(inside, villages)))
+    }
+
     if inside.size < facing.size { clauses.push(:throughout(upper)) }
   }
 
