@@ -1,6 +1,6 @@
 # Where the Word Changes · Lle Mae’r Gair yn Newid
 
-A dialect survey for a Welsh community paper, in Welsh and English. Each month an editor poses a meaning, such as "a gate". Readers give the word they grew up with, their childhood village and their age group, and the editor groups the spellings. Anyone can then see a stacked bar for each village, and where one word gives way to another: for everyone, for older readers and for younger ones.
+A dialect survey for a Welsh community paper, in Welsh and English. Each month an editor poses a meaning, such as "a gate". Readers give the word they grew up with, their childhood village and their age group, and the editor groups the spellings. Anyone can then see a stacked bar for each village, and where one word gives way to another: for everyone, for older readers and for younger ones. A sentence or two says whether the line has moved between the generations, on the meaning's page and on its card in the archive.
 
     ADMIN_EMAIL=you@example.com ADMIN_PASSWORD=… stet run --watch
 
@@ -20,8 +20,14 @@ NOTES.md has the rules and the open question. In the code, start with share/boun
 - The older and younger bars add up to everyone's, segment by segment.
 - All three boundaries are between the valley's two commonest words. Words that tie go from A to Z.
 - Each boundary leaves the fewest of its own readers' answers on the wrong side, and says how many. It has every position that's equally good, once each and in order down the valley. It's only missing if there aren't two words, or its readers gave neither.
-- The archive has every meaning whose month has begun, each with the same two words, total and boundary as its own results. The front page has the archive's first.
+- The archive has every meaning whose month has begun, each with the same two words, total and three boundaries as its own results. The front page has the archive's first.
 - These proofs take each spelling's plain form, the alphabet's order and the villages' saved positions as they come. Working those out is only tested, and so is drawing the results.
+
+**Whether the line has moved** (share/shift.stet)
+- It's too early to say exactly when a generation has no boundary. Otherwise, the generations are only described, with no distance, exactly when one of their positions is "one word throughout" or they have the words the other way round.
+- In every other case, the line is said to have stayed put, moved down or moved up exactly when that's true of all the equally good positions. The distances are the least and the most between them.
+- In the villages that the line is said to have crossed, taken together, one of the two words leads among older readers and the other among younger ones.
+- A meaning's page and its card are sent the same villages, two words and boundaries. Passing those to the rule and putting its answer into words, which one view does for both, is only tested. So is giving no answer until there are two words.
 
 **Online answers** (src/answers.stet)
 - The answer that's saved is the one that the reader sent, with its exact spelling, village and age group. It's what they get when they ask for their answer to that meaning or to the front page's, and they get none if they haven't answered. No other answer changes.
@@ -75,6 +81,7 @@ NOTES.md has the rules and the open question. In the code, start with share/boun
 `stet test --thorough --scripts` covers the rest.
 - An answer gets from the form to the disk once and just as it was typed, through races, lost replies and crashes.
 - The page's bars, sentences and tables match figures that were worked out by hand. The archive goes from the latest month back, so the front page has the latest meaning.
+- A meaning's page and its card give the same answer on whether the line has moved. It follows answers, slips, grouping, villages and the age divide while they're open, is in Welsh too, and fits a phone.
 - Which spellings count as one without an editor, and which are suggested. 3,000 different spellings are listed and counted within a request's CPU limit.
 - The keyboard can reach each bar's counts, and no direction control in a spelling reaches anyone else's screen. A change of language keeps the rest of the address.
 - The desk says whether a meaning will take answers when its month comes.
