@@ -24,7 +24,7 @@ NOTES.md has the rules and the open question. In the code, start with share/boun
 - These proofs take each spelling's plain form, the alphabet's order and the villages' saved positions as they come. Working those out is only tested, and so is drawing the results.
 
 **Whether the line has moved** (share/shift.stet)
-- It's too early to say exactly when a generation has no boundary. Otherwise, the generations are only described, with no distance, exactly when one of their positions is "one word throughout" or they have the words the other way round.
+- The answer is "too early to say" exactly when a generation has no boundary. Otherwise, it just says what each generation does exactly when one of their positions is "one word throughout" or they have the words the other way round.
 - In every other case, the line is said to have stayed put, moved down or moved up exactly when that's true of all the equally good positions. The distances are the least and the most between them.
 - In the villages that the line is said to have crossed, taken together, one of the two words leads among older readers and the other among younger ones.
 - A meaning's page and its card are sent the same villages, two words and boundaries. Passing those to the rule and putting its answer into words, which one view does for both, is only tested. So is giving no answer until there are two words.
