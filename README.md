@@ -10,27 +10,31 @@ Readers with no email can answer by post or phone. An editor lists them under Pa
 
 **The app can't know that two accounts, or an account and a paper reader, are one person.** Someone with two addresses is counted twice. So is someone who answers a meaning both on paper and online, until they enter their code.
 
-NOTES.md has the rules and the open question. In the code, start with share/boundary.stet, src/state.stet and src/access.stet. The page is in site/. Its Welsh, in site/catalogs/cy.json, hasn't been checked by a native speaker.
+NOTES.md has the rules and the open question, and REVIEWS.md has the known bugs. In the code, start with share/boundary.stet, src/state.stet and src/access.stet. The page is in site/. Its Welsh, in site/catalogs/cy.json, hasn't been checked by a native speaker.
 
 ## What's proved
 `stet prove` shows these for every input. The proofs are about the server, from a call's arguments to its result. They take Stet's libraries on trust for storing rows, knowing who's signed in, and carrying calls and edits from the page.
+
+Three things that many of these rules use are only tested: working out the month in Wales, deciding which spellings or names count as the same, and all that the page does, from reading a form to drawing the results.
 
 **The results** (src/results.stet, src/tally.stet and share/boundary.stet)
 - Each saved answer to a meaning, online or on a slip, is counted once, under its word, in its own village and its own generation, unless its spelling is set aside. Nothing else is counted, and the number set aside is right.
 - The older and younger bars add up to everyone's, segment by segment.
 - All three boundaries are between the valley's two commonest words. Words that tie go from A to Z.
 - Each boundary leaves the fewest of its own readers' answers on the wrong side, and says how many. It has every position that's equally good, once each and in order down the valley. It's only missing if there aren't two words, or its readers gave neither.
-- The archive has every meaning whose month has begun, each with the same two words, total and three boundaries as its own results. The front page has the archive's first.
-- These proofs take each spelling's plain form, the alphabet's order and the villages' saved positions as they come. Working those out is only tested, and so is drawing the results.
+- The archive has every meaning whose month has begun, each with the same two words, total and three boundaries as its own results.
+- Choosing the meaning for the front page is only tested. So are the alphabet's order, and saving the villages in the order that the editor chose.
 
 **Whether the line has moved** (share/shift.stet)
-- The answer is "too early to say" exactly when a generation has no boundary. Otherwise, it just says what each generation does exactly when one of their positions is "one word throughout" or they have the words the other way round.
-- In every other case, the line is said to have stayed put, moved down or moved up exactly when that's true of all the equally good positions. The distances are the least and the most between them.
-- In the villages that the line is said to have crossed, taken together, one of the two words leads among older readers and the other among younger ones.
-- A meaning's page and its card are sent the same villages, two words and boundaries. Passing those to the rule and putting its answer into words, which one view does for both, is only tested. So is giving no answer until there are two words.
+- It's "too early to say" exactly when a generation has no boundary.
+- If both have one, the two are compared, unless one of their best positions is "one word throughout" or they have the words the other way round.
+- When they're compared, the line is said to have stayed put, moved down or moved up exactly when that's true whichever of the equally good positions is taken. A move gives the shortest and the longest distance between them.
+- A reported move is borne out by the answers. Adding up the villages between the two lines, one of the two words leads among older readers and the other among younger ones.
+- A meaning's page and its card are sent the same villages, two words and boundaries. That they then say the same thing is only tested, and so is saying nothing until there are two words.
 
 **Online answers** (src/answers.stet)
-- The answer that's saved is the one that the reader sent, with its exact spelling, village and age group. It's what they get when they ask for their answer to that meaning or to the front page's, and they get none if they haven't answered. No other answer changes.
+- The answer that's saved is the one that the reader sent, with its exact spelling, village and age group. No other answer changes.
+- A reader who asks for their answer gets the saved one, or none if they haven't answered.
 - A first answer is accepted exactly when the meaning is open and worded as the reader saw it, the village is listed and the spelling is valid. A second is refused. A change has the same conditions, and has to start from the saved answer. What makes a spelling valid is only tested.
 - A reader who is signed in can always withdraw their answer as it stands.
 
@@ -51,16 +55,16 @@ NOTES.md has the rules and the open question. In the code, start with share/boun
 - A group gets the name that the editor typed, unless that spelling stays in another group, which the ticked ones then join.
 - None of those parts two spellings that weren't ticked, or touches another meaning's grouping.
 - No spelling moves unless the editor ticked it, or saw it in a ticked one's group.
-- The editor's list has every spelling that's grouped or set aside, with what it counts as, even if nobody gives it any more. The rest of the list is only tested.
-- Each of those changes is accepted exactly when the meaning exists, and the ticked spellings and the groups that are named after them are as the editor saw them, except that grouping under a word that's set aside may be refused.
+- The editor's list has every spelling that's set aside or counts as another, and says what it counts as, even if nobody gives it any more. The rest of the list is only tested. The spelling that a group is named after has a row only while someone gives it.
+- A change is refused if the meaning has gone, or if a ticked spelling or the group that's named after it isn't as the editor saw it. Any other is accepted, though grouping under a word that's set aside may be refused.
 
 **Every change, by any route** (src/state.stet)
 - An online answer is only ever saved or removed by its own reader, in the one place that they have for that meaning. That includes one that began as a slip.
 - Only an editor or an admin changes a paper reader or a slip, except by moving that reader online. A move alters no slip, and only drops one where the account has its own answer.
 - A paper reader only goes online if they had a code, and never comes back. A slip's reader is always listed, and not online.
 - No change to the grouping, the villages or the meanings alters any answer or slip, and only an editor or an admin can make one.
-- No answer or slip is saved to a meaning that's closed or whose month hasn't begun, except a slip that's moving online. Working out the month in Wales is only tested.
-- No answer or slip loses its village or its meaning, and a meaning that has either keeps its month.
+- No answer or slip is saved to a meaning that's closed or whose month hasn't begun, except a slip that's moving online.
+- An answer or a slip is only saved with a village and a meaning that exist. Once answers or slips are found for them, neither can be removed, and the meaning keeps its month. Finding those answers and slips is only tested.
 - No month gets a second meaning, and no village or paper reader gets another's name. The indexes that find them by month and by name are only tested.
 - The spelling that a group is named after is always in that group.
 - Only an editor or an admin can set someone else's name.
