@@ -1,5 +1,75 @@
 # Reviews
 
+## 2027-01-08, at 3b2ee5d
+A second look at the same code, so the earlier review's three bugs, further down, are still there.
+I found four more, all seen in Chromium against the built server. Only the first is serious.
+
+### Bugs, worst first
+**1. Small counts vanish from the charts, and a small village can lose its whole bar.**
+- Input: the villages are Tregaron, Llanddewi, Llanfair and Cellan. Enter one iet from Tregaron, one
+  iet from Llanddewi, one clwyd from Llanfair and 40 clwyd from Cellan, all 70 and over. Open `/` on
+  a phone that's 390 pixels wide.
+- Right: four bars, of which three are short. SPEC.md says that the app draws stacked bars by village.
+- Seen: only Cellan has a bar, in everyone's chart and in the older readers'. The other three rows
+  are blank, with nothing to tap for a count, as each segment is 7 pixels wide and 0 high. The page
+  says that iet gives way to clwyd, above a chart with no iet in it.
+- It starts when Cellan has 37 answers. In a window 1,200 wide, it starts at 48 for the older
+  readers' chart. On the phone, 10 answers vanish beside 200. Under Shares, so does one iet among 40
+  clwyd. The sentences and the table of words stay right.
+
+**2. Searching the desk's meanings for a month that's on the screen finds nothing.**
+- Input: pose "milk" for December 2026. On the desk's Meanings, search for `December`, or in Welsh
+  for `Rhagfyr`.
+- Right: that row, whose Month reads "December 2026" or "Rhagfyr 2026".
+- Seen: "No results". `Dec` finds it, in either language. Likewise, on the Welsh page of People,
+  `golygydd` misses a row whose role reads "golygydd", while `editor` finds it.
+
+**3. An editor who is working alone is told that another editor has changed their spellings.**
+- Input: the answers are giât, giat and gât, with giât the commonest. Tick all three, press "Count
+  giat as giât", and then "Group as one word" and "Group them".
+- Right: all three count as giât, since nobody else has done anything. At the least, a true reason.
+- Seen: "Another editor has just regrouped some of those spellings. Choose them again." The ticks
+  are gone, and gât isn't grouped.
+
+**4. One refusal is in English on the Welsh page.**
+- Input: an admin invites e@example.com as an editor. Before that's accepted, another editor invites
+  the same address at `/desk/people?lang=cy`.
+- Right: a refusal in Welsh, as README.md says that the app is.
+- Seen: "You don't have permission to do that."
+
+### For the owner to decide
+I tried each of these. They follow NOTES.md or look deliberate, but could mislead someone.
+- **Should the answer say when a generation has mostly taken up a third word?** Older readers say
+  llefrith above Llanfair and llaeth from there down. Eight younger readers say milk, and one in
+  Tregaron says llaeth. The card says "For younger readers, llaeth gives way to llefrith just below
+  Tregaron, Llanddewi or Llanfair, or llaeth holds throughout", and never mentions milk.
+- **Should a card in the archive say that its second word was a tie?** With two cadno, one llwynog
+  and one madyn, it says "cadno gives way to llwynog between Tregaron and Llanddewi". Only the
+  meaning's own page says that llwynog was taken from A to Z.
+- **Should adding a spelling to a group be able to split it?** giât, giat and gât are grouped as
+  gate. Ticking giât and a new iat, and accepting the name that's offered, takes giât out of the
+  group. "gate 10" becomes "giât 6" and "gate 5", with no warning, and those are now the two words
+  that the boundary is between.
+- **Should setting a group aside be undone as easily as it's done?** One tick on giât sets giat and
+  gât aside too. Counting giât separately brings back only giât, and the grouping is forgotten.
+- **Should inviting someone again keep their role?** The form starts at reader, so an admin who
+  sends an invited editor a new link, by their name and address alone, makes them a reader.
+
+### What I tried that held
+- **Mail, through a relay on the loopback address:** joining in Welsh, with a wrong code and a reload.
+  Links for four forms of SITE_URL. Addresses with capitals, an apostrophe or an accented domain.
+  Refused and deferred mail among good mail. Deferred mail went five minutes after a kill -9.
+- **Accounts:** a session that ends under a half-typed answer, with another reader then signing in.
+  An editor demoted with the slips open. Back after signing out. One reader's answer stays out of the
+  HTML that others are sent. ADMIN_EMAIL as a disabled admin, a reader, an invitation and a newcomer.
+- **The data:** a journal that's cut in half, emptied or has one bit changed, and a second server on
+  the same folder. Each refused to start, and said why.
+- **The page:** typing three slips ahead of a slow network. Sian and Siân as two paper readers. Moving
+  a village by keyboard while another editor moves one. Markup in a meaning and its hint. A
+  half-typed answer through a change of language and Back. Nine screens at 320 pixels, in both languages.
+- **Not tried:** backups and the Dockerfile. `stet release --verify` built the release, but verifying
+  it and `stet deploy docker` need tools that this copy of Stet lacks.
+
 ## 2027-01-08, at f260eaa
 Three bugs, all in the page. I found none in the server's counting, access or saving.
 
