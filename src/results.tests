@@ -1,6 +1,6 @@
 // These read the results back from the page. Every figure was worked out by hand.
 import calls { Edit, Seen }
-import test_tabs { BrowserTab, css, open_tab }
+import test_tabs { BrowserTab, css, open_blank_tab, open_tab }
 import server/scenarios { becomes_true, wait }
 import ../share/ages { AgeGroup }
 import ./account { joined, signed_in }
@@ -280,6 +280,73 @@ test "the results can be read in Welsh" with test_tabs {
     tab.click("Mynd at air y mis")
     tab.click("English")
     expect tab.is_visible("Along the valley")
+  })
+}
+
+// ## Small counts
+// These measure the charts in Chromium.
+
+// Enters slips, which are quicker than new accounts. Each row is a spelling, a village's place, an
+// age group and how many gave that answer.
+pub fn counted_survey(given: [(Str, Size, AgeGroup, Int)]) -> Survey {
+  editor = signed_in("admin")
+  village_ids = add_villages(editor, ["Tregaron", "Llanddewi", "Llanfair", "Cellan"])
+  survey = Survey { gate: posed(editor, "a gate"), editor, village_ids }
+  for row, (spelling, village, age_group, count) in given {
+    for number in 0..count {
+      reader_id = survey.editor.send(Server.paper_readers.add("Reader {row}.{number}"))
+      survey.editor.send(entering(survey, reader_id, survey.answer(spelling, village, age_group)))
+    }
+  }
+
+  survey
+}
+
+// A segment's height is that of one line of its count.
+const bar_height = 24.0
+
+test "small counts: one answer has a short bar beside 40, and can be tapped" with test_tabs {
+  play(() => {
+    _ = counted_survey([
+      ("iet", 0, :from_70, 1), ("iet", 1, :from_70, 1),
+      ("clwyd", 2, :from_70, 1), ("clwyd", 3, :from_70, 40),
+    ])
+    tab = open_blank_tab()
+    tab.add_touch_screen()
+    tab.visit("/")
+    for width in [320, 390, 1200] {
+      tab.resize(width, 800)
+      for chart in ["#everyone", "#older"] {
+        bars = tab.bounding_boxes(css("{chart} .segment"))
+        expect bars.map(bar => bar.height) == List.filled(4, bar_height)
+        expect bars[..3].all(bar => 3.0 <= bar.width < bars[3].width / 30.0)
+        tab.tap(css("{chart} .chart li:first-child .segment"))
+        wait(1s)
+        expect tab.texts(css("[role=tooltip]")) == ["iet: 1"]
+      }
+
+      expect tab.texts(css("#younger .bar")) == List.filled(4, Text("no answers"))
+    }
+  })
+}
+
+test "small counts: one iet among 200 clwyd can be seen on a phone, as can a village with 10"
+    with test_tabs {
+  play(() => {
+    _ = counted_survey([
+      ("iet", 3, :from_70, 1), ("clwyd", 3, :from_70, 200), ("iet", 0, :from_70, 10),
+    ])
+    tab = open_tab("/")
+    tab.resize(320, 640)
+    for scale in ["Answers", "Shares"] {
+      tab.click(css(".segmented button", text: scale))
+      chart = tab.bounding_box(css("#everyone .chart"))
+      for label in ["iet: 1", "clwyd: 200", "iet: 10"] {
+        segment = tab.bounding_box(css("#everyone [aria-label='{label}']"))
+        expect segment.width >= 3.0 and segment.height == bar_height
+        expect chart.x <= segment.x and segment.x + segment.width <= chart.x + chart.width
+      }
+    }
   })
 }
 
