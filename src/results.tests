@@ -1,5 +1,6 @@
 // These read the results back from the page. Every figure was worked out by hand.
 import calls { Edit, Seen }
+import random
 import test_tabs { BrowserTab, css, open_blank_tab, open_tab }
 import server/scenarios { becomes_true, wait }
 import ../share/ages { AgeGroup }
@@ -7,9 +8,10 @@ import ./account { joined, signed_in }
 import ./answers { Survey, new_survey }
 import ./main { play, skip_days }
 import ./meanings { Details, details_of, posed }
-import ./slips { entering }
+import ./slips { entering, results_for }
 import ./spellings { Filed }
-import ./villages { add_villages }
+import ./tally { Chart }
+import ./villages { VillageName, add_villages }
 import ./paper_readers
 
 with scenarios
@@ -348,6 +350,64 @@ test "small counts: one iet among 200 clwyd can be seen on a phone, as can a vil
       }
     }
   })
+}
+
+test "every count is drawn at full height, in proportion and inside its chart" (seed: u32)
+    with test_tabs {
+  set_time_limit(120s)
+  play(() => {
+    var dice = random.new(seed), given = List<(Str, Size, AgeGroup, Int)>()
+    for village in 0..4 {
+      for word in ["clwyd", "gât", "giât", "iet", "llidiart", "porth", "yet"] {
+        age_group = AgeGroup.all[dice.below(4)]
+        given.push((word, village, age_group, [0, 0, 1, 1, 2, 10][dice.below(6)]))
+      }
+    }
+
+    given.push(("clwyd", dice.below(4), AgeGroup.all[dice.below(4)], 40 + dice.below(120)))
+    survey = counted_survey(given)
+
+    // A long name leaves the bars less room.
+    renaming = Edit.of<VillageName>("Tregaron", "W".repeat(1 + dice.below(60)))
+    _ = survey.editor.send(Server.villages.rename(survey.village_ids[0], renaming))
+    (tally, tab) = (results_for(survey.gate).tally, open_tab("/"))
+    for width in [320, 321 + dice.below(400), 721 + dice.below(800)] {
+      tab.resize(width, 800)
+      for scale in ["Answers", "Shares"] {
+        tab.click(css(".segmented button", text: scale))
+        expect_drawn(tab, "#everyone", tally.everyone, scale)
+        expect_drawn(tab, "#older", tally.older, scale)
+        expect_drawn(tab, "#younger", tally.younger, scale)
+      }
+    }
+  })
+}
+
+// Chromium lays a page out in sixty-fourths of a pixel.
+const rounding = 0.1
+
+fn expect_drawn(tab: BrowserTab, section: Str, chart: Chart, scale: Str) {
+  rows = chart.bars.map(bar => (bar.counts + [bar.others]).filter(count => count > 0))
+  expect tab.count(css("{section} .segment")) == rows.sum(counts => counts.size)
+  frame = tab.bounding_box(css("{section} .chart"))
+  for village, counts in rows {
+    if counts.is_empty() { continue }
+    row = "{section} .chart li:nth-child({village + 1})"
+    (room, drawn) = (tab.bounding_box(css("{row} .bar")), tab.bounding_boxes(css("{row} .segment")))
+    full = if scale == "Shares" { counts.sum() } else { rows.map(it => it.sum()).max() else 0 }
+    wanted = counts.map(count => max(room.width * F64(count) / F64(full), 3.0))
+
+    // Where thin segments would make a bar too long, the others give up that much between them.
+    excess = max(wanted.sum() - room.width, 0.0)
+    expect drawn.size == counts.size
+    for i, segment in drawn {
+      expect segment.height == bar_height and segment.width >= 3.0
+      expect wanted[i] - excess - rounding <= segment.width <= wanted[i] + rounding
+      expect frame.x <= segment.x and segment.x + segment.width <= frame.x + frame.width
+    }
+
+    expect (drawn.sum(it => it.width) - min(wanted.sum(), room.width)).abs() <= rounding
+  }
 }
 
 // ## Whether the line has moved
