@@ -49,6 +49,12 @@ Meanings and villages:
 - A group stays whole: the spelling that it's named after is always in it, and two spellings only
   part if an editor ticks one of them.
 
+The charts:
+- Every word that the charts count in a village can be seen in its bar. In all three charts, under
+  Answers and Shares, and on screens from 320 pixels wide, each segment that has an answer is as
+  tall as the others and at least 3 pixels wide.
+- Otherwise widths are in proportion, and no bar spills out of its chart.
+
 The boundary:
 - No other position leaves fewer answers on the wrong side, whichever word is put above it.
 - Every position that's equally good is shown.

@@ -85,6 +85,7 @@ Three things that many of these rules use are only tested: working out the month
 `stet test --thorough --scripts` covers the rest.
 - An answer gets from the form to the disk once and just as it was typed, through races, lost replies and crashes.
 - The page's bars, sentences and tables match figures that were worked out by hand. The archive goes from the latest month back, so the front page has the latest meaning.
+- Each segment of a bar is of full height, at least 3 pixels wide, otherwise in proportion and inside its chart. That's measured in Chromium, for random counts and screens from 320 pixels wide.
 - A meaning's page and its card give the same answer on whether the line has moved. It follows answers, slips, grouping, villages and the age divide while they're open, is in Welsh too, and fits a phone.
 - Which spellings count as one without an editor, and which are suggested. 3,000 different spellings are listed and counted within a request's CPU limit.
 - The keyboard can reach each bar's counts, and no direction control in a spelling reaches anyone else's screen. A change of language keeps the rest of the address.

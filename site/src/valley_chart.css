@@ -37,11 +37,15 @@
 
 .bar { display: flex; align-items: center }
 
+/* However small its count, a segment can be seen. In a full bar the others shrink to make room.
+   Its last pixel parts it from the next, unless that would leave it under 3 pixels of color. */
 .segment {
   container: segment / inline-size;
   overflow: hidden;
+  min-width: 3px;
+  height: 1.5rem;
   border-radius: 3px;
-  box-shadow: inset -1px 0 var(--card);
+  background-image: linear-gradient(to right, transparent max(3px, 100% - 1px), var(--card) 0);
   font: 600 .8rem/1.5rem var(--font-sans);
   text-align: center;
   white-space: nowrap;
