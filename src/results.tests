@@ -410,6 +410,37 @@ fn expect_drawn(tab: BrowserTab, section: Str, chart: Chart, scale: Str) {
   }
 }
 
+test "a tap or a click on any bar shows just its counts, until the reader moves on" with test_tabs {
+  play(() => {
+    (_, tab, is_finger) = (shifting_valley(), open_tab("/"), each(true, false))
+    tab.resize(each(320, 1200), 800)
+    for (chart, tips) in [
+      (
+        "#everyone",
+        ["llidiart: 2", "iet: 2, llidiart: 1, clwyd: 1", "iet: 1, llidiart: 1", "iet: 2"],
+      ),
+      ("#older", ["llidiart: 1", "llidiart: 1, clwyd: 1", "llidiart: 1", "iet: 1"]),
+      ("#younger", ["llidiart: 1", "iet: 2", "iet: 1", "iet: 1"]),
+    ] {
+      for village, tip in tips {
+        segment = css("{chart} .chart li:nth-child({village + 1}) .segment:first-child")
+        if is_finger { tab.tap(segment) } else { tab.click(segment) }
+        wait(1s)
+        expect tab.texts(css("[role=tooltip]")) == [tip]
+      }
+    }
+
+    if is_finger { tab.tap(css("#younger h3")) } else { tab.hover(css("#younger h3")) }
+    wait(1s)
+    expect tab.count(css("[role=tooltip]")) == 0
+
+    tab.tap(css("#younger .chart li:first-child .bar"))
+    expect tab.texts(css("[role=tooltip]")) == ["llidiart: 1"]
+    tab.press("escape")
+    expect tab.count(css("[role=tooltip]")) == 0
+  })
+}
+
 // ## Whether the line has moved
 // The numbered cases are those of the ticket that asked for an answer.
 
