@@ -54,6 +54,7 @@ The charts:
   Answers and Shares, and on screens from 320 pixels wide, each segment that has an answer is as
   tall as the others and at least 3 pixels wide.
 - Otherwise widths are in proportion, and no bar spills out of its chart.
+- Any bar, however short, can be tapped for its counts.
 
 The boundary:
 - No other position leaves fewer answers on the wrong side, whichever word is put above it.
@@ -94,6 +95,7 @@ Whether the line has moved:
   Nothing is grouped until they accept.
 - An answer shows in the results at once, with no approval. It stays if its reader is disabled.
 - A disabled reader can't withdraw until an editor enables them, and nobody can do it for them.
+- A bar's counts show after a tap or a click, until the pointer or the focus leaves that bar.
 - Small counts aren't hidden, and the form warns that a neighbour might guess a word from them.
 - An editor can set a spelling aside, such as a joke. Its answers are kept, and count toward
   nothing. The results say only how many there are.

@@ -88,7 +88,7 @@ Three things that many of these rules use are only tested: working out the month
 - Each segment of a bar is of full height, at least 3 pixels wide, otherwise in proportion and inside its chart. That's measured in Chromium, for random counts and screens from 320 pixels wide.
 - A meaning's page and its card give the same answer on whether the line has moved. It follows answers, slips, grouping, villages and the age divide while they're open, is in Welsh too, and fits a phone.
 - Which spellings count as one without an editor, and which are suggested. 3,000 different spellings are listed and counted within a request's CPU limit.
-- The keyboard can reach each bar's counts, and no direction control in a spelling reaches anyone else's screen. A change of language keeps the rest of the address.
+- A tap, a click or the keyboard brings up each bar's counts, and no direction control in a spelling reaches anyone else's screen. A change of language keeps the rest of the address.
 - The desk says whether a meaning will take answers when its month comes.
 - The editor's list of spellings matches a model through long runs of grouping, separating and setting aside. The villages keep the order that a plain list would, as they're added, renamed, moved and removed.
 - A screen that's out of date can't remove a village or a meaning that has changed.
@@ -101,7 +101,7 @@ Three things that many of these rules use are only tested: working out the month
 - A search of generated requests finds none that breaks a rule or panics. It saves through every route that edits the survey, an answer, a slip, a paper reader or an invitation, but never sets a password by a mailed link.
 
 ## Stet's parts
-The page uses the starter's look, data_table, sortable, dialog, menus, combobox, tooltips and icons. It leaves out tabs, since each part of the desk has its own address; toasts, since each change shows where it was made; MultiSelect, since spellings are ticked in a table beside their counts; and SearchableSelect, since the field that picks a paper reader also adds one. Readers get no combobox, so that they type their own spelling. Stet has no part for charts.
+The page uses the starter's look, data_table, sortable, dialog, menus, combobox, tooltips and icons, and floating for the counts of a bar that's tapped, since tooltips don't answer a tap. It leaves out tabs, since each part of the desk has its own address; toasts, since each change shows where it was made; MultiSelect, since spellings are ticked in a table beside their counts; and SearchableSelect, since the field that picks a paper reader also adds one. Readers get no combobox, so that they type their own spelling. Stet has no part for charts.
 
 ## Putting it online
 Stet's pages are experimental, and `stet doc KNOWN.pages` lists their known bugs.

@@ -436,8 +436,9 @@ test "a tap or a click on any bar shows just its counts, until the reader moves 
 
     tab.tap(css("#younger .chart li:first-child .bar"))
     expect tab.texts(css("[role=tooltip]")) == ["llidiart: 1"]
-    tab.press("escape")
-    expect tab.count(css("[role=tooltip]")) == 0
+    tab.press("tab")
+    wait(1s)
+    expect tab.texts(css("[role=tooltip]")) == ["iet: 2"]
   })
 }
 

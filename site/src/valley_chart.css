@@ -55,6 +55,9 @@
 @container segment (width < .5rem) { .count { display: none } }
 @container segment (width < 1rem) { .count.long { display: none } }
 
+/* A bar's counts may lie over the next bar, which still has to take a tap. */
+:global(.tapped) { overflow-wrap: anywhere; pointer-events: none }
+
 .line {
   position: absolute;
   inset: auto 0 -1px;

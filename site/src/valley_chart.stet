@@ -1,5 +1,7 @@
 // A stacked bar for each village, from the head of the valley down, with the boundary across them.
 import messages
+import page
+import widgets/floating
 import ../../share/boundary { Line, Side }
 import ../../src/results { Results }
 import ../../src/tally { Bar, Chart, Word }
@@ -61,10 +63,25 @@ pub view Legend(results: Results) {
 // `full` is how many answers would fill the width. The tooltip is on the whole bar, so that the
 // keyboard has one stop for each village.
 view StackedBar(bar: Bar, words: List<Word>, full: Int) {
+  // Stet's tooltips don't answer a tap, and a click hides them, so those get a panel instead.
+  var is_tapped = false
+  var id = page.uuid()
+
   if answers_in(bar) == 0 {
     <div class="bar"><small class="muted">{say(:no_answers)}</small></div>
   } else {
-    <div class="bar" role="group" tabindex="0" data-tip={counts_in(bar, words)}>
+    counts = counts_in(bar, words)
+
+    // allow(a11y): the keyboard gets the same counts from `data-tip`.
+    <div
+      class="bar"
+      role="group"
+      tabindex="0"
+      data-tip={counts}
+      on.click={@is_tapped = true}
+      on.pointerleave={@is_tapped = false}
+      on.blur={@is_tapped = false}
+    >
       for rank, count in bar.counts if count > 0 key rank {
         <Segment class="rank-{rank}" word={words[rank].text} count={count} full={full}/>
       }
@@ -72,6 +89,12 @@ view StackedBar(bar: Bar, words: List<Word>, full: Int) {
         <Segment word={say(:other_words)} count={bar.others} full={full}/>
       }
     </div>
+    if @is_tapped {
+      panel: HtmlName = "counts-{@id}"
+      <floating.Panel id={panel} anchor={floating.element_before(panel)} popup_class="tapped">
+        <div role="tooltip">{counts}</div>
+      </floating.Panel>
+    }
   }
 }
 
