@@ -1,13 +1,13 @@
 import random
 import tasks
-import test_tabs { css, role }
+import test_tabs { BrowserTab, css, role }
 import server/scenarios { anonymous, wait }
 import ../share/ages { AgeGroup }
 import ./account { joined, signed_in }
 import ./answers { Survey }
 import ./main { play, skip_days }
 import ./people { invited }
-import ./results { answered_survey }
+import ./results { answered_survey, counted_survey }
 
 with scenarios
 
@@ -266,5 +266,74 @@ test "a spelling that was filed by mistake can be freed after its answer has gon
     expect not tab.is_visible("Select giât")
     survey.editor.send(Server.spellings.group(survey.gate, ungrouped(["giat", "gât"]), "giât"))
     expect word_counts(survey) == ["clwyd 2", "giât 2", "iet 2"]
+  })
+}
+
+// ## The name that's offered for a group
+
+// 5 giât, 4 clwyd, 3 giat, 2 gât and 1 iat, with giât, giat and gât grouped under `name`.
+fn grouped_gates(name: Spelling) -> Survey {
+  survey = counted_survey([
+    ("giât", 0, :from_70, 5), ("clwyd", 3, :from_70, 4), ("giat", 1, :from_70, 3),
+    ("gât", 2, :from_70, 2), ("iat", 2, :from_70, 1),
+  ])
+  survey.editor.send(Server.spellings.group(survey.gate, ungrouped(["giât", "giat", "gât"]), name))
+  survey
+}
+
+// Leaves the dialog open.
+fn name_offered_for(tab: BrowserTab, ticked: [Text]) -> Text {
+  for form in ticked { tab.click("Select {form}") }
+  tab.click(role(:button, "Group as one word"))
+  tab.value(css("dialog input"))
+}
+
+test "a spelling that's ticked with one from a group is offered that group's name" with test_tabs {
+  play(() => {
+    survey = grouped_gates("gate")
+    tab = survey.editor.open_tab("/desk/meanings/{survey.gate}")
+    expect name_offered_for(tab, ["giât", "iat"]) == "gate"
+    is_accepted = each(true, false)
+    if not is_accepted { tab.type(css("dialog input"), "giât") }
+    tab.click("Group them")
+    expect word_counts(survey).join(", ")
+      == if is_accepted { "gate 11, clwyd 4" } else { "giât 6, gate 5, clwyd 4" }
+  })
+}
+
+test "a group's name is offered even if its own spelling isn't ticked, or another is commoner"
+    with test_tabs {
+  play(() => {
+    survey = grouped_gates("giât")
+    tab = survey.editor.open_tab("/desk/meanings/{survey.gate}")
+    expect name_offered_for(tab, ["clwyd", "gât"]) == "giât"
+    tab.click("Cancel")
+    expect name_offered_for(tab, ["clwyd", "iat"]) == "clwyd"
+    tab.click("Cancel")
+    expect name_offered_for(tab, ["giat", "iat"]) == "giât"
+    tab.click("Group them")
+    expect word_counts(survey) == ["giât 11", "clwyd 4"]
+  })
+}
+
+test "of two groups, the name offered goes by the commoner ticked spelling" with test_tabs {
+  play(() => {
+    survey = grouped_gates("giât")
+    survey.editor.send(Server.spellings.group(survey.gate, ungrouped(["clwyd", "iat"]), "clwyd"))
+    tab = survey.editor.open_tab("/desk/meanings/{survey.gate}")
+    expect name_offered_for(tab, ["iat", "gât"]) == "giât"
+  })
+}
+
+test "on a tie, the name offered goes by the spellings from A to Z, whatever their accents"
+    with test_tabs {
+  play(() => {
+    survey = scattered_survey()
+    for (form, name) in [("gât", "porth"), ("giat", "adwy")] {
+      survey.editor.send(Server.spellings.group(survey.gate, ungrouped([form]), name))
+    }
+
+    tab = survey.editor.open_tab("/desk/meanings/{survey.gate}")
+    expect name_offered_for(tab, each(["giat", "gât"], ["gât", "giat"])) == "porth"
   })
 }
