@@ -102,6 +102,15 @@ export mutation group(
     counts_as(db, meaning_id, named) == if is_moving { some(named) } else { was }
   }
 
+  // Under a group's own name, that group keeps all of its spellings, and gains the ticked ones.
+  claim if succeeds and counts_as(old db, meaning_id, plain_form(word)) == plain_form(word) {
+    every form: Text {
+      if counts_as(old db, meaning_id, form) == plain_form(word) or forms_in(seen).has(form) {
+        counts_as(db, meaning_id, form) == plain_form(word)
+      }
+    }
+  }
+
   claim if succeeds { is_as_seen(old db, meaning_id, seen) }
   claim if is_as_seen(old db, meaning_id, seen)
       and counts_as(old db, meaning_id, plain_form(word)) is not none {

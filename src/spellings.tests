@@ -337,3 +337,58 @@ test "on a tie, the name offered goes by the spellings from A to Z, whatever the
     expect name_offered_for(tab, each(["giat", "gât"], ["gât", "giat"])) == "porth"
   })
 }
+
+test "accepting the name offered never splits the only group that was ticked" (seed: u32)
+    with test_tabs {
+  set_time_limit(120s)
+  play(() => {
+    given: List<Text> = ["clwyd", "gât", "giat", "giât", "iet", "llidiart"]  // from A to Z
+    names = given + ["porth", "adwy"]
+    var piles = names.map(name => Pile { name, forms: [name] }), dice = random.new(seed)
+    counts = Map.of(given, form => (form, 1 + dice.below(3)))
+    survey = counted_survey(given.map(form => (form[..], Size(0), AgeGroup.from_70, counts[form])))
+
+    // Any spelling may start in a group, or be set aside.
+    for form in given {
+      seen: Seen<List<Filed>> = Seen.of([filed_in(piles, form)])
+      (moving, name) = (picked_up(piles, [form]), names[dice.below(names.size)])
+      if dice.below(8) == 0 {
+        survey.editor.send(Server.spellings.set_aside(survey.gate, seen))
+        put_on_pile(edit piles, moving, none)
+      } else if dice.below(3) > 0 and pile_of(piles, name) == name {
+        survey.editor.send(Server.spellings.group(survey.gate, seen, name))
+        put_on_pile(edit piles, moving, name)
+      }
+    }
+
+    tab = survey.editor.open_tab("/desk/meanings/{survey.gate}")
+    for _ in 0..3 {
+      ticked = given.filter(_ => dice.below(3) == 0)
+      commonest_first = ticked.sorted_by(form => -counts[form])
+      commonest = commonest_first.first() else continue
+      touched = commonest_first.filter_map(form => {
+        piles
+          .first_where(it => it.forms.has(form) and it.name is not none and it.forms.size > 1)
+          .map(it => copy it)
+      })
+
+      name = name_offered_for(tab, ticked)
+      if touched.first() is some(group) {
+        expect group.name == name
+      } else {
+        expect ticked.has(name) and counts[name] == counts[commonest]
+      }
+
+      tab.click("Group them")
+      wait(1s)
+      listed = survey.editor.send(Server.spellings.sheet(survey.gate)).spellings
+      if touched.first() is some(group) and touched.all(it => it == group) {
+        together = listed.filter(it => group.forms.has(it.filed.form) or ticked.has(it.filed.form))
+        expect together.all(it => it.filed.word == group.name)
+      }
+
+      put_on_pile(edit piles, picked_up(piles, ticked), name)
+      expect listed.all(it => it.filed.word == pile_of(piles, it.filed.form))
+    }
+  })
+}

@@ -7,6 +7,7 @@ import extra/data_table
 import widgets/combobox { Combobox }
 import widgets/dialog { Dialog }
 import ../../src/spellings { Filed, Listed, Spelling }
+import ./group_name { offered_name }
 import ./layout { Desk }
 
 table Say                            | text: Literal? {
@@ -33,6 +34,9 @@ data Row { listed: Listed }
 
 Row is fields.Fields
 
+// Spellings that are about to be grouped, and the name that's offered for them.
+data Proposal { ticked: Seen<List<Filed>>, name: Text }
+
 view SpellingsScreen(id: Text) at "/desk/meanings/{id}" in Desk {
   live sheet = await Server.spellings.sheet(id)
   live title = say(:title(@sheet.prompt))
@@ -55,7 +59,7 @@ view SpellingTable(meaning_id: Text, listed: List<Listed>, label: Text) {
   ]
   live table = data_table.table(@rows, row => row.listed.filed.form, @columns, selectable: true)
   live is_idle = @table.selected.size == 0
-  var grouping: Seen<List<Filed>>? = none
+  var proposal: Proposal? = none
 
   // Gives the ticked spellings as they were when they were ticked, so that the server can tell if
   // another editor has regrouped them since.
@@ -67,11 +71,14 @@ view SpellingTable(meaning_id: Text, listed: List<Listed>, label: Text) {
     Seen.of(ticked.map(row => row.listed.filed))
   }
 
+  fn propose_group() {
+    name = offered_name(@table.rows_when_selected().map(row => row.listed))
+    @proposal = Proposal { ticked: take_ticked(), name }
+  }
+
   <div class="row">
     <data_table.Search table={@table}/>
-    <button class="primary" disabled={@is_idle} on.click={@grouping = take_ticked()}>
-      {say(:group)}
-    </button>
+    <button class="primary" disabled={@is_idle} on.click={propose_group()}>{say(:group)}</button>
     <button
       disabled={@is_idle}
       on.click={await Server.spellings.separate(meaning_id, take_ticked())}
@@ -95,12 +102,12 @@ view SpellingTable(meaning_id: Text, listed: List<Listed>, label: Text) {
     }
   </data_table.Table>
   <data_table.Footer table={@table}/>
-  if @grouping is some(ticked) {
+  if @proposal is some(proposal) {
     <GroupDialog
       meaning_id={meaning_id}
-      ticked={ticked}
+      proposal={proposal}
       listed={listed}
-      on.close={@grouping = none}
+      on.close={@proposal = none}
     />
   }
 }
@@ -124,19 +131,18 @@ view Suggestion(meaning_id: Text, listed: Listed) {
   </button>
 }
 
-// The word starts as the commonest of the ticked spellings.
-view GroupDialog(meaning_id: Text, ticked: Seen<List<Filed>>, listed: List<Listed>, on.close) {
-  var typed = ticked.value.first()?.form else ""
+view GroupDialog(meaning_id: Text, proposal: Proposal, listed: List<Listed>, on.close) {
+  var typed = proposal.name
   live offered = listed.map(it => it.filed.form).filter(it => text_search.contains(it, @typed))
 
   <Dialog aria-label={say(:group)} on.close={on.close()}>
-    <h2>{ticked.value.map(filed => filed.form).join(", ")}</h2>
+    <h2>{proposal.ticked.value.map(filed => filed.form).join(", ")}</h2>
     // The buttons are beside the field, since its list would cover them below it.
     <form
       class="field-row"
       data-never-store=""
       on.submit={
-        await Server.spellings.group(meaning_id, ticked, form)
+        await Server.spellings.group(meaning_id, proposal.ticked, form)
         on.close()
       }
     >
