@@ -413,7 +413,9 @@ fn expect_drawn(tab: BrowserTab, section: Str, chart: Chart, scale: Str) {
 test "a tap or a click on any bar shows just its counts, until the reader moves on" with test_tabs {
   play(() => {
     (_, tab, is_finger) = (shifting_valley(), open_tab("/"), each(true, false))
-    tab.resize(each(320, 1200), 800)
+
+    // The whole page is in view, since a scroll hides the keyboard's tooltip whenever it arrives.
+    tab.resize(each(320, 1200), 3000)
     for (chart, tips) in [
       (
         "#everyone",
