@@ -48,6 +48,7 @@ Meanings and villages:
 - No two villages have the same name. Names are compared as spellings are.
 - A group stays whole: the spelling that it's named after is always in it, and two spellings only
   part if an editor ticks one of them.
+- If an editor's ticks touch only one group, accepting the name that's offered never splits it.
 
 The charts:
 - Every word that the charts count in a village can be seen in its bar. In all three charts, under
@@ -91,6 +92,11 @@ Whether the line has moved:
   spelling that's grouped or set aside stays on the editor's list after its last answer has gone.
 - When the spelling that a group is named after is regrouped or set aside, its group goes with it.
   Counting that spelling separately changes nothing, so a group is undone by ticking the others.
+- The name offered for ticked spellings is that of the group that one of them is in. If they touch
+  several groups, it goes by the grouped, ticked spelling with most answers, and from A to Z on a
+  tie. If they touch none, it's the commonest ticked spelling. The editor can type another name.
+- A spelling is in a group if it counts as another, or another counts as it. One that's set aside is
+  in none.
 - The editor is offered a grouping for spellings that differ by accents and at most one letter.
   Nothing is grouped until they accept.
 - An answer shows in the results at once, with no approval. It stays if its reader is disabled.

@@ -50,10 +50,12 @@ Three things that many of these rules use are only tested: working out the month
 - That reader is then online, with no code and no slips. The account has each of their slips, unaltered, for every meaning that it hadn't answered. Every other answer, slip and paper reader is as it was.
 - The numbers moved and dropped are right.
 
-**Grouping** (src/spellings.stet and src/grouping.stet)
+**Grouping** (src/spellings.stet, src/grouping.stet and site/src/group_name.stet)
 - Grouping or setting aside moves just the ticked spellings, and the groups that are named after them. Counting separately makes just the ticked spellings count as themselves.
 - A group gets the name that the editor typed, unless that spelling stays in another group, which the ticked ones then join.
-- None of those parts two spellings that weren't ticked, or touches another meaning's grouping.
+- If any ticked spelling is in a group, a group's name is offered. It goes by the grouped, ticked spelling with most answers, and from A to Z on a tie. Otherwise a commonest ticked spelling is offered. Telling from its row whether a spelling is in a group is only tested.
+- So ticks that touch just one group are offered its name. A group that's given its own name keeps all of its spellings, and gains the ticked ones. That the name gets from the dialog to the server unchanged is only tested.
+- No grouping, separating or setting aside parts two spellings that weren't ticked, or touches another meaning's grouping.
 - No spelling moves unless the editor ticked it, or saw it in a ticked one's group.
 - The editor's list has every spelling that's set aside or counts as another, and says what it counts as, even if nobody gives it any more. The rest of the list is only tested. The spelling that a group is named after has a row only while someone gives it.
 - A change is refused if the meaning has gone, or if a ticked spelling or the group that's named after it isn't as the editor saw it. Any other is accepted, though grouping under a word that's set aside may be refused.

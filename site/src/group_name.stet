@@ -25,7 +25,16 @@ pub fn offered_name(ticked: [Listed]) -> Text {
     }
   }
 
-  ticked.min_by(it => -it.count)?.filed.form else ""
+  grouped = ticked.filter(it => group_of(it.filed) is not none)
+  if grouped.min_by(rank) is some(leader) {
+    leader.filed.word else panic("a grouped spelling counts as a word")
+  } else {
+    ticked.min_by(it => -it.count)?.filed.form else ""
+  }
+}
+
+fn rank(listed: Listed) -> (Int, Text, Text) {
+  (-listed.count, text_search.fold(listed.filed.form), listed.filed.form)
 }
 
 // A spelling is in a group if it counts as another, or another counts as it.
