@@ -2,13 +2,14 @@
 import tasks
 import test_tabs { BrowserTab, css, open_tab }
 import server/scenarios { TestClient, anonymous, wait }
+import ../share/ages { AgeGroup }
 import ./account { joined, signed_in }
 import ./answers { Survey }
 import ./main { play }
 import ./meanings { details_of, posed, seen_now }
 import ./paper_readers { removing }
 import ./people { invited }
-import ./results { Results }
+import ./results { Results, counted_survey }
 import ./spellings { Filed }
 import ./villages { add_villages }
 
@@ -352,5 +353,60 @@ test "a slip that's refused stays in the form, and a mistyped name adds nobody" 
     key_in(tab, word_field, "gât", ["enter"])
     expect tab.screen().contains("That reader already has a slip for this meaning.")
     expect tab.value(css(word_field)) == "gât" and desk_count(survey) == 4
+  })
+}
+
+// ## Whose slip it is
+
+// Tregaron, Llanddewi, Llanfair and Cellan, with "milk" open beside "a gate".
+data Desk { survey: Survey, milk: Text }
+
+fn Desk.new() -> Desk {
+  survey = counted_survey([])
+  Desk { milk: posed(survey.editor, "milk", "2027-02"), survey }
+}
+
+// Lists a paper reader, with a slip for "a gate".
+fn Desk.list(self, name: PaperName, village: Size, age_group: AgeGroup) {
+  reader_id = @survey.editor.send(Server.paper_readers.add(name))
+  @survey.editor.send(entering(@survey, reader_id, @survey.answer("iet", village, age_group)))
+}
+
+fn Desk.open_form(self) -> BrowserTab {
+  tab = @survey.editor.open_tab("/desk/meanings/{@milk}/slips")
+  tab.focus(css(reader_field))
+  tab
+}
+
+const options = "[role=listbox] [role=option]"
+
+test "a full name picks its own reader, ahead of a longer one, and isn't offered as new"
+    with test_tabs {
+  play(() => {
+    desk = Desk()
+    desk.list("Ann Jones ", 3, :from_70)
+    desk.list("Ann Ellen Jones", 0, :under_30)
+    desk.list("Mair O’Brien", 1, :from_50)
+    tab = desk.open_form()
+    key_in(tab, reader_field, "Mair O'Brien", [])
+    expect tab.texts(css(options)) == ["Mair O’Brien"]
+
+    key_in(tab, reader_field, each("Ann Jones", "ann  JONES"), [])
+    expect tab.texts(css(options)) == ["Ann Jones", "Ann Ellen Jones"]
+    tab.press("enter")
+    key_in(tab, word_field, "llaeth", ["enter"])
+    expect tab.texts(css(rows)) == ["Ann Jones llaeth Cellan 70 and over"]
+  })
+}
+
+test "part of a name picks the first reader who has it, and can be added as new" with test_tabs {
+  play(() => {
+    desk = Desk()
+    desk.list("Siân Evans", 3, :from_70)
+    (tab, typed) = (desk.open_form(), each("Ian Evans", "Sian Evans"))
+    key_in(tab, reader_field, typed, [])
+    expect tab.texts(css(options)) == ["Siân Evans", "Add “{typed}” as a new paper reader"]
+    tab.press("enter")
+    expect tab.value(css(reader_field)) == "Siân Evans"
   })
 }
