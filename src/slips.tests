@@ -1,6 +1,8 @@
 // The numbered cases are those of the ticket that brought slips in.
+import random
 import tasks
 import test_tabs { BrowserTab, css, open_tab }
+import unicode
 import server/scenarios { TestClient, anonymous, wait }
 import ../share/ages { AgeGroup }
 import ./account { joined, signed_in }
@@ -408,5 +410,47 @@ test "part of a name picks the first reader who has it, and can be added as new"
     expect tab.texts(css(options)) == ["Siân Evans", "Add “{typed}” as a new paper reader"]
     tab.press("enter")
     expect tab.value(css(reader_field)) == "Siân Evans"
+  })
+}
+
+// Writes a name in one of the ways that make no difference to whose it is.
+fn respelled(name: Str, edit dice: random.Rng) -> Text {
+  edges = ["", "", " ", "\u{a0}", "\u{200b}"]
+  var written = Text(edges[dice.below(5)])
+  for character in name.chars {
+    plain = "{character}"
+    ways: List<Text> = match character {
+      ' ' => [" ", "  ", "\u{a0}"]
+      '\'' => ["'", "’", "ʼ", "`"]
+      'â' => ["â", "Â", "a\u{302}"]
+      else => [plain, plain, plain, unicode.upper(plain), unicode.lower(plain), "{plain}\u{ad}"]
+    }
+
+    written.add(ways[dice.below(ways.size)])
+  }
+
+  written + edges[dice.below(5)]
+}
+
+test "a slip is saved under the reader whose full name was typed, however it's written" (seed: u32)
+    with test_tabs {
+  set_time_limit(120s)
+  play(() => {
+    // Each of these would match a search for another.
+    names = [
+      "Ann Jones", "Ann Ellen Jones", "Jones Ann", "Sian O'Neil", "Siân O'Neil", "Ian O'Neil",
+    ]
+    var dice = random.new(seed)
+    (desk, listed) = (Desk(), names.map(name => respelled(name, edit dice)))
+    for name in listed { desk.list(name, 0, :from_70) }
+
+    tab = desk.open_form()
+    for i, name in names {
+      key_in(tab, reader_field, respelled(name, edit dice), [])
+      expect not tab.texts(css(options)).any(option => option.starts_with("Add “"))
+      tab.press(["enter", "tab"][dice.below(2)])
+      key_in(tab, word_field, "gair{i}", ["enter"])
+      expect slips_for(desk.survey, desk.milk).has("{listed[i]}: gair{i}")
+    }
   })
 }
