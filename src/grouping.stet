@@ -1,5 +1,5 @@
 // How an editor has grouped the spellings of one meaning. It's kept apart from the answers, and
-// only says how to count them. Every text here is a plain form (words.stet).
+// only says how to count them. Every text here is a plain form (share/words.stet).
 
 pub type Filing = under(Text) | set_aside
 

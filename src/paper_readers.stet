@@ -4,7 +4,7 @@ import server/backend { Staff, Tx }
 import ./access
 import ./answers { Background }
 import ./state { State }
-import ./words { plain_form }
+import ../share/words { plain_form }
 
 pub type PaperName = state.PaperName
 pub type Standing = on_paper | has_code | online

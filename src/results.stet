@@ -9,7 +9,7 @@ import ./months { month_in_wales }
 import ./state { Answer, State }
 import ./tally { Reply, Tally }
 import ./villages { Village }
-import ./words { plain_form }
+import ../share/words { plain_form }
 
 pub data Results { meaning: Meaning, villages: List<Village>, tally: Tally, set_aside: Int }
 

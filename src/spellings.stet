@@ -6,7 +6,7 @@ import ./grouping { Grouping }
 import ./state { State }
 import ./tally { Spelled }
 import ./tally
-import ./words { Bare, look_alike, plain_form }
+import ../share/words { Bare, look_alike, plain_form }
 
 pub type Spelling = state.Spelling
 

@@ -12,7 +12,7 @@ import ../share/spelling_limits { is_spelling }
 import ./grouping { Grouping }
 import ./months { month_in_wales }
 import ./roles { Role }
-import ./words { plain_form }
+import ../share/words { plain_form }
 
 // A form shows the message that follows each `where`.
 pub type UserName = Text

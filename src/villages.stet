@@ -4,7 +4,7 @@ import unicode
 import server/backend { Staff, Tx }
 import ./access
 import ./state { State }
-import ./words { plain_form }
+import ../share/words { plain_form }
 
 pub type VillageName = state.VillageName
 pub data Village { key id: Text, name: VillageName }

@@ -1,7 +1,7 @@
 // When two spellings are the same without an editor's help, and when they might be.
 import text_search
 import unicode
-import ../share/visible_text { visible }
+import ./visible_text { visible }
 
 const apostrophes = "‘’‛ʼʻʽʹˈ′\u{2035}`´＇ꞌ"
 
