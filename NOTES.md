@@ -32,6 +32,7 @@ Slips:
 - Only editors enter, correct or withdraw a slip, and never one that has changed since they saw it.
   They can correct it while its meaning is open, and withdraw it at any time.
 - No two paper readers have the same name. Names are compared as spellings are.
+- A slip is saved under the reader whose full name the editor typed, compared in that same way.
 - A slip never loses its paper reader.
 
 Moving online:
@@ -114,6 +115,8 @@ Whether the line has moved:
 - A village with no answers keeps its place, so the gaps on either side of it tie.
 - Renaming or moving a village changes the results of past meanings too.
 - A paper reader's name has something visible in it, and up to 100 characters on one line.
+- On the slip form, a listed name that's typed in full comes first, and isn't offered as a new
+  reader. It counts as picked whether the editor presses Enter or just leaves the field.
 - A new slip's village and age group start as on that reader's slip for the latest month, whichever
   was entered last. They start blank for a reader who has no slips.
 - A paper reader who is added from the slip form is listed at once, even if no slip follows.

@@ -8,6 +8,8 @@ Open http://127.0.0.1:8081, sign in, and go to the editor's desk to list the vil
 
 Readers with no email can answer by post or phone. An editor lists them under Paper readers, and enters their answers at a meaning's Paper slips. To move one online, the editor gets them a code from that list, and they enter it on their account page.
 
+**On the slip form, Enter can pick the wrong reader for a name that isn't listed.** A listed name that's typed in full always gets its own reader. Anything else is taken as part of a name, so Enter can pick Sian Evans for an unlisted Ian Evans. To add him, choose “Add” at the end of the list.
+
 **The app can't know that two accounts, or an account and a paper reader, are one person.** Someone with two addresses is counted twice. So is someone who answers a meaning both on paper and online, until they enter their code.
 
 NOTES.md has the rules and the open question, and REVIEWS.md has the known bugs. In the code, start with share/boundary.stet, src/state.stet and src/access.stet. The page is in site/. Its Welsh, in site/catalogs/cy.json, hasn't been checked by a native speaker.
@@ -97,6 +99,7 @@ Three things that many of these rules use are only tested: working out the month
 - Long runs of slips, online answers and moves give the results of a model that keeps them all in one list. The desk's counts and the list of spellings include slips.
 - Two editors can't both enter or correct one slip, and two people can't both use one code. A move happens whole and once, through crashes and lost replies. A wrong, used or ended code gets the same refusal.
 - A pile of slips can be entered by keyboard, and each starts from its reader's slip for the latest month. The screens for paper fit a phone, and are in Welsh too.
+- A full name gets its own reader's slip, whatever its capitals, spacing, apostrophes and invisible characters.
 - No route tells a visitor or a reader a paper reader's name, which slip is whose or whether an answer was a slip. None tells an editor which account used a code. But an editor who watches the totals can work out that a slip was dropped, and may remember what a slip said.
 - Joining, signing in, roles and invitations. Withdrawing an invitation ends its link and frees its address, and is refused once it's been accepted.
 - No route tells anyone whose an online answer is, or shows a reader next month's meaning. The compiler also checks which three functions can look inside an online answer. Answers aren't anonymous to whoever runs the server, and a small village's counts, or the moment that a bar grows, can give one away.

@@ -398,6 +398,10 @@ test "a full name picks its own reader, ahead of a longer one, and isn't offered
     tab.press("enter")
     key_in(tab, word_field, "llaeth", ["enter"])
     expect tab.texts(css(rows)) == ["Ann Jones llaeth Cellan 70 and over"]
+
+    key_in(tab, reader_field, "mair o'brien", ["tab"])
+    key_in(tab, word_field, "llaeth", ["enter"])
+    expect tab.is_visible("Saved the slip from Mair O’Brien.")
   })
 }
 

@@ -5,6 +5,7 @@ import messages
 import text_search
 import widgets/combobox { Combobox }
 import widgets/dialog { Dialog }
+import ../../share/words { plain_form }
 import ../../src/answers { Answer }
 import ../../src/meanings { Meaning }
 import ../../src/paper_readers { Listed, PaperName }
@@ -33,8 +34,9 @@ pub view NewSlipForm(meaning: Meaning, villages: List<Village>, readers: List<Li
   live asked = calls.deciding_on(Text(meaning.details.prompt))
   var typed_name = ""
 
-  // No two paper readers have the same name, so the field's text says who is picked.
-  live picked = readers.first_where(it => it.reader.name == @typed_name)
+  // No two paper readers' names have the same plain form, so the field's text says who is picked.
+  live by_name = Map.of(readers, it => (plain_form(it.reader.name), it))
+  live picked: Listed? = @by_name.get(plain_form(@typed_name))
   live background = @picked?.background
   var draft = Draft<Answer>.blank()
   var entered_name: Text? = none
@@ -55,9 +57,11 @@ pub view NewSlipForm(meaning: Meaning, villages: List<Village>, readers: List<Li
     key={meaning.id}
     on.submit={
       @entered_name = none
+      name = @picked?.reader.name
       await Server.slips.enter(meaning.id, @asked.seen, form)
       form.reset()
-      @entered_name = replace(edit @typed_name, "")
+      @entered_name = name
+      @typed_name = ""
       Window.focus("slip-reader")
     }
   >
@@ -65,6 +69,7 @@ pub view NewSlipForm(meaning: Meaning, villages: List<Village>, readers: List<Li
     <ReaderPicker
       typed={edit @typed_name}
       readers={readers}
+      named={@picked?.reader.name}
       id="slip-reader"
       name="reader_id"
       form-value={@picked?.reader.id else ""}
@@ -83,10 +88,17 @@ data Choice { name: PaperName, is_new: Bool }
 
 const most_offered = 50
 
-view ReaderPicker(edit typed: Text, readers: List<Listed>, on.pick, ...Combobox) {
+// `named` is the reader whose full name has been typed.
+view ReaderPicker(
+  edit typed: Text,
+  readers: List<Listed>,
+  named: PaperName?,
+  on.pick,
+  ...Combobox,
+) {
   live names = readers.map(it => it.reader.name)
   live matches = @names.filter(name => @typed.words().all(word => text_search.contains(name, word)))
-  live offered = choices(@matches, @typed)
+  live offered = choices(named, @matches, @typed)
 
   // The editor can go on typing while a new reader is being added.
   fn pick(choice: Choice) {
@@ -102,7 +114,7 @@ view ReaderPicker(edit typed: Text, readers: List<Listed>, on.pick, ...Combobox)
       <Combobox
         text={@typed}
         options={@offered}
-        mode={if @matches.is_empty() { :suggest } else { :auto_highlight }}
+        mode={if @offered.all(it => it.is_new) { :suggest } else { :auto_highlight }}
         on.input={@typed = value}
         on.pick={await pick(value)}
         ...
@@ -119,11 +131,12 @@ view ReaderPicker(edit typed: Text, readers: List<Listed>, on.pick, ...Combobox)
   </div>
 }
 
-// A name that was typed in full comes first, ahead of any longer one that has it inside.
-fn choices(matches: [PaperName], typed: Str) -> List<Choice> {
-  ranked = matches.sorted_by(name => not text_search.equals_no_case(name, typed.trim()))
+// A name that was typed in full comes first, even if the search for its parts misses it.
+fn choices(named: PaperName?, matches: [PaperName], typed: Str) -> List<Choice> {
+  var ranked = matches.filter(name => name != named)
+  if named is some(name) { ranked.insert(0, name) }
   var offered = ranked[..min(ranked.size, most_offered)].map(name => Choice { name, is_new: false })
-  if PaperName.of(typed.trim()) is some(name) and not matches.has(name) {
+  if named is none and PaperName.of(typed.trim()) is some(name) {
     offered.push(Choice { name, is_new: true })
   }
 
