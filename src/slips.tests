@@ -458,3 +458,44 @@ test "a slip is saved under the reader whose full name was typed, however it's w
     }
   })
 }
+
+// ## The village and age group that the editor chose
+
+// Dai's last slip is from Cellan and Mair's from Llanddewi, both 70 and over. Beti has none.
+fn desk_of_three() -> Desk {
+  desk = Desk()
+  desk.list("Dai Evans", 3, :from_70)
+  desk.list("Mair", 1, :from_70)
+  _ = desk.survey.editor.send(Server.paper_readers.add("Beti"))
+  desk
+}
+
+fn name_reader(tab: BrowserTab, typed: Str, key: Str = "enter") {
+  tab.focus(css(reader_field))
+  key_in(tab, reader_field, typed, [key])
+}
+
+test "the village and age group that were chosen stay when the reader is picked" with test_tabs {
+  play(() => {
+    (desk, is_named_first, chooses_age) = (desk_of_three(), each(true, false), each(true, false))
+    tab = desk.open_form()
+    if is_named_first { name_reader(tab, "dai evans", key: "tab") }
+    tab.type(css(word_field), "llaeth")
+    tab.type(css(village_field), "Tregaron")
+    if chooses_age { tab.type(css(age_field), "50 to 69") }
+
+    tab.focus(css(reader_field))
+    tab.press("down")
+    tab.click(css(options, text: "Dai Evans"))
+    tab.click("Save the slip")
+    expect tab.texts(css(rows))
+      == ["Dai Evans llaeth Tregaron {if chooses_age { "50 to 69" } else { "70 and over" }}"]
+
+    // The next slip starts afresh.
+    expect background_shown(tab) == ("", "")
+    name_reader(tab, "Mair")
+    expect background_shown(tab) == (desk.survey.village_ids[1], "from_70")
+    name_reader(tab, "Beti")
+    expect background_shown(tab) == ("", "")
+  })
+}
