@@ -499,3 +499,70 @@ test "the village and age group that were chosen stay when the reader is picked"
     expect background_shown(tab) == ("", "")
   })
 }
+
+type FormStep = picking | typing_name | choosing_village | choosing_age | saving
+
+test "in whatever order a slip is filled in, what was chosen stays and the rest follows its reader" (
+  seed: u32,
+) with test_tabs {
+  set_time_limit(120s)
+  play(() => {
+    desk = desk_of_three()
+    desk.list("Wil", 0, :under_30)
+    ids = copy desk.survey.village_ids
+
+    // A name, and the village and age group that it brings. Nobody is called Zac.
+    var people: List<(Text, Text, Text)> = [
+      ("Dai Evans", ids[3], "from_70"), ("Mair", ids[1], "from_70"), ("Wil", ids[0], "under_30"),
+      ("Beti", "", ""), ("Zac", "", ""),
+    ]
+    nobody: (Text, Text, Text) = ("", "", "")
+    var dice = random.new(seed), person = nobody, saved = List<(Text, Text, Text)>()
+    var village: Text? = none, age_group: Text? = none
+    tab = desk.open_form()
+    for _ in 0..25 {
+      match FormStep.all[dice.below(5)] {
+        :picking => {
+          person = people[dice.below(4)]
+          name_reader(tab, person.0[..3])
+        }
+        :typing_name => {
+          person = people[dice.below(5)]
+          name_reader(tab, person.0, key: "tab")
+        }
+        :choosing_village => {
+          // A browser says nothing if the option that's showing is chosen again.
+          place = dice.below(4)
+          if ids[place] == background_shown(tab).0 { continue }
+          tab.type(css(village_field), ["Tregaron", "Llanddewi", "Llanfair", "Cellan"][place])
+          village = ids[place]
+        }
+        :choosing_age => {
+          place = dice.below(4)
+          if AgeGroup.all[place].name == background_shown(tab).1 { continue }
+          tab.type(css(age_field), ["Under 30", "30 to 49", "50 to 69", "70 and over"][place])
+          age_group = Text(AgeGroup.all[place].name)
+        }
+        :saving => {
+          slip = (person.0, village else person.1, age_group else person.2)
+          tab.focus(css(word_field))
+          key_in(tab, word_field, "llaeth", ["enter"])
+
+          // A slip that's refused keeps what was chosen.
+          is_whole = slip.0 != "" and slip.0 != "Zac" and slip.1 != "" and slip.2 != ""
+          if is_whole and not saved.any(it => it.0 == slip.0) {
+            if slip.0 == "Beti" { people[3] = slip }  // It's her only slip, so it's her latest.
+            saved.push(slip)
+            (person, village, age_group) = (nobody, none, none)
+          }
+        }
+      }
+
+      expect background_shown(tab) == (village else person.1, age_group else person.2)
+    }
+
+    slips = desk.survey.editor.send(Server.slips.pile(desk.milk)).slips
+    expect slips.map(it => (Text(it.name), it.answer.village_id, Text(it.answer.age_group.name)))
+      == saved.sorted()
+  })
+}
