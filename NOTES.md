@@ -33,6 +33,8 @@ Slips:
   They can correct it while its meaning is open, and withdraw it at any time.
 - No two paper readers have the same name. Names are compared as spellings are.
 - A slip is saved under the reader whose full name the editor typed, compared in that same way.
+- A village or age group that the editor has chosen for a slip stays until that slip is saved,
+  whoever is then typed or picked. The next slip starts afresh.
 - A slip never loses its paper reader.
 
 Moving online:
@@ -117,8 +119,10 @@ Whether the line has moved:
 - A paper reader's name has something visible in it, and up to 100 characters on one line.
 - On the slip form, a listed name that's typed in full comes first, and isn't offered as a new
   reader. It counts as picked whether the editor presses Enter or just leaves the field.
-- A new slip's village and age group start as on that reader's slip for the latest month, whichever
-  was entered last. They start blank for a reader who has no slips.
+- Until the editor changes it, a new slip's village or age group follows the picked reader's slip
+  for the latest month, whichever was entered last. It's blank for a reader who has no slips.
+- Any change to one of those counts as choosing it, even back to "Choose…". Selecting the option
+  that's already showing doesn't, since browsers report no change.
 - A paper reader who is added from the slip form is listed at once, even if no slip follows.
 - A correction changes a slip's word, village or age group. One that's under the wrong name has to
   be withdrawn and entered again.

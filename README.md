@@ -99,7 +99,7 @@ Three things that many of these rules use are only tested: working out the month
 - Long runs of slips, online answers and moves give the results of a model that keeps them all in one list. The desk's counts and the list of spellings include slips.
 - Two editors can't both enter or correct one slip, and two people can't both use one code. A move happens whole and once, through crashes and lost replies. A wrong, used or ended code gets the same refusal.
 - A pile of slips can be entered by keyboard, and each starts from its reader's slip for the latest month. The screens for paper fit a phone, and are in Welsh too.
-- A full name gets its own reader's slip, whatever its capitals, spacing, apostrophes and invisible characters.
+- A full name gets its own reader's slip, whatever its capitals, spacing, apostrophes and invisible characters. A village or age group that the editor chose stays until the slip is saved, in whatever order the form is filled in.
 - No route tells a visitor or a reader a paper reader's name, which slip is whose or whether an answer was a slip. None tells an editor which account used a code. But an editor who watches the totals can work out that a slip was dropped, and may remember what a slip said.
 - Joining, signing in, roles and invitations. Withdrawing an invitation ends its link and frees its address, and is refused once it's been accepted.
 - No route tells anyone whose an online answer is, or shows a reader next month's meaning. The compiler also checks which three functions can look inside an online answer. Answers aren't anonymous to whoever runs the server, and a small village's counts, or the moment that a bar grows, can give one away.

@@ -143,6 +143,8 @@ pub view AnswerFields(
   villages: List<Village>,
   label: Str,
   hint: Str = "",
+  on.choose_village,
+  on.choose_age_group,
   ...Field,
 ) {
   // A phone would otherwise "correct" a dialect word into a standard one.
@@ -161,7 +163,7 @@ pub view AnswerFields(
     <div>
       <label>
         {say(:village)}
-        <select value={edit @draft.village_id} required>
+        <select value={edit @draft.village_id} required on.change={on.choose_village()}>
           <option value="">{say(:choose)}</option>
           for village in villages { <option value={village.id}>{village.name}</option> }
         </select>
@@ -170,7 +172,7 @@ pub view AnswerFields(
     <div>
       <label>
         {say(:age_group)}
-        <select value={edit @draft.age_group} required>
+        <select value={edit @draft.age_group} required on.change={on.choose_age_group()}>
           <option value="">{say(:choose)}</option>
           for group in AgeGroup.all { <option value={group.name}>{age_label(group)}</option> }
         </select>

@@ -39,14 +39,18 @@ pub view NewSlipForm(meaning: Meaning, villages: List<Village>, readers: List<Li
   live picked: Listed? = @by_name.get(plain_form(@typed_name))
   live background = @picked?.background
   var draft = Draft<Answer>.blank()
+  var has_chosen_village = false
+  var has_chosen_age_group = false
   var entered_name: Text? = none
 
-  // Each slip starts from its own reader's background, and never from the last one picked.
+  // What the editor hasn't chosen comes from this slip's reader, and never from an earlier pick.
   task fill_in_background {
     restart on @typed_name
 
-    @draft.village_id.set(@background?.village_id else "")
-    editing.enter(edit @draft.age_group, @background?.age_group.name else "")
+    if not @has_chosen_village { @draft.village_id.set(@background?.village_id else "") }
+    if not @has_chosen_age_group {
+      editing.enter(edit @draft.age_group, @background?.age_group.name else "")
+    }
   }
 
   <form
@@ -60,6 +64,8 @@ pub view NewSlipForm(meaning: Meaning, villages: List<Village>, readers: List<Li
       name = @picked?.reader.name
       await Server.slips.enter(meaning.id, @asked.seen, form)
       form.reset()
+      @has_chosen_village = false
+      @has_chosen_age_group = false
       @entered_name = name
       @typed_name = ""
       Window.focus("slip-reader")
@@ -76,7 +82,14 @@ pub view NewSlipForm(meaning: Meaning, villages: List<Village>, readers: List<Li
       form-problem={if @picked is none { say(:not_picked) }}
       on.pick={Window.focus("slip-word")}
     />
-    <AnswerFields draft={edit @draft} villages={villages} label={say(:word)} id="slip-word"/>
+    <AnswerFields
+      draft={edit @draft}
+      villages={villages}
+      label={say(:word)}
+      id="slip-word"
+      on.choose_village={@has_chosen_village = true}
+      on.choose_age_group={@has_chosen_age_group = true}
+    />
     <button class="primary">{say(:enter)}</button>
     <p role="status">
       if @entered_name is some(name) { {say(:entered(name))} }
