@@ -14,6 +14,10 @@ import ./sign_in { SignInForm }
 import ./slips_screen
 import ./spellings_screen
 import ./villages_screen
+import ./wording
+
+// A browser that has no Welsh would join a list in another language.
+claim never uses messages.Intl.format_list except [wording.joined]
 
 const config = site.Config {}
 

@@ -1,4 +1,5 @@
 // Words that several screens use.
+import locale
 import messages
 import time { YearMonth }
 import ../../src/meanings { Status }
@@ -19,6 +20,13 @@ Say is translated
 pub fn month_name(month: YearMonth) -> Text {
   names = say(:months)
   "{names.words().list()[month.month - 1]} {month.year}"
+}
+
+// Joins words for a sentence. Chromium has no Welsh "and", so only English is left to the browser.
+pub fn joined(words: [Text]) -> Text {
+  claim locale.language().starts_with("en") or result == words.join(", ")
+
+  locale.list(words)
 }
 
 pub view StatusBadge(status: Status) {
