@@ -110,7 +110,7 @@ Whether the line has moved:
   nothing. The results say only how many there are.
 - Answers that use neither of the two commonest words are drawn, but don't move the boundary.
 - If words tie for first or second place, they're taken from A to Z, and the page says so. That's
-  letter by letter, so llidiart comes before lôn.
+  letter by letter, so llidiart comes before lôn. In Welsh, commas alone join the tied words.
 - "One word throughout" competes with the gaps between villages, and is reported when it does best.
   Any gaps that tie with it are shown too.
 - A gap where either word could go above is two positions, which are both listed and both counted.

@@ -15,9 +15,9 @@ Readers with no email can answer by post or phone. An editor lists them under Pa
 NOTES.md has the rules and the open question, and REVIEWS.md has the known bugs. In the code, start with share/boundary.stet, src/state.stet and src/access.stet. The page is in site/. Its Welsh, in site/catalogs/cy.json, hasn't been checked by a native speaker.
 
 ## What's proved
-`stet prove` shows these for every input. The proofs are about the server, from a call's arguments to its result. They take Stet's libraries on trust for storing rows, knowing who's signed in, and carrying calls and edits from the page.
+`stet prove` shows these for every input. Most are about the server, from a call's arguments to its result. They take Stet's libraries on trust for storing rows, knowing who's signed in, and carrying calls and edits from the page.
 
-Three things that many of these rules use are only tested: working out the month in Wales, deciding which spellings or names count as the same, and all that the page does, from reading a form to drawing the results.
+Three things that many of these rules use are only tested: working out the month in Wales, deciding which spellings or names count as the same, and the page's work of reading a form and drawing the results.
 
 **The results** (src/results.stet, src/tally.stet and share/boundary.stet)
 - Each saved answer to a meaning, online or on a slip, is counted once, under its word, in its own village and its own generation, unless its spelling is set aside. Nothing else is counted, and the number set aside is right.
@@ -61,6 +61,9 @@ Three things that many of these rules use are only tested: working out the month
 - No spelling moves unless the editor ticked it, or saw it in a ticked one's group.
 - The editor's list has every spelling that's set aside or counts as another, and says what it counts as, even if nobody gives it any more. The rest of the list is only tested. The spelling that a group is named after has a row only while someone gives it.
 - A change is refused if the meaning has gone, or if a ticked spelling or the group that's named after it isn't as the editor saw it. Any other is accepted, though grouping under a word that's set aside may be refused.
+
+**Welsh** (site/src/wording.stet and site/src/app.stet)
+- The page only has the browser join a list of words when it's in English, since a browser may have no Welsh "and". The wording of the Welsh notice of a tie is only tested.
 
 **Every change, by any route** (src/state.stet)
 - An online answer is only ever saved or removed by its own reader, in the one place that they have for that meaning. That includes one that began as a slip.

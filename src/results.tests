@@ -288,11 +288,17 @@ test "the results can be read in Welsh" with test_tabs {
 test "the notice of a tie has no English in it on the Welsh page" with test_tabs {
   play(() => {
     _ = answered_survey([("clwyd", 0, :from_70), ("gât", 1, :from_70), ("iet", 2, :from_70)])
-    (tab, notice) = (open_tab("/"), css("#everyone .alert"))
+    (tab, notice) = (open_blank_tab(), css("#everyone .alert"))
+    (language, last_joint) = each(("en-US", ", and"), ("en-GB", " and"), ("cy-GB", ", and"))
+    tab.set_language(language)
+    tab.visit("/?lang=en")
 
     // Measuring moves this test to Chromium, which has no Welsh of its own.
     expect not tab.overflows_horizontally(notice)
-    expect tab.has_text(notice, "“clwyd”, “gât”, and “iet” have as many answers as each other")
+    expect tab.has_text(
+      notice,
+      "“clwyd”, “gât”{last_joint} “iet” have as many answers as each other",
+    )
     tab.visit("/?lang=cy")
     expect tab.texts(notice) == [
       "Mae’r geiriau “clwyd”, “gât”, “iet” yn gyfartal, felly dewiswyd y ddau i’w cymharu o A i Z.",

@@ -24,9 +24,9 @@ pub fn month_name(month: YearMonth) -> Text {
 
 // Joins words for a sentence. Chromium has no Welsh "and", so only English is left to the browser.
 pub fn joined(words: [Text]) -> Text {
-  claim locale.language().starts_with("en") or result == words.join(", ")
+  claim before locale.list(_, _) { last locale.language returned tag and tag.starts_with("en") }
 
-  locale.list(words)
+  if locale.language().starts_with("en") { locale.list(words) } else { words.join(", ") }
 }
 
 pub view StatusBadge(status: Status) {
