@@ -1,12 +1,7 @@
 # Notes
 
 ## Open questions
-- **Has the line moved, if a generation has several equally good positions?** The ticket doesn't
-  say. The answer names them all, and only says what's true whichever is taken: "The line has moved
-  1 to 2 villages down the valley", or else "It isn't clear whether the line has moved", even if
-  both generations have the same ones. If one of them is "one word throughout", or has the words the
-  other way round, it just says what each generation does. The alternative is to give no distance
-  for any tie.
+None.
 
 ## Rules that always hold
 Who may do what:
@@ -73,7 +68,11 @@ Whether the line has moved:
   the valley, and the distance is the number of villages between the two lines.
 - If one word holds throughout for either generation, or they have the words the other way round,
   the answer says what each does. It gives no distance, and doesn't say that the line hasn't moved.
-- The answer never picks one of several equally good positions.
+- The answer never picks one of several equally good positions. It names them all, and only says
+  what's true whichever is taken: "The line has moved 1 to 2 villages down the valley", or else "It
+  isn't clear whether the line has moved", even if both generations have the same ones.
+- If one of those positions is "one word throughout", or has the words the other way round, the
+  answer just says what each generation does. Such a tie isn't called too early.
 
 ## Other rules
 - A month begins at midnight in Wales. A meaning that's posed for a past month opens at once.
@@ -108,9 +107,12 @@ Whether the line has moved:
 - Small counts aren't hidden, and the form warns that a neighbour might guess a word from them.
 - An editor can set a spelling aside, such as a joke. Its answers are kept, and count toward
   nothing. The results say only how many there are.
+- A group that's set aside is forgotten, so its spellings come back separately, as each is ticked.
 - Answers that use neither of the two commonest words are drawn, but don't move the boundary.
-- If words tie for first or second place, they're taken from A to Z, and the page says so. That's
-  letter by letter, so llidiart comes before lôn. In Welsh, commas alone join the tied words.
+  The answer on whether the line has moved never mentions a third word, however many took it up.
+- If words tie for first or second place, they're taken from A to Z. That's letter by letter, so
+  llidiart comes before lôn. The meaning's page says so, but its card in the archive doesn't. In
+  Welsh, commas alone join the tied words.
 - "One word throughout" competes with the gaps between villages, and is reported when it does best.
   Any gaps that tie with it are shown too.
 - A gap where either word could go above is two positions, which are both listed and both counted.
@@ -132,3 +134,5 @@ Whether the line has moved:
 - A code is 20 letters and digits, which the editor is shown once. It has no time limit, and its
   capitals and spacing don't matter.
 - A code works for any account that enters it, even an editor's, and one account may use several.
+- A code doesn't ask before it drops slips. The account is told afterward how many were dropped.
+- Inviting someone again gives them the role that's in the form, which starts at reader.

@@ -12,7 +12,7 @@ Readers with no email can answer by post or phone. An editor lists them under Pa
 
 **The app can't know that two accounts, or an account and a paper reader, are one person.** Someone with two addresses is counted twice. So is someone who answers a meaning both on paper and online, until they enter their code.
 
-NOTES.md has the rules and the open question, and REVIEWS.md has the known bugs. In the code, start with share/boundary.stet, src/state.stet and src/access.stet. The page is in site/. Its Welsh, in site/catalogs/cy.json, hasn't been checked by a native speaker.
+NOTES.md has the rules, and REVIEWS.md has the known bugs. In the code, start with share/boundary.stet, src/state.stet and src/access.stet. The page is in site/. Its Welsh, in site/catalogs/cy.json, hasn't been checked by a native speaker.
 
 ## What's proved
 `stet prove` shows these for every input. Most are about the server, from a call's arguments to its result. They take Stet's libraries on trust for storing rows, knowing who's signed in, and carrying calls and edits from the page.

@@ -1,5 +1,12 @@
 # Reviews
 
+**Still open:** bugs 2, 3 and 4 of the review at 3b2ee5d, which are the search for a month, the false
+"another editor" and the English refusal on the Welsh page of People. Its bug 1 is fixed, and so are
+all three of the review at f260eaa.
+
+The owner has settled both reviews' questions. Adding a spelling to a group now offers that group's
+name. The rest stay as the program answers them, and are in NOTES.md or README.md.
+
 ## 2027-01-08, at 3b2ee5d
 A second look at the same code, so the earlier review's three bugs, further down, are still there.
 I found four more, all seen in Chromium against the built server. Only the first is serious.
