@@ -17,6 +17,9 @@ pub fn play(scene: fn()) {
   scenarios.run(main, settings: settings, scene)
 }
 
+// For a test that draws a long scene through the page, which takes seconds for each seed.
+pub type Seed = Int where 0 <= it < 16
+
 // Stops the server while the days pass, which is far quicker than simulating it idle.
 pub fn skip_days(days: Int) {
   scenarios.kill()

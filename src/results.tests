@@ -6,7 +6,7 @@ import server/scenarios { becomes_true, wait }
 import ../share/ages { AgeGroup }
 import ./account { joined, signed_in }
 import ./answers { Survey, new_survey }
-import ./main { play, skip_days }
+import ./main { Seed, play, skip_days }
 import ./meanings { Details, details_of, posed }
 import ./slips { entering, results_for }
 import ./spellings { Filed }
@@ -373,7 +373,7 @@ test "small counts: one iet among 200 clwyd can be seen on a phone, as can a vil
   })
 }
 
-test "every count is drawn at full height, in proportion and inside its chart" (seed: u32)
+test "every count is drawn at full height, in proportion and inside its chart" (seed: Seed)
     with test_tabs {
   set_time_limit(120s)
   play(() => {

@@ -7,7 +7,7 @@ import server/scenarios { TestClient, anonymous, wait }
 import ../share/ages { AgeGroup }
 import ./account { joined, signed_in }
 import ./answers { Survey }
-import ./main { play }
+import ./main { Seed, play }
 import ./meanings { details_of, posed, seen_now }
 import ./paper_readers { removing }
 import ./people { invited }
@@ -436,7 +436,7 @@ fn respelled(name: Str, edit dice: random.Rng) -> Text {
   written + edges[dice.below(5)]
 }
 
-test "a slip is saved under the reader whose full name was typed, however it's written" (seed: u32)
+test "a slip is saved under the reader whose full name was typed, however it's written" (seed: Seed)
     with test_tabs {
   set_time_limit(120s)
   play(() => {
@@ -503,7 +503,7 @@ test "the village and age group that were chosen stay when the reader is picked"
 type FormStep = picking | typing_name | choosing_village | choosing_age | saving
 
 test "in whatever order a slip is filled in, what was chosen stays and the rest follows its reader" (
-  seed: u32,
+  seed: Seed,
 ) with test_tabs {
   set_time_limit(120s)
   play(() => {

@@ -5,7 +5,7 @@ import server/scenarios { anonymous, wait }
 import ../share/ages { AgeGroup }
 import ./account { joined, signed_in }
 import ./answers { Survey }
-import ./main { play, skip_days }
+import ./main { Seed, play, skip_days }
 import ./people { invited }
 import ./results { answered_survey, counted_survey }
 
@@ -338,7 +338,7 @@ test "on a tie, the name offered goes by the spellings from A to Z, whatever the
   })
 }
 
-test "accepting the name offered never splits the only group that was ticked" (seed: u32)
+test "accepting the name offered never splits the only group that was ticked" (seed: Seed)
     with test_tabs {
   set_time_limit(120s)
   play(() => {
