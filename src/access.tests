@@ -5,17 +5,17 @@ import server/request_search
 import server/scenarios { TestClient, anonymous }
 import server/two_worlds
 import ../share/ages { AgeGroup }
-import ./account { joined, signed_in }
+import ./helpers/accounts { invited, joined, pending_invitation, signed_in }
 import ./answers { new_survey }
 import ./main { play }
 import ./meanings { details_of, posed, seen_now }
 import ./paper_readers { removing }
-import ./people { invited, pending_invitation }
 import ./slips { Paper, before_slips, correcting, entering, with_slips, withdrawing }
 import ./spellings { Filed }
 import ./villages { add_villages }
 import ./moving
 import ./roles
+import ./people
 
 // This fails if a user can see or change what's another's, or use what's only for editors. It finds
 // each export by itself. If the app is meant to share something, list that here.

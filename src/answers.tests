@@ -1,7 +1,7 @@
 import tasks
 import test_tabs { BrowserTab, css, open_tab }
 import server/scenarios { TestClient, anonymous, wait }
-import ./account { join_by_form, joined, signed_in }
+import ./helpers/accounts { join_by_form, joined, signed_in }
 import ./main { play }
 import ./meanings { details_of, posed, seen_now }
 import ./villages { Village, add_villages }

@@ -1,9 +1,8 @@
 import tasks
 import test_tabs { css, role }
 import server/scenarios { TestClient }
-import ./account { signed_in }
+import ./helpers/accounts { invited, signed_in }
 import ./main { play, skip_days }
-import ./people { invited }
 
 with scenarios
 

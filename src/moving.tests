@@ -5,7 +5,7 @@ import tasks
 import test_tabs { css, role }
 import server/scenarios { TestClient, wait }
 import ../share/ages { AgeGroup }
-import ./account { joined }
+import ./helpers/accounts { joined }
 import ./answers { Answer, Survey, new_survey }
 import ./main { play }
 import ./meanings { posed, seen_now }

@@ -1,24 +1,11 @@
 import tasks
 import test_tabs { css }
 import server/scenarios { TestClient, anonymous, checkpoint, wait }
-import ./account { joined, mailed_code, signed_in }
+import ./helpers/accounts {
+  account_id, invited, joined, mailed_code, pending_invitation, signed_in,
+}
 import ./main { play }
-import ./people
 import ./reset
-import ./roles { Role }
-
-// Returns someone whom the admin has invited, and their account's id.
-pub fn invited(name: Str, role: Role = :reader) -> (TestClient, Text) {
-  (admin, since) = (signed_in("admin"), checkpoint())
-  admin.send(Server.people.invite(name, "{name}@example.com", role))
-  anonymous().send(Server.reset.set_password(mailed_code(name, since), "a-password"))
-  (signed_in(name), id_of(admin, name))
-}
-
-fn id_of(staff: TestClient, name: Str) -> Text {
-  everyone = staff.send(Server.people.list())
-  copy (everyone.first_where(it => it.email == "{name}@example.com") else panic("not listed")).id
-}
 
 test "an admin invites someone as an editor, demotes them, and disables them"
     with scenarios, test_tabs {
@@ -58,20 +45,13 @@ test "editors can't give a role, or change their equals or an admin" with scenar
 test "an admin can disable another, even the first, but not themselves" with scenarios {
   play(() => {
     ((ann, ann_id), first) = (invited("ann", :admin), signed_in("admin"))
-    ann.send(Server.people.set_disabled(id_of(ann, "admin"), true))
+    ann.send(Server.people.set_disabled(account_id(ann, "admin"), true))
     expect first.send(Server.people.list()) fails e and e.kind is :signed_out
     expect ann.send(Server.people.set_disabled(ann_id, true)) fails e and e.kind is :forbidden
   })
 }
 
 // ## Withdrawing an invitation
-
-// Invites someone who doesn't accept yet, and returns their account's id and their link's code.
-pub fn pending_invitation(name: Str, role: Role = :reader) -> (Text, Text) {
-  (admin, since) = (signed_in("admin"), checkpoint())
-  admin.send(Server.people.invite(name, "{name}@example.com", role))
-  (id_of(admin, name), mailed_code(name, since))
-}
 
 fn listed_names(staff: TestClient) -> List<Text> {
   staff.send(Server.people.list()).map(person => person.name).sorted()

@@ -4,7 +4,7 @@ import random
 import test_tabs { BrowserTab, css, open_blank_tab, open_tab }
 import server/scenarios { becomes_true, wait }
 import ../share/ages { AgeGroup }
-import ./account { joined, signed_in }
+import ./helpers/accounts { joined, signed_in }
 import ./answers { Survey, new_survey }
 import ./main { Seed, play, skip_days }
 import ./meanings { Details, details_of, posed }

@@ -5,12 +5,11 @@ import test_tabs { BrowserTab, css, open_tab }
 import unicode
 import server/scenarios { TestClient, anonymous, wait }
 import ../share/ages { AgeGroup }
-import ./account { joined, signed_in }
+import ./helpers/accounts { invited, joined, signed_in }
 import ./answers { Survey }
 import ./main { Seed, play }
 import ./meanings { details_of, posed, seen_now }
 import ./paper_readers { removing }
-import ./people { invited }
 import ./results { Results, counted_survey }
 import ./spellings { Filed }
 import ./villages { add_villages }

@@ -3,10 +3,9 @@ import tasks
 import test_tabs { BrowserTab, css, role }
 import server/scenarios { anonymous, wait }
 import ../share/ages { AgeGroup }
-import ./account { joined, signed_in }
+import ./helpers/accounts { invited, joined, signed_in }
 import ./answers { Survey }
 import ./main { Seed, play, skip_days }
-import ./people { invited }
 import ./results { answered_survey, counted_survey }
 
 with scenarios

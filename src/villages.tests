@@ -1,6 +1,6 @@
 import test_tabs { css }
 import server/scenarios { TestClient, wait }
-import ./account { signed_in }
+import ./helpers/accounts { signed_in }
 import ./main { play }
 
 with scenarios
