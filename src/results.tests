@@ -433,7 +433,11 @@ fn expect_drawn(tab: BrowserTab, section: Str, chart: Chart, scale: Str) {
 
 test "a tap or a click on any bar shows just its counts, until the reader moves on" with test_tabs {
   play(() => {
-    (_, tab, is_finger) = (shifting_valley(), open_tab("/"), each(true, false))
+    (_, tab, is_finger) = (shifting_valley(), open_blank_tab(), each(true, false))
+
+    // Without a touch screen, a busy Chromium may hide the next tooltip some time after a tap.
+    tab.add_touch_screen()
+    tab.visit("/")
 
     // The whole page is in view, since a scroll hides the keyboard's tooltip whenever it arrives.
     tab.resize(each(320, 1200), 3000)
