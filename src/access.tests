@@ -5,17 +5,21 @@ import server/request_search
 import server/scenarios { TestClient, anonymous }
 import server/two_worlds
 import ../share/ages { AgeGroup }
+import ./answers
 import ./helpers/accounts { invited, joined, pending_invitation, signed_in }
-import ./answers { new_survey }
+import ./helpers/survey {
+  Paper, add_villages, before_slips, correcting, details_of, entering, new_survey, posed, removing,
+  seen_now, with_slips, withdrawing,
+}
 import ./main { play }
-import ./meanings { details_of, posed, seen_now }
-import ./paper_readers { removing }
-import ./slips { Paper, before_slips, correcting, entering, with_slips, withdrawing }
-import ./spellings { Filed }
-import ./villages { add_villages }
+import ./meanings
 import ./moving
-import ./roles
+import ./paper_readers
 import ./people
+import ./roles
+import ./slips
+import ./spellings { Filed }
+import ./villages
 
 // This fails if a user can see or change what's another's, or use what's only for editors. It finds
 // each export by itself. If the app is meant to share something, list that here.

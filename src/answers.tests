@@ -2,42 +2,13 @@ import tasks
 import test_tabs { BrowserTab, css, open_tab }
 import server/scenarios { TestClient, anonymous, wait }
 import ./helpers/accounts { join_by_form, joined, signed_in }
+import ./helpers/survey { Survey, details_of, new_survey, posed, seen_now }
 import ./main { play }
-import ./meanings { details_of, posed, seen_now }
-import ./villages { Village, add_villages }
+import ./meanings
 import ./results
+import ./villages { Village }
 
 with scenarios
-
-// A valley of four villages, with "a gate" open for answers.
-pub data Survey { editor: TestClient, village_ids: List<Text>, gate: Text }
-
-pub fn new_survey() -> Survey {
-  editor = signed_in("admin")
-  village_ids = add_villages(editor, ["Tregaron", "Llanddewi", "Cellan", "Llanybydder"])
-  Survey { gate: posed(editor, "a gate"), editor, village_ids }
-}
-
-pub fn Survey.answer(
-  self,
-  spelling: Str,
-  village: Size = 0,
-  age_group: AgeGroup = :from_50,
-) -> Answer {
-  Answer { spelling, village_id: @village_ids[village], age_group }
-}
-
-pub fn Survey.giving(self, answer: Answer) -> calls.ExportCall<()> {
-  Server.answers.give(@gate, Seen.of(Text("a gate")), answer)
-}
-
-pub fn Survey.changing(self, was: Answer, now: Answer) -> calls.ExportCall<Answer> {
-  Server.answers.change(@gate, Seen.of(Text("a gate")), Edit.of(was, now))
-}
-
-pub fn Survey.answer_of(self, reader: TestClient) -> Answer? {
-  copy (try reader.send(Server.answers.mine(@gate))).answer
-}
 
 test "a reader who answers from several devices at once has one answer" {
   play(() => {

@@ -2,25 +2,10 @@ import tasks
 import test_tabs { css, role }
 import server/scenarios { TestClient }
 import ./helpers/accounts { invited, signed_in }
+import ./helpers/survey { details_of, posed, seen_now }
 import ./main { play, skip_days }
 
 with scenarios
-
-// Scenes begin in March 2027.
-pub fn details_of(prompt: Str, month: Str = "2027-03") -> Details {
-  Details { month: YearMonth.parse(month) else panic("not a month"), prompt }
-}
-
-// Poses a meaning, and returns its id.
-pub fn posed(editor: TestClient, prompt: Str, month: Str = "2027-03") -> Text {
-  editor.send(Server.meanings.pose(details_of(prompt, month)))
-}
-
-// The meaning as the editor would see it now.
-pub fn seen_now(editor: TestClient, id: Str) -> Seen<Meaning> {
-  listed = editor.send(Server.meanings.schedule()).meanings
-  Seen.of(listed.first_where(meaning => meaning.id == id) else panic("not listed"))
-}
 
 fn statuses(editor: TestClient) -> List<Text> {
   editor.send(Server.meanings.schedule()).meanings

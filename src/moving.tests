@@ -5,14 +5,16 @@ import tasks
 import test_tabs { css, role }
 import server/scenarios { TestClient, wait }
 import ../share/ages { AgeGroup }
+import ./answers { Answer }
 import ./helpers/accounts { joined }
-import ./answers { Answer, Survey, new_survey }
-import ./main { play }
-import ./meanings { posed, seen_now }
-import ./paper_readers { removing }
-import ./slips {
-  Paper, correcting, desk_count, entering, results_for, slips_for, with_slips, withdrawing,
+import ./helpers/survey {
+  Paper, Survey, correcting, desk_count, entering, new_survey, posed, removing, results_for,
+  seen_now, slips_for, with_slips, withdrawing,
 }
+import ./main { play }
+import ./meanings
+import ./paper_readers
+import ./slips
 import ./tally
 
 with scenarios

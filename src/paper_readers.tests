@@ -2,18 +2,12 @@ import tasks
 import test_tabs { css, role }
 import server/scenarios { TestClient }
 import ./helpers/accounts { invited, signed_in }
+import ./helpers/survey { removing }
 import ./main { play }
 
 with scenarios
 
 const name_is_taken = "There’s already a paper reader with that name."
-
-// The call that removes a paper reader, as the editor would see them now.
-pub fn removing(editor: TestClient, id: Str) -> calls.ExportCall<()> {
-  listed = editor.send(Server.paper_readers.list())
-  reader = listed.first_where(it => it.reader.id == id)?.reader else panic("not listed")
-  Server.paper_readers.remove(Seen.of(reader))
-}
 
 fn listed_names(editor: TestClient) -> List<Text> {
   editor.send(Server.paper_readers.list()).map(it => Text(it.reader.name))

@@ -4,27 +4,20 @@ import random
 import test_tabs { BrowserTab, css, open_blank_tab, open_tab }
 import server/scenarios { becomes_true, wait }
 import ../share/ages { AgeGroup }
+import ./answers
 import ./helpers/accounts { joined, signed_in }
-import ./answers { Survey, new_survey }
+import ./helpers/survey {
+  Survey, add_villages, answered_survey, counted_survey, details_of, entering, new_survey, posed,
+  results_for,
+}
 import ./main { Seed, play, skip_days }
-import ./meanings { Details, details_of, posed }
-import ./slips { entering, results_for }
+import ./meanings { Details }
+import ./paper_readers
 import ./spellings { Filed }
 import ./tally { Chart }
-import ./villages { VillageName, add_villages }
-import ./paper_readers
+import ./villages { VillageName }
 
 with scenarios
-
-// Has a new reader give each answer, which is a spelling, a village's place and an age group.
-pub fn answered_survey(given: [(Str, Size, AgeGroup)]) -> Survey {
-  survey = new_survey()
-  for number, (spelling, village, age_group) in given {
-    joined("reader{number}").send(survey.giving(survey.answer(spelling, village, age_group)))
-  }
-
-  survey
-}
 
 // The commoner word is at the foot of the valley, and has moved up it among the young.
 fn shifting_valley() -> Survey {
@@ -308,22 +301,6 @@ test "the notice of a tie has no English in it on the Welsh page" with test_tabs
 
 // ## Small counts
 // These measure the charts in Chromium.
-
-// Enters slips, which are quicker than new accounts. Each row is a spelling, a village's place, an
-// age group and how many gave that answer.
-pub fn counted_survey(given: [(Str, Size, AgeGroup, Int)]) -> Survey {
-  editor = signed_in("admin")
-  village_ids = add_villages(editor, ["Tregaron", "Llanddewi", "Llanfair", "Cellan"])
-  survey = Survey { gate: posed(editor, "a gate"), editor, village_ids }
-  for row, (spelling, village, age_group, count) in given {
-    for number in 0..count {
-      reader_id = survey.editor.send(Server.paper_readers.add("Reader {row}.{number}"))
-      survey.editor.send(entering(survey, reader_id, survey.answer(spelling, village, age_group)))
-    }
-  }
-
-  survey
-}
 
 // A segment's height is that of one line of its count.
 const bar_height = 24.0

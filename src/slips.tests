@@ -6,70 +6,15 @@ import unicode
 import server/scenarios { TestClient, anonymous, wait }
 import ../share/ages { AgeGroup }
 import ./helpers/accounts { invited, joined, signed_in }
-import ./answers { Survey }
+import ./helpers/survey {
+  Paper, Survey, before_slips, correcting, counted_survey, desk_count, details_of, entering, posed,
+  removing, results_for, seen_now, slips_for, with_slips, withdrawing,
+}
 import ./main { Seed, play }
-import ./meanings { details_of, posed, seen_now }
-import ./paper_readers { removing }
-import ./results { Results, counted_survey }
+import ./paper_readers
 import ./spellings { Filed }
-import ./villages { add_villages }
 
 with scenarios
-
-// A valley of three villages, where Ann and Bob have answered "a gate" online, and Mair and Dai are
-// listed as paper readers.
-pub data Paper { survey: Survey, ann: TestClient, bob: TestClient, mair: Text, dai: Text }
-
-pub fn before_slips() -> Paper {
-  editor = signed_in("admin")
-  village_ids = add_villages(editor, ["Tregaron", "Llanddewi", "Cellan"])
-  survey = Survey { gate: posed(editor, "a gate"), editor, village_ids }
-  (ann, bob) = (joined("ann"), joined("bob"))
-  ann.send(survey.giving(survey.answer("iet", 0, :under_30)))
-  bob.send(survey.giving(survey.answer("clwyd", 2, :under_30)))
-  mair = survey.editor.send(Server.paper_readers.add("Mair Jones, Tŷ Isaf"))
-  dai = survey.editor.send(Server.paper_readers.add("Dai Evans"))
-  Paper { survey, ann, bob, mair, dai }
-}
-
-// The end of case 1, where each of them has a slip.
-pub fn with_slips() -> Paper {
-  paper = before_slips()
-  Paper { survey, mair, dai, .. } = paper
-  survey.editor.send(entering(survey, mair, survey.answer("Iet", 1, :from_70)))
-  survey.editor.send(entering(survey, dai, survey.answer("clwyd", 2, :from_70)))
-  paper
-}
-
-pub fn entering(survey: Survey, reader_id: Text, answer: Answer) -> calls.ExportCall<()> {
-  Server.slips.enter(survey.gate, Seen.of(Text("a gate")), reader_id, answer)
-}
-
-pub fn correcting(
-  survey: Survey,
-  reader_id: Text,
-  was: Answer,
-  now: Answer,
-) -> calls.ExportCall<Answer> {
-  Server.slips.correct(survey.gate, Seen.of(Text("a gate")), reader_id, Edit.of(was, now))
-}
-
-pub fn withdrawing(survey: Survey, reader_id: Text, seen: Answer) -> calls.ExportCall<()> {
-  Server.slips.withdraw(survey.gate, reader_id, Seen.of(seen))
-}
-
-pub fn slips_for(survey: Survey, meaning_id: Text) -> List<Text> {
-  survey.editor.send(Server.slips.pile(meaning_id)).slips
-    .map(slip => "{slip.name}: {slip.answer.spelling}")
-}
-
-pub fn results_for(meaning_id: Text) -> Results {
-  anonymous().send(Server.results.for_meaning(meaning_id))
-}
-
-pub fn desk_count(survey: Survey) -> Int? {
-  copy try survey.editor.send(Server.meanings.schedule()).answer_counts.get(survey.gate)
-}
 
 test "case 1: slips count in the bars, the boundaries, the archive and the desk" with test_tabs {
   play(() => {

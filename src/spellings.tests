@@ -3,10 +3,11 @@ import tasks
 import test_tabs { BrowserTab, css, role }
 import server/scenarios { anonymous, wait }
 import ../share/ages { AgeGroup }
+import ./answers
 import ./helpers/accounts { invited, joined, signed_in }
-import ./answers { Survey }
+import ./helpers/survey { Survey, answered_survey, counted_survey }
 import ./main { Seed, play, skip_days }
-import ./results { answered_survey, counted_survey }
+import ./results
 
 with scenarios
 

@@ -1,14 +1,10 @@
 import test_tabs { css }
 import server/scenarios { TestClient, wait }
 import ./helpers/accounts { signed_in }
+import ./helpers/survey { add_villages, removing }
 import ./main { play }
 
 with scenarios
-
-// Lists these villages, and returns their ids.
-pub fn add_villages(editor: TestClient, names: [Str]) -> List<Text> {
-  names.map(name => editor.send(Server.villages.add(name)))
-}
 
 fn listed_names(editor: TestClient) -> List<Text> {
   editor.send(Server.villages.list()).map(it => Text(it.name))
