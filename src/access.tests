@@ -8,7 +8,7 @@ import ../share/ages { AgeGroup }
 import ./answers
 import ./helpers/accounts { invited, joined, pending_invitation, signed_in }
 import ./helpers/survey {
-  Paper, add_villages, before_slips, correcting, details_of, entering, new_survey, posed, removing,
+  Paper, Survey, add_villages, before_slips, correcting, details_of, entering, posed, removing,
   seen_now, with_slips, withdrawing,
 }
 import ./main { play }
@@ -56,7 +56,7 @@ test "only editors can tell what a reader's email address is" with scenarios {
 test "not even an admin can tell which of two readers gave an answer" with scenarios {
   set_time_limit(5m)
   two_worlds.run(play, worlds => {
-    (survey, ann, bo, cy) = (new_survey(), joined("ann"), joined("bo"), joined("cy"))
+    (survey, ann, bo, cy) = (Survey(), joined("ann"), joined("bo"), joined("cy"))
     giving = survey.giving(survey.answer("iet"))
     _ = worlds.secretly_either(
       owner: ann,
@@ -72,10 +72,13 @@ test "not even an admin can tell which of two readers gave an answer" with scena
 test "nobody else can tell if two readers swap their answers" with scenarios {
   set_time_limit(5m)
   two_worlds.run(play, worlds => {
-    (survey, ann, bo) = (new_survey(), joined("ann"), joined("bo"))
+    (survey, ann, bo) = (Survey(), joined("ann"), joined("bo"))
     (milk, asked) = (posed(survey.editor, "milk", "2027-02"), Seen.of(Text("milk")))
     pairs = [
-      (survey.giving(survey.answer("iet", 0, :under_30)), survey.giving(survey.answer("clwyd", 2))),
+      (
+        survey.giving(survey.answer("iet", :tregaron, :under_30)),
+        survey.giving(survey.answer("clwyd", :llanfair)),
+      ),
       (
         Server.answers.give(milk, asked, survey.answer("llaeth")),
         Server.answers.give(milk, asked, survey.answer("Llaeth")),
@@ -108,7 +111,7 @@ fn answer_in_pairs(
 test "only editors can tell that next month's meaning has been posed" with scenarios {
   set_time_limit(5m)
   two_worlds.run(play, worlds => {
-    (survey, ann) = (new_survey(), joined("ann"))
+    (survey, ann) = (Survey(), joined("ann"))
     _ = worlds.secretly(owner: survey.editor, outsiders: [ann, anonymous()], () => {
       survey.editor.post_call(Server.meanings.pose(details_of("a fox", "2027-04")))
     })
@@ -121,7 +124,7 @@ test "only editors can tell what a paper reader is called, or which slip is whos
   set_time_limit(5m)
   two_worlds.run(play, worlds => {
     Paper { survey, ann, mair, dai, .. } = before_slips()
-    (editor, iet) = (survey.editor, survey.answer("Iet", 1, :from_70))
+    (editor, iet) = (survey.editor, survey.answer("Iet", :llanddewi, :from_70))
     _ = worlds.secretly_either(
       owner: editor,
       outsiders: [ann, anonymous()],
@@ -141,7 +144,7 @@ test "the public can't tell whether an answer came on a slip or online" with sce
   set_time_limit(5m)
   two_worlds.run(play, worlds => {
     (Paper { survey, ann, mair, .. }, cy) = (before_slips(), joined("cy"))
-    iet = survey.answer("Iet", 1, :from_70)
+    iet = survey.answer("Iet", :llanddewi, :from_70)
     _ = worlds.secretly_either(
       owner: survey.editor,
       outsiders: [ann, anonymous()],
@@ -170,7 +173,7 @@ test "case 8: visitors and readers are refused everything on paper, and sent no 
   play(() => {
     Paper { survey, ann, dai, .. } = with_slips()
     (outsider, status) = each((anonymous(), 401), (copy ann, 403))
-    (gate, clwyd) = (survey.gate, survey.answer("clwyd", 2, :from_70))
+    (gate, clwyd) = (survey.gate, survey.answer("clwyd", :llanfair, :from_70))
     replies = [
       outsider.post_call(Server.paper_readers.list()),
       outsider.post_call(Server.paper_readers.add("Beti Huws")),
@@ -204,8 +207,8 @@ test "case 8: visitors and readers are refused everything on paper, and sent no 
 
 test "a reader is refused each of the editor's screens and calls" with scenarios, test_tabs {
   play(() => {
-    (survey, ann) = (new_survey(), joined("ann"))
-    (gate, village_id) = (survey.gate, survey.village_ids[0])
+    (survey, ann) = (Survey(), joined("ann"))
+    (gate, village_id) = (survey.gate, survey.id_of(:tregaron))
     tab = ann.open_tab("/")
     expect not tab.is_visible("Editor’s desk")
     for screen in [

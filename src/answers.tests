@@ -2,7 +2,7 @@ import tasks
 import test_tabs { BrowserTab, css, open_tab }
 import server/scenarios { TestClient, anonymous, wait }
 import ./helpers/accounts { join_by_form, joined, signed_in }
-import ./helpers/survey { Survey, details_of, new_survey, posed, seen_now }
+import ./helpers/survey { Place, Survey, details_of, posed, seen_now }
 import ./main { play }
 import ./meanings
 import ./results
@@ -12,7 +12,7 @@ with scenarios
 
 test "a reader who answers from several devices at once has one answer" {
   play(() => {
-    (survey, ann) = (new_survey(), joined("ann"))
+    (survey, ann) = (Survey(), joined("ann"))
     answers = ["iet", "clwyd", "giât"].map(word => survey.answer(word))
     replies = tasks.map_index(3, i => ann.post_call(survey.giving(answers[i])))
     expect replies.count(reply => reply.contains("already answered this one")) == 2
@@ -24,7 +24,7 @@ test "a reader who answers from several devices at once has one answer" {
 
 test "an answer is saved just as it was typed, even if the server crashes or its disk fails" {
   play(() => {
-    (survey, ann) = (new_survey(), joined("ann"))
+    (survey, ann) = (Survey(), joined("ann"))
     typed = survey.answer(" Gia\u{302}t  ")
     same_call = ann.with_header("idempotency-key", "first-answer")
     _ = simulate(() => same_call.post_call(survey.giving(typed)))
@@ -35,7 +35,7 @@ test "an answer is saved just as it was typed, even if the server crashes or its
 
 test "a closed meaning takes no answers or changes, but an answer can be withdrawn" {
   play(() => {
-    (survey, ann) = (new_survey(), joined("ann"))
+    (survey, ann) = (Survey(), joined("ann"))
     (iet, clwyd) = (survey.answer("iet"), survey.answer("clwyd"))
     ann.send(survey.giving(iet))
     survey.editor.send(Server.meanings.set_closed(seen_now(survey.editor, survey.gate), true))
@@ -49,7 +49,7 @@ test "a closed meaning takes no answers or changes, but an answer can be withdra
 
 test "an answer needs an account, a listed village and a meaning that has begun" {
   play(() => {
-    (survey, ann) = (new_survey(), joined("ann"))
+    (survey, ann) = (Survey(), joined("ann"))
     iet = survey.answer("iet")
     expect anonymous().send(survey.giving(iet)) fails e and e.kind is :signed_out
     expect ann.send(survey.giving(Answer { ..iet, village_id: "cardiff" })) fails e
@@ -62,7 +62,7 @@ test "an answer needs an account, a listed village and a meaning that has begun"
 
 test "a spelling is refused if it has any of Unicode's line breaks" {
   play(() => {
-    (survey, ann) = (new_survey(), joined("ann"))
+    (survey, ann) = (Survey(), joined("ann"))
     (iet, broken) =
       (survey.answer("iet"), survey.answer(each("i\u{85}et", "i\u{2028}et", "i\u{2029}et")))
     refusal = "Enter your word on one line."
@@ -75,7 +75,7 @@ test "a spelling is refused if it has any of Unicode's line breaks" {
 
 test "a screen that's out of date can't give, change or withdraw an answer" {
   play(() => {
-    (survey, ann) = (new_survey(), joined("ann"))
+    (survey, ann) = (Survey(), joined("ann"))
     (iet, clwyd) = (survey.answer("iet"), survey.answer("clwyd"))
     ann.send(survey.giving(iet))
     _ = ann.send(survey.changing(iet, clwyd))
@@ -91,10 +91,11 @@ test "a screen that's out of date can't give, change or withdraw an answer" {
 
 test "an answer keeps its village on the list, and its meaning in its month" {
   play(() => {
-    (survey, ann) = (new_survey(), joined("ann"))
-    Survey { editor, gate, village_ids } = survey
+    (survey, ann) = (Survey(), joined("ann"))
+    Survey { editor, gate, .. } = survey
     ann.send(survey.giving(survey.answer("iet")))
-    removal = Server.villages.remove(Seen.of(Village { id: village_ids[0], name: "Tregaron" }))
+    removal =
+      Server.villages.remove(Seen.of(Village { id: survey.id_of(:tregaron), name: "Tregaron" }))
     expect editor.send(removal) fails e and e.message.starts_with("Readers have answered from")
     expect editor.send(Server.meanings.remove(seen_now(editor, gate))) fails e
       and e.message.ends_with("You can close it instead.")
@@ -109,14 +110,14 @@ test "an answer keeps its village on the list, and its meaning in its month" {
 
 test "a reader's background is from the latest meaning that they themselves answered" {
   play(() => {
-    (survey, ann) = (new_survey(), joined("ann"))
-    for (month, village) in [("2027-02", 2), ("2027-01", 1)] {
+    (survey, ann) = (Survey(), joined("ann"))
+    for (month, village) in [("2027-02", Place.llanfair), ("2027-01", Place.llanddewi)] {
       milk = posed(survey.editor, "milk", month)
       ann.send(Server.answers.give(milk, Seen.of(Text("milk")), survey.answer("llaeth", village)))
     }
 
-    joined("bo").send(survey.giving(survey.answer("iet", 3, :under_30)))
-    background = Background { village_id: survey.village_ids[2], age_group: :from_50 }
+    joined("bo").send(survey.giving(survey.answer("iet", :cellan, :under_30)))
+    background = Background { village_id: survey.id_of(:llanfair), age_group: :from_50 }
     expect ann.send(Server.answers.mine(none)) == Mine { answer: none, background }
   })
 }
@@ -125,13 +126,13 @@ test "a reader's background is from the latest meaning that they themselves answ
 
 fn fill_in(tab: BrowserTab, spelling: Str) {
   tab.type(css(".answer input"), spelling)
-  tab.type("Childhood village", "Cellan")
+  tab.type("Childhood village", "Llanfair")
   tab.type("Age group", "30 to 49")
 }
 
 test "a visitor joins, answers, changes their word and withdraws it" with test_tabs {
   play(() => {
-    (survey, tab) = (new_survey(), open_tab("/"))
+    (survey, tab) = (Survey(), open_tab("/"))
     expect tab.is_visible("What’s your word for a gate?")
     tab.click("Sign in to add yours")
     join_by_form(tab, "ann")
@@ -142,12 +143,12 @@ test "a visitor joins, answers, changes their word and withdraws it" with test_t
     expect tab.is_visible("Enter a word of up to 40 characters.")
     fill_in(tab, "Llidiart")
     tab.click("Send my word")
-    expect tab.texts(css(".answer p")) == ["Llidiart", "Cellan · 30 to 49"]
+    expect tab.texts(css(".answer p")) == ["Llidiart", "Llanfair · 30 to 49"]
 
     tab.click("Change")
     tab.type(css(".answer input"), "llidiard ")
     tab.click("Save")
-    expect survey.answer_of(signed_in("ann")) == survey.answer("llidiard ", 2, :from_30)
+    expect survey.answer_of(signed_in("ann")) == survey.answer("llidiard ", :llanfair, :from_30)
 
     tab.click("Withdraw")
     tab.click("Withdraw it")
@@ -157,12 +158,12 @@ test "a visitor joins, answers, changes their word and withdraws it" with test_t
 
 test "a reader's village and age group are filled in from their last answer" with test_tabs {
   play(() => {
-    (survey, ann) = (new_survey(), joined("ann"))
-    ann.send(survey.giving(survey.answer("iet", 3, :from_70)))
+    (survey, ann) = (Survey(), joined("ann"))
+    ann.send(survey.giving(survey.answer("iet", :cellan, :from_70)))
     tab = ann.open_tab("/meanings/{posed(survey.editor, "milk", "2027-02")}")
     tab.type(css(".answer input"), "llaeth")
     tab.click("Send my word")
-    expect tab.texts(css(".answer p")) == ["llaeth", "Llanybydder · 70 and over"]
+    expect tab.texts(css(".answer p")) == ["llaeth", "Cellan · 70 and over"]
     tab.click("This month")
     expect tab.texts(css(".own-word")) == ["iet"]
   })
@@ -170,7 +171,7 @@ test "a reader's village and age group are filled in from their last answer" wit
 
 test "an answer is given once, and with no error, whatever the network does" with test_tabs {
   play(() => {
-    (survey, tab) = (new_survey(), joined("ann").open_tab("/"))
+    (survey, tab) = (Survey(), joined("ann").open_tab("/"))
     fill_in(tab, "iet")
     tab.set_network(each(:lost_request(1), :lost_reply(1), :repeat(5s)))
     tab.click("Send my word")
@@ -182,7 +183,7 @@ test "an answer is given once, and with no error, whatever the network does" wit
 
 test "a changed answer is refused if the meaning is reworded while it's on its way" with test_tabs {
   play(() => {
-    (survey, ann) = (new_survey(), joined("ann"))
+    (survey, ann) = (Survey(), joined("ann"))
     ann.send(survey.giving(survey.answer("iet")))
     tab = ann.open_tab("/")
     tab.click("Change")
@@ -204,7 +205,7 @@ test "a changed answer is refused if the meaning is reworded while it's on its w
 
 test "a reader is told if the meaning closes while their answer is on its way" with test_tabs {
   play(() => {
-    (survey, ann) = (new_survey(), joined("ann"))
+    (survey, ann) = (Survey(), joined("ann"))
     tab = ann.open_tab("/")
     fill_in(tab, "iet")
     tab.set_network(:late_request(2s))

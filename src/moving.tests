@@ -8,8 +8,8 @@ import ../share/ages { AgeGroup }
 import ./answers { Answer }
 import ./helpers/accounts { joined }
 import ./helpers/survey {
-  Paper, Survey, correcting, desk_count, entering, new_survey, posed, removing, results_for,
-  seen_now, slips_for, with_slips, withdrawing,
+  Paper, Place, Survey, correcting, desk_count, entering, posed, removing, results_for, seen_now,
+  slips_for, with_slips, withdrawing,
 }
 import ./main { play }
 import ./meanings
@@ -38,7 +38,7 @@ fn is_refused_as_made_up(reader: TestClient, code: Text) -> Bool {
 // Gives Mair a slip for last month's "milk", which is then closed. Returns its id.
 fn closed_milk(survey: Survey, mair: Text) -> Text {
   (editor, milk) = (copy survey.editor, posed(survey.editor, "milk", "2027-02"))
-  llaeth = survey.answer("Llaeth", 1, :from_70)
+  llaeth = survey.answer("Llaeth", :llanddewi, :from_70)
   editor.send(Server.slips.enter(milk, Seen.of(Text("milk")), mair, llaeth))
   editor.send(Server.meanings.set_closed(seen_now(editor, milk), true))
   milk
@@ -47,9 +47,9 @@ fn closed_milk(survey: Survey, mair: Text) -> Text {
 test "case 5: a slip moves even if its meaning is closed, unless the reader has answered" {
   play(() => {
     Paper { survey, mair, .. } = with_slips()
-    (milk, llaeth) = (closed_milk(survey, mair), survey.answer("Llaeth", 1, :from_70))
+    (milk, llaeth) = (closed_milk(survey, mair), survey.answer("Llaeth", :llanddewi, :from_70))
     (code, online, milk_before) = (code_for(survey, mair), joined("mair"), results_for(milk))
-    online.send(survey.giving(survey.answer("giât", 1, :from_70)))
+    online.send(survey.giving(survey.answer("giât", :llanddewi, :from_70)))
     expect desk_count(survey) == 5
 
     expect online.send(Server.moving.enter_code(code)) == Outcome { moved: 1, dropped: 1 }
@@ -89,7 +89,7 @@ test "case 7: once a reader is online, no editor can touch their answer" {
     expect standings(survey) == ["Dai Evans: online", "Mair Jones, Tŷ Isaf: on_paper"]
 
     (clwyd, llidiart) =
-      (survey.answer("clwyd", 2, :from_70), survey.answer("llidiart", 2, :from_70))
+      (survey.answer("clwyd", :llanfair, :from_70), survey.answer("llidiart", :llanfair, :from_70))
     is_online = "That reader now answers online."
     expect editor.send(entering(survey, dai, clwyd)) fails e and e.message == is_online
     expect code_for(survey, dai) fails e and e.message == is_online
@@ -107,10 +107,10 @@ test "a code outlasts a new name, and ends when its paper reader is removed" {
   play(() => {
     Paper { survey, ann, .. } = with_slips()
     editor = copy survey.editor
-    ids = ["Beti", "Wil"].map(name => editor.send(Server.paper_readers.add(name)))
+    ids = ["Beti", "Wil"].map(name => survey.add_paper_reader(name))
     codes = ids.map(id => code_for(survey, id))
     editor.send(removing(editor, ids[0]))
-    _ = editor.send(Server.paper_readers.add("Beti"))
+    _ = survey.add_paper_reader("Beti")
     expect is_refused_as_made_up(ann, codes[0])
 
     _ = editor.send(Server.paper_readers.rename(ids[1], calls.Edit.of("Wil", "Wil Huws")))
@@ -126,10 +126,10 @@ test "a paper reader who has moved online can be removed, which frees their name
     before = results_for(survey.gate)
     editor.send(removing(editor, dai))
     expect standings(survey) == ["Mair Jones, Tŷ Isaf: on_paper"]
-    expect survey.answer_of(online) == survey.answer("clwyd", 2, :from_70)
+    expect survey.answer_of(online) == survey.answer("clwyd", :llanfair, :from_70)
     expect results_for(survey.gate) == before
 
-    _ = editor.send(Server.paper_readers.add("Dai Evans"))
+    _ = survey.add_paper_reader("Dai Evans")
     expect standings(survey) == ["Dai Evans: on_paper", "Mair Jones, Tŷ Isaf: on_paper"]
   })
 }
@@ -150,7 +150,8 @@ test "if two people enter a code while its slip is being corrected, one gets the
   play(() => {
     Paper { survey, dai, .. } = with_slips()
     (code, people) = (code_for(survey, dai), [joined("dai"), joined("cy")])
-    (was, now) = (survey.answer("clwyd", 2, :from_70), survey.answer("Clwydd", 2, :from_70))
+    (was, now) =
+      (survey.answer("clwyd", :llanfair, :from_70), survey.answer("Clwydd", :llanfair, :from_70))
     editors_turn = each(0..3)
     statuses = tasks.map_index(3, i => {
       turn = (i + editors_turn) % 3
@@ -217,16 +218,16 @@ type Step = enter | give | withdraw_slip | close_or_reopen | move_online
 
 test "nobody is counted twice or lost through a long run of slips, answers and moves" (seed: u32) {
   play(() => {
-    (survey, asked) = (new_survey(), Seen.of(Text("a gate")))
+    (survey, asked) = (Survey(), Seen.of(Text("a gate")))
     (editor, accounts) = (copy survey.editor, [joined("ann"), joined("bob")])
     ids = [copy survey.gate, posed(editor, "a gate", "2027-02"), posed(editor, "a gate", "2026-12")]
-    readers = List.filled_by(5, i => editor.send(Server.paper_readers.add("Reader {i}")))
+    readers = List.filled_by(5, i => survey.add_paper_reader("Reader {i}"))
     var given = List<Given>(), is_closed = [false; 3], is_online = [false; 5]
     var dice = random.new(seed)
     for _ in 0..40 {
       (meaning, reader, account) = (dice.below(3), dice.below(5), dice.below(2))
       word = ["iet", "Iet", "clwyd", "gât"][dice.below(4)]
-      answer = survey.answer(word, dice.below(4), AgeGroup.all[dice.below(4)])
+      answer = survey.answer(word, Place.all[dice.below(4)], AgeGroup.all[dice.below(4)])
       (id, slip) = (ids[meaning], answer_by(given, meaning, :paper(reader)))
       match if dice.below(2) == 0 { Step.enter } else { Step.all[dice.below(5)] } {
         :enter => {
@@ -278,7 +279,7 @@ test "an editor gets a code at the desk, and a reader enters it on their account
   play(() => {
     Paper { survey, mair, .. } = with_slips()
     (milk, online) = (closed_milk(survey, mair), joined("mair"))
-    online.send(survey.giving(survey.answer("giât", 1, :from_70)))
+    online.send(survey.giving(survey.answer("giât", :llanddewi, :from_70)))
     desk = survey.editor.open_tab("/desk/paper-readers")
     var codes = List<Text>()
     for is_second in [false, true] {
@@ -338,8 +339,7 @@ test "a code and its outcome are shown even if the first replies are lost" with 
 test "the screens for paper are in Welsh too, and fit a small phone" with test_tabs {
   play(() => {
     Paper { survey, dai, .. } = with_slips()
-    long_name = survey.editor.send(Server.paper_readers.add("W".repeat(100)))
-    survey.editor.send(entering(survey, long_name, survey.answer("w".repeat(40))))
+    survey.add_answer("W".repeat(100), survey.answer("w".repeat(40)), by: :paper)
     tab = survey.editor.open_tab("/?lang=cy")
     tab.resize(320, 640)
     for (address, words) in [

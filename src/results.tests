@@ -7,12 +7,11 @@ import ../share/ages { AgeGroup }
 import ./answers
 import ./helpers/accounts { joined, signed_in }
 import ./helpers/survey {
-  Survey, add_villages, answered_survey, counted_survey, details_of, entering, new_survey, posed,
+  Channel, Given, Place, Survey, add_villages, answered_survey, details_of, entering, posed,
   results_for,
 }
 import ./main { Seed, play, skip_days }
 import ./meanings { Details }
-import ./paper_readers
 import ./spellings { Filed }
 import ./tally { Chart }
 import ./villages { VillageName }
@@ -22,10 +21,11 @@ with scenarios
 // The commoner word is at the foot of the valley, and has moved up it among the young.
 fn shifting_valley() -> Survey {
   answered_survey([
-    ("llidiart", 0, :from_70), ("Llidiart", 0, :under_30),
-    ("llidiart", 1, :from_50), ("iet", 1, :from_30), ("iet", 1, :under_30), ("clwyd", 1, :from_70),
-    ("llidiart", 2, :from_70), ("iet", 2, :from_30),
-    ("iet", 3, :from_50), ("iet", 3, :under_30),
+    (1, "llidiart", :tregaron, :from_70), (1, "Llidiart", :tregaron, :under_30),
+    (1, "llidiart", :llanddewi, :from_50), (1, "clwyd", :llanddewi, :from_70),
+    (1, "iet", :llanddewi, :from_30), (1, "iet", :llanddewi, :under_30),
+    (1, "llidiart", :llanfair, :from_70), (1, "iet", :llanfair, :from_30),
+    (1, "iet", :cellan, :from_50), (1, "iet", :cellan, :under_30),
   ])
 }
 
@@ -34,20 +34,20 @@ test "each chart has its own bars and its own boundary" with test_tabs {
     (_, tab) = (shifting_valley(), open_tab("/"))
     line = "↑ llidiart · iet ↓"
     expect tab.texts(css("#everyone .chart li"))
-      == ["Tregaron 2 {line}", "Llanddewi 2 1 1", "Cellan 1 1", "Llanybydder 2"]
+      == ["Tregaron 2 {line}", "Llanddewi 2 1 1", "Llanfair 1 1", "Cellan 2"]
     expect tab.texts(css("#older .chart li"))
-      == ["Tregaron 1", "Llanddewi 1 1", "Cellan 1 {line}", "Llanybydder 1"]
+      == ["Tregaron 1", "Llanddewi 1 1", "Llanfair 1 {line}", "Cellan 1"]
     expect tab.texts(css("#younger .chart li"))
-      == ["Tregaron 1 {line}", "Llanddewi 2", "Cellan 1", "Llanybydder 1"]
+      == ["Tregaron 1 {line}", "Llanddewi 2", "Llanfair 1", "Cellan 1"]
     expect tab.texts(css(".verdict")) == [
       "llidiart gives way to iet between Tregaron and Llanddewi.",
-      "llidiart gives way to iet between Cellan and Llanybydder.",
+      "llidiart gives way to iet between Llanfair and Cellan.",
       "llidiart gives way to iet between Tregaron and Llanddewi.",
     ]
     expect tab.texts(css(".fit")) == ["2 of 9", "0 of 4", "0 of 5"].map(
       figures => "On the wrong side: {figures} who gave one of these two words."
     )
-    expect tab.texts(css("#older .side-second .village")) == ["Tregaron", "Llanddewi", "Cellan"]
+    expect tab.texts(css("#older .side-second .village")) == ["Tregaron", "Llanddewi", "Llanfair"]
     expect tab.texts(css("tbody tr"))
       == ["iet 5 50% iet (5)", "llidiart 4 40% llidiart (3), Llidiart (1)", "clwyd 1 10% clwyd (1)"]
     expect tab.count(css(".tied")) == 0 and tab.count(css("#everyone .alert")) == 0
@@ -58,20 +58,18 @@ test "a segment has its word's color, and is as long as its count or its share" 
   play(() => {
     (_, tab) = (shifting_valley(), open_tab("/"))
     expect tab.texts(css(".legend .rank-1 + .word")) == ["llidiart"]
-    in_cellan = css("#everyone .chart li:nth-child(3) .rank-1")
-    expect tab.attribute(in_cellan, "aria-label") == "llidiart: 1"
-    expect tab.attribute(in_cellan, "style") == "width: 25%;"
+    in_llanfair = css("#everyone .chart li:nth-child(3) .rank-1")
+    expect tab.attribute(in_llanfair, "aria-label") == "llidiart: 1"
+    expect tab.attribute(in_llanfair, "style") == "width: 25%;"
     tab.click(css(".segmented button", text: "Shares"))
-    expect tab.attribute(in_cellan, "style") == "width: 50%;"
+    expect tab.attribute(in_llanfair, "style") == "width: 50%;"
   })
 }
 
 test "the words after the fifth share a segment, which counts toward the bar" with test_tabs {
   play(() => {
-    _ = answered_survey([
-      ("clwyd", 0, :from_70), ("gât", 0, :from_70), ("giât", 0, :from_70), ("iet", 0, :from_70),
-      ("iet", 0, :from_70), ("llidiart", 0, :from_70), ("porth", 0, :from_70), ("yet", 0, :from_70),
-    ])
+    words = ["clwyd", "gât", "giât", "iet", "iet", "llidiart", "porth", "yet"]
+    _ = answered_survey(words.map(word => (1, word, Place.tregaron, AgeGroup.from_70)))
     (tab, others) = (open_tab("/"), css("#everyone .segment:last-child"))
     expect tab.texts(css(".legend li"))
       == ["iet", "clwyd", "gât", "giât", "llidiart", "other words"]
@@ -107,9 +105,9 @@ test "the generations divide where the editor says" with test_tabs {
     tab = open_tab("/")
     expect tab.texts(css("h3")) == ["Older readers, 70 and over", "Younger readers, under 70"]
     expect tab.texts(css("#older .chart li"))
-      == ["Tregaron 1", "Llanddewi 1", "Cellan 1 ↑ llidiart · iet ↓", "Llanybydder no answers"]
+      == ["Tregaron 1", "Llanddewi 1", "Llanfair 1 ↑ llidiart · iet ↓", "Cellan no answers"]
     expect tab.texts(css("#older .verdict li")) == [
-      "llidiart gives way to iet between Cellan and Llanybydder.",
+      "llidiart gives way to iet between Llanfair and Cellan.",
       "llidiart holds throughout the valley, with no boundary.",
     ]
   })
@@ -117,29 +115,33 @@ test "the generations divide where the editor says" with test_tabs {
 
 test "a village's answers go with it when it's moved and renamed" with test_tabs {
   play(() => {
-    Survey { editor, village_ids, .. } = shifting_valley()
-    editor.send(Server.villages.move(village_ids[0], none))
-    _ = editor.send(Server.villages.rename(village_ids[0], Edit.of("Tregaron", "Caron")))
+    survey = shifting_valley()
+    (editor, tregaron) = (survey.editor, survey.id_of(:tregaron))
+    editor.send(Server.villages.move(tregaron, none))
+    _ = editor.send(Server.villages.rename(tregaron, Edit.of("Tregaron", "Caron")))
     expect open_tab("/").texts(css("#everyone .chart li"))
-      == ["Llanddewi 2 1 1", "Cellan 1 1", "Llanybydder 2 ↑ iet · llidiart ↓", "Caron 2"]
+      == ["Llanddewi 2 1 1", "Llanfair 1 1", "Cellan 2 ↑ iet · llidiart ↓", "Caron 2"]
   })
 }
 
 test "equally good positions are all drawn, and a tie between words is owned up to" with test_tabs {
   play(() => {
-    _ = answered_survey([("iet", 0, :from_70), ("llidiart", 1, :under_30), ("clwyd", 3, :from_70)])
+    _ = answered_survey([
+      (1, "iet", :tregaron, :from_70), (1, "llidiart", :llanddewi, :under_30),
+      (1, "clwyd", :cellan, :from_70),
+    ])
     tab = open_tab("/")
     line = "↑ iet · clwyd ↓"
     expect tab.texts(css("#everyone .chart li"))
-      == ["Tregaron 1 {line}", "Llanddewi 1 {line}", "Cellan no answers {line}", "Llanybydder 1"]
+      == ["Tregaron 1 {line}", "Llanddewi 1 {line}", "Llanfair no answers {line}", "Cellan 1"]
     expect tab.texts(css("#everyone .verdict p, #everyone .verdict li")) == [
       "3 positions fit equally well:",
       "iet gives way to clwyd between Tregaron and Llanddewi.",
-      "iet gives way to clwyd between Llanddewi and Cellan.",
-      "iet gives way to clwyd between Cellan and Llanybydder.",
+      "iet gives way to clwyd between Llanddewi and Llanfair.",
+      "iet gives way to clwyd between Llanfair and Cellan.",
     ]
     expect tab.count(css("#everyone .tied")) == 3
-    expect tab.texts(css("#everyone .side-unsettled .village")) == ["Llanddewi", "Cellan"]
+    expect tab.texts(css("#everyone .side-unsettled .village")) == ["Llanddewi", "Llanfair"]
     expect tab.has_text(
       css("#everyone .alert"),
       "“clwyd”, “iet”, and “llidiart” have as many answers",
@@ -151,7 +153,7 @@ test "equally good positions are all drawn, and a tie between words is owned up 
 
 test "a gap that fits either way round is listed once for each way" with test_tabs {
   play(() => {
-    _ = answered_survey([("iet", 0, :from_70), ("clwyd", 0, :from_70)])
+    _ = answered_survey([(1, "iet", :tregaron, :from_70), (1, "clwyd", :tregaron, :from_70)])
     tab = open_tab("/")
     positions = tab.texts(css("#everyone .verdict li"))
     expect tab.texts(css("#everyone .verdict p")) == ["8 positions fit equally well:"]
@@ -163,7 +165,7 @@ test "a gap that fits either way round is listed once for each way" with test_ta
 
 test "a generation that hasn't answered isn't said to use a word" with test_tabs {
   play(() => {
-    _ = answered_survey([("iet", 0, :under_30)])
+    _ = answered_survey([(1, "iet", :tregaron, :under_30)])
     expect open_tab("/").texts(css("#older .verdict")) == ["No answers have been counted yet."]
   })
 }
@@ -173,8 +175,8 @@ test "each reason for having no boundary is true of the readers that it's about"
     older: List<Str> = each([], ["iet"], ["twpsyn"], ["iet", "iet", "clwyd", "clwyd"])
     younger: List<Str> = each([], ["iet"], ["porth"])
     survey = answered_survey(
-      older.map(word => (word, Size(0), AgeGroup.from_70))
-        + younger.map(word => (word, Size(1), AgeGroup.under_30))
+      older.map(word => (1, word, Place.tregaron, AgeGroup.from_70))
+        + younger.map(word => (1, word, Place.llanddewi, AgeGroup.under_30))
     )
     joke: Seen<List<Filed>> = Seen.of([Filed { form: "twpsyn", word: "twpsyn" }])
     survey.editor.send(Server.spellings.set_aside(survey.gate, joke))
@@ -200,7 +202,7 @@ test "each reason for having no boundary is true of the readers that it's about"
 
 test "one reader's spelling can't turn the others backward" with test_tabs {
   play(() => {
-    _ = answered_survey([("I\u{202e}et", 0, :from_70), ("iet", 0, :from_70)])
+    _ = answered_survey([(1, "I\u{202e}et", :tregaron, :from_70), (1, "iet", :tregaron, :from_70)])
     expect open_tab("/").texts(css("tbody tr")) == ["iet 2 100% Iet (1), iet (1)"]
   })
 }
@@ -210,7 +212,8 @@ test "nothing that steers the direction of text reaches another person's screen"
     steering = "\u{61c}\u{200e}\u{200f}\u{202a}\u{202b}\u{202c}\u{202d}\u{202e}"
       + "\u{2066}\u{2067}\u{2068}\u{2069}"
     (iet, clwyd) = ("i{steering}et", "{steering}clwyd")
-    survey = answered_survey([(iet[..], 0, :from_70), (clwyd[..], 1, :under_30)])
+    survey =
+      answered_survey([(1, iet[..], :tregaron, :from_70), (1, clwyd[..], :llanddewi, :under_30)])
     for address in ["/", "/meanings", "/desk/meanings/{survey.gate}"] {
       shown = survey.editor.open_tab(address).texts(css("main")).join("")
       for character in steering.chars { expect not shown.contains("{character}") }
@@ -223,7 +226,7 @@ test "an open page follows the survey from nothing to its first answer" with tes
   play(() => {
     tab = open_tab("/")
     expect tab.screen().contains("The first meaning is on its way.")
-    survey = new_survey()
+    survey = Survey()
     expect becomes_true(15s, () => tab.screen().contains("No words yet."))
     joined("ann").send(survey.giving(survey.answer("Iet")))
     expect becomes_true(15s, () => tab.screen().contains("Everyone so far says iet, so there’s no"))
@@ -232,7 +235,7 @@ test "an open page follows the survey from nothing to its first answer" with tes
 
 test "next month's meaning takes the front page when its month begins" with test_tabs {
   play(() => {
-    fox = posed(new_survey().editor, "a fox", "2027-04")
+    fox = posed(Survey().editor, "a fox", "2027-04")
     tab = open_tab("/meanings/{fox}")
     expect tab.is_visible("There’s no such meaning. It may have been removed.")
     tab.visit("/")
@@ -245,31 +248,34 @@ test "next month's meaning takes the front page when its month begins" with test
 
 test "the archive sums up each meaning, and puts its boundaries along the valley" with test_tabs {
   play(() => {
-    survey = answered_survey([("iet", 1, :from_70), ("iet", 1, :under_30), ("clwyd", 2, :under_30)])
+    survey = answered_survey([
+      (1, "iet", :llanddewi, :from_70), (1, "iet", :llanddewi, :under_30),
+      (1, "clwyd", :llanfair, :under_30),
+    ])
     (milk, _) = (posed(survey.editor, "milk", "2027-02"), posed(survey.editor, "a fox", "2027-04"))
     (ann, asked) = (joined("ann"), Seen.of(Text("milk")))
-    ann.send(Server.answers.give(milk, asked, survey.answer("llefrith", 1)))
-    signed_in("reader0").send(Server.answers.give(milk, asked, survey.answer("llaeth", 3)))
+    ann.send(Server.answers.give(milk, asked, survey.answer("llefrith", :llanddewi)))
+    signed_in("reader0").send(Server.answers.give(milk, asked, survey.answer("llaeth", :cellan)))
 
     tab = ann.open_tab("/meanings")
     expect tab.texts(css("article .row")) == ["a gate Open", "milk You’ve answered Open"]
     expect tab.texts(css("article small"))
       == ["March 2027 · 3 answers", "February 2027 · 2 answers"]
     expect tab.texts(css(".verdict p"))
-      == ["iet gives way to clwyd between Llanddewi and Cellan.", "2 positions fit equally well:"]
+      == ["iet gives way to clwyd between Llanddewi and Llanfair.", "2 positions fit equally well:"]
     expect tab.texts(css(".course li"))
-      == ["Tregaron", "Llanddewi a gate milk (tied)", "Cellan milk (tied)", "Llanybydder"]
+      == ["Tregaron", "Llanddewi a gate milk (tied)", "Llanfair milk (tied)", "Cellan"]
   })
 }
 
 test "the results can be read in Welsh" with test_tabs {
   play(() => {
-    _ = answered_survey([("iet", 1, :from_70), ("clwyd", 2, :under_30)])
+    _ = answered_survey([(1, "iet", :llanddewi, :from_70), (1, "clwyd", :llanfair, :under_30)])
     tab = open_tab("/")
     tab.click("Cymraeg")
     expect tab.has_text(css(".month"), "Mawrth 2027")
     expect tab.texts(css("#everyone .verdict"))
-      == ["Mae iet yn ildio i’r gair clwyd ar ôl Llanddewi, cyn cyrraedd Cellan."]
+      == ["Mae iet yn ildio i’r gair clwyd ar ôl Llanddewi, cyn cyrraedd Llanfair."]
     tab.visit("/meanings/missing")
     expect tab.is_visible("Does dim ystyr o’r fath. Efallai ei fod wedi’i ddileu.")
     tab.click("Mynd at air y mis")
@@ -280,7 +286,10 @@ test "the results can be read in Welsh" with test_tabs {
 
 test "the notice of a tie has no English in it on the Welsh page" with test_tabs {
   play(() => {
-    _ = answered_survey([("clwyd", 0, :from_70), ("gât", 1, :from_70), ("iet", 2, :from_70)])
+    _ = answered_survey([
+      (1, "clwyd", :tregaron, :from_70), (1, "gât", :llanddewi, :from_70),
+      (1, "iet", :llanfair, :from_70),
+    ])
     (tab, notice) = (open_blank_tab(), css("#everyone .alert"))
     (language, last_joint) = each(("en-US", ", and"), ("en-GB", " and"), ("cy-GB", ", and"))
     tab.set_language(language)
@@ -307,10 +316,13 @@ const bar_height = 24.0
 
 test "small counts: one answer has a short bar beside 40, and can be tapped" with test_tabs {
   play(() => {
-    _ = counted_survey([
-      ("iet", 0, :from_70, 1), ("iet", 1, :from_70, 1),
-      ("clwyd", 2, :from_70, 1), ("clwyd", 3, :from_70, 40),
-    ])
+    _ = answered_survey(
+      [
+        (1, "iet", :tregaron, :from_70), (1, "iet", :llanddewi, :from_70),
+        (1, "clwyd", :llanfair, :from_70), (40, "clwyd", :cellan, :from_70),
+      ],
+      by: :paper,
+    )
     tab = open_blank_tab()
     tab.add_touch_screen()
     tab.visit("/")
@@ -333,9 +345,13 @@ test "small counts: one answer has a short bar beside 40, and can be tapped" wit
 test "small counts: one iet among 200 clwyd can be seen on a phone, as can a village with 10"
     with test_tabs {
   play(() => {
-    _ = counted_survey([
-      ("iet", 3, :from_70, 1), ("clwyd", 3, :from_70, 200), ("iet", 0, :from_70, 10),
-    ])
+    _ = answered_survey(
+      [
+        (1, "iet", :cellan, :from_70), (200, "clwyd", :cellan, :from_70),
+        (10, "iet", :tregaron, :from_70),
+      ],
+      by: :paper,
+    )
     tab = open_tab("/")
     tab.resize(320, 640)
     for scale in ["Answers", "Shares"] {
@@ -354,20 +370,21 @@ test "every count is drawn at full height, in proportion and inside its chart" (
     with test_tabs {
   set_time_limit(120s)
   play(() => {
-    var dice = random.new(seed), given = List<(Str, Size, AgeGroup, Int)>()
-    for village in 0..4 {
+    var dice = random.new(seed), given = List<Given>()
+    for village in Place.all {
       for word in ["clwyd", "gât", "giât", "iet", "llidiart", "porth", "yet"] {
         age_group = AgeGroup.all[dice.below(4)]
-        given.push((word, village, age_group, [0, 0, 1, 1, 2, 10][dice.below(6)]))
+        given.push(([0, 0, 1, 1, 2, 10][dice.below(6)], word, village, age_group))
       }
     }
 
-    given.push(("clwyd", dice.below(4), AgeGroup.all[dice.below(4)], 40 + dice.below(120)))
-    survey = counted_survey(given)
+    (busiest, their_age) = (Place.all[dice.below(4)], AgeGroup.all[dice.below(4)])
+    given.push((40 + dice.below(120), "clwyd", busiest, their_age))
+    survey = answered_survey(given, by: :paper)
 
     // A long name leaves the bars less room.
     renaming = Edit.of<VillageName>("Tregaron", "W".repeat(1 + dice.below(60)))
-    _ = survey.editor.send(Server.villages.rename(survey.village_ids[0], renaming))
+    _ = survey.editor.send(Server.villages.rename(survey.id_of(:tregaron), renaming))
     (tally, tab) = (results_for(survey.gate).tally, open_tab("/"))
     for width in [320, 321 + dice.below(400), 721 + dice.below(800)] {
       tab.resize(width, 800)
@@ -455,27 +472,18 @@ fn two_generations(
   older: Str,
   younger: Str,
   younger_group: AgeGroup = :under_30,
-  older_use_slips: Bool = false,
+  older_by: Channel = :online,
 ) -> Survey {
-  editor = signed_in("admin")
-  village_ids = add_villages(editor, ["Tregaron", "Llanddewi", "Llanfair", "Cellan"])
-  survey = Survey { gate: posed(editor, "a gate"), editor, village_ids }
-  for village, word in older.words().list() {
+  survey = Survey()
+  for i, word in older.words().list() {
     if word == "-" { continue }
-    answer = survey.answer(word, village, :from_70)
-    for name in ["older{village}a", "older{village}b"] {
-      if older_use_slips {
-        reader_id = survey.editor.send(Server.paper_readers.add(name))
-        survey.editor.send(entering(survey, reader_id, answer))
-      } else {
-        joined(name).send(survey.giving(answer))
-      }
-    }
+    answer = survey.answer(word, Place.all[i], :from_70)
+    for name in ["older{i}a", "older{i}b"] { survey.add_answer(name, answer, older_by) }
   }
 
-  for village, word in younger.words().list() {
+  for i, word in younger.words().list() {
     if word == "-" { continue }
-    joined("younger{village}").send(survey.giving(survey.answer(word, village, younger_group)))
+    survey.add_answer("younger{i}", survey.answer(word, Place.all[i], younger_group), by: :online)
   }
 
   survey
@@ -506,14 +514,14 @@ const too_early = "It’s too early to say whether the line has moved."
 const two_down = "The line has moved 2 villages down the valley. It’s just below Tregaron for "
   + "older readers, and just below Llanfair for younger ones."
 
-fn moved_two_down(older_use_slips: Bool = false) -> Survey {
-  two_generations("iet clwyd clwyd clwyd", "iet iet iet clwyd", older_use_slips: older_use_slips)
+fn moved_two_down(older_by: Channel = :online) -> Survey {
+  two_generations("iet clwyd clwyd clwyd", "iet iet iet clwyd", older_by: older_by)
 }
 
 test "case 1: the line has moved down, whether the older readers are online or on paper"
     with test_tabs {
   play(() => {
-    visitor = Visitor(moved_two_down(older_use_slips: each(false, true)))
+    visitor = Visitor(moved_two_down(older_by: each(:online, :paper)))
     visitor.expect_told(two_down)
     visitor.page.visit("/")
     visitor.expect_told(two_down)
@@ -536,7 +544,8 @@ test "case 3: the line hasn't moved, until a reader changes their word" with tes
     visitor.expect_told(
       "The line hasn’t moved. It’s just below Tregaron for older and younger readers."
     )
-    (clwyd, iet) = (survey.answer("clwyd", 1, :under_30), survey.answer("iet", 1, :under_30))
+    (clwyd, iet) =
+      (survey.answer("clwyd", :llanddewi, :under_30), survey.answer("iet", :llanddewi, :under_30))
     _ = signed_in("younger1").send(survey.changing(clwyd, iet))
     visitor.expect_told(
       "The line has moved 1 village down the valley. It’s just below Tregaron for older readers, "
@@ -598,8 +607,7 @@ test "the answer keeps up with slips, grouping and the villages" with test_tabs 
 
     // Two slips outvote the younger reader from Llanfair, but only once they count as clwyd.
     for name in ["Mair", "Dai"] {
-      reader_id = editor.send(Server.paper_readers.add(name))
-      editor.send(entering(survey, reader_id, survey.answer("clwydd", 2, :under_30)))
+      survey.add_answer(name, survey.answer("clwydd", :llanfair, :under_30), by: :paper)
     }
 
     visitor.expect_told(two_down)
@@ -610,8 +618,7 @@ test "the answer keeps up with slips, grouping and the villages" with test_tabs 
         + "and just below Tregaron or Llanddewi for younger ones."
     )
 
-    beti = editor.send(Server.paper_readers.add("Beti"))
-    editor.send(entering(survey, beti, survey.answer("iet", 1, :under_30)))
+    survey.add_answer("Beti", survey.answer("iet", :llanddewi, :under_30), by: :paper)
     visitor.expect_told(
       "The line has moved 1 village down the valley. It’s just below Tregaron for older readers, "
         + "and just below Llanddewi for younger ones."
@@ -622,7 +629,9 @@ test "the answer keeps up with slips, grouping and the villages" with test_tabs 
       editor.send(Server.villages.move(ids[place], ids[place - 1]))
     }
 
-    _ = editor.send(Server.villages.rename(ids[2], Edit.of("Llanfair", "Llanfair Clydogau")))
+    _ = editor.send(
+      Server.villages.rename(survey.id_of(:llanfair), Edit.of("Llanfair", "Llanfair Clydogau"))
+    )
     visitor.expect_told(
       "The line has moved 1 village up the valley. It’s just below Llanddewi for older readers, "
         + "and just below Llanfair Clydogau for younger ones."
@@ -636,10 +645,10 @@ test "each card has its own meaning's answer, by its own divide" with test_tabs 
     details = Details { ..details_of("milk", "2027-02"), divide: :at_30 }
     (milk, asked) = (survey.editor.send(Server.meanings.pose(details)), Seen.of(Text("milk")))
     for (name, answer) in [
-      ("older0a", survey.answer("llefrith", 0, :from_30)),
-      ("older3a", survey.answer("llefrith", 3, :from_30)),
-      ("younger0", survey.answer("llaeth", 0, :under_30)),
-      ("younger3", survey.answer("llaeth", 3, :under_30)),
+      ("older0a", survey.answer("llefrith", :tregaron, :from_30)),
+      ("older3a", survey.answer("llefrith", :cellan, :from_30)),
+      ("younger0", survey.answer("llaeth", :tregaron, :under_30)),
+      ("younger3", survey.answer("llaeth", :cellan, :under_30)),
     ] {
       signed_in(name).send(Server.answers.give(milk, asked, answer))
     }
@@ -734,7 +743,7 @@ test "the answer fits a small phone, with the longest word and village" with tes
   play(() => {
     (word, name) = ("w".repeat(40), "W".repeat(60))
     survey = two_generations("{word} clwyd clwyd clwyd", "clwyd clwyd clwyd clwyd")
-    renaming = Server.villages.rename(survey.village_ids[0], Edit.of("Tregaron", name))
+    renaming = Server.villages.rename(survey.id_of(:tregaron), Edit.of("Tregaron", name))
     _ = survey.editor.send(renaming)
     visitor = Visitor(survey, language: each("en", "cy"))
     for tab in [copy visitor.page, copy visitor.archive] {

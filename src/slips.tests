@@ -7,8 +7,8 @@ import server/scenarios { TestClient, anonymous, wait }
 import ../share/ages { AgeGroup }
 import ./helpers/accounts { invited, joined, signed_in }
 import ./helpers/survey {
-  Paper, Survey, before_slips, correcting, counted_survey, desk_count, details_of, entering, posed,
-  removing, results_for, seen_now, slips_for, with_slips, withdrawing,
+  Paper, Place, Survey, before_slips, correcting, desk_count, details_of, entering, posed, removing,
+  results_for, seen_now, slips_for, with_slips, withdrawing,
 }
 import ./main { Seed, play }
 import ./paper_readers
@@ -20,12 +20,12 @@ test "case 1: slips count in the bars, the boundaries, the archive and the desk"
   play(() => {
     (survey, tab) = (with_slips().survey, open_tab("/"))
     expect tab.texts(css("#everyone .chart li"))
-      == ["Tregaron 1", "Llanddewi 1 ↑ iet · clwyd ↓", "Cellan 2"]
+      == ["Tregaron 1", "Llanddewi 1 ↑ iet · clwyd ↓", "Llanfair 2", "Cellan no answers"]
     expect tab.texts(css("#everyone .verdict, #older .verdict"))
-      == List.filled(2, Text("iet gives way to clwyd between Llanddewi and Cellan."))
+      == List.filled(2, Text("iet gives way to clwyd between Llanddewi and Llanfair."))
     expect tab.texts(css("#younger .verdict li")) == [
       "iet gives way to clwyd between Tregaron and Llanddewi.",
-      "iet gives way to clwyd between Llanddewi and Cellan.",
+      "iet gives way to clwyd between Llanddewi and Llanfair.",
     ]
     expect tab.texts(css(".fit")) == ["0 of 4", "0 of 2", "0 of 2"].map(
       figures => "On the wrong side: {figures} who gave one of these two words."
@@ -46,7 +46,7 @@ test "case 2: a second slip is refused, even if two editors enter them at once" 
     expect survey.editor.send(entering(survey, dai, survey.answer("gât"))) fails e
       and e.message == refusal
 
-    other_mair = survey.editor.send(Server.paper_readers.add("Mair Jones, Y Felin"))
+    other_mair = survey.add_paper_reader("Mair Jones, Y Felin")
     (editors, words) = ([copy survey.editor, invited("nia", :editor).0], ["giât", "llidiart"])
     replies = tasks.map_index(2, i => {
       editors[i].post_call(entering(survey, other_mair, survey.answer(words[i])))
@@ -63,7 +63,8 @@ test "case 3: a corrected slip can be grouped, but not changed from an older scr
   play(() => {
     Paper { survey, dai, .. } = with_slips()
     (editor, nia) = (copy survey.editor, invited("nia", :editor).0)
-    (was, now) = (survey.answer("clwyd", 2, :from_70), survey.answer("Clwydd", 2, :from_70))
+    (was, now) =
+      (survey.answer("clwyd", :llanfair, :from_70), survey.answer("Clwydd", :llanfair, :from_70))
     expect editor.send(correcting(survey, dai, was, now)) == now
     clwydd: Seen<List<Filed>> = Seen.of([Filed { form: "clwydd", word: "clwydd" }])
     editor.send(Server.spellings.group(survey.gate, clwydd, "clwyd"))
@@ -82,8 +83,8 @@ test "case 3: a corrected slip can be grouped, but not changed from an older scr
 test "case 4: a closed meaning takes no slips or corrections, but a slip can be withdrawn" {
   play(() => {
     Paper { survey, dai, .. } = with_slips()
-    (editor, clwyd) = (copy survey.editor, survey.answer("clwyd", 2, :from_70))
-    beti = editor.send(Server.paper_readers.add("Beti Huws"))
+    (editor, clwyd) = (copy survey.editor, survey.answer("clwyd", :llanfair, :from_70))
+    beti = survey.add_paper_reader("Beti Huws")
     editor.send(Server.meanings.set_closed(seen_now(editor, survey.gate), true))
     closed = "The editor has closed this meaning to answers."
     expect editor.send(entering(survey, beti, clwyd)) fails e and e.message == closed
@@ -101,7 +102,7 @@ test "of two editors who correct a slip at once, one succeeds" {
   play(() => {
     Paper { survey, dai, .. } = with_slips()
     (editors, words) = ([copy survey.editor, invited("nia", :editor).0], ["giât", "llidiart"])
-    was = survey.answer("clwyd", 2, :from_70)
+    was = survey.answer("clwyd", :llanfair, :from_70)
     replies = tasks.map_index(2, i => {
       editors[i].post_call(correcting(survey, dai, was, survey.answer(words[i])))
     })
@@ -116,7 +117,7 @@ test "a slip keeps its village and its reader on their lists, and its meaning in
   play(() => {
     Paper { survey, dai, .. } = with_slips()
     editor = survey.editor
-    llanddewi = Seen.of(Village { id: survey.village_ids[1], name: "Llanddewi" })
+    llanddewi = Seen.of(Village { id: survey.id_of(:llanddewi), name: "Llanddewi" })
     expect editor.send(Server.villages.remove(llanddewi)) fails e
       and e.message.starts_with("Readers have answered from")
     expect editor.send(removing(editor, dai)) fails e
@@ -184,7 +185,7 @@ test "an editor sees a meaning's slips, and corrects and withdraws them" with te
     tab = survey.editor.open_tab("/desk/meanings")
     tab.click("Paper slips")
     expect tab.texts(css(rows))
-      == ["Dai Evans clwyd Cellan 70 and over", "Mair Jones, Tŷ Isaf Iet Llanddewi 70 and over"]
+      == ["Dai Evans clwyd Llanfair 70 and over", "Mair Jones, Tŷ Isaf Iet Llanddewi 70 and over"]
 
     tab.click("Actions for Dai Evans")
     tab.click("Correct")
@@ -193,7 +194,7 @@ test "an editor sees a meaning's slips, and corrects and withdraws them" with te
     expect tab.is_visible("Enter a word of up to 40 characters.")
     tab.type(css("dialog input"), "Clw\u{202e}ydd")
     tab.click("Save")
-    expect tab.texts(css(rows))[0] == "Dai Evans Clwydd Cellan 70 and over"
+    expect tab.texts(css(rows))[0] == "Dai Evans Clwydd Llanfair 70 and over"
 
     survey.editor.send(Server.meanings.set_closed(seen_now(survey.editor, survey.gate), true))
     wait(5s)
@@ -212,7 +213,8 @@ test "a slip that's corrected while an editor is asked to withdraw it stays" wit
     tab = invited("nia", :editor).0.open_tab("/desk/meanings/{survey.gate}/slips")
     tab.click("Actions for Dai Evans")
     tab.click("Withdraw")
-    (was, now) = (survey.answer("clwyd", 2, :from_70), survey.answer("Clwydd", 2, :from_70))
+    (was, now) =
+      (survey.answer("clwyd", :llanfair, :from_70), survey.answer("Clwydd", :llanfair, :from_70))
     _ = survey.editor.send(correcting(survey, dai, was, now))
     wait(5s)
     tab.click("Withdraw it")
@@ -258,7 +260,7 @@ test "a pile is entered by keyboard alone, with a reader added on the spot" with
     key_in(tab, word_field, "llâth ", ["enter"])
     expect tab.texts(css(rows)) == [
       "Beti Huws llefrith Tregaron 50 to 69",
-      "Dai Evans llâth Cellan 70 and over",
+      "Dai Evans llâth Llanfair 70 and over",
       "Mair Jones, Tŷ Isaf Llaeth Llanddewi 70 and over",
     ]
     expect slips_for(survey, milk)[1] == "Dai Evans: llâth "
@@ -269,13 +271,15 @@ test "the village and age group start as on the reader's slip for the latest mon
   play(() => {
     Paper { survey, mair, .. } = with_slips()
     (editor, fox) = (copy survey.editor, posed(survey.editor, "a fox", "2027-01"))
-    editor.send(Server.slips.enter(fox, Seen.of(Text("a fox")), mair, survey.answer("cadno", 0)))
-    _ = editor.send(Server.paper_readers.add("Beti Huws"))
+    editor.send(
+      Server.slips.enter(fox, Seen.of(Text("a fox")), mair, survey.answer("cadno", :tregaron))
+    )
+    _ = survey.add_paper_reader("Beti Huws")
     tab = editor.open_tab("/desk/meanings/{posed(editor, "milk", "2027-02")}/slips")
     for (typed, village_id, age_group) in [
-      ("mair", survey.village_ids[1][..], "from_70"),
+      ("mair", survey.id_of(:llanddewi)[..], "from_70"),
       ("beti", "", ""),
-      ("dai", survey.village_ids[2][..], "from_70"),
+      ("dai", survey.id_of(:llanfair)[..], "from_70"),
     ] {
       tab.focus(css(reader_field))
       key_in(tab, reader_field, typed, ["enter"])
@@ -304,18 +308,17 @@ test "a slip that's refused stays in the form, and a mistyped name adds nobody" 
 
 // ## Whose slip it is
 
-// Tregaron, Llanddewi, Llanfair and Cellan, with "milk" open beside "a gate".
+// A survey with "milk" open beside "a gate".
 data Desk { survey: Survey, milk: Text }
 
 fn Desk.new() -> Desk {
-  survey = counted_survey([])
+  survey = Survey()
   Desk { milk: posed(survey.editor, "milk", "2027-02"), survey }
 }
 
 // Lists a paper reader, with a slip for "a gate".
-fn Desk.list(self, name: PaperName, village: Size, age_group: AgeGroup) {
-  reader_id = @survey.editor.send(Server.paper_readers.add(name))
-  @survey.editor.send(entering(@survey, reader_id, @survey.answer("iet", village, age_group)))
+fn Desk.list(self, name: PaperName, village: Place, age_group: AgeGroup) {
+  @survey.add_answer(name, @survey.answer("iet", village, age_group), by: :paper)
 }
 
 fn Desk.open_form(self) -> BrowserTab {
@@ -330,9 +333,9 @@ test "a full name picks its own reader, ahead of a longer one, and isn't offered
     with test_tabs {
   play(() => {
     desk = Desk()
-    desk.list("Ann Jones ", 3, :from_70)
-    desk.list("Ann Ellen Jones", 0, :under_30)
-    desk.list("Mair O’Brien", 1, :from_50)
+    desk.list("Ann Jones ", :cellan, :from_70)
+    desk.list("Ann Ellen Jones", :tregaron, :under_30)
+    desk.list("Mair O’Brien", :llanddewi, :from_50)
     tab = desk.open_form()
     key_in(tab, reader_field, "Mair O'Brien", [])
     expect tab.texts(css(options)) == ["Mair O’Brien"]
@@ -352,7 +355,7 @@ test "a full name picks its own reader, ahead of a longer one, and isn't offered
 test "part of a name picks the first reader who has it, and can be added as new" with test_tabs {
   play(() => {
     desk = Desk()
-    desk.list("Siân Evans", 3, :from_70)
+    desk.list("Siân Evans", :cellan, :from_70)
     (tab, typed) = (desk.open_form(), each("Ian Evans", "Sian Evans"))
     key_in(tab, reader_field, typed, [])
     expect tab.texts(css(options)) == ["Siân Evans", "Add “{typed}” as a new paper reader"]
@@ -390,7 +393,7 @@ test "a slip is saved under the reader whose full name was typed, however it's w
     ]
     var dice = random.new(seed)
     (desk, listed) = (Desk(), names.map(name => respelled(name, edit dice)))
-    for name in listed { desk.list(name, 0, :from_70) }
+    for name in listed { desk.list(name, :tregaron, :from_70) }
 
     tab = desk.open_form()
     for i, name in names {
@@ -408,9 +411,9 @@ test "a slip is saved under the reader whose full name was typed, however it's w
 // Dai's last slip is from Cellan and Mair's from Llanddewi, both 70 and over. Beti has none.
 fn desk_of_three() -> Desk {
   desk = Desk()
-  desk.list("Dai Evans", 3, :from_70)
-  desk.list("Mair", 1, :from_70)
-  _ = desk.survey.editor.send(Server.paper_readers.add("Beti"))
+  desk.list("Dai Evans", :cellan, :from_70)
+  desk.list("Mair", :llanddewi, :from_70)
+  _ = desk.survey.add_paper_reader("Beti")
   desk
 }
 
@@ -438,7 +441,7 @@ test "the village and age group that were chosen stay when the reader is picked"
     // The next slip starts afresh.
     expect background_shown(tab) == ("", "")
     name_reader(tab, "Mair")
-    expect background_shown(tab) == (desk.survey.village_ids[1], "from_70")
+    expect background_shown(tab) == (desk.survey.id_of(:llanddewi), "from_70")
     name_reader(tab, "Beti")
     expect background_shown(tab) == ("", "")
   })
@@ -452,13 +455,16 @@ test "in whatever order a slip is filled in, what was chosen stays and the rest 
   set_time_limit(120s)
   play(() => {
     desk = desk_of_three()
-    desk.list("Wil", 0, :under_30)
-    ids = copy desk.survey.village_ids
+    desk.list("Wil", :tregaron, :under_30)
+    survey = desk.survey
 
     // A name, and the village and age group that it brings. Nobody is called Zac.
     var people: List<(Text, Text, Text)> = [
-      ("Dai Evans", ids[3], "from_70"), ("Mair", ids[1], "from_70"), ("Wil", ids[0], "under_30"),
-      ("Beti", "", ""), ("Zac", "", ""),
+      ("Dai Evans", survey.id_of(:cellan), "from_70"),
+      ("Mair", survey.id_of(:llanddewi), "from_70"),
+      ("Wil", survey.id_of(:tregaron), "under_30"),
+      ("Beti", "", ""),
+      ("Zac", "", ""),
     ]
     nobody: (Text, Text, Text) = ("", "", "")
     var dice = random.new(seed), person = nobody, saved = List<(Text, Text, Text)>()
@@ -476,10 +482,10 @@ test "in whatever order a slip is filled in, what was chosen stays and the rest 
         }
         :choosing_village => {
           // A browser says nothing if the option that's showing is chosen again.
-          place = dice.below(4)
-          if ids[place] == background_shown(tab).0 { continue }
-          tab.type(css(village_field), ["Tregaron", "Llanddewi", "Llanfair", "Cellan"][place])
-          village = ids[place]
+          place = Place.all[dice.below(4)]
+          if survey.id_of(place) == background_shown(tab).0 { continue }
+          tab.type(css(village_field), place.title)
+          village = survey.id_of(place)
         }
         :choosing_age => {
           place = dice.below(4)

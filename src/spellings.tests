@@ -5,7 +5,7 @@ import server/scenarios { anonymous, wait }
 import ../share/ages { AgeGroup }
 import ./answers
 import ./helpers/accounts { invited, joined, signed_in }
-import ./helpers/survey { Survey, answered_survey, counted_survey }
+import ./helpers/survey { Place, Survey, answered_survey }
 import ./main { Seed, play, skip_days }
 import ./results
 
@@ -14,8 +14,9 @@ with scenarios
 // Until its three spellings are grouped, giât is behind both of the other words.
 fn scattered_survey() -> Survey {
   answered_survey([
-    ("iet", 0, :from_70), ("iet", 0, :from_70), ("clwyd", 1, :from_70), ("clwyd", 1, :from_70),
-    ("giât", 2, :from_70), ("Giat ", 3, :from_70), ("gât", 3, :from_70),
+    (2, "iet", :tregaron, :from_70), (2, "clwyd", :llanddewi, :from_70),
+    (1, "giât", :llanfair, :from_70), (1, "Giat ", :cellan, :from_70),
+    (1, "gât", :cellan, :from_70),
   ])
 }
 
@@ -53,7 +54,8 @@ test "a group can be renamed after one of its other spellings" {
 
 test "a spelling that's set aside is kept for its reader, and isn't sent to visitors" {
   play(() => {
-    survey = answered_survey([("iet", 0, :from_70), ("twpsyn", 1, :under_30)])
+    survey =
+      answered_survey([(1, "iet", :tregaron, :from_70), (1, "twpsyn", :llanddewi, :under_30)])
     survey.editor.send(Server.spellings.set_aside(survey.gate, ungrouped(["twpsyn"])))
     expect word_counts(survey) == ["iet 1"]
     expect not anonymous().post_call(Server.results.latest()).contains("twpsyn")
@@ -142,7 +144,7 @@ test "groups stay whole through a long run of grouping, separating and setting a
   play(() => {
     given: List<Text> = ["clwyd", "gât", "giat", "giât", "iet", "llidiart"]
     names = given + ["porth"]  // An editor can name a group with a spelling that nobody gave.
-    survey = answered_survey(given.map(form => (form[..], Size(0), AgeGroup.from_70)))
+    survey = answered_survey(given.map(form => (1, form[..], Place.tregaron, AgeGroup.from_70)))
     var piles = names.map(name => Pile { name, forms: [name] }), dice = random.new(seed)
     for _ in 0..60 {
       ticked = given.filter(_ => dice.below(4) == 0)
@@ -198,7 +200,7 @@ test "an editor groups spellings, and the boundary moves" with test_tabs {
 
     tab.click("See the results")
     expect tab.texts(css("#everyone .verdict"))
-      == ["clwyd gives way to giât between Llanddewi and Cellan."]
+      == ["clwyd gives way to giât between Llanddewi and Llanfair."]
     expect tab.texts(css("tbody tr"))[0] == "giât 3 43% Giat (1), giât (1), gât (1)"
   })
 }
@@ -257,7 +259,8 @@ test "a spelling that was filed by mistake can be freed after its answer has gon
         Server.spellings.group(survey.gate, ungrouped(["giât"]), "iet"),
       )
     )
-    withdrawal = Server.answers.withdraw(survey.gate, Seen.of(survey.answer("giât", 2, :from_70)))
+    withdrawal =
+      Server.answers.withdraw(survey.gate, Seen.of(survey.answer("giât", :llanfair, :from_70)))
     signed_in("reader4").send(withdrawal)
 
     tab = survey.editor.open_tab("/desk/meanings/{survey.gate}")
@@ -273,10 +276,14 @@ test "a spelling that was filed by mistake can be freed after its answer has gon
 
 // 5 giât, 4 clwyd, 3 giat, 2 gât and 1 iat, with giât, giat and gât grouped under `name`.
 fn grouped_gates(name: Spelling) -> Survey {
-  survey = counted_survey([
-    ("giât", 0, :from_70, 5), ("clwyd", 3, :from_70, 4), ("giat", 1, :from_70, 3),
-    ("gât", 2, :from_70, 2), ("iat", 2, :from_70, 1),
-  ])
+  survey = answered_survey(
+    [
+      (5, "giât", :tregaron, :from_70), (4, "clwyd", :cellan, :from_70),
+      (3, "giat", :llanddewi, :from_70), (2, "gât", :llanfair, :from_70),
+      (1, "iat", :llanfair, :from_70),
+    ],
+    by: :paper,
+  )
   survey.editor.send(Server.spellings.group(survey.gate, ungrouped(["giât", "giat", "gât"]), name))
   survey
 }
@@ -346,7 +353,8 @@ test "accepting the name offered never splits the only group that was ticked" (s
     names = given + ["porth", "adwy"]
     var piles = names.map(name => Pile { name, forms: [name] }), dice = random.new(seed)
     counts = Map.of(given, form => (form, 1 + dice.below(3)))
-    survey = counted_survey(given.map(form => (form[..], Size(0), AgeGroup.from_70, counts[form])))
+    rows = given.map(form => (counts[form], form[..], Place.tregaron, AgeGroup.from_70))
+    survey = answered_survey(rows, by: :paper)
 
     // Any spelling may start in a group, or be set aside.
     for form in given {

@@ -32,22 +32,32 @@ pub fn seen_now(editor: TestClient, id: Str) -> Seen<Meaning> {
   Seen.of(listed.first_where(meaning => meaning.id == id) else panic("not listed"))
 }
 
-// A valley of four villages, with "a gate" open for answers.
+// The valley of every survey, from its head to its foot.
+pub table Place | title: Str {
+  tregaron      | "Tregaron"
+  llanddewi     | "Llanddewi"
+  llanfair      | "Llanfair"
+  cellan        | "Cellan"
+}
+
+// That valley, with "a gate" open for answers.
 pub data Survey { editor: TestClient, village_ids: List<Text>, gate: Text }
 
-pub fn new_survey() -> Survey {
+pub fn Survey.new() -> Survey {
   editor = signed_in("admin")
-  village_ids = add_villages(editor, ["Tregaron", "Llanddewi", "Cellan", "Llanybydder"])
+  village_ids = add_villages(editor, Place.all.map(place => place.title))
   Survey { gate: posed(editor, "a gate"), editor, village_ids }
 }
+
+pub fn Survey.id_of(self, village: Place) -> Text { @village_ids[Int(village)] }
 
 pub fn Survey.answer(
   self,
   spelling: Str,
-  village: Size = 0,
+  village: Place = :tregaron,
   age_group: AgeGroup = :from_50,
 ) -> Answer {
-  Answer { spelling, village_id: @village_ids[village], age_group }
+  Answer { spelling, village_id: @id_of(village), age_group }
 }
 
 pub fn Survey.giving(self, answer: Answer) -> calls.ExportCall<()> {
@@ -62,54 +72,54 @@ pub fn Survey.answer_of(self, reader: TestClient) -> Answer? {
   copy (try reader.send(Server.answers.mine(@gate))).answer
 }
 
-// Has a new reader give each answer, which is a spelling, a village's place and an age group.
-pub fn answered_survey(given: [(Str, Size, AgeGroup)]) -> Survey {
-  survey = new_survey()
-  for number, (spelling, village, age_group) in given {
-    joined("reader{number}").send(survey.giving(survey.answer(spelling, village, age_group)))
-  }
+// Lists a paper reader, and returns their id.
+pub fn Survey.add_paper_reader(self, name: Str) -> Text {
+  @editor.send(Server.paper_readers.add(name))
+}
 
+// Slips are quicker than new accounts, so they suit a large number of answers.
+pub type Channel = online | paper
+
+// Has a new reader answer "a gate".
+pub fn Survey.add_answer(self, name: Str, answer: Answer, by: Channel) {
+  match by {
+    :online => joined(name).send(@giving(answer))
+    :paper => @editor.send(entering(self, @add_paper_reader(name), answer))
+  }
+}
+
+// How many readers give a spelling, and their village and age group.
+pub type Given = (Int, Str, Place, AgeGroup)
+
+// The readers are called "reader0", "reader1" and so on, in the order of the rows.
+pub fn answered_survey(given: [Given], by: Channel = :online) -> Survey {
+  survey = Survey()
+  answers = given.flat_map(((count, spelling, village, age_group)) => {
+    List.filled(count, survey.answer(spelling, village, age_group))
+  })
+
+  for number, answer in answers { survey.add_answer("reader{number}", answer, by) }
   survey
 }
 
-// Enters slips, which are quicker than new accounts. Each row is a spelling, a village's place, an
-// age group and how many gave that answer.
-pub fn counted_survey(given: [(Str, Size, AgeGroup, Int)]) -> Survey {
-  editor = signed_in("admin")
-  village_ids = add_villages(editor, ["Tregaron", "Llanddewi", "Llanfair", "Cellan"])
-  survey = Survey { gate: posed(editor, "a gate"), editor, village_ids }
-  for row, (spelling, village, age_group, count) in given {
-    for number in 0..count {
-      reader_id = survey.editor.send(Server.paper_readers.add("Reader {row}.{number}"))
-      survey.editor.send(entering(survey, reader_id, survey.answer(spelling, village, age_group)))
-    }
-  }
-
-  survey
-}
-
-// A valley of three villages, where Ann and Bob have answered "a gate" online, and Mair and Dai are
-// listed as paper readers.
+// A survey where Ann and Bob have answered online, and Mair and Dai are listed as paper readers.
 pub data Paper { survey: Survey, ann: TestClient, bob: TestClient, mair: Text, dai: Text }
 
 pub fn before_slips() -> Paper {
-  editor = signed_in("admin")
-  village_ids = add_villages(editor, ["Tregaron", "Llanddewi", "Cellan"])
-  survey = Survey { gate: posed(editor, "a gate"), editor, village_ids }
-  (ann, bob) = (joined("ann"), joined("bob"))
-  ann.send(survey.giving(survey.answer("iet", 0, :under_30)))
-  bob.send(survey.giving(survey.answer("clwyd", 2, :under_30)))
-  mair = survey.editor.send(Server.paper_readers.add("Mair Jones, Tŷ Isaf"))
-  dai = survey.editor.send(Server.paper_readers.add("Dai Evans"))
+  (survey, ann, bob) = (Survey(), joined("ann"), joined("bob"))
+  ann.send(survey.giving(survey.answer("iet", :tregaron, :under_30)))
+  bob.send(survey.giving(survey.answer("clwyd", :llanfair, :under_30)))
+  mair = survey.add_paper_reader("Mair Jones, Tŷ Isaf")
+  dai = survey.add_paper_reader("Dai Evans")
   Paper { survey, ann, bob, mair, dai }
 }
 
-// The end of case 1, where each of them has a slip.
+// The same, once Mair and Dai each have a slip.
 pub fn with_slips() -> Paper {
   paper = before_slips()
   Paper { survey, mair, dai, .. } = paper
-  survey.editor.send(entering(survey, mair, survey.answer("Iet", 1, :from_70)))
-  survey.editor.send(entering(survey, dai, survey.answer("clwyd", 2, :from_70)))
+  survey.editor.send(entering(survey, mair, survey.answer("Iet", :llanddewi, :from_70)))
+  survey.editor.send(entering(survey, dai, survey.answer("clwyd", :llanfair, :from_70)))
   paper
 }
 
