@@ -7,10 +7,8 @@ import server/two_worlds
 import ../share/ages { AgeGroup }
 import ./answers
 import ./helpers/accounts { invited, joined, pending_invitation, signed_in }
-import ./helpers/survey {
-  Paper, Survey, add_villages, before_slips, correcting, details_of, entering, posed, removing,
-  seen_now, with_slips, withdrawing,
-}
+import ./helpers/meaning_calls { Posed, details_of, posed }
+import ./helpers/survey { Paper, Survey, add_villages, before_slips, removing, with_slips }
 import ./main { play }
 import ./meanings
 import ./moving
@@ -57,7 +55,7 @@ test "not even an admin can tell which of two readers gave an answer" with scena
   set_time_limit(5m)
   two_worlds.run(play, worlds => {
     (survey, ann, bo, cy) = (Survey(), joined("ann"), joined("bo"), joined("cy"))
-    giving = survey.giving(survey.answer("iet"))
+    giving = survey.gate.giving(survey.answer("iet"))
     _ = worlds.secretly_either(
       owner: ann,
       outsiders: [copy survey.editor, cy, anonymous()],
@@ -73,16 +71,13 @@ test "nobody else can tell if two readers swap their answers" with scenarios {
   set_time_limit(5m)
   two_worlds.run(play, worlds => {
     (survey, ann, bo) = (Survey(), joined("ann"), joined("bo"))
-    (milk, asked) = (posed(survey.editor, "milk", "2027-02"), Seen.of(Text("milk")))
+    milk = posed(survey.editor, "milk", "2027-02")
     pairs = [
       (
-        survey.giving(survey.answer("iet", :tregaron, :under_30)),
-        survey.giving(survey.answer("clwyd", :llanfair)),
+        survey.gate.giving(survey.answer("iet", :tregaron, :under_30)),
+        survey.gate.giving(survey.answer("clwyd", :llanfair)),
       ),
-      (
-        Server.answers.give(milk, asked, survey.answer("llaeth")),
-        Server.answers.give(milk, asked, survey.answer("Llaeth")),
-      ),
+      (milk.giving(survey.answer("llaeth")), milk.giving(survey.answer("Llaeth"))),
     ]
     _ = worlds.secretly_either(
       owner: ann,
@@ -116,7 +111,7 @@ test "only editors can tell that next month's meaning has been posed" with scena
       survey.editor.post_call(Server.meanings.pose(details_of("a fox", "2027-04")))
     })
 
-    ann.send(survey.giving(survey.answer("iet")))
+    ann.send(survey.gate.giving(survey.answer("iet")))
   })
 }
 
@@ -129,11 +124,11 @@ test "only editors can tell what a paper reader is called, or which slip is whos
       owner: editor,
       outsiders: [ann, anonymous()],
       () => {
-        editor.send(entering(survey, mair, iet))
+        editor.send(survey.gate.entering(mair, iet))
         editor.post_call(Server.paper_readers.add("Beti Huws"))
       },
       () => {
-        editor.send(entering(survey, dai, iet))
+        editor.send(survey.gate.entering(dai, iet))
         editor.post_call(Server.paper_readers.add("Wil Huws"))
       },
     )
@@ -148,8 +143,8 @@ test "the public can't tell whether an answer came on a slip or online" with sce
     _ = worlds.secretly_either(
       owner: survey.editor,
       outsiders: [ann, anonymous()],
-      () => survey.editor.post_call(entering(survey, mair, iet)),
-      () => cy.post_call(survey.giving(iet)),
+      () => survey.editor.post_call(survey.gate.entering(mair, iet)),
+      () => cy.post_call(survey.gate.giving(iet)),
     )
   })
 }
@@ -179,10 +174,10 @@ test "case 8: visitors and readers are refused everything on paper, and sent no 
       outsider.post_call(Server.paper_readers.add("Beti Huws")),
       outsider.post_call(Server.paper_readers.rename(dai, Edit.of("Dai Evans", "Dewi"))),
       outsider.post_call(removing(survey.editor, dai)),
-      outsider.post_call(Server.slips.pile(gate)),
-      outsider.post_call(entering(survey, dai, clwyd)),
-      outsider.post_call(correcting(survey, dai, clwyd, survey.answer("gât"))),
-      outsider.post_call(withdrawing(survey, dai, clwyd)),
+      outsider.post_call(Server.slips.pile(gate.id)),
+      outsider.post_call(survey.gate.entering(dai, clwyd)),
+      outsider.post_call(survey.gate.correcting(dai, clwyd, survey.answer("gât"))),
+      outsider.post_call(survey.gate.withdrawing_slip(dai, clwyd)),
       outsider.post_call(Server.moving.get_code(dai)),
     ]
     expect replies.all(reply => reply.status() == status)
@@ -192,10 +187,10 @@ test "case 8: visitors and readers are refused everything on paper, and sent no 
     var sent = replies.map(reply => reply.body).join("")
     for address in [
       "/meanings",
-      "/meanings/{gate}",
+      "/meanings/{gate.id}",
       "/account",
       "/desk/paper-readers",
-      "/desk/meanings/{gate}/slips",
+      "/desk/meanings/{gate.id}/slips",
     ] {
       tab.visit(address)
       sent.add("{tab.received_text()}{tab.screen()}")
@@ -213,8 +208,8 @@ test "a reader is refused each of the editor's screens and calls" with scenarios
     expect not tab.is_visible("Editor’s desk")
     for screen in [
       "meanings",
-      "meanings/{gate}",
-      "meanings/{gate}/slips",
+      "meanings/{gate.id}",
+      "meanings/{gate.id}/slips",
       "villages",
       "paper-readers",
       "people",
@@ -224,19 +219,19 @@ test "a reader is refused each of the editor's screens and calls" with scenarios
     }
 
     village = Seen.of(villages.Village { id: village_id, name: "Tregaron" })
-    (meaning, filed) = (seen_now(survey.editor, gate), Seen.of(List<Filed>()))
+    (meaning, filed) = (gate.seen_now(survey.editor), Seen.of(List<Filed>()))
     replies = [
       ann.post_call(Server.villages.add("Cenarth")),
       ann.post_call(Server.villages.rename(village_id, Edit.of("Tregaron", "Caron"))),
       ann.post_call(Server.villages.move(village_id, none)),
       ann.post_call(Server.villages.remove(village)),
       ann.post_call(Server.meanings.pose(details_of("milk", "2027-05"))),
-      ann.post_call(Server.meanings.revise(gate, Edit.of(details_of("a gate"), details_of("tea")))),
+      ann.post_call(gate.revising(details_of("tea"))),
       ann.post_call(Server.meanings.set_closed(meaning, true)),
       ann.post_call(Server.meanings.remove(meaning)),
-      ann.post_call(Server.spellings.group(gate, filed, "iet")),
-      ann.post_call(Server.spellings.separate(gate, filed)),
-      ann.post_call(Server.spellings.set_aside(gate, filed)),
+      ann.post_call(Server.spellings.group(gate.id, filed, "iet")),
+      ann.post_call(Server.spellings.separate(gate.id, filed)),
+      ann.post_call(Server.spellings.set_aside(gate.id, filed)),
     ]
     expect replies.all(reply => reply.status() == 403)
   })
@@ -300,13 +295,12 @@ fn answer_new_meanings(editor: TestClient, reader: TestClient, name: Str, correc
   (kept, withdrawn) =
     (posed(editor, "a gate", "2027-0{number}"), posed(editor, "a gate", "2026-0{number}"))
   answer = answers.Answer { spelling: name, village_id: village_ids[0], age_group: :from_50 }
-  reader.send(Server.answers.give(withdrawn, Seen.of(Text("a gate")), answer))
-  reader.send(Server.answers.withdraw(withdrawn, Seen.of(answer)))
-  reader.send(Server.answers.give(kept, Seen.of(Text("a gate")), answer))
+  reader.send(withdrawn.giving(answer))
+  reader.send(withdrawn.withdrawing(answer))
+  reader.send(kept.giving(answer))
   var saved = copy answer
   for age_group in [AgeGroup.from_30, :from_70, :from_50] {
-    edited = Edit.of(saved, answers.Answer { ..saved, age_group })
-    saved = reader.send(Server.answers.change(kept, Seen.of(Text("a gate")), edited))
+    saved = reader.send(kept.changing(saved, answers.Answer { ..saved, age_group }))
   }
 
   regroup(editor, kept)
@@ -320,22 +314,17 @@ fn answer_new_meanings(editor: TestClient, reader: TestClient, name: Str, correc
     corrections,
   )
   fox = posed(editor, "a fx", "2028-01")
-  _ = editor.send(
-    Server.meanings.revise(
-      fox,
-      Edit.of(details_of("a fx", "2028-01"), details_of("a fox", "2028-02")),
-    )
-  )
-  editor.send(Server.meanings.set_closed(seen_now(editor, fox), true))
-  editor.send(Server.meanings.remove(seen_now(editor, fox)))
+  _ = editor.send(fox.revising(details_of("a fox", "2028-02")))
+  fox.close(editor)
+  editor.send(Server.meanings.remove(fox.seen_now(editor)))
 }
 
 fn use_paper(
   editor: TestClient,
   reader: TestClient,
   number: Int,
-  meaning_id: Text,
-  unanswered: Text,
+  answered: Posed,
+  unanswered: Posed,
   answer: answers.Answer,
   corrections: [AgeGroup],
 ) {
@@ -343,27 +332,26 @@ fn use_paper(
   _ = editor.send(Server.paper_readers.rename(spare, Edit.of("Bti {number}", "Beti {number}")))
   editor.send(removing(editor, spare))
 
-  (mair, asked) = (editor.send(Server.paper_readers.add("Mair {number}")), Seen.of(Text("a gate")))
-  editor.send(Server.slips.enter(meaning_id, asked, mair, answer))
+  mair = editor.send(Server.paper_readers.add("Mair {number}"))
+  editor.send(answered.entering(mair, answer))
   var saved = copy answer
   for age_group in corrections {
-    edited = Edit.of(saved, answers.Answer { ..saved, age_group })
-    saved = editor.send(Server.slips.correct(meaning_id, asked, mair, edited))
+    saved = editor.send(answered.correcting(mair, saved, answers.Answer { ..saved, age_group }))
   }
 
-  editor.send(Server.slips.withdraw(meaning_id, mair, Seen.of(saved)))
-  editor.send(Server.slips.enter(meaning_id, asked, mair, answer))
+  editor.send(answered.withdrawing_slip(mair, saved))
+  editor.send(answered.entering(mair, answer))
 
   // One of these slips moves, and the other is dropped.
   dai = editor.send(Server.paper_readers.add("Dai {number}"))
-  for id in [meaning_id, unanswered] { editor.send(Server.slips.enter(id, asked, dai, answer)) }
+  for meaning in [answered, unanswered] { editor.send(meaning.entering(dai, answer)) }
   _ = reader.send(Server.moving.enter_code(editor.send(Server.moving.get_code(dai))))
 }
 
-fn regroup(editor: TestClient, meaning_id: Text) {
-  editor.send(Server.spellings.group(meaning_id, giat_seen_as("giat"), "giât"))
-  editor.send(Server.spellings.set_aside(meaning_id, giat_seen_as("giât")))
-  editor.send(Server.spellings.separate(meaning_id, giat_seen_as(none)))
+fn regroup(editor: TestClient, meaning: Posed) {
+  editor.send(meaning.grouping(["giat"], "giât"))
+  editor.send(Server.spellings.set_aside(meaning.id, giat_seen_as("giât")))
+  editor.send(Server.spellings.separate(meaning.id, giat_seen_as(none)))
 }
 
 fn giat_seen_as(word: Text?) -> Seen<List<Filed>> { Seen.of([Filed { form: "giat", word }]) }

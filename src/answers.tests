@@ -2,10 +2,10 @@ import tasks
 import test_tabs { BrowserTab, css, open_tab }
 import server/scenarios { TestClient, anonymous, wait }
 import ./helpers/accounts { join_by_form, joined, signed_in }
-import ./helpers/survey { Place, Survey, details_of, posed, seen_now }
+import ./helpers/meaning_calls { details_of, posed }
+import ./helpers/survey { Place, Survey }
 import ./main { play }
 import ./meanings
-import ./results
 import ./villages { Village }
 
 with scenarios
@@ -14,11 +14,11 @@ test "a reader who answers from several devices at once has one answer" {
   play(() => {
     (survey, ann) = (Survey(), joined("ann"))
     answers = ["iet", "clwyd", "giât"].map(word => survey.answer(word))
-    replies = tasks.map_index(3, i => ann.post_call(survey.giving(answers[i])))
+    replies = tasks.map_index(3, i => ann.post_call(survey.gate.giving(answers[i])))
     expect replies.count(reply => reply.contains("already answered this one")) == 2
     accepted = replies.find_where(reply => reply.status() == 200) else panic("none was accepted")
-    expect survey.answer_of(ann) == answers[accepted]
-    expect survey.answer_of(survey.editor) is none
+    expect survey.gate.answer_of(ann) == answers[accepted]
+    expect survey.gate.answer_of(survey.editor) is none
   })
 }
 
@@ -27,9 +27,9 @@ test "an answer is saved just as it was typed, even if the server crashes or its
     (survey, ann) = (Survey(), joined("ann"))
     typed = survey.answer(" Gia\u{302}t  ")
     same_call = ann.with_header("idempotency-key", "first-answer")
-    _ = simulate(() => same_call.post_call(survey.giving(typed)))
-    same_call.send(survey.giving(typed))
-    expect survey.answer_of(ann) == typed
+    _ = simulate(() => same_call.post_call(survey.gate.giving(typed)))
+    same_call.send(survey.gate.giving(typed))
+    expect survey.gate.answer_of(ann) == typed
   })
 }
 
@@ -37,13 +37,13 @@ test "a closed meaning takes no answers or changes, but an answer can be withdra
   play(() => {
     (survey, ann) = (Survey(), joined("ann"))
     (iet, clwyd) = (survey.answer("iet"), survey.answer("clwyd"))
-    ann.send(survey.giving(iet))
-    survey.editor.send(Server.meanings.set_closed(seen_now(survey.editor, survey.gate), true))
+    ann.send(survey.gate.giving(iet))
+    survey.gate.close(survey.editor)
     closed = "The editor has closed this meaning to answers."
-    expect ann.send(survey.changing(iet, clwyd)) fails e and e.message == closed
-    ann.send(Server.answers.withdraw(survey.gate, Seen.of(iet)))
-    expect ann.send(survey.giving(clwyd)) fails e and e.message == closed
-    expect survey.answer_of(ann) is none
+    expect ann.send(survey.gate.changing(iet, clwyd)) fails e and e.message == closed
+    ann.send(survey.gate.withdrawing(iet))
+    expect ann.send(survey.gate.giving(clwyd)) fails e and e.message == closed
+    expect survey.gate.answer_of(ann) is none
   })
 }
 
@@ -51,12 +51,11 @@ test "an answer needs an account, a listed village and a meaning that has begun"
   play(() => {
     (survey, ann) = (Survey(), joined("ann"))
     iet = survey.answer("iet")
-    expect anonymous().send(survey.giving(iet)) fails e and e.kind is :signed_out
-    expect ann.send(survey.giving(Answer { ..iet, village_id: "cardiff" })) fails e
+    expect anonymous().send(survey.gate.giving(iet)) fails e and e.kind is :signed_out
+    expect ann.send(survey.gate.giving(Answer { ..iet, village_id: "cardiff" })) fails e
       and e.message == "That village is no longer on the list. Choose another."
     fox = posed(survey.editor, "a fox", "2027-04")
-    expect ann.send(Server.answers.give(fox, Seen.of(Text("a fox")), iet)) fails e
-      and e.kind is :not_found
+    expect ann.send(fox.giving(iet)) fails e and e.kind is :not_found
   })
 }
 
@@ -66,10 +65,10 @@ test "a spelling is refused if it has any of Unicode's line breaks" {
     (iet, broken) =
       (survey.answer("iet"), survey.answer(each("i\u{85}et", "i\u{2028}et", "i\u{2029}et")))
     refusal = "Enter your word on one line."
-    expect ann.send(survey.giving(broken)) fails e and e.message == refusal
-    ann.send(survey.giving(iet))
-    expect ann.send(survey.changing(iet, broken)) fails e and e.message == refusal
-    expect survey.answer_of(ann) == iet
+    expect ann.send(survey.gate.giving(broken)) fails e and e.message == refusal
+    ann.send(survey.gate.giving(iet))
+    expect ann.send(survey.gate.changing(iet, broken)) fails e and e.message == refusal
+    expect survey.gate.answer_of(ann) == iet
   })
 }
 
@@ -77,15 +76,14 @@ test "a screen that's out of date can't give, change or withdraw an answer" {
   play(() => {
     (survey, ann) = (Survey(), joined("ann"))
     (iet, clwyd) = (survey.answer("iet"), survey.answer("clwyd"))
-    ann.send(survey.giving(iet))
-    _ = ann.send(survey.changing(iet, clwyd))
-    expect ann.send(survey.changing(iet, survey.answer("gât"))) fails _
-    expect ann.send(Server.answers.withdraw(survey.gate, Seen.of(iet))) fails _
-    expect survey.answer_of(ann) == clwyd
+    ann.send(survey.gate.giving(iet))
+    _ = ann.send(survey.gate.changing(iet, clwyd))
+    expect ann.send(survey.gate.changing(iet, survey.answer("gât"))) fails _
+    expect ann.send(survey.gate.withdrawing(iet)) fails _
+    expect survey.gate.answer_of(ann) == clwyd
 
-    rewording = Edit.of(details_of("a gate"), details_of("a stile"))
-    _ = survey.editor.send(Server.meanings.revise(survey.gate, rewording))
-    expect joined("bo").send(survey.giving(iet)) fails e and e.code == "changed_elsewhere"
+    _ = survey.editor.send(survey.gate.revising(details_of("a stile")))
+    expect joined("bo").send(survey.gate.giving(iet)) fails e and e.code == "changed_elsewhere"
   })
 }
 
@@ -93,17 +91,16 @@ test "an answer keeps its village on the list, and its meaning in its month" {
   play(() => {
     (survey, ann) = (Survey(), joined("ann"))
     Survey { editor, gate, .. } = survey
-    ann.send(survey.giving(survey.answer("iet")))
+    ann.send(survey.gate.giving(survey.answer("iet")))
     removal =
       Server.villages.remove(Seen.of(Village { id: survey.id_of(:tregaron), name: "Tregaron" }))
     expect editor.send(removal) fails e and e.message.starts_with("Readers have answered from")
-    expect editor.send(Server.meanings.remove(seen_now(editor, gate))) fails e
+    expect editor.send(Server.meanings.remove(gate.seen_now(editor))) fails e
       and e.message.ends_with("You can close it instead.")
-    to_june = Edit.of(details_of("a gate"), details_of("a gate", "2027-06"))
-    expect editor.send(Server.meanings.revise(gate, to_june)) fails e
+    expect editor.send(gate.revising(details_of("a gate", "2027-06"))) fails e
       and e.message.ends_with("its month is fixed.")
 
-    ann.send(Server.answers.withdraw(gate, Seen.of(survey.answer("iet"))))
+    ann.send(gate.withdrawing(survey.answer("iet")))
     editor.send(removal)
   })
 }
@@ -113,10 +110,10 @@ test "a reader's background is from the latest meaning that they themselves answ
     (survey, ann) = (Survey(), joined("ann"))
     for (month, village) in [("2027-02", Place.llanfair), ("2027-01", Place.llanddewi)] {
       milk = posed(survey.editor, "milk", month)
-      ann.send(Server.answers.give(milk, Seen.of(Text("milk")), survey.answer("llaeth", village)))
+      ann.send(milk.giving(survey.answer("llaeth", village)))
     }
 
-    joined("bo").send(survey.giving(survey.answer("iet", :cellan, :under_30)))
+    joined("bo").send(survey.gate.giving(survey.answer("iet", :cellan, :under_30)))
     background = Background { village_id: survey.id_of(:llanfair), age_group: :from_50 }
     expect ann.send(Server.answers.mine(none)) == Mine { answer: none, background }
   })
@@ -136,7 +133,7 @@ test "a visitor joins, answers, changes their word and withdraws it" with test_t
     expect tab.is_visible("What’s your word for a gate?")
     tab.click("Sign in to add yours")
     join_by_form(tab, "ann")
-    expect tab.address() == "/meanings/{survey.gate}"
+    expect tab.address() == "/meanings/{survey.gate.id}"
 
     fill_in(tab, "???")
     tab.click("Send my word")
@@ -148,19 +145,20 @@ test "a visitor joins, answers, changes their word and withdraws it" with test_t
     tab.click("Change")
     tab.type(css(".answer input"), "llidiard ")
     tab.click("Save")
-    expect survey.answer_of(signed_in("ann")) == survey.answer("llidiard ", :llanfair, :from_30)
+    expect survey.gate.answer_of(signed_in("ann"))
+      == survey.answer("llidiard ", :llanfair, :from_30)
 
     tab.click("Withdraw")
     tab.click("Withdraw it")
-    expect tab.is_visible("Send my word") and survey.answer_of(signed_in("ann")) is none
+    expect tab.is_visible("Send my word") and survey.gate.answer_of(signed_in("ann")) is none
   })
 }
 
 test "a reader's village and age group are filled in from their last answer" with test_tabs {
   play(() => {
     (survey, ann) = (Survey(), joined("ann"))
-    ann.send(survey.giving(survey.answer("iet", :cellan, :from_70)))
-    tab = ann.open_tab("/meanings/{posed(survey.editor, "milk", "2027-02")}")
+    ann.send(survey.gate.giving(survey.answer("iet", :cellan, :from_70)))
+    tab = ann.open_tab("/meanings/{posed(survey.editor, "milk", "2027-02").id}")
     tab.type(css(".answer input"), "llaeth")
     tab.click("Send my word")
     expect tab.texts(css(".answer p")) == ["llaeth", "Cellan · 70 and over"]
@@ -177,29 +175,28 @@ test "an answer is given once, and with no error, whatever the network does" wit
     tab.click("Send my word")
     wait(45s)
     expect tab.texts(css(".own-word")) == ["iet"] and not tab.screen().contains("already answered")
-    expect anonymous().send(Server.results.for_meaning(survey.gate)).tally.words[0].count == 1
+    expect survey.gate.results().tally.words[0].count == 1
   })
 }
 
 test "a changed answer is refused if the meaning is reworded while it's on its way" with test_tabs {
   play(() => {
     (survey, ann) = (Survey(), joined("ann"))
-    ann.send(survey.giving(survey.answer("iet")))
+    ann.send(survey.gate.giving(survey.answer("iet")))
     tab = ann.open_tab("/")
     tab.click("Change")
     tab.type(css(".answer input"), "clwyd")
     tab.set_network(:late_request(2s))
     tab.click("Save")
-    rewording = Edit.of(details_of("a gate"), details_of("a stile"))
-    _ = survey.editor.send(Server.meanings.revise(survey.gate, rewording))
+    _ = survey.editor.send(survey.gate.revising(details_of("a stile")))
     tab.set_network(:ok)
     wait(10s)
-    expect survey.answer_of(ann)?.spelling == "iet"
+    expect survey.gate.answer_of(ann)?.spelling == "iet"
 
     expect tab.is_visible("What’s your word for a stile?")
     tab.type(css(".answer input"), "camfa")
     tab.click("Save")
-    expect survey.answer_of(ann)?.spelling == "camfa"
+    expect survey.gate.answer_of(ann)?.spelling == "camfa"
   })
 }
 
@@ -210,9 +207,9 @@ test "a reader is told if the meaning closes while their answer is on its way" w
     fill_in(tab, "iet")
     tab.set_network(:late_request(2s))
     tab.click("Send my word")
-    survey.editor.send(Server.meanings.set_closed(seen_now(survey.editor, survey.gate), true))
+    survey.gate.close(survey.editor)
     wait(10s)
     expect tab.is_visible("The editor has closed this meaning to answers.")
-    expect not tab.is_visible("Send my word") and survey.answer_of(ann) is none
+    expect not tab.is_visible("Send my word") and survey.gate.answer_of(ann) is none
   })
 }

@@ -2,7 +2,7 @@ import tasks
 import test_tabs { css, role }
 import server/scenarios { TestClient }
 import ./helpers/accounts { invited, signed_in }
-import ./helpers/survey { details_of, posed, seen_now }
+import ./helpers/meaning_calls { details_of, posed }
 import ./main { play, skip_days }
 
 with scenarios
@@ -18,7 +18,7 @@ test "a meaning opens with its month, and stays open until it's closed" {
     (_, _, milk) =
       (posed(editor, "gate"), posed(editor, "fox", "2027-04"), posed(editor, "milk", "2026-12"))
     expect statuses(editor) == ["fox: upcoming", "gate: open", "milk: open"]
-    editor.send(Server.meanings.set_closed(seen_now(editor, milk), true))
+    milk.close(editor)
     skip_days(31)
     expect statuses(signed_in("admin")) == ["fox: open", "gate: open", "milk: closed"]
   })
@@ -37,14 +37,13 @@ test "a meaning can't move to a month that's taken, or be removed unseen" {
   play(() => {
     editor = signed_in("admin")
     (gate, _) = (posed(editor, "gate"), posed(editor, "fox", "2027-04"))
-    to_april = Edit.of(details_of("gate"), details_of("gate", "2027-04"))
-    expect editor.send(Server.meanings.revise(gate, to_april)) fails e
+    expect editor.send(gate.revising(details_of("gate", "2027-04"))) fails e
       and e.message.starts_with("That month already has")
 
-    as_it_was = seen_now(editor, gate)
-    _ = editor.send(Server.meanings.revise(gate, Edit.of(details_of("gate"), details_of("stile"))))
+    as_it_was = gate.seen_now(editor)
+    _ = editor.send(gate.revising(details_of("stile")))
     expect editor.send(Server.meanings.remove(as_it_was)) fails e and e.code == "changed_elsewhere"
-    editor.send(Server.meanings.remove(seen_now(editor, gate)))
+    editor.send(Server.meanings.remove(gate.seen_now(editor)))
     expect statuses(editor) == ["fox: upcoming"]
   })
 }
@@ -80,9 +79,8 @@ test "a closed meaning that's put off to a later month can be reopened in time" 
   play(() => {
     editor = signed_in("admin")
     gate = posed(editor, "a gate")
-    editor.send(Server.meanings.set_closed(seen_now(editor, gate), true))
-    to_april = Edit.of(details_of("a gate"), details_of("a gate", "2027-04"))
-    _ = editor.send(Server.meanings.revise(gate, to_april))
+    gate.close(editor)
+    _ = editor.send(gate.revising(details_of("a gate", "2027-04")))
 
     tab = editor.open_tab("/desk/meanings")
     expect tab.texts(css("tbody .badge")) == ["Not yet open", "Closed"]
@@ -100,9 +98,8 @@ test "in its month, a meaning is open unless the desk said that it's closed" wit
     (editor, months) = (signed_in("admin"), ["2027-02", "2027-03", "2027-04"])
     (from, to) = (months[each(0..3)], months[each(0..3)])
     gate = posed(editor, "a gate", from)
-    editor.send(Server.meanings.set_closed(seen_now(editor, gate), each(false, true)))
-    moving = Edit.of(details_of("a gate", from), details_of("a gate", to))
-    _ = editor.send(Server.meanings.revise(gate, moving))
+    editor.send(Server.meanings.set_closed(gate.seen_now(editor), each(false, true)))
+    _ = editor.send(gate.revising(details_of("a gate", to)))
 
     tab = editor.open_tab("/desk/meanings")
     was_shown_closed = tab.texts(css("tbody .badge")).has("Closed")

@@ -7,10 +7,8 @@ import server/scenarios { TestClient, wait }
 import ../share/ages { AgeGroup }
 import ./answers { Answer }
 import ./helpers/accounts { joined }
-import ./helpers/survey {
-  Paper, Place, Survey, correcting, desk_count, entering, posed, removing, results_for, seen_now,
-  slips_for, with_slips, withdrawing,
-}
+import ./helpers/meaning_calls { Posed, posed }
+import ./helpers/survey { Paper, Place, Survey, removing, with_slips }
 import ./main { play }
 import ./meanings
 import ./paper_readers
@@ -35,12 +33,12 @@ fn is_refused_as_made_up(reader: TestClient, code: Text) -> Bool {
     and (reply.status(), reply.body) == (made_up.status(), made_up.body)
 }
 
-// Gives Mair a slip for last month's "milk", which is then closed. Returns its id.
-fn closed_milk(survey: Survey, mair: Text) -> Text {
+// Gives Mair a slip for last month's "milk", which is then closed.
+fn closed_milk(survey: Survey, mair: Text) -> Posed {
   (editor, milk) = (copy survey.editor, posed(survey.editor, "milk", "2027-02"))
   llaeth = survey.answer("Llaeth", :llanddewi, :from_70)
-  editor.send(Server.slips.enter(milk, Seen.of(Text("milk")), mair, llaeth))
-  editor.send(Server.meanings.set_closed(seen_now(editor, milk), true))
+  editor.send(milk.entering(mair, llaeth))
+  milk.close(editor)
   milk
 }
 
@@ -48,28 +46,27 @@ test "case 5: a slip moves even if its meaning is closed, unless the reader has 
   play(() => {
     Paper { survey, mair, .. } = with_slips()
     (milk, llaeth) = (closed_milk(survey, mair), survey.answer("Llaeth", :llanddewi, :from_70))
-    (code, online, milk_before) = (code_for(survey, mair), joined("mair"), results_for(milk))
-    online.send(survey.giving(survey.answer("giât", :llanddewi, :from_70)))
-    expect desk_count(survey) == 5
+    (code, online, milk_before) = (code_for(survey, mair), joined("mair"), milk.results())
+    online.send(survey.gate.giving(survey.answer("giât", :llanddewi, :from_70)))
+    expect survey.desk_count() == 5
 
     expect online.send(Server.moving.enter_code(code)) == Outcome { moved: 1, dropped: 1 }
-    expect results_for(survey.gate).tally.words.map(word => "{word.text} {word.count}")
+    expect survey.gate.results().tally.words.map(word => "{word.text} {word.count}")
       == ["clwyd 2", "giât 1", "iet 1"]
-    expect results_for(milk) == milk_before and slips_for(survey, milk).is_empty()
-    expect online.send(Server.answers.mine(milk))?.answer == llaeth
+    expect milk.results() == milk_before and survey.slips_for(milk).is_empty()
+    expect milk.answer_of(online) == llaeth
 
-    edited = calls.Edit.of(llaeth, survey.answer("llefrith"))
-    expect online.send(Server.answers.change(milk, Seen.of(Text("milk")), edited)) fails e
+    expect online.send(milk.changing(llaeth, survey.answer("llefrith"))) fails e
       and e.message == "The editor has closed this meaning to answers."
-    online.send(Server.answers.withdraw(milk, Seen.of(llaeth)))
-    expect results_for(milk).tally.words.is_empty()
+    online.send(milk.withdrawing(llaeth))
+    expect milk.results().tally.words.is_empty()
   })
 }
 
 test "case 6: only the latest code works, and only once" {
   play(() => {
     Paper { survey, bob, dai, .. } = with_slips()
-    (before, online) = (results_for(survey.gate), joined("dai"))
+    (before, online) = (survey.gate.results(), joined("dai"))
     (first, second) = (code_for(survey, dai), code_for(survey, dai))
     expect second.size == 20 and is_refused_as_made_up(online, first)
     expect is_refused_as_made_up(online, "") and is_refused_as_made_up(online, second[..19])
@@ -77,7 +74,7 @@ test "case 6: only the latest code works, and only once" {
 
     expect online.send(Server.moving.enter_code(second)) == Outcome { moved: 1, dropped: 0 }
     expect is_refused_as_made_up(bob, second) and is_refused_as_made_up(online, second)
-    expect results_for(survey.gate) == before
+    expect survey.gate.results() == before
   })
 }
 
@@ -91,14 +88,15 @@ test "case 7: once a reader is online, no editor can touch their answer" {
     (clwyd, llidiart) =
       (survey.answer("clwyd", :llanfair, :from_70), survey.answer("llidiart", :llanfair, :from_70))
     is_online = "That reader now answers online."
-    expect editor.send(entering(survey, dai, clwyd)) fails e and e.message == is_online
+    expect editor.send(survey.gate.entering(dai, clwyd)) fails e and e.message == is_online
     expect code_for(survey, dai) fails e and e.message == is_online
-    expect editor.send(correcting(survey, dai, clwyd, llidiart)) fails e and e.kind is :not_found
-    expect editor.send(withdrawing(survey, dai, clwyd)) fails e and e.kind is :not_found
-    expect survey.answer_of(online) == clwyd
+    expect editor.send(survey.gate.correcting(dai, clwyd, llidiart)) fails e
+      and e.kind is :not_found
+    expect editor.send(survey.gate.withdrawing_slip(dai, clwyd)) fails e and e.kind is :not_found
+    expect survey.gate.answer_of(online) == clwyd
 
-    expect online.send(survey.changing(clwyd, llidiart)) == llidiart
-    expect slips_for(survey, survey.gate) == ["Mair Jones, Tŷ Isaf: Iet"]
+    expect online.send(survey.gate.changing(clwyd, llidiart)) == llidiart
+    expect survey.slips_for(survey.gate) == ["Mair Jones, Tŷ Isaf: Iet"]
     expect editor.send(Server.paper_readers.list())[0].background is none
   })
 }
@@ -123,11 +121,11 @@ test "a paper reader who has moved online can be removed, which frees their name
     (Paper { survey, dai, .. }, online) = (with_slips(), joined("dai"))
     editor = copy survey.editor
     _ = online.send(Server.moving.enter_code(code_for(survey, dai)))
-    before = results_for(survey.gate)
+    before = survey.gate.results()
     editor.send(removing(editor, dai))
     expect standings(survey) == ["Mair Jones, Tŷ Isaf: on_paper"]
-    expect survey.answer_of(online) == survey.answer("clwyd", :llanfair, :from_70)
-    expect results_for(survey.gate) == before
+    expect survey.gate.answer_of(online) == survey.answer("clwyd", :llanfair, :from_70)
+    expect survey.gate.results() == before
 
     _ = survey.add_paper_reader("Dai Evans")
     expect standings(survey) == ["Dai Evans: on_paper", "Mair Jones, Tŷ Isaf: on_paper"]
@@ -142,7 +140,7 @@ test "one account takes over two paper readers, whatever their codes' capitals a
     spaced = " {other[..3]} \u{a0}{other[3..11].upper_ascii()}\t{other[11..]}\n"
     expect online.send(Server.moving.enter_code(one.upper_ascii())).moved == 1
     expect online.send(Server.moving.enter_code(spaced)) == Outcome { moved: 1, dropped: 1 }
-    expect survey.answer_of(online)?.spelling == "clwyd" and desk_count(survey) == 3
+    expect survey.gate.answer_of(online)?.spelling == "clwyd" and survey.desk_count() == 3
   })
 }
 
@@ -156,7 +154,7 @@ test "if two people enter a code while its slip is being corrected, one gets the
     statuses = tasks.map_index(3, i => {
       turn = (i + editors_turn) % 3
       if turn == 2 {
-        return survey.editor.post_call(correcting(survey, dai, was, now)).status()
+        return survey.editor.post_call(survey.gate.correcting(dai, was, now)).status()
       }
 
       people[turn].post_call(Server.moving.enter_code(code)).status()
@@ -164,8 +162,9 @@ test "if two people enter a code while its slip is being corrected, one gets the
 
     is_corrected = statuses[2 - editors_turn] == 200
     expect statuses.count(status => status == 200) == if is_corrected { 2 } else { 1 }
-    expect people.filter_map(it => survey.answer_of(it)) == [if is_corrected { now } else { was }]
-    expect desk_count(survey) == 4
+    expect people.filter_map(it => survey.gate.answer_of(it))
+      == [if is_corrected { now } else { was }]
+    expect survey.desk_count() == 4
   })
 }
 
@@ -175,9 +174,9 @@ test "a move happens whole and once, even if the server crashes or its disk fail
     (milk, moving) = (closed_milk(survey, mair), Server.moving.enter_code(code_for(survey, mair)))
     same_call = ann.with_header("idempotency-key", "moving")
     _ = simulate(() => same_call.post_call(moving))
-    has_moved = ann.send(Server.answers.mine(milk))?.answer is not none
-    expect slips_for(survey, milk).is_empty() == has_moved
-    expect desk_count(survey) == if has_moved { 3 } else { 4 }
+    has_moved = milk.answer_of(ann) is not none
+    expect survey.slips_for(milk).is_empty() == has_moved
+    expect survey.desk_count() == if has_moved { 3 } else { 4 }
     expect same_call.send(moving) == Outcome { moved: 1, dropped: 1 }
   })
 }
@@ -218,9 +217,9 @@ type Step = enter | give | withdraw_slip | close_or_reopen | move_online
 
 test "nobody is counted twice or lost through a long run of slips, answers and moves" (seed: u32) {
   play(() => {
-    (survey, asked) = (Survey(), Seen.of(Text("a gate")))
+    survey = Survey()
     (editor, accounts) = (copy survey.editor, [joined("ann"), joined("bob")])
-    ids = [copy survey.gate, posed(editor, "a gate", "2027-02"), posed(editor, "a gate", "2026-12")]
+    months = [copy survey.gate, posed(editor, "milk", "2027-02"), posed(editor, "a fox", "2026-12")]
     readers = List.filled_by(5, i => survey.add_paper_reader("Reader {i}"))
     var given = List<Given>(), is_closed = [false; 3], is_online = [false; 5]
     var dice = random.new(seed)
@@ -228,29 +227,29 @@ test "nobody is counted twice or lost through a long run of slips, answers and m
       (meaning, reader, account) = (dice.below(3), dice.below(5), dice.below(2))
       word = ["iet", "Iet", "clwyd", "gât"][dice.below(4)]
       answer = survey.answer(word, Place.all[dice.below(4)], AgeGroup.all[dice.below(4)])
-      (id, slip) = (ids[meaning], answer_by(given, meaning, :paper(reader)))
+      (asked, slip) = (months[meaning], answer_by(given, meaning, :paper(reader)))
       match if dice.below(2) == 0 { Step.enter } else { Step.all[dice.below(5)] } {
         :enter => {
           may = not is_closed[meaning] and not is_online[reader] and slip is none
-          reply = editor.post_call(Server.slips.enter(id, asked, readers[reader], answer))
+          reply = editor.post_call(asked.entering(readers[reader], answer))
           expect reply.status() == if may { 200 } else { 400 }
           if may { given.push(Given { meaning, giver: :paper(reader), answer }) }
         }
         :give => {
           may = not is_closed[meaning] and answer_by(given, meaning, :account(account)) is none
-          reply = accounts[account].post_call(Server.answers.give(id, asked, answer))
+          reply = accounts[account].post_call(asked.giving(answer))
           expect reply.status() == if may { 200 } else { 400 }
           if may {
             given.push(Given { meaning, giver: :account(account), answer })
           }
         }
         :withdraw_slip => {
-          editor.send(Server.slips.withdraw(id, readers[reader], Seen.of(slip else continue)))
+          editor.send(asked.withdrawing_slip(readers[reader], slip else continue))
           given.retain(it => it.meaning != meaning or it.giver != :paper(reader))
         }
         :close_or_reopen => {
           is_closed[meaning] = not is_closed[meaning]
-          editor.send(Server.meanings.set_closed(seen_now(editor, id), is_closed[meaning]))
+          editor.send(Server.meanings.set_closed(asked.seen_now(editor), is_closed[meaning]))
         }
         :move_online => {
           if replace(edit is_online[reader], true) { continue }
@@ -260,13 +259,12 @@ test "nobody is counted twice or lost through a long run of slips, answers and m
       }
     }
 
-    for meaning, id in ids {
-      expect results_for(id).tally == tally_of(survey, given.filter(it => it.meaning == meaning))
-      expect editor.send(Server.slips.pile(id)).slips.map(it => it.answer)
+    for meaning, asked in months {
+      expect asked.results().tally == tally_of(survey, given.filter(it => it.meaning == meaning))
+      expect editor.send(Server.slips.pile(asked.id)).slips.map(it => it.answer)
         == List.filled_by(5, i => answer_by(given, meaning, :paper(i))).filter_map(it => it)
       for i, client in accounts {
-        expect client.send(Server.answers.mine(id))?.answer
-          == answer_by(given, meaning, :account(i))
+        expect asked.answer_of(client) == answer_by(given, meaning, :account(i))
       }
     }
   })
@@ -279,7 +277,7 @@ test "an editor gets a code at the desk, and a reader enters it on their account
   play(() => {
     Paper { survey, mair, .. } = with_slips()
     (milk, online) = (closed_milk(survey, mair), joined("mair"))
-    online.send(survey.giving(survey.answer("giât", :llanddewi, :from_70)))
+    online.send(survey.gate.giving(survey.answer("giât", :llanddewi, :from_70)))
     desk = survey.editor.open_tab("/desk/paper-readers")
     var codes = List<Text>()
     for is_second in [false, true] {
@@ -305,7 +303,7 @@ test "an editor gets a code at the desk, and a reader enters it on their account
     tab.click("Use the code")
     expect tab.is_visible("1 slip moved to your account. 1 was dropped.")
 
-    tab.visit("/meanings/{milk}")
+    tab.visit("/meanings/{milk.id}")
     expect tab.texts(css(".answer p")) == ["Llaeth", "Llanddewi · 70 and over"]
     expect tab.texts(css(".answer button")) == ["Withdraw"]
 
@@ -313,7 +311,7 @@ test "an editor gets a code at the desk, and a reader enters it on their account
     expect desk.texts(css("tbody tr")) == ["Dai Evans", "Mair Jones, Tŷ Isaf Online"]
     desk.click("Actions for Mair Jones, Tŷ Isaf")
     expect desk.texts(css("[role=menuitem]")) == ["Rename", "Remove"]
-    desk.visit("/desk/meanings/{survey.gate}/slips")
+    desk.visit("/desk/meanings/{survey.gate.id}/slips")
     desk.type(css("#slip-reader"), "Mair Jones, Tŷ Isaf")
     expect desk.texts(css("[role=option]")) == ["Mair Jones, Tŷ Isaf Online"]
   })
@@ -344,7 +342,7 @@ test "the screens for paper are in Welsh too, and fit a small phone" with test_t
     tab.resize(320, 640)
     for (address, words) in [
       ("/desk/paper-readers", "Darllenydd papur newydd"),
-      ("/desk/meanings/{survey.gate}/slips"[..], "Cofnodi slip"),
+      ("/desk/meanings/{survey.gate.id}/slips"[..], "Cofnodi slip"),
       ("/account", "Cod gan y golygydd"),
     ] {
       tab.visit(address)

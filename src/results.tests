@@ -4,15 +4,11 @@ import random
 import test_tabs { BrowserTab, css, open_blank_tab, open_tab }
 import server/scenarios { becomes_true, wait }
 import ../share/ages { AgeGroup }
-import ./answers
 import ./helpers/accounts { joined, signed_in }
-import ./helpers/survey {
-  Channel, Given, Place, Survey, add_villages, answered_survey, details_of, entering, posed,
-  results_for,
-}
+import ./helpers/meaning_calls { Posed, details_of, posed }
+import ./helpers/survey { Channel, Given, Place, Survey, add_villages, answered_survey }
 import ./main { Seed, play, skip_days }
 import ./meanings { Details }
-import ./spellings { Filed }
 import ./tally { Chart }
 import ./villages { VillageName }
 
@@ -100,8 +96,7 @@ test "whatever has a tooltip can take the keyboard's focus" with test_tabs {
 test "the generations divide where the editor says" with test_tabs {
   play(() => {
     survey = shifting_valley()
-    at_70 = Edit.of(details_of("a gate"), Details { ..details_of("a gate"), divide: :at_70 })
-    _ = survey.editor.send(Server.meanings.revise(survey.gate, at_70))
+    _ = survey.editor.send(survey.gate.revising(Details { ..survey.gate.details, divide: :at_70 }))
     tab = open_tab("/")
     expect tab.texts(css("h3")) == ["Older readers, 70 and over", "Younger readers, under 70"]
     expect tab.texts(css("#older .chart li"))
@@ -178,8 +173,7 @@ test "each reason for having no boundary is true of the readers that it's about"
       older.map(word => (1, word, Place.tregaron, AgeGroup.from_70))
         + younger.map(word => (1, word, Place.llanddewi, AgeGroup.under_30))
     )
-    joke: Seen<List<Filed>> = Seen.of([Filed { form: "twpsyn", word: "twpsyn" }])
-    survey.editor.send(Server.spellings.set_aside(survey.gate, joke))
+    survey.editor.send(survey.gate.setting_aside(["twpsyn"]))
 
     for (address, card, given) in [
       ("/", css("#everyone .verdict"), older + younger),
@@ -214,7 +208,7 @@ test "nothing that steers the direction of text reaches another person's screen"
     (iet, clwyd) = ("i{steering}et", "{steering}clwyd")
     survey =
       answered_survey([(1, iet[..], :tregaron, :from_70), (1, clwyd[..], :llanddewi, :under_30)])
-    for address in ["/", "/meanings", "/desk/meanings/{survey.gate}"] {
+    for address in ["/", "/meanings", "/desk/meanings/{survey.gate.id}"] {
       shown = survey.editor.open_tab(address).texts(css("main")).join("")
       for character in steering.chars { expect not shown.contains("{character}") }
       expect shown.contains("iet") and shown.contains("clwyd")
@@ -228,7 +222,7 @@ test "an open page follows the survey from nothing to its first answer" with tes
     expect tab.screen().contains("The first meaning is on its way.")
     survey = Survey()
     expect becomes_true(15s, () => tab.screen().contains("No words yet."))
-    joined("ann").send(survey.giving(survey.answer("Iet")))
+    joined("ann").send(survey.gate.giving(survey.answer("Iet")))
     expect becomes_true(15s, () => tab.screen().contains("Everyone so far says iet, so there’s no"))
   })
 }
@@ -236,7 +230,7 @@ test "an open page follows the survey from nothing to its first answer" with tes
 test "next month's meaning takes the front page when its month begins" with test_tabs {
   play(() => {
     fox = posed(Survey().editor, "a fox", "2027-04")
-    tab = open_tab("/meanings/{fox}")
+    tab = open_tab("/meanings/{fox.id}")
     expect tab.is_visible("There’s no such meaning. It may have been removed.")
     tab.visit("/")
     expect tab.is_visible("What’s your word for a gate?")
@@ -253,9 +247,9 @@ test "the archive sums up each meaning, and puts its boundaries along the valley
       (1, "clwyd", :llanfair, :under_30),
     ])
     (milk, _) = (posed(survey.editor, "milk", "2027-02"), posed(survey.editor, "a fox", "2027-04"))
-    (ann, asked) = (joined("ann"), Seen.of(Text("milk")))
-    ann.send(Server.answers.give(milk, asked, survey.answer("llefrith", :llanddewi)))
-    signed_in("reader0").send(Server.answers.give(milk, asked, survey.answer("llaeth", :cellan)))
+    ann = joined("ann")
+    ann.send(milk.giving(survey.answer("llefrith", :llanddewi)))
+    signed_in("reader0").send(milk.giving(survey.answer("llaeth", :cellan)))
 
     tab = ann.open_tab("/meanings")
     expect tab.texts(css("article .row")) == ["a gate Open", "milk You’ve answered Open"]
@@ -385,7 +379,7 @@ test "every count is drawn at full height, in proportion and inside its chart" (
     // A long name leaves the bars less room.
     renaming = Edit.of<VillageName>("Tregaron", "W".repeat(1 + dice.below(60)))
     _ = survey.editor.send(Server.villages.rename(survey.id_of(:tregaron), renaming))
-    (tally, tab) = (results_for(survey.gate).tally, open_tab("/"))
+    (tally, tab) = (survey.gate.results().tally, open_tab("/"))
     for width in [320, 321 + dice.below(400), 721 + dice.below(800)] {
       tab.resize(width, 800)
       for scale in ["Answers", "Shares"] {
@@ -494,7 +488,7 @@ type Visitor { page: BrowserTab, archive: BrowserTab }
 
 fn Visitor.new(survey: Survey, language: Str = "en") -> Visitor {
   Visitor {
-    page: open_tab("/meanings/{survey.gate}?lang={language}"),
+    page: open_tab("/meanings/{survey.gate.id}?lang={language}"),
     archive: open_tab("/meanings?lang={language}"),
   }
 }
@@ -546,7 +540,7 @@ test "case 3: the line hasn't moved, until a reader changes their word" with tes
     )
     (clwyd, iet) =
       (survey.answer("clwyd", :llanddewi, :under_30), survey.answer("iet", :llanddewi, :under_30))
-    _ = signed_in("younger1").send(survey.changing(clwyd, iet))
+    _ = signed_in("younger1").send(survey.gate.changing(clwyd, iet))
     visitor.expect_told(
       "The line has moved 1 village down the valley. It’s just below Tregaron for older readers, "
         + "and just below Llanddewi for younger ones."
@@ -577,8 +571,7 @@ test "case 6: it's too early to say, until the editor moves the divide" with tes
     survey = two_generations("iet clwyd clwyd clwyd", "iet iet iet clwyd", younger_group: :from_50)
     visitor = Visitor(survey)
     visitor.expect_told(too_early)
-    at_70 = Edit.of(details_of("a gate"), Details { ..details_of("a gate"), divide: :at_70 })
-    _ = survey.editor.send(Server.meanings.revise(survey.gate, at_70))
+    _ = survey.editor.send(survey.gate.revising(Details { ..survey.gate.details, divide: :at_70 }))
     visitor.expect_told(two_down)
   })
 }
@@ -588,13 +581,12 @@ test "case 7: a meaning with one word, or none, gets no answer" with test_tabs {
     survey = moved_two_down()
     (milk, visitor) = (posed(survey.editor, "milk", "2027-02"), Visitor(survey))
     visitor.expect_told(two_down)
-    iet: Seen<List<Filed>> = Seen.of([Filed { form: "iet", word: "iet" }])
-    survey.editor.send(Server.spellings.set_aside(survey.gate, iet))
+    survey.editor.send(survey.gate.setting_aside(["iet"]))
     expect becomes_true(15s, () => visitor.answers().is_empty())
     expect visitor.page.screen().contains("Everyone so far says clwyd")
     expect visitor.archive.count(css("article")) == 2
 
-    visitor.page.visit("/meanings/{milk}")
+    visitor.page.visit("/meanings/{milk.id}")
     expect visitor.page.screen().contains("No words yet.") and visitor.answers().is_empty()
   })
 }
@@ -611,8 +603,7 @@ test "the answer keeps up with slips, grouping and the villages" with test_tabs 
     }
 
     visitor.expect_told(two_down)
-    clwydd: Seen<List<Filed>> = Seen.of([Filed { form: "clwydd", word: "clwydd" }])
-    editor.send(Server.spellings.group(survey.gate, clwydd, "clwyd"))
+    editor.send(survey.gate.grouping(["clwydd"], "clwyd"))
     visitor.expect_told(
       "It isn’t clear whether the line has moved. It’s just below Tregaron for older readers, "
         + "and just below Tregaron or Llanddewi for younger ones."
@@ -643,20 +634,20 @@ test "each card has its own meaning's answer, by its own divide" with test_tabs 
   play(() => {
     survey = moved_two_down()
     details = Details { ..details_of("milk", "2027-02"), divide: :at_30 }
-    (milk, asked) = (survey.editor.send(Server.meanings.pose(details)), Seen.of(Text("milk")))
+    milk = Posed { id: survey.editor.send(Server.meanings.pose(details)), details }
     for (name, answer) in [
       ("older0a", survey.answer("llefrith", :tregaron, :from_30)),
       ("older3a", survey.answer("llefrith", :cellan, :from_30)),
       ("younger0", survey.answer("llaeth", :tregaron, :under_30)),
       ("younger3", survey.answer("llaeth", :cellan, :under_30)),
     ] {
-      signed_in(name).send(Server.answers.give(milk, asked, answer))
+      signed_in(name).send(milk.giving(answer))
     }
 
     of_milk =
       "For older readers, llefrith holds throughout. For younger readers, llaeth holds throughout."
     visitor = Visitor(survey)
-    visitor.page.visit("/meanings/{milk}")
+    visitor.page.visit("/meanings/{milk.id}")
     expect visitor.answers() == [of_milk, two_down, of_milk]
   })
 }

@@ -6,10 +6,8 @@ import unicode
 import server/scenarios { TestClient, anonymous, wait }
 import ../share/ages { AgeGroup }
 import ./helpers/accounts { invited, joined, signed_in }
-import ./helpers/survey {
-  Paper, Place, Survey, before_slips, correcting, desk_count, details_of, entering, posed, removing,
-  results_for, seen_now, slips_for, with_slips, withdrawing,
-}
+import ./helpers/meaning_calls { Posed, details_of, posed }
+import ./helpers/survey { Paper, Place, Survey, before_slips, removing, with_slips }
 import ./main { Seed, play }
 import ./paper_readers
 import ./spellings { Filed }
@@ -33,8 +31,8 @@ test "case 1: slips count in the bars, the boundaries, the archive and the desk"
 
     tab.visit("/meanings")
     expect tab.texts(css("article small")) == ["March 2027 · 4 answers"]
-    expect desk_count(survey) == 4
-    sheet = survey.editor.send(Server.spellings.sheet(survey.gate))
+    expect survey.desk_count() == 4
+    sheet = survey.editor.send(Server.spellings.sheet(survey.gate.id))
     expect sheet.spellings.map(it => "{it.filed.form} {it.count}") == ["clwyd 2", "iet 2"]
   })
 }
@@ -43,18 +41,18 @@ test "case 2: a second slip is refused, even if two editors enter them at once" 
   play(() => {
     Paper { survey, dai, .. } = with_slips()
     refusal = "That reader already has a slip for this meaning. You can correct it instead."
-    expect survey.editor.send(entering(survey, dai, survey.answer("gât"))) fails e
+    expect survey.editor.send(survey.gate.entering(dai, survey.answer("gât"))) fails e
       and e.message == refusal
 
     other_mair = survey.add_paper_reader("Mair Jones, Y Felin")
     (editors, words) = ([copy survey.editor, invited("nia", :editor).0], ["giât", "llidiart"])
     replies = tasks.map_index(2, i => {
-      editors[i].post_call(entering(survey, other_mair, survey.answer(words[i])))
+      editors[i].post_call(survey.gate.entering(other_mair, survey.answer(words[i])))
     })
 
-    expect replies.count(reply => reply.contains(refusal)) == 1 and desk_count(survey) == 5
+    expect replies.count(reply => reply.contains(refusal)) == 1 and survey.desk_count() == 5
     accepted = replies.find_where(reply => reply.status() == 200) else panic("none was accepted")
-    expect slips_for(survey, survey.gate)
+    expect survey.slips_for(survey.gate)
       == ["Dai Evans: clwyd", "Mair Jones, Tŷ Isaf: Iet", "Mair Jones, Y Felin: {words[accepted]}"]
   })
 }
@@ -65,18 +63,18 @@ test "case 3: a corrected slip can be grouped, but not changed from an older scr
     (editor, nia) = (copy survey.editor, invited("nia", :editor).0)
     (was, now) =
       (survey.answer("clwyd", :llanfair, :from_70), survey.answer("Clwydd", :llanfair, :from_70))
-    expect editor.send(correcting(survey, dai, was, now)) == now
-    clwydd: Seen<List<Filed>> = Seen.of([Filed { form: "clwydd", word: "clwydd" }])
-    editor.send(Server.spellings.group(survey.gate, clwydd, "clwyd"))
-    word = copy results_for(survey.gate).tally.words[0]
+    expect editor.send(survey.gate.correcting(dai, was, now)) == now
+    editor.send(survey.gate.grouping(["clwydd"], "clwyd"))
+    word = copy survey.gate.results().tally.words[0]
     expect word.text == "clwyd" and word.count == 2
     expect word.spellings.map(it => "{it.text} {it.count}") == ["Clwydd 1", "clwyd 1"]
 
-    expect nia.send(withdrawing(survey, dai, was)) fails e and e.code == "changed_elsewhere"
-    expect nia.send(correcting(survey, dai, was, survey.answer("gât"))) fails e
+    expect nia.send(survey.gate.withdrawing_slip(dai, was)) fails e
       and e.code == "changed_elsewhere"
-    expect slips_for(survey, survey.gate) == ["Dai Evans: Clwydd", "Mair Jones, Tŷ Isaf: Iet"]
-    nia.send(withdrawing(survey, dai, now))
+    expect nia.send(survey.gate.correcting(dai, was, survey.answer("gât"))) fails e
+      and e.code == "changed_elsewhere"
+    expect survey.slips_for(survey.gate) == ["Dai Evans: Clwydd", "Mair Jones, Tŷ Isaf: Iet"]
+    nia.send(survey.gate.withdrawing_slip(dai, now))
   })
 }
 
@@ -85,16 +83,16 @@ test "case 4: a closed meaning takes no slips or corrections, but a slip can be 
     Paper { survey, dai, .. } = with_slips()
     (editor, clwyd) = (copy survey.editor, survey.answer("clwyd", :llanfair, :from_70))
     beti = survey.add_paper_reader("Beti Huws")
-    editor.send(Server.meanings.set_closed(seen_now(editor, survey.gate), true))
+    survey.gate.close(editor)
     closed = "The editor has closed this meaning to answers."
-    expect editor.send(entering(survey, beti, clwyd)) fails e and e.message == closed
-    expect editor.send(correcting(survey, dai, clwyd, survey.answer("gât"))) fails e
+    expect editor.send(survey.gate.entering(beti, clwyd)) fails e and e.message == closed
+    expect editor.send(survey.gate.correcting(dai, clwyd, survey.answer("gât"))) fails e
       and e.message == closed
 
-    editor.send(withdrawing(survey, dai, clwyd))
-    expect desk_count(survey) == 3
+    editor.send(survey.gate.withdrawing_slip(dai, clwyd))
+    expect survey.desk_count() == 3
     editor.send(removing(editor, dai))
-    expect slips_for(survey, survey.gate) == ["Mair Jones, Tŷ Isaf: Iet"]
+    expect survey.slips_for(survey.gate) == ["Mair Jones, Tŷ Isaf: Iet"]
   })
 }
 
@@ -104,12 +102,12 @@ test "of two editors who correct a slip at once, one succeeds" {
     (editors, words) = ([copy survey.editor, invited("nia", :editor).0], ["giât", "llidiart"])
     was = survey.answer("clwyd", :llanfair, :from_70)
     replies = tasks.map_index(2, i => {
-      editors[i].post_call(correcting(survey, dai, was, survey.answer(words[i])))
+      editors[i].post_call(survey.gate.correcting(dai, was, survey.answer(words[i])))
     })
 
     expect replies.count(reply => reply.status() == 200) == 1
     accepted = replies.find_where(reply => reply.status() == 200) else panic("none was accepted")
-    expect slips_for(survey, survey.gate)[0] == "Dai Evans: {words[accepted]}"
+    expect survey.slips_for(survey.gate)[0] == "Dai Evans: {words[accepted]}"
   })
 }
 
@@ -124,11 +122,10 @@ test "a slip keeps its village and its reader on their lists, and its meaning in
       and e.message.starts_with("That reader has slips")
 
     milk = posed(editor, "milk", "2027-02")
-    editor.send(Server.slips.enter(milk, Seen.of(Text("milk")), dai, survey.answer("llaeth")))
-    expect editor.send(Server.meanings.remove(seen_now(editor, milk))) fails e
+    editor.send(milk.entering(dai, survey.answer("llaeth")))
+    expect editor.send(Server.meanings.remove(milk.seen_now(editor))) fails e
       and e.message.ends_with("You can close it instead.")
-    to_june = Edit.of(details_of("milk", "2027-02"), details_of("milk", "2027-06"))
-    expect editor.send(Server.meanings.revise(milk, to_june)) fails e
+    expect editor.send(milk.revising(details_of("milk", "2027-06"))) fails e
       and e.message.ends_with("its month is fixed.")
   })
 }
@@ -136,10 +133,9 @@ test "a slip keeps its village and its reader on their lists, and its meaning in
 test "setting a spelling aside covers slips, and doesn't alter them" {
   play(() => {
     survey = with_slips().survey
-    iet: Seen<List<Filed>> = Seen.of([Filed { form: "iet", word: "iet" }])
-    survey.editor.send(Server.spellings.set_aside(survey.gate, iet))
-    expect results_for(survey.gate).set_aside == 2
-    expect slips_for(survey, survey.gate) == ["Dai Evans: clwyd", "Mair Jones, Tŷ Isaf: Iet"]
+    survey.editor.send(survey.gate.setting_aside(["iet"]))
+    expect survey.gate.results().set_aside == 2
+    expect survey.slips_for(survey.gate) == ["Dai Evans: clwyd", "Mair Jones, Tŷ Isaf: Iet"]
   })
 }
 
@@ -148,18 +144,19 @@ test "a slip gets the refusal that an online answer would" {
     Paper { survey, dai, .. } = before_slips()
     (editor, cy, iet) = (survey.editor, joined("cy"), survey.answer("iet"))
     (fox, milk) = (posed(editor, "a fox", "2027-04"), posed(editor, "milk", "2027-02"))
-    editor.send(Server.meanings.set_closed(seen_now(editor, milk), true))
-    for (meaning_id, asked, answer) in [
-      (copy fox, Text("a fox"), copy iet),
-      (copy milk, Text("milk"), copy iet),
-      (copy survey.gate, Text("a stile"), copy iet),
-      (copy survey.gate, Text("a gate"), Answer { ..iet, village_id: "cardiff" }),
-      (copy survey.gate, Text("a gate"), survey.answer("i\u{2028}et")),
+    milk.close(editor)
+    stile = Posed { ..survey.gate, details: details_of("a stile") }
+    for (meaning, answer) in [
+      (copy fox, copy iet),
+      (copy milk, copy iet),
+      (copy stile, copy iet),
+      (copy survey.gate, Answer { ..iet, village_id: "cardiff" }),
+      (copy survey.gate, survey.answer("i\u{2028}et")),
     ] {
-      online = cy.post_call(Server.answers.give(meaning_id, Seen.of(asked), answer))
-      slip = editor.post_call(Server.slips.enter(meaning_id, Seen.of(asked), dai, answer))
+      online = cy.post_call(meaning.giving(answer))
+      slip = editor.post_call(meaning.entering(dai, answer))
       expect 400 <= slip.status() < 500 and slip.status() == online.status()
-      expect slip.body == online.body and slips_for(survey, meaning_id).is_empty()
+      expect slip.body == online.body and survey.slips_for(meaning).is_empty()
     }
   })
 }
@@ -169,9 +166,10 @@ test "a slip is saved once and just as it was typed, even if the server crashes"
     Paper { survey, dai, .. } = before_slips()
     typed = survey.answer(" Gia\u{302}t  ")
     same_call = survey.editor.with_header("idempotency-key", "first-slip")
-    _ = simulate(() => same_call.post_call(entering(survey, dai, typed)))
-    same_call.send(entering(survey, dai, typed))
-    expect survey.editor.send(Server.slips.pile(survey.gate)).slips.map(it => it.answer) == [typed]
+    _ = simulate(() => same_call.post_call(survey.gate.entering(dai, typed)))
+    same_call.send(survey.gate.entering(dai, typed))
+    expect survey.editor.send(Server.slips.pile(survey.gate.id)).slips.map(it => it.answer)
+      == [typed]
   })
 }
 
@@ -196,30 +194,30 @@ test "an editor sees a meaning's slips, and corrects and withdraws them" with te
     tab.click("Save")
     expect tab.texts(css(rows))[0] == "Dai Evans Clwydd Llanfair 70 and over"
 
-    survey.editor.send(Server.meanings.set_closed(seen_now(survey.editor, survey.gate), true))
+    survey.gate.close(survey.editor)
     wait(5s)
     expect tab.screen().contains("This meaning is closed.")
     tab.click("Actions for Mair Jones, Tŷ Isaf")
     expect tab.texts(css("[role=menuitem]")) == ["Withdraw"]
     tab.click("Withdraw")
     tab.click("Withdraw it")
-    expect slips_for(survey, survey.gate) == ["Dai Evans: Clw\u{202e}ydd"]
+    expect survey.slips_for(survey.gate) == ["Dai Evans: Clw\u{202e}ydd"]
   })
 }
 
 test "a slip that's corrected while an editor is asked to withdraw it stays" with test_tabs {
   play(() => {
     Paper { survey, dai, .. } = with_slips()
-    tab = invited("nia", :editor).0.open_tab("/desk/meanings/{survey.gate}/slips")
+    tab = invited("nia", :editor).0.open_tab("/desk/meanings/{survey.gate.id}/slips")
     tab.click("Actions for Dai Evans")
     tab.click("Withdraw")
     (was, now) =
       (survey.answer("clwyd", :llanfair, :from_70), survey.answer("Clwydd", :llanfair, :from_70))
-    _ = survey.editor.send(correcting(survey, dai, was, now))
+    _ = survey.editor.send(survey.gate.correcting(dai, was, now))
     wait(5s)
     tab.click("Withdraw it")
     expect tab.screen().contains("That wasn't saved, because this has changed")
-    expect slips_for(survey, survey.gate)[0] == "Dai Evans: Clwydd"
+    expect survey.slips_for(survey.gate)[0] == "Dai Evans: Clwydd"
   })
 }
 
@@ -244,7 +242,7 @@ test "a pile is entered by keyboard alone, with a reader added on the spot" with
   play(() => {
     survey = with_slips().survey
     milk = posed(survey.editor, "milk", "2027-02")
-    tab = survey.editor.open_tab("/desk/meanings/{milk}/slips")
+    tab = survey.editor.open_tab("/desk/meanings/{milk.id}/slips")
     tab.focus(css(reader_field))
     key_in(tab, reader_field, "mair isaf", ["enter"])
     key_in(tab, word_field, "Llaeth", ["enter"])
@@ -263,7 +261,7 @@ test "a pile is entered by keyboard alone, with a reader added on the spot" with
       "Dai Evans llâth Llanfair 70 and over",
       "Mair Jones, Tŷ Isaf Llaeth Llanddewi 70 and over",
     ]
-    expect slips_for(survey, milk)[1] == "Dai Evans: llâth "
+    expect survey.slips_for(milk)[1] == "Dai Evans: llâth "
   })
 }
 
@@ -271,11 +269,9 @@ test "the village and age group start as on the reader's slip for the latest mon
   play(() => {
     Paper { survey, mair, .. } = with_slips()
     (editor, fox) = (copy survey.editor, posed(survey.editor, "a fox", "2027-01"))
-    editor.send(
-      Server.slips.enter(fox, Seen.of(Text("a fox")), mair, survey.answer("cadno", :tregaron))
-    )
+    editor.send(fox.entering(mair, survey.answer("cadno", :tregaron)))
     _ = survey.add_paper_reader("Beti Huws")
-    tab = editor.open_tab("/desk/meanings/{posed(editor, "milk", "2027-02")}/slips")
+    tab = editor.open_tab("/desk/meanings/{posed(editor, "milk", "2027-02").id}/slips")
     for (typed, village_id, age_group) in [
       ("mair", survey.id_of(:llanddewi)[..], "from_70"),
       ("beti", "", ""),
@@ -291,7 +287,7 @@ test "the village and age group start as on the reader's slip for the latest mon
 test "a slip that's refused stays in the form, and a mistyped name adds nobody" with test_tabs {
   play(() => {
     survey = with_slips().survey
-    tab = survey.editor.open_tab("/desk/meanings/{survey.gate}/slips")
+    tab = survey.editor.open_tab("/desk/meanings/{survey.gate.id}/slips")
     tab.focus(css(reader_field))
     key_in(tab, reader_field, "Dai Evns", ["enter"])
     expect tab.is_visible("Pick a paper reader, or add a new one.")
@@ -302,14 +298,14 @@ test "a slip that's refused stays in the form, and a mistyped name adds nobody" 
     expect tab.is_visible("Enter a word of up to 40 characters.")
     key_in(tab, word_field, "gât", ["enter"])
     expect tab.screen().contains("That reader already has a slip for this meaning.")
-    expect tab.value(css(word_field)) == "gât" and desk_count(survey) == 4
+    expect tab.value(css(word_field)) == "gât" and survey.desk_count() == 4
   })
 }
 
 // ## Whose slip it is
 
 // A survey with "milk" open beside "a gate".
-data Desk { survey: Survey, milk: Text }
+data Desk { survey: Survey, milk: Posed }
 
 fn Desk.new() -> Desk {
   survey = Survey()
@@ -322,7 +318,7 @@ fn Desk.list(self, name: PaperName, village: Place, age_group: AgeGroup) {
 }
 
 fn Desk.open_form(self) -> BrowserTab {
-  tab = @survey.editor.open_tab("/desk/meanings/{@milk}/slips")
+  tab = @survey.editor.open_tab("/desk/meanings/{@milk.id}/slips")
   tab.focus(css(reader_field))
   tab
 }
@@ -401,7 +397,7 @@ test "a slip is saved under the reader whose full name was typed, however it's w
       expect not tab.texts(css(options)).any(option => option.starts_with("Add “"))
       tab.press(["enter", "tab"][dice.below(2)])
       key_in(tab, word_field, "gair{i}", ["enter"])
-      expect slips_for(desk.survey, desk.milk).has("{listed[i]}: gair{i}")
+      expect desk.survey.slips_for(desk.milk).has("{listed[i]}: gair{i}")
     }
   })
 }
@@ -511,7 +507,7 @@ test "in whatever order a slip is filled in, what was chosen stays and the rest 
       expect background_shown(tab) == (village else person.1, age_group else person.2)
     }
 
-    slips = desk.survey.editor.send(Server.slips.pile(desk.milk)).slips
+    slips = desk.survey.editor.send(Server.slips.pile(desk.milk.id)).slips
     expect slips.map(it => (Text(it.name), it.answer.village_id, Text(it.answer.age_group.name)))
       == saved.sorted()
   })

@@ -3,7 +3,6 @@ import tasks
 import test_tabs { BrowserTab, css, role }
 import server/scenarios { anonymous, wait }
 import ../share/ages { AgeGroup }
-import ./answers
 import ./helpers/accounts { invited, joined, signed_in }
 import ./helpers/survey { Place, Survey, answered_survey }
 import ./main { Seed, play, skip_days }
@@ -20,34 +19,28 @@ fn scattered_survey() -> Survey {
   ])
 }
 
-fn ungrouped(forms: [Str]) -> Seen<List<Filed>> {
-  Seen.of(forms.map(form => Filed { form, word: Text(form) }))
-}
-
 fn word_counts(survey: Survey) -> List<Text> {
-  anonymous()
-    .send(Server.results.for_meaning(survey.gate)).tally.words
-    .map(it => "{it.text} {it.count}")
+  survey.gate.results().tally.words.map(it => "{it.text} {it.count}")
 }
 
 test "grouping changes the counts, lasts, and leaves each reader's spelling as they typed it" {
   play(() => {
     survey = scattered_survey()
-    survey.editor.send(Server.spellings.group(survey.gate, ungrouped(["giat"]), "Giât"))
-    survey.editor.send(Server.spellings.group(survey.gate, ungrouped(["gât"]), "giat"))
+    survey.editor.send(survey.gate.grouping(["giat"], "Giât"))
+    survey.editor.send(survey.gate.grouping(["gât"], "giat"))
     skip_days(1)
-    joined("latecomer").send(survey.giving(survey.answer("GIAT")))
+    joined("latecomer").send(survey.gate.giving(survey.answer("GIAT")))
     expect word_counts(survey) == ["giât 4", "clwyd 2", "iet 2"]
-    expect survey.answer_of(signed_in("reader5"))?.spelling == "Giat "
+    expect survey.gate.answer_of(signed_in("reader5"))?.spelling == "Giat "
   })
 }
 
 test "a group can be renamed after one of its other spellings" {
   play(() => {
     survey = scattered_survey()
-    survey.editor.send(Server.spellings.group(survey.gate, ungrouped(["giât", "gât"]), "giat"))
+    survey.editor.send(survey.gate.grouping(["giât", "gât"], "giat"))
     head = Filed { form: "giat", word: "giat", followers: ["giât", "gât"] }
-    survey.editor.send(Server.spellings.group(survey.gate, Seen.of([head]), "giât"))
+    survey.editor.send(Server.spellings.group(survey.gate.id, Seen.of([head]), "giât"))
     expect word_counts(survey) == ["giât 3", "clwyd 2", "iet 2"]
   })
 }
@@ -56,13 +49,12 @@ test "a spelling that's set aside is kept for its reader, and isn't sent to visi
   play(() => {
     survey =
       answered_survey([(1, "iet", :tregaron, :from_70), (1, "twpsyn", :llanddewi, :under_30)])
-    survey.editor.send(Server.spellings.set_aside(survey.gate, ungrouped(["twpsyn"])))
+    survey.editor.send(survey.gate.setting_aside(["twpsyn"]))
     expect word_counts(survey) == ["iet 1"]
     expect not anonymous().post_call(Server.results.latest()).contains("twpsyn")
-    expect survey.answer_of(signed_in("reader1"))?.spelling == "twpsyn"
-    expect survey.editor.send(
-      Server.spellings.group(survey.gate, ungrouped(["iet"]), "twpsyn")
-    ) fails e and e.message == "That word has been set aside. Choose another."
+    expect survey.gate.answer_of(signed_in("reader1"))?.spelling == "twpsyn"
+    expect survey.editor.send(survey.gate.grouping(["iet"], "twpsyn")) fails e
+      and e.message == "That word has been set aside. Choose another."
   })
 }
 
@@ -71,7 +63,7 @@ test "of two editors who group one spelling differently at once, the second is t
     survey = scattered_survey()
     (editors, heads) = ([copy survey.editor, invited("nia", :editor).0], ["iet", "clwyd"])
     replies = tasks.map_index(2, i => {
-      editors[i].post_call(Server.spellings.group(survey.gate, ungrouped(["gât"]), heads[i]))
+      editors[i].post_call(survey.gate.grouping(["gât"], heads[i]))
     })
 
     expect replies.count(reply => reply.contains("Another editor has just regrouped")) == 1
@@ -154,7 +146,7 @@ test "groups stay whole through a long run of grouping, separating and setting a
         :grouping => {
           named = names[dice.below(names.size)]
           pile = if moving.has(named) { some(named) } else { pile_of(piles, named) }
-          call = Server.spellings.group(survey.gate, seen, named)
+          call = Server.spellings.group(survey.gate.id, seen, named)
           if pile is none {
             expect survey.editor.send(call) fails e and e.message.contains("has been set aside")
           } else {
@@ -163,16 +155,16 @@ test "groups stay whole through a long run of grouping, separating and setting a
           }
         }
         :separating => {
-          survey.editor.send(Server.spellings.separate(survey.gate, seen))
+          survey.editor.send(Server.spellings.separate(survey.gate.id, seen))
           for form in ticked { put_on_pile(edit piles, [form], form) }
         }
         :setting_aside => {
-          survey.editor.send(Server.spellings.set_aside(survey.gate, seen))
+          survey.editor.send(Server.spellings.set_aside(survey.gate.id, seen))
           put_on_pile(edit piles, moving, none)
         }
       }
 
-      listed = survey.editor.send(Server.spellings.sheet(survey.gate)).spellings
+      listed = survey.editor.send(Server.spellings.sheet(survey.gate.id)).spellings
       expect listed.map(it => it.filed) == given.sorted().map(form => filed_in(piles, form))
       sizes = names.map(name => (name, given.count(form => pile_of(piles, form) == name)))
       expect word_counts(survey).sorted()
@@ -208,7 +200,7 @@ test "an editor groups spellings, and the boundary moves" with test_tabs {
 test "an editor sets spellings aside, and brings one back" with test_tabs {
   play(() => {
     survey = scattered_survey()
-    tab = survey.editor.open_tab("/desk/meanings/{survey.gate}")
+    tab = survey.editor.open_tab("/desk/meanings/{survey.gate.id}")
     for form in ["iet", "gât"] { tab.click("Select {form}") }
     tab.click("Set aside")
     expect tab.texts(css("tbody .badge")) == ["Not counted", "Not counted"]
@@ -223,9 +215,9 @@ test "an editor sets spellings aside, and brings one back" with test_tabs {
 test "a spelling that was regrouped after it was ticked isn't set aside" with test_tabs {
   play(() => {
     survey = scattered_survey()
-    tab = invited("nia", :editor).0.open_tab("/desk/meanings/{survey.gate}")
+    tab = invited("nia", :editor).0.open_tab("/desk/meanings/{survey.gate.id}")
     tab.click("Select gât")
-    survey.editor.send(Server.spellings.group(survey.gate, ungrouped(["gât"]), "iet"))
+    survey.editor.send(survey.gate.grouping(["gât"], "iet"))
     wait(10s)
     tab.click("Set aside")
     expect tab.screen().contains("Another editor has just regrouped")
@@ -236,9 +228,9 @@ test "a spelling that was regrouped after it was ticked isn't set aside" with te
 test "a group that formed under a spelling after it was ticked isn't set aside" with test_tabs {
   play(() => {
     survey = scattered_survey()
-    tab = invited("nia", :editor).0.open_tab("/desk/meanings/{survey.gate}")
+    tab = invited("nia", :editor).0.open_tab("/desk/meanings/{survey.gate.id}")
     tab.click("Select gât")
-    survey.editor.send(Server.spellings.group(survey.gate, ungrouped(["giat", "giât"]), "gât"))
+    survey.editor.send(survey.gate.grouping(["giat", "giât"], "gât"))
     wait(10s)
     tab.click("Set aside")
     expect word_counts(survey)[0] == "gât 3"
@@ -254,20 +246,15 @@ test "a spelling that was filed by mistake can be freed after its answer has gon
   play(() => {
     survey = scattered_survey()
     survey.editor.send(
-      each(
-        Server.spellings.set_aside(survey.gate, ungrouped(["giât"])),
-        Server.spellings.group(survey.gate, ungrouped(["giât"]), "iet"),
-      )
+      each(survey.gate.setting_aside(["giât"]), survey.gate.grouping(["giât"], "iet"))
     )
-    withdrawal =
-      Server.answers.withdraw(survey.gate, Seen.of(survey.answer("giât", :llanfair, :from_70)))
-    signed_in("reader4").send(withdrawal)
+    signed_in("reader4").send(survey.gate.withdrawing(survey.answer("giât", :llanfair, :from_70)))
 
-    tab = survey.editor.open_tab("/desk/meanings/{survey.gate}")
+    tab = survey.editor.open_tab("/desk/meanings/{survey.gate.id}")
     tab.click("Select giât")
     tab.click("Count separately")
     expect not tab.is_visible("Select giât")
-    survey.editor.send(Server.spellings.group(survey.gate, ungrouped(["giat", "gât"]), "giât"))
+    survey.editor.send(survey.gate.grouping(["giat", "gât"], "giât"))
     expect word_counts(survey) == ["clwyd 2", "giât 2", "iet 2"]
   })
 }
@@ -284,7 +271,7 @@ fn grouped_gates(name: Spelling) -> Survey {
     ],
     by: :paper,
   )
-  survey.editor.send(Server.spellings.group(survey.gate, ungrouped(["giât", "giat", "gât"]), name))
+  survey.editor.send(survey.gate.grouping(["giât", "giat", "gât"], name))
   survey
 }
 
@@ -298,7 +285,7 @@ fn name_offered_for(tab: BrowserTab, ticked: [Text]) -> Text {
 test "a spelling that's ticked with one from a group is offered that group's name" with test_tabs {
   play(() => {
     survey = grouped_gates("gate")
-    tab = survey.editor.open_tab("/desk/meanings/{survey.gate}")
+    tab = survey.editor.open_tab("/desk/meanings/{survey.gate.id}")
     expect name_offered_for(tab, ["giât", "iat"]) == "gate"
     is_accepted = each(true, false)
     if not is_accepted { tab.type(css("dialog input"), "giât") }
@@ -312,7 +299,7 @@ test "a group's name is offered even if its own spelling isn't ticked, or anothe
     with test_tabs {
   play(() => {
     survey = grouped_gates("giât")
-    tab = survey.editor.open_tab("/desk/meanings/{survey.gate}")
+    tab = survey.editor.open_tab("/desk/meanings/{survey.gate.id}")
     expect name_offered_for(tab, ["clwyd", "gât"]) == "giât"
     tab.click("Cancel")
     expect name_offered_for(tab, ["clwyd", "iat"]) == "clwyd"
@@ -326,8 +313,8 @@ test "a group's name is offered even if its own spelling isn't ticked, or anothe
 test "of two groups, the name offered goes by the commoner ticked spelling" with test_tabs {
   play(() => {
     survey = grouped_gates("giât")
-    survey.editor.send(Server.spellings.group(survey.gate, ungrouped(["clwyd", "iat"]), "clwyd"))
-    tab = survey.editor.open_tab("/desk/meanings/{survey.gate}")
+    survey.editor.send(survey.gate.grouping(["clwyd", "iat"], "clwyd"))
+    tab = survey.editor.open_tab("/desk/meanings/{survey.gate.id}")
     expect name_offered_for(tab, ["iat", "gât"]) == "giât"
   })
 }
@@ -337,10 +324,10 @@ test "on a tie, the name offered goes by the spellings from A to Z, whatever the
   play(() => {
     survey = scattered_survey()
     for (form, name) in [("gât", "porth"), ("giat", "adwy")] {
-      survey.editor.send(Server.spellings.group(survey.gate, ungrouped([form]), name))
+      survey.editor.send(survey.gate.grouping([form], name))
     }
 
-    tab = survey.editor.open_tab("/desk/meanings/{survey.gate}")
+    tab = survey.editor.open_tab("/desk/meanings/{survey.gate.id}")
     expect name_offered_for(tab, each(["giat", "gât"], ["gât", "giat"])) == "porth"
   })
 }
@@ -361,15 +348,15 @@ test "accepting the name offered never splits the only group that was ticked" (s
       seen: Seen<List<Filed>> = Seen.of([filed_in(piles, form)])
       (moving, name) = (picked_up(piles, [form]), names[dice.below(names.size)])
       if dice.below(8) == 0 {
-        survey.editor.send(Server.spellings.set_aside(survey.gate, seen))
+        survey.editor.send(Server.spellings.set_aside(survey.gate.id, seen))
         put_on_pile(edit piles, moving, none)
       } else if dice.below(3) > 0 and pile_of(piles, name) == name {
-        survey.editor.send(Server.spellings.group(survey.gate, seen, name))
+        survey.editor.send(Server.spellings.group(survey.gate.id, seen, name))
         put_on_pile(edit piles, moving, name)
       }
     }
 
-    tab = survey.editor.open_tab("/desk/meanings/{survey.gate}")
+    tab = survey.editor.open_tab("/desk/meanings/{survey.gate.id}")
     for _ in 0..3 {
       ticked = given.filter(_ => dice.below(3) == 0)
       commonest_first = ticked.sorted_by(form => -counts[form])
@@ -389,7 +376,7 @@ test "accepting the name offered never splits the only group that was ticked" (s
 
       tab.click("Group them")
       wait(1s)
-      listed = survey.editor.send(Server.spellings.sheet(survey.gate)).spellings
+      listed = survey.editor.send(Server.spellings.sheet(survey.gate.id)).spellings
       if touched.first() is some(group) and touched.all(it => it == group) {
         together = listed.filter(it => group.forms.has(it.filed.form) or ticked.has(it.filed.form))
         expect together.all(it => it.filed.word == group.name)

@@ -1,35 +1,18 @@
-// Gives a scene its survey, and the calls that change it.
-import calls { Edit, Seen }
-import time { YearMonth }
-import server/scenarios { TestClient, anonymous }
+// Gives a scene its survey: the villages, a meaning, and any answers that it starts with.
+import calls { Seen }
+import server/scenarios { TestClient }
 import ../../share/ages { AgeGroup }
 import ../answers { Answer }
-import ../meanings { Details, Meaning }
+import ../meanings
 import ../paper_readers
-import ../results { Results }
 import ../slips
 import ../villages
 import ./accounts { joined, signed_in }
+import ./meaning_calls { Posed, posed }
 
 // Lists these villages, and returns their ids.
 pub fn add_villages(editor: TestClient, names: [Str]) -> List<Text> {
   names.map(name => editor.send(Server.villages.add(name)))
-}
-
-// Scenes begin in March 2027.
-pub fn details_of(prompt: Str, month: Str = "2027-03") -> Details {
-  Details { month: YearMonth.parse(month) else panic("not a month"), prompt }
-}
-
-// Poses a meaning, and returns its id.
-pub fn posed(editor: TestClient, prompt: Str, month: Str = "2027-03") -> Text {
-  editor.send(Server.meanings.pose(details_of(prompt, month)))
-}
-
-// The meaning as the editor would see it now.
-pub fn seen_now(editor: TestClient, id: Str) -> Seen<Meaning> {
-  listed = editor.send(Server.meanings.schedule()).meanings
-  Seen.of(listed.first_where(meaning => meaning.id == id) else panic("not listed"))
 }
 
 // The valley of every survey, from its head to its foot.
@@ -41,7 +24,7 @@ pub table Place | title: Str {
 }
 
 // That valley, with "a gate" open for answers.
-pub data Survey { editor: TestClient, village_ids: List<Text>, gate: Text }
+pub data Survey { editor: TestClient, village_ids: List<Text>, gate: Posed }
 
 pub fn Survey.new() -> Survey {
   editor = signed_in("admin")
@@ -60,16 +43,12 @@ pub fn Survey.answer(
   Answer { spelling, village_id: @id_of(village), age_group }
 }
 
-pub fn Survey.giving(self, answer: Answer) -> calls.ExportCall<()> {
-  Server.answers.give(@gate, Seen.of(Text("a gate")), answer)
+pub fn Survey.desk_count(self) -> Int? {
+  copy try @editor.send(Server.meanings.schedule()).answer_counts.get(@gate.id)
 }
 
-pub fn Survey.changing(self, was: Answer, now: Answer) -> calls.ExportCall<Answer> {
-  Server.answers.change(@gate, Seen.of(Text("a gate")), Edit.of(was, now))
-}
-
-pub fn Survey.answer_of(self, reader: TestClient) -> Answer? {
-  copy (try reader.send(Server.answers.mine(@gate))).answer
+pub fn Survey.slips_for(self, meaning: Posed) -> List<Text> {
+  @editor.send(Server.slips.pile(meaning.id)).slips.map(it => "{it.name}: {it.answer.spelling}")
 }
 
 // Lists a paper reader, and returns their id.
@@ -83,8 +62,8 @@ pub type Channel = online | paper
 // Has a new reader answer "a gate".
 pub fn Survey.add_answer(self, name: Str, answer: Answer, by: Channel) {
   match by {
-    :online => joined(name).send(@giving(answer))
-    :paper => @editor.send(entering(self, @add_paper_reader(name), answer))
+    :online => joined(name).send(@gate.giving(answer))
+    :paper => @editor.send(@gate.entering(@add_paper_reader(name), answer))
   }
 }
 
@@ -107,8 +86,8 @@ pub data Paper { survey: Survey, ann: TestClient, bob: TestClient, mair: Text, d
 
 pub fn before_slips() -> Paper {
   (survey, ann, bob) = (Survey(), joined("ann"), joined("bob"))
-  ann.send(survey.giving(survey.answer("iet", :tregaron, :under_30)))
-  bob.send(survey.giving(survey.answer("clwyd", :llanfair, :under_30)))
+  ann.send(survey.gate.giving(survey.answer("iet", :tregaron, :under_30)))
+  bob.send(survey.gate.giving(survey.answer("clwyd", :llanfair, :under_30)))
   mair = survey.add_paper_reader("Mair Jones, Tŷ Isaf")
   dai = survey.add_paper_reader("Dai Evans")
   Paper { survey, ann, bob, mair, dai }
@@ -118,39 +97,9 @@ pub fn before_slips() -> Paper {
 pub fn with_slips() -> Paper {
   paper = before_slips()
   Paper { survey, mair, dai, .. } = paper
-  survey.editor.send(entering(survey, mair, survey.answer("Iet", :llanddewi, :from_70)))
-  survey.editor.send(entering(survey, dai, survey.answer("clwyd", :llanfair, :from_70)))
+  survey.editor.send(survey.gate.entering(mair, survey.answer("Iet", :llanddewi, :from_70)))
+  survey.editor.send(survey.gate.entering(dai, survey.answer("clwyd", :llanfair, :from_70)))
   paper
-}
-
-pub fn entering(survey: Survey, reader_id: Text, answer: Answer) -> calls.ExportCall<()> {
-  Server.slips.enter(survey.gate, Seen.of(Text("a gate")), reader_id, answer)
-}
-
-pub fn correcting(
-  survey: Survey,
-  reader_id: Text,
-  was: Answer,
-  now: Answer,
-) -> calls.ExportCall<Answer> {
-  Server.slips.correct(survey.gate, Seen.of(Text("a gate")), reader_id, Edit.of(was, now))
-}
-
-pub fn withdrawing(survey: Survey, reader_id: Text, seen: Answer) -> calls.ExportCall<()> {
-  Server.slips.withdraw(survey.gate, reader_id, Seen.of(seen))
-}
-
-pub fn slips_for(survey: Survey, meaning_id: Text) -> List<Text> {
-  survey.editor.send(Server.slips.pile(meaning_id)).slips
-    .map(slip => "{slip.name}: {slip.answer.spelling}")
-}
-
-pub fn results_for(meaning_id: Text) -> Results {
-  anonymous().send(Server.results.for_meaning(meaning_id))
-}
-
-pub fn desk_count(survey: Survey) -> Int? {
-  copy try survey.editor.send(Server.meanings.schedule()).answer_counts.get(survey.gate)
 }
 
 // The call that removes a paper reader, as the editor would see them now.
