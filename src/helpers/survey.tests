@@ -81,6 +81,17 @@ pub fn answered_survey(given: [Given], by: Channel = :online) -> Survey {
   survey
 }
 
+// The commoner word is at the foot of the valley, and has moved up it among the young.
+pub fn shifting_valley() -> Survey {
+  answered_survey([
+    (1, "llidiart", :tregaron, :from_70), (1, "Llidiart", :tregaron, :under_30),
+    (1, "llidiart", :llanddewi, :from_50), (1, "clwyd", :llanddewi, :from_70),
+    (1, "iet", :llanddewi, :from_30), (1, "iet", :llanddewi, :under_30),
+    (1, "llidiart", :llanfair, :from_70), (1, "iet", :llanfair, :from_30),
+    (1, "iet", :cellan, :from_50), (1, "iet", :cellan, :under_30),
+  ])
+}
+
 // A survey where Ann and Bob have answered online, and Mair and Dai are listed as paper readers.
 pub data Paper { survey: Survey, ann: TestClient, bob: TestClient, mair: Text, dai: Text }
 
