@@ -163,7 +163,7 @@ test "not even an admin can tell which account has used a code" with scenarios {
   })
 }
 
-test "case 8: visitors and readers are refused everything on paper, and sent no name"
+test "visitors and readers are refused everything on paper, and sent no name"
     with scenarios, test_tabs {
   play(() => {
     Paper { survey, ann, dai, .. } = with_slips()

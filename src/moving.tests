@@ -1,4 +1,3 @@
-// The numbered cases go on from those in slips.tests.
 import calls { Seen }
 import random
 import tasks
@@ -42,7 +41,7 @@ fn closed_milk(survey: Survey, mair: Text) -> Posed {
   milk
 }
 
-test "case 5: a slip moves even if its meaning is closed, unless the reader has answered" {
+test "a slip moves even if its meaning is closed, unless the reader has answered" {
   play(() => {
     Paper { survey, mair, .. } = with_slips()
     (milk, llaeth) = (closed_milk(survey, mair), survey.answer("Llaeth", :llanddewi, :from_70))
@@ -63,7 +62,7 @@ test "case 5: a slip moves even if its meaning is closed, unless the reader has 
   })
 }
 
-test "case 6: only the latest code works, and only once" {
+test "only the latest code works, and only once" {
   play(() => {
     Paper { survey, bob, dai, .. } = with_slips()
     (before, online) = (survey.gate.results(), joined("dai"))
@@ -78,7 +77,7 @@ test "case 6: only the latest code works, and only once" {
   })
 }
 
-test "case 7: once a reader is online, no editor can touch their answer" {
+test "once a reader is online, no editor can touch their answer" {
   play(() => {
     Paper { survey, dai, .. } = with_slips()
     (editor, online) = (copy survey.editor, joined("dai"))
