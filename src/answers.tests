@@ -1,11 +1,12 @@
 import tasks
 import test_tabs { BrowserTab, css, open_tab }
 import server/scenarios { TestClient, anonymous, wait }
-import ./helpers/accounts { join_by_form, joined, signed_in }
+import ./helpers/accounts { account_id, join_by_form, joined, sign_in_by_form, signed_in }
 import ./helpers/meaning_calls { details_of, posed }
 import ./helpers/survey { Place, Survey }
 import ./main { play }
-import ./meanings
+import ./meanings { Details }
+import ./people
 import ./villages { Village }
 
 with scenarios
@@ -121,9 +122,9 @@ test "a reader's background is from the latest meaning that they themselves answ
 
 // ## Through the page
 
-fn fill_in(tab: BrowserTab, spelling: Str) {
+fn fill_in(tab: BrowserTab, spelling: Str, village: Place = :llanfair) {
   tab.type(css(".answer input"), spelling)
-  tab.type("Childhood village", "Llanfair")
+  tab.type("Childhood village", village.title)
   tab.type("Age group", "30 to 49")
 }
 
@@ -200,6 +201,23 @@ test "a changed answer is refused if the meaning is reworded while it's on its w
   })
 }
 
+test "an answer is saved if the meaning only gains a hint while it's on its way" with test_tabs {
+  play(() => {
+    (survey, ann) = (Survey(), joined("ann"))
+    (gate, tab) = (survey.gate, ann.open_tab("/"))
+    fill_in(tab, "iet", village: :cellan)
+    tab.set_network(:late_request(2s))
+    tab.click("Send my word")
+    _ = survey.editor.send(gate.revising(Details { ..gate.details, hint: "In a field" }))
+    expect gate.answer_of(ann) is none
+    tab.set_network(:ok)
+    wait(10s)
+    expect gate.answer_of(ann) == survey.answer("iet", :cellan, :from_30)
+    expect tab.texts(css(".answer p")) == ["iet", "Cellan · 30 to 49"]
+    expect tab.is_visible("In a field")
+  })
+}
+
 test "a reader is told if the meaning closes while their answer is on its way" with test_tabs {
   play(() => {
     (survey, ann) = (Survey(), joined("ann"))
@@ -211,5 +229,35 @@ test "a reader is told if the meaning closes while their answer is on its way" w
     wait(10s)
     expect tab.is_visible("The editor has closed this meaning to answers.")
     expect not tab.is_visible("Send my word") and survey.gate.answer_of(ann) is none
+  })
+}
+
+test "a disabled reader's answer still counts, and can be withdrawn once they're enabled"
+    with test_tabs {
+  play(() => {
+    (survey, ann) = (Survey(), joined("ann"))
+    (editor, iet) = (survey.editor, survey.answer("iet", :tregaron))
+    ann.send(survey.gate.giving(iet))
+    survey.add_answer("Dai", survey.answer("clwyd", :llanddewi), by: :paper)
+    (ann_id, verdict) = (account_id(editor, "ann"), css("#everyone .verdict"))
+    editor.send(Server.people.set_disabled(ann_id, true))
+    expect ann.send(survey.gate.withdrawing(iet)) fails e and e.kind is :signed_out
+    tab = open_tab("/")
+    expect tab.texts(verdict) == ["iet gives way to clwyd between Tregaron and Llanddewi."]
+
+    editor.send(Server.people.set_disabled(ann_id, false))
+    tab.visit("/sign-in")
+    sign_in_by_form(tab, "ann", "a-password")
+    tab.click("Withdraw")
+    tab.click("Withdraw it")
+    expect tab.texts(verdict) == ["Everyone so far says clwyd, so there’s no boundary to draw."]
+  })
+}
+
+test "a reader is told to wait if no villages are listed" with test_tabs {
+  play(() => {
+    _ = posed(signed_in("admin"), "a gate")
+    expect joined("ann").open_tab("/").texts(css(".answer p, .answer form"))
+      == ["You can answer once the editor has listed the villages."]
   })
 }

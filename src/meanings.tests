@@ -75,6 +75,21 @@ test "an editor poses, edits, closes and removes meanings at the desk" with test
   })
 }
 
+test "the free months are offered from a year ago to two years ahead, starting at the next"
+    with test_tabs {
+  play(() => {
+    editor = signed_in("admin")
+    _ = (posed(editor, "a gate"), posed(editor, "a fox", "2027-04"))
+    tab = editor.open_tab("/desk/meanings")
+    tab.click(role(:button, "Pose a meaning"))
+    month_field = "dialog div > label > select"
+    months = tab.texts(css("{month_field} option"))
+    expect months.size == 35 and months.first() == "March 2026" and months.last() == "March 2029"
+    expect not months.has("March 2027") and not months.has("April 2027")
+    expect tab.value(css(month_field)) == "2027-05"
+  })
+}
+
 test "a closed meaning that's put off to a later month can be reopened in time" with test_tabs {
   play(() => {
     editor = signed_in("admin")

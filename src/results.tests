@@ -90,6 +90,33 @@ test "equally good positions are all drawn, and a tie between words is owned up 
   })
 }
 
+test "a tie for second place goes from A to Z, which the page says and its card doesn't"
+    with test_tabs {
+  play(() => {
+    _ = answered_survey([
+      (2, "clwyd", :tregaron, :from_70), (1, "lôn", :llanddewi, :from_70),
+      (1, "llidiart", :llanfair, :from_70),
+    ])
+    verdict: List<Text> = [
+      "2 positions fit equally well:",
+      "clwyd gives way to llidiart between Tregaron and Llanddewi.",
+      "clwyd gives way to llidiart between Llanddewi and Llanfair.",
+    ]
+    tab = open_tab("/")
+    expect tab.texts(css("#everyone .verdict p, #everyone .verdict li")) == verdict
+    expect tab.has_text(css("#everyone .fit"), "On the wrong side: 0 of 3 ")
+    expect tab.has_text(
+      css("#everyone .alert"),
+      "“llidiart” and “lôn” have as many answers as each other",
+    )
+
+    tab.visit("/meanings")
+    expect tab.texts(css("article small")) == ["March 2027 · 4 answers"]
+    expect tab.texts(css(".verdict p, .verdict li")) == verdict
+    expect not tab.screen().contains("lôn")
+  })
+}
+
 test "a gap that fits either way round is listed once for each way" with test_tabs {
   play(() => {
     _ = answered_survey([(1, "iet", :tregaron, :from_70), (1, "clwyd", :tregaron, :from_70)])

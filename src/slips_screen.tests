@@ -4,7 +4,7 @@ import test_tabs { BrowserTab, css }
 import unicode
 import server/scenarios { wait }
 import ../share/ages { AgeGroup }
-import ./helpers/accounts { invited }
+import ./helpers/accounts { invited, signed_in }
 import ./helpers/meaning_calls { Posed, posed }
 import ./helpers/survey { Paper, Place, Survey, with_slips }
 import ./main { Seed, play }
@@ -155,6 +155,19 @@ test "a slip that's refused stays in the form, and a mistyped name adds nobody" 
   })
 }
 
+test "there's no form until the meaning's month has begun and villages are listed" with test_tabs {
+  play(() => {
+    editor = signed_in("admin")
+    for (meaning, notice) in [
+      (posed(editor, "a gate"), "List the villages before you enter a slip."),
+      (posed(editor, "a fox", "2027-04"), "This meaning takes no slips until its month begins."),
+    ] {
+      tab = editor.open_tab("/desk/meanings/{meaning.id}/slips")
+      expect tab.texts(css(".alert")) == [notice] and tab.count(css(reader_field)) == 0
+    }
+  })
+}
+
 // ## Whose slip it is
 
 const options = "[role=listbox] [role=option]"
@@ -191,6 +204,18 @@ test "part of a name picks the first reader who has it, and can be added as new"
     expect tab.texts(css(options)) == ["Siân Evans", "Add “{typed}” as a new paper reader"]
     tab.press("enter")
     expect tab.value(css(reader_field)) == "Siân Evans"
+  })
+}
+
+test "50 names are offered at most, and a full name is always among them" with test_tabs {
+  play(() => {
+    (survey, anns) = (Survey(), List.filled_by(60, i => "Ann Jones {10 + i}"))
+    for name in [Text("Jones")] + anns { _ = survey.add_paper_reader(name) }
+    (_, tab) = open_milk_form(survey)
+    key_in(tab, reader_field, "jones", [])
+    expect tab.texts(css(options)) == [Text("Jones")] + anns[..49]
+    key_in(tab, reader_field, "jon", [])
+    expect tab.texts(css(options)) == anns[..50] + [Text("Add “jon” as a new paper reader")]
   })
 }
 
@@ -274,6 +299,21 @@ test "the village and age group that were chosen stay when the reader is picked"
     expect background_shown(tab) == (survey.id_of(:llanddewi), "from_70")
     name_reader(tab, "Beti")
     expect background_shown(tab) == ("", "")
+  })
+}
+
+test "a village that's changed back to blank stays blank for the next reader" with test_tabs {
+  play(() => {
+    survey = Survey()
+    add_slip(survey, "Dai Evans", :cellan, :from_70)
+    add_slip(survey, "Mair", :llanddewi, :from_50)
+    (milk, tab) = open_milk_form(survey)
+    name_reader(tab, "Dai")
+    tab.type(css(village_field), "Choose…")
+    name_reader(tab, "Mair")
+    expect background_shown(tab) == ("", "from_50")
+    key_in(tab, word_field, "llaeth", ["enter"])
+    expect survey.slips_for(milk).is_empty()
   })
 }
 

@@ -259,6 +259,26 @@ test "a spelling that was filed by mistake can be freed after its answer has gon
   })
 }
 
+test "the spelling that a group is named after leaves the list with its last answer"
+    with test_tabs {
+  play(() => {
+    survey = answered_survey([(2, "giat", :tregaron, :from_70)], by: :paper)
+    (ann, hers) = (joined("ann"), survey.answer("giât"))
+    ann.send(survey.gate.giving(hers))
+    tab = survey.editor.open_tab("/desk/meanings/{survey.gate.id}")
+    expect name_offered_for(tab, ["giât", "giat"]) == "giat"
+    expect tab.texts(css("dialog h2")) == ["giat, giât"]
+    tab.type(css("dialog input"), "giât")
+    tab.click("Group them")
+
+    ann.send(survey.gate.withdrawing(hers))
+    wait(5s)
+    expect tab.texts(css("tbody tr")) == ["giat 2 giât"]
+    tab.click("See the results")
+    expect tab.texts(css("tbody tr")) == ["giât 2 100% giat (2)"]
+  })
+}
+
 // ## The name that's offered for a group
 
 // 5 giât, 4 clwyd, 3 giat, 2 gât and 1 iat, with giât, giat and gât grouped under `name`.
