@@ -1,5 +1,7 @@
 // What the server saves, and the rules that it follows. Rows are held in memory, and each change is
 // synced to a log on disk before the reply is sent.
+part conditions
+
 import time
 import unicode
 import server/members
@@ -157,200 +159,115 @@ pub State is saved_state.Stored {
   staff_role = Role.editor.rank()  // The lowest rank for an export that takes `Staff`.
 
   // This runs after every change. If a rule is broken, nothing is saved. Each `proved require` also
-  // has `stet prove` show that no mutation can break its rule.
+  // has `stet prove` show that no mutation can break its rule, and only works in these two lists.
   fn rules(before: State, after: State, edit tx: saved_state.Tx) {
-    State { names, villages, meanings, groupings, answers, paper_readers, slips } = after
-    is_editor = tx.role >= Role.editor.rank()
+    // A new table won't compile until it's listed here, as a reminder to give it rules.
+    State {
+      names: _,
+      villages: _,
+      meanings: _,
+      groupings: _,
+      answers: _,
+      paper_readers: _,
+      slips: _,
+    } = after
 
-    only_own_name = names.all_changes(before.names, (user_id, _, _) => user_id == tx.user_id)
-    kept_names =
-      tx.keeps_rule("only editors can set someone else's name", only_own_name or is_editor)
+    is_editor = tx.role >= Role.editor.rank()
+    is_survey_unchanged = leaves_survey(before, after)
+
+    // ## Who may change what
+    kept_names = tx.keeps_rule(
+      "only editors can set someone else's name",
+      is_editor or changes_only_own_name(before, after, tx.user_id),
+    )
     proved require kept_names
 
-    is_survey_unchanged = villages.all_changes(before.villages, (_, _, _) => false)
-      and meanings.all_changes(before.meanings, (_, _, _) => false)
-      and groupings.all_changes(before.groupings, (_, _, _) => false)
     kept_survey = tx.keeps_rule("only editors change the survey", is_editor or is_survey_unchanged)
     proved require kept_survey
 
-    // This isn't an invariant, so that a list which already has such a pair can be put right.
-    look_different = villages.all_new_values(
-      before.villages,
-      village => plain_form(village.name),
-      name => villages.all().values().count(village => plain_form(village.name) == name) <= 1,
+    kept_own_answers = tx.keeps_rule(
+      "only its reader can give, change or withdraw an answer",
+      changes_only_own_answers(before, after, tx.user_id),
     )
-    tx.guard_rule("no village is given a name that looks like another's", look_different)
-
-    only_own_answers = answers.all_changes(before.answers, ((_, reader_id), _, stored) => {
-      reader_id == tx.user_id and (stored is none or stored?.owner == reader_id)
-    })
-
-    kept_own_answers =
-      tx.keeps_rule("only its reader can give, change or withdraw an answer", only_own_answers)
     proved require kept_own_answers
 
-    // The rule above would still let an editor's grouping rewrite the editor's own answer.
-    are_answers_unchanged = answers.all_changes(before.answers, (_, _, _) => false)
-    are_slips_unchanged = slips.all_changes(before.slips, (_, _, _) => false)
+    // ## Answers and slips
+    // The rules above would let an editor's grouping rewrite their own answer.
     kept_spellings = tx.keeps_rule(
       "editing the survey never alters an answer",
-      is_survey_unchanged or (are_answers_unchanged and are_slips_unchanged),
+      is_survey_unchanged or leaves_answers(before, after),
     )
     proved require kept_spellings
 
-    only_while_open = answers.all_changes(before.answers, ((meaning_id, _), was, stored) => {
-      stored is none
-        or after.is_open(meaning_id, tx.now)
-        or (was is none and moves_a_slip_for(before, after, meaning_id))
-    })
-      and slips.all_changes(before.slips, ((meaning_id, _), _, slip) => {
-        slip is none or after.is_open(meaning_id, tx.now)
-      })
-
     kept_while_open = tx.keeps_rule(
       "a meaning is only answered while it's open, or by moving a slip online",
-      only_while_open,
+      answers_while_open(before, after, tx.now) and enters_slips_while_open(before, after, tx.now),
     )
     proved require kept_while_open
 
-    are_months_fixed = meanings.all_changes(before.meanings, (id, was, now) => {
-      was is none or was?.details.month == now?.details.month or after.answer_count(id) == 0
-    })
-
-    kept_months = tx.keeps_rule("a meaning that has answers keeps its month", are_months_fixed)
+    kept_months = tx.keeps_rule(
+      "a meaning that has answers keeps its month",
+      keeps_answered_months(before, after),
+    )
     proved require kept_months
 
-    only_moves = paper_readers.all_changes(before.paper_readers, (id, was, now) => {
-      moves_online(before, after, id) and was?.name == now?.name
-    }) and slips.all_changes(before.slips, ((_, id), _, _) => moves_online(before, after, id))
-
+    // ## Moving online
     kept_paper = tx.keeps_rule(
       "only editors change the paper readers and their slips, except by moving them online",
-      is_editor or only_moves,
+      is_editor or changes_paper_only_by_moving(before, after),
     )
     proved require kept_paper
 
-    in_order = paper_readers.all_changes(before.paper_readers, (_, was, now) => {
-      match (was?.standing, now?.standing) {
-        (some(:online), some(:on_paper | :has_code(_))) => false
-        (none | some(:on_paper), some(:online)) => false
-        else => true
-      }
-    })
-
-    kept_order = tx.keeps_rule("moving online takes a code, and isn't undone", in_order)
+    kept_order =
+      tx.keeps_rule("moving online takes a code, and isn't undone", moves_in_order(before, after))
     proved require kept_order
-
-    // A reader who is online has no slips, so each of theirs is among these changes.
-    are_moved_whole = slips.all_changes(before.slips, ((meaning_id, id), was, _) => {
-      slip = was else return true
-      key = (meaning_id, copy tx.user_id)
-      not moves_online(before, after, id)
-        or answers.get(key) == (before.answers.get(key) else Private(tx.user_id, slip))
-    })
 
     kept_moved = tx.keeps_rule(
       "a slip that moves online is unaltered, and is only dropped for the reader's own answer",
-      are_moved_whole,
+      moves_slips_whole(before, after, tx.user_id),
     )
     proved require kept_moved
 
-    have_own_names = paper_readers.all_new_values(
-      before.paper_readers,
-      reader => plain_form(reader.name),
-      name => paper_readers.count_by(it => it.name, name) <= 1,
-    )
-    kept_paper_names = tx.keeps_rule("no paper reader is given another's name", have_own_names)
+    // ## Names
+    kept_paper_names =
+      tx.keeps_rule("no paper reader is given another's name", paper_names_differ(before, after))
     proved require kept_paper_names
+
+    tx.guard_rule(
+      "no village is given a name that looks like another's",
+      village_plain_forms_differ(before, after),
+    )
   }
 
-  // Each reference takes two tests, since saving an answer could break it, and so could a removal.
+  // These are also tested against all the rows, when a build starts on data that another one saved.
   fn invariants(before: State, after: State, edit checks: saved_state.Checks) {
-    State { villages, meanings, groupings, answers, paper_readers, slips, .. } = after
-
-    have_meanings = answers.all_changes(
-      before.answers,
-      ((id, _), _, stored) => stored is none or meanings.has(id),
-    )
-      and slips.all_changes(before.slips, ((id, _), _, slip) => slip is none or meanings.has(id))
-      and meanings.all_changes(
-        before.meanings,
-        (id, _, _) => meanings.has(id) or after.answer_count(id) == 0,
-      )
-    kept_meanings = checks.keeps_rule("an answer never loses its meaning", have_meanings)
+    // ## References
+    kept_meanings =
+      checks.keeps_rule("an answer never loses its meaning", answers_have_meanings(before, after))
     proved require kept_meanings
 
-    have_villages = answers.all_new_values(
-      before.answers,
-      stored => village_of(stored),
-      id => villages.has(id),
-    )
-      and slips.all_new_values(before.slips, slip => slip.village_id, id => villages.has(id))
-      and villages.all_changes(
-        before.villages,
-        (id, _, _) => villages.has(id) or not after.has_answers_from(id),
-      )
-    kept_villages = checks.keeps_rule("an answer never loses its village", have_villages)
+    kept_villages =
+      checks.keeps_rule("an answer never loses its village", answers_have_villages(before, after))
     proved require kept_villages
 
-    have_readers = slips.all_changes(
-      before.slips,
-      ((_, id), was, _) => was is not none or after.is_on_paper(id),
+    kept_readers = checks.keeps_rule(
+      "a slip's reader is listed, and isn't online",
+      slips_have_readers(before, after),
     )
-      and paper_readers.all_changes(
-        before.paper_readers,
-        (id, _, _) => after.is_on_paper(id)
-          or not before.is_on_paper(id)
-          or slips.count_by(it => it.reader, id) == 0,
-      )
-    kept_readers = checks.keeps_rule("a slip's reader is listed, and isn't online", have_readers)
     proved require kept_readers
 
-    have_own_months = meanings.all_new_values(
-      before.meanings,
-      meaning => meaning.details.month.first_day(),
-      month => meanings.count_by(it => it.month, month) <= 1,
+    // ## Names, months and groups
+    kept_own_names = checks.keeps_rule(
+      "no two villages have the same name",
+      village_name_keys_differ(before, after),
     )
-    kept_own_months = checks.keeps_rule("a month has at most one meaning", have_own_months)
-    proved require kept_own_months
-
-    have_own_names = villages.all_new_values(
-      before.villages,
-      village => unicode.name_key(village.name),
-      name => villages.count_by(it => it.name, name) <= 1,
-    )
-    kept_own_names = checks.keeps_rule("no two villages have the same name", have_own_names)
     proved require kept_own_names
 
-    // A proof starts from any rows at all, so this excuses one that was torn already. None can be,
-    // since a new row has no such excuse, and a start tests every row as new.
-    are_whole = groupings.all_changes(before.groupings, (_, was, now) => {
-      now?.is_whole() != false or was?.is_whole() == false
-    })
+    kept_own_months =
+      checks.keeps_rule("a month has at most one meaning", months_differ(before, after))
+    proved require kept_own_months
 
-    kept_whole = checks.keeps_rule("a group is never torn in two", are_whole)
+    kept_whole = checks.keeps_rule("a group is never torn in two", groups_are_whole(before, after))
     proved require kept_whole
   }
-}
-
-fn State.is_open(self, meaning_id: Text, now: Moment) -> Bool {
-  @meanings.get(meaning_id) is some(meaning) and meaning.status(now) is :open
-}
-
-fn State.is_on_paper(self, reader_id: Text) -> Bool {
-  @paper_readers.get(reader_id) is some(reader) and reader.standing is not :online
-}
-
-fn moves_online(before: State, after: State, reader_id: Text) -> Bool {
-  before.is_on_paper(reader_id) and after.paper_readers.get(reader_id)?.standing is some(:online)
-}
-
-fn moves_a_slip_for(before: State, after: State, meaning_id: Text) -> Bool {
-  not after.paper_readers.all_changes(before.paper_readers, (id, _, _) => {
-    not (moves_online(before, after, id) and before.slips.has((meaning_id, id)))
-  })
-}
-
-fn village_of(stored: Private<Answer>) -> Text {
-  stored.read(private_rows.read_as(stored.owner))?.village_id else never
 }
