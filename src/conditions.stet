@@ -1,6 +1,5 @@
 // The conditions of the rules and invariants in state.stet, under the same headings. Each looks at
-// the rows that differ between `before` and `after`. Those that are `inline` have to be, for the
-// proof to follow the loop in `villages.move`.
+// the rows that differ between `before` and `after`.
 part of state
 
 // ## Who may change what
@@ -106,6 +105,7 @@ fn answers_have_meanings(before: State, after: State) -> Bool {
     })
 }
 
+// This is inline so that its proof can follow the loop in `villages.move`.
 inline fn answers_have_villages(before: State, after: State) -> Bool {
   State { villages, answers, slips, .. } = after
   answers.all_new_values(before.answers, stored => village_of(stored), id => villages.has(id))
@@ -130,29 +130,13 @@ fn slips_have_readers(before: State, after: State) -> Bool {
 }
 
 // ## Names, months and groups
+// The villages' names are in village_names.stet.
 
 fn paper_names_differ(before: State, after: State) -> Bool {
   after.paper_readers.all_new_values(
     before.paper_readers,
     reader => plain_form(reader.name),
     name => after.paper_readers.count_by(it => it.name, name) <= 1,
-  )
-}
-
-// This isn't an invariant, so that a list which already has such a pair can be put right.
-fn village_plain_forms_differ(before: State, after: State) -> Bool {
-  after.villages.all_new_values(
-    before.villages,
-    village => plain_form(village.name),
-    name => after.villages.all().values().count(village => plain_form(village.name) == name) <= 1,
-  )
-}
-
-inline fn village_name_keys_differ(before: State, after: State) -> Bool {
-  after.villages.all_new_values(
-    before.villages,
-    village => unicode.name_key(village.name),
-    name => after.villages.count_by(it => it.name, name) <= 1,
   )
 }
 

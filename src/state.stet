@@ -1,6 +1,6 @@
 // What the server saves, and the rules that it follows. Rows are held in memory, and each change is
 // synced to a log on disk before the reply is sent.
-part conditions
+part conditions, village_names
 
 import time
 import unicode
@@ -25,14 +25,6 @@ pub type VillageName = Text
 
 // Positions rise from the head of the valley to its foot, and may have gaps.
 pub data Village { name: VillageName, position: Int }
-
-pub data VillageIndexes { name: store.Index<Text> }
-
-pub VillageIndexes is store.Indexes<Text, Village> {
-  fn add_keys(edit self, _id: Text, village: Village) {
-    @name.add_unique(unicode.name_key(village.name))
-  }
-}
 
 pub type Prompt = Text
   where not it.is_blank() and it.char_count() <= 80, "Give the meaning in up to 80 characters."
@@ -235,7 +227,7 @@ pub State is saved_state.Stored {
 
     tx.guard_rule(
       "no village is given a name that looks like another's",
-      village_plain_forms_differ(before, after),
+      new_village_names_differ(before, after),
     )
   }
 
@@ -259,7 +251,7 @@ pub State is saved_state.Stored {
     // ## Names, months and groups
     kept_own_names = checks.keeps_rule(
       "no two villages have the same name",
-      village_name_keys_differ(before, after),
+      saved_village_names_differ(before, after),
     )
     proved require kept_own_names
 

@@ -1,6 +1,5 @@
 // The villages, which an editor lists in order along the valley.
 import calls { Edit, Seen }
-import unicode
 import server/backend { Staff, Tx }
 import ./access
 import ./state { State }
@@ -70,10 +69,7 @@ export mutation remove(_: Staff, edit db: State, seen: Seen<Village>) {
 }
 
 fn check_name_is_free(db: State, id: Str, name: Str) {
-  // A name that the index holds would also be a twin, but the proof of its keys needs the lookup.
-  is_held =
-    db.villages.find(it => it.name, unicode.name_key(name)) is some((holder, _)) and holder != id
-  has_twin = access.villages(db)
-    .any(((other_id, other)) => other_id != id and plain_form(other.name) == plain_form(name))
-  if is_held or has_twin { fail calls.invalid("That village is already on the list.") }
+  if not db.is_free_village_name(name, id) {
+    fail calls.invalid("That village is already on the list.")
+  }
 }

@@ -1,5 +1,6 @@
 import test_tabs { css }
 import server/scenarios { TestClient, wait }
+import ../share/words { plain_form }
 import ./helpers/accounts { signed_in }
 import ./helpers/survey { add_villages, removing }
 import ./main { play }
@@ -83,6 +84,17 @@ test "a village can't be listed again under a name that looks the same" {
     expect editor.send(Server.villages.rename(ids[1], Edit.of("Cellan", twin))) fails e
       and e.message == refusal
     expect editor.send(Server.villages.rename(ids[0], Edit.of("Pont Tre’r-ddôl", twin))) == twin
+  })
+}
+
+// An invisible character keeps the accent from moving before the iota, until it's dropped.
+test "a name with another's key is refused, even in the rare case that its plain form differs" {
+  play(() => {
+    (editor, listed, twin) = (signed_in("admin"), "α\u{345}\u{200b}\u{301}", "αι\u{200b}\u{301}")
+    expect plain_form(listed) != plain_form(twin)
+    _ = add_villages(editor, [listed])
+    expect add_villages(editor, [twin]) fails e
+      and e.message == "That village is already on the list."
   })
 }
 
