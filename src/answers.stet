@@ -6,6 +6,8 @@ import ../share/ages { AgeGroup }
 import ./access
 import ./state { Spelling, State, answer_in }
 
+// An answer as the page sends and sees it. Stet refuses to send the saved row, `state.Answer`,
+// since a field that was added to that later could then be read or set from any browser.
 pub data Answer { spelling: Spelling, village_id: Text, age_group: AgeGroup }
 
 pub fn Answer.new(saved: state.Answer) -> Answer {

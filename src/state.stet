@@ -59,6 +59,7 @@ pub MeaningIndexes is store.Indexes<Text, Meaning> {
 
 pub type Spelling = Text where is_spelling(it), "Enter a word of up to 40 characters."
 
+// An answer as it's saved, online or on a slip. The page has its own copy, `answers.Answer`.
 pub data Answer { spelling: Spelling, village_id: Text, age_group: AgeGroup }
 
 // Lets a claim say what's inside a saved answer. No code can call this.
