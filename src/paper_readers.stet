@@ -7,11 +7,14 @@ import ./state { State }
 import ../share/words { plain_form }
 
 pub type PaperName = state.PaperName
-pub type Standing = on_paper | has_code | online
-pub data PaperReader { key id: Text, name: PaperName, standing: Standing }
+
+// A saved `Standing` without the hash of its code, which never leaves the server.
+pub type ShownStanding = on_paper | has_code | online
+
+pub data PaperReader { key id: Text, name: PaperName, standing: ShownStanding }
 
 fn PaperReader.new(id: Str, saved: state.PaperReader) -> PaperReader {
-  standing: Standing = match saved.standing {
+  standing: ShownStanding = match saved.standing {
     :on_paper => :on_paper
     :has_code(_) => :has_code
     :online => :online
@@ -22,12 +25,12 @@ fn PaperReader.new(id: Str, saved: state.PaperReader) -> PaperReader {
 
 // `background` is from their slip for the latest month. It's kept out of `PaperReader` so that a
 // new slip doesn't make an editor's screen out of date.
-pub data Listed { reader: PaperReader, background: Background? }
+pub data ListedReader { reader: PaperReader, background: Background? }
 
 // They come in the order of their names.
-export query list(editor: Staff, db: State) -> List<Listed> {
+export query list(editor: Staff, db: State) -> List<ListedReader> {
   meanings = access.all_meanings(db, editor)
-  access.paper_readers(db, editor).map(((id, saved)) => Listed {
+  access.paper_readers(db, editor).map(((id, saved)) => ListedReader {
     reader: PaperReader(id, saved),
     background: latest_background(db, editor, meanings, id),
   })

@@ -19,9 +19,9 @@ fn Filed.of(form: Text, groups: Grouping) -> Filed {
 }
 
 // `suggestion` is a commoner word that this may be a spelling of.
-pub data Listed { filed: Filed, count: Int, suggestion: Text? }
+pub data ListedSpelling { filed: Filed, count: Int, suggestion: Text? }
 
-pub data Sheet { prompt: Text, spellings: List<Listed> }
+pub data Sheet { prompt: Text, spellings: List<ListedSpelling> }
 
 export query sheet(editor: Staff, db: State, meaning_id: Text) -> Sheet {
   // Whatever an editor has done to a spelling, they can see it and undo it.
@@ -44,19 +44,19 @@ export query sheet(editor: Staff, db: State, meaning_id: Text) -> Sheet {
 }
 
 // The spellings come commonest first.
-fn listing(forms: [Text], groups: Grouping) -> List<Listed> {
+fn listing(forms: [Text], groups: Grouping) -> List<ListedSpelling> {
   claim every form: Text {
     groups.word_for(form) == form or result.any(listed => listed.filed.form == form)
   }
 
   claim every listed in result { listed.filed.word == groups.word_for(listed.filed.form) }
 
-  var spellings = List<Listed>(), commoner = List<(Bare, Text)>()
+  var spellings = List<ListedSpelling>(), commoner = List<(Bare, Text)>()
   for spelled in with_leftovers(tally.ranked_spellings(forms), groups) {
     (filed, bare) = (Filed.of(spelled.text, groups), Bare(spelled.text))
     suggestion = suggestion_for(filed, bare, commoner)
     if filed.word is some(word) { commoner.push((bare, word)) }
-    spellings.push(Listed { filed, count: spelled.count, suggestion })
+    spellings.push(ListedSpelling { filed, count: spelled.count, suggestion })
   }
 
   spellings

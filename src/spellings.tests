@@ -99,34 +99,34 @@ test "a flood of junk can be listed and counted within a request's limits, howev
 
 // ## Against a model
 
-// A pile of spellings on the editor's desk. The one with no name is what's been set aside.
-data Pile { name: Text?, forms: List<Text> }
+// The editor sorts the spellings into trays. The one with no name has what's been set aside.
+data Tray { name: Text?, forms: List<Text> }
 
-fn pile_of(piles: [Pile], form: Text) -> Text? {
-  copy (piles.first_where(pile => pile.forms.has(form)) else panic("it's in no pile")).name
+fn tray_of(trays: [Tray], form: Text) -> Text? {
+  copy (trays.first_where(tray => tray.forms.has(form)) else panic("it's in no tray")).name
 }
 
-fn filed_in(piles: [Pile], form: Text) -> Filed {
-  named_after_it = piles.filter(pile => pile.name == form).flat_map(pile => copy pile.forms)
+fn filed_in(trays: [Tray], form: Text) -> Filed {
+  named_after_it = trays.filter(tray => tray.name == form).flat_map(tray => copy tray.forms)
   Filed {
     form,
-    word: pile_of(piles, form),
+    word: tray_of(trays, form),
     followers: named_after_it.filter(it => it != form).sorted(),
   }
 }
 
-fn put_on_pile(edit piles: List<Pile>, forms: [Text], name: Text?) {
-  if not piles.any(pile => pile.name == name) { piles.push(Pile { name, forms: [] }) }
-  for edit pile in piles {
-    pile.forms.retain(form => not forms.has(form))
-    if pile.name == name { pile.forms.extend(forms) }
+fn put_in_tray(edit trays: List<Tray>, forms: [Text], name: Text?) {
+  if not trays.any(tray => tray.name == name) { trays.push(Tray { name, forms: [] }) }
+  for edit tray in trays {
+    tray.forms.retain(form => not forms.has(form))
+    if tray.name == name { tray.forms.extend(forms) }
   }
 }
 
-// Ticking the spelling that a pile is named after picks up the whole pile.
-fn picked_up(piles: [Pile], ticked: [Text]) -> List<Text> {
-  piles.flat_map(pile => {
-    pile.forms.filter(form => ticked.has(form) or ticked.any(it => pile.name == it))
+// Ticking the spelling that a tray is named after picks up the whole tray.
+fn picked_up(trays: [Tray], ticked: [Text]) -> List<Text> {
+  trays.flat_map(tray => {
+    tray.forms.filter(form => ticked.has(form) or ticked.any(it => tray.name == it))
   })
 }
 
@@ -137,36 +137,36 @@ test "groups stay whole through a long run of grouping, separating and setting a
     given: List<Text> = ["clwyd", "gât", "giat", "giât", "iet", "llidiart"]
     names = given + ["porth"]  // An editor can name a group with a spelling that nobody gave.
     survey = answered_survey(given.map(form => (1, form[..], Place.tregaron, AgeGroup.from_70)))
-    var piles = names.map(name => Pile { name, forms: [name] }), dice = random.new(seed)
+    var trays = names.map(name => Tray { name, forms: [name] }), dice = random.new(seed)
     for _ in 0..60 {
       ticked = given.filter(_ => dice.below(4) == 0)
-      seen = Seen.of(ticked.map(form => filed_in(piles, form)))
-      moving = picked_up(piles, ticked)
+      seen = Seen.of(ticked.map(form => filed_in(trays, form)))
+      moving = picked_up(trays, ticked)
       match [Step.grouping, :grouping, :grouping, :separating, :setting_aside][dice.below(5)] {
         :grouping => {
           named = names[dice.below(names.size)]
-          pile = if moving.has(named) { some(named) } else { pile_of(piles, named) }
+          tray = if moving.has(named) { some(named) } else { tray_of(trays, named) }
           call = Server.spellings.group(survey.gate.id, seen, named)
-          if pile is none {
+          if tray is none {
             expect survey.editor.send(call) fails e and e.message.contains("has been set aside")
           } else {
             survey.editor.send(call)
-            put_on_pile(edit piles, moving, pile)
+            put_in_tray(edit trays, moving, tray)
           }
         }
         :separating => {
           survey.editor.send(Server.spellings.separate(survey.gate.id, seen))
-          for form in ticked { put_on_pile(edit piles, [form], form) }
+          for form in ticked { put_in_tray(edit trays, [form], form) }
         }
         :setting_aside => {
           survey.editor.send(Server.spellings.set_aside(survey.gate.id, seen))
-          put_on_pile(edit piles, moving, none)
+          put_in_tray(edit trays, moving, none)
         }
       }
 
       listed = survey.editor.send(Server.spellings.sheet(survey.gate.id)).spellings
-      expect listed.map(it => it.filed) == given.sorted().map(form => filed_in(piles, form))
-      sizes = names.map(name => (name, given.count(form => pile_of(piles, form) == name)))
+      expect listed.map(it => it.filed) == given.sorted().map(form => filed_in(trays, form))
+      sizes = names.map(name => (name, given.count(form => tray_of(trays, form) == name)))
       expect word_counts(survey).sorted()
         == sizes.filter(it => it.1 > 0).map(((name, size)) => "{name} {size}").sorted()
     }
@@ -358,21 +358,21 @@ test "accepting the name offered never splits the only group that was ticked" (s
   play(() => {
     given: List<Text> = ["clwyd", "gât", "giat", "giât", "iet", "llidiart"]  // from A to Z
     names = given + ["porth", "adwy"]
-    var piles = names.map(name => Pile { name, forms: [name] }), dice = random.new(seed)
+    var trays = names.map(name => Tray { name, forms: [name] }), dice = random.new(seed)
     counts = Map.of(given, form => (form, 1 + dice.below(3)))
     rows = given.map(form => (counts[form], form[..], Place.tregaron, AgeGroup.from_70))
     survey = answered_survey(rows, by: :paper)
 
     // Any spelling may start in a group, or be set aside.
     for form in given {
-      seen: Seen<List<Filed>> = Seen.of([filed_in(piles, form)])
-      (moving, name) = (picked_up(piles, [form]), names[dice.below(names.size)])
+      seen: Seen<List<Filed>> = Seen.of([filed_in(trays, form)])
+      (moving, name) = (picked_up(trays, [form]), names[dice.below(names.size)])
       if dice.below(8) == 0 {
         survey.editor.send(Server.spellings.set_aside(survey.gate.id, seen))
-        put_on_pile(edit piles, moving, none)
-      } else if dice.below(3) > 0 and pile_of(piles, name) == name {
+        put_in_tray(edit trays, moving, none)
+      } else if dice.below(3) > 0 and tray_of(trays, name) == name {
         survey.editor.send(Server.spellings.group(survey.gate.id, seen, name))
-        put_on_pile(edit piles, moving, name)
+        put_in_tray(edit trays, moving, name)
       }
     }
 
@@ -382,7 +382,7 @@ test "accepting the name offered never splits the only group that was ticked" (s
       commonest_first = ticked.sorted_by(form => -counts[form])
       commonest = commonest_first.first() else continue
       touched = commonest_first.filter_map(form => {
-        piles
+        trays
           .first_where(it => it.forms.has(form) and it.name is not none and it.forms.size > 1)
           .map(it => copy it)
       })
@@ -402,8 +402,8 @@ test "accepting the name offered never splits the only group that was ticked" (s
         expect together.all(it => it.filed.word == group.name)
       }
 
-      put_on_pile(edit piles, picked_up(piles, ticked), name)
-      expect listed.all(it => it.filed.word == pile_of(piles, it.filed.form))
+      put_in_tray(edit trays, picked_up(trays, ticked), name)
+      expect listed.all(it => it.filed.word == tray_of(trays, it.filed.form))
     }
   })
 }

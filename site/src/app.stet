@@ -17,7 +17,7 @@ import ./villages_screen
 import ./wording
 
 // A browser that has no Welsh would join a list in another language.
-claim never uses messages.Intl.format_list except [wording.joined]
+claim never uses messages.Intl.format_list except [wording.in_a_sentence]
 
 const config = site.Config {}
 

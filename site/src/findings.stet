@@ -10,7 +10,7 @@ import ../../src/tally { Chart, Word }
 import ./shift_verdict { ShiftVerdict }
 import ./valley_chart { Legend, Scale, ValleyChart, answers_in }
 import ./verdict { Verdict }
-import ./wording { joined }
+import ./wording { in_a_sentence }
 
 table Say                     | text: Literal? {
   empty                       | `No words yet. The first answer will start the chart.`
@@ -97,7 +97,7 @@ view ScalePicker(edit scale: Scale) {
 view TieNotice(words: List<Word>) {
   if words is [_, second, third, ..] and second.count == third.count {
     tied = words.filter(word => word.count == second.count).map(word => "“{word.text}”")
-    <p class="alert">{say(:tied_words(joined(tied)))}</p>
+    <p class="alert">{say(:tied_words(in_a_sentence(tied)))}</p>
   }
 }
 

@@ -1,8 +1,8 @@
 // The name that an editor is offered for the spellings that they've ticked.
 import text_search
-import ../../src/spellings { Filed, Listed }
+import ../../src/spellings { Filed, ListedSpelling }
 
-pub fn offered_name(ticked: [Listed]) -> Text {
+pub fn offered_name(ticked: [ListedSpelling]) -> Text {
   // If the ticks touch just one group, any other name could take spellings out of it.
   claim every one in ticked {
     if group_of(one.filed) is some(group) {
@@ -33,7 +33,7 @@ pub fn offered_name(ticked: [Listed]) -> Text {
   }
 }
 
-fn rank(listed: Listed) -> (Int, Text, Text) {
+fn rank(listed: ListedSpelling) -> (Int, Text, Text) {
   (-listed.count, text_search.fold(listed.filed.form), listed.filed.form)
 }
 
@@ -43,7 +43,7 @@ fn group_of(filed: Filed) -> Text? {
 }
 
 // Spellings that tie go from A to Z, and their accents only matter if nothing else does.
-spec fn outranks(a: Listed, b: Listed) -> Bool {
+spec fn outranks(a: ListedSpelling, b: ListedSpelling) -> Bool {
   (bare_a, bare_b) = (text_search.fold(a.filed.form), text_search.fold(b.filed.form))
   if a.count != b.count { return a.count > b.count }
   if bare_a != bare_b { bare_a < bare_b } else { a.filed.form < b.filed.form }

@@ -55,7 +55,7 @@ view PeopleScreen() at "/desk/people" in Desk {
   <DataTable table={@table} label={say(:title)}>
     view cell(row, field) {
       match field {
-        "person.role" => <Standing person={row.person}/>
+        "person.role" => <RoleWithBadges person={row.person}/>
         "actions" => if row.person.may_change {
           <Actions person={row.person} is_admin={@is_admin}/>
         }
@@ -67,7 +67,7 @@ view PeopleScreen() at "/desk/people" in Desk {
   <InvitationForm is_admin={@is_admin}/>
 }
 
-view Standing(person: Person) {
+view RoleWithBadges(person: Person) {
   "{say(:role_name(person.role))} "
   if person.is_invited { <span class="badge">{say(:invited)}</span> }
   if person.is_disabled { <span class="badge danger">{say(:disabled)}</span> }

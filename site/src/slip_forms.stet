@@ -8,7 +8,7 @@ import widgets/dialog { Dialog }
 import ../../share/words { plain_form }
 import ../../src/answers { Answer }
 import ../../src/meanings { Meaning }
-import ../../src/paper_readers { Listed, PaperName }
+import ../../src/paper_readers { ListedReader, PaperName }
 import ../../src/slips { Slip }
 import ../../src/villages { Village }
 import ./answer_card { AnswerFields }
@@ -30,13 +30,13 @@ table Say                   | text: Literal? {
 
 Say is translated
 
-pub view NewSlipForm(meaning: Meaning, villages: List<Village>, readers: List<Listed>) {
+pub view NewSlipForm(meaning: Meaning, villages: List<Village>, readers: List<ListedReader>) {
   live asked = calls.deciding_on(Text(meaning.details.prompt))
   var typed_name = ""
 
   // No two paper readers' names have the same plain form, so the field's text says who is picked.
   live by_name = Map.of(readers, it => (plain_form(it.reader.name), it))
-  live picked: Listed? = @by_name.get(plain_form(@typed_name))
+  live picked: ListedReader? = @by_name.get(plain_form(@typed_name))
   live background = @picked?.background
   var draft = Draft<Answer>.blank()
   var has_chosen_village = false
@@ -104,7 +104,7 @@ const most_offered = 50
 // `named` is the reader whose full name has been typed.
 view ReaderPicker(
   edit typed: Text,
-  readers: List<Listed>,
+  readers: List<ListedReader>,
   named: PaperName?,
   on.pick,
   ...Combobox,

@@ -6,7 +6,7 @@ import text_search
 import extra/data_table
 import widgets/combobox { Combobox }
 import widgets/dialog { Dialog }
-import ../../src/spellings { Filed, Listed, Spelling }
+import ../../src/spellings { Filed, ListedSpelling, Spelling }
 import ./group_name { offered_name }
 import ./layout { Desk }
 
@@ -30,7 +30,7 @@ table Say                            | text: Literal? {
 
 Say is translated
 
-data Row { listed: Listed }
+data Row { listed: ListedSpelling }
 
 Row is fields.Fields
 
@@ -49,7 +49,7 @@ view SpellingsScreen(id: Text) at "/desk/meanings/{id}" in Desk {
   <SpellingTable meaning_id={id} listed={@sheet.spellings} label={@title}/>
 }
 
-view SpellingTable(meaning_id: Text, listed: List<Listed>, label: Text) {
+view SpellingTable(meaning_id: Text, listed: List<ListedSpelling>, label: Text) {
   live rows = listed.map(it => Row { listed: it })
   live columns = [
     data_table.column("listed.filed.form", say(:spelling)),
@@ -120,7 +120,7 @@ view CountsAs(filed: Filed) {
   }
 }
 
-view Suggestion(meaning_id: Text, listed: Listed) {
+view Suggestion(meaning_id: Text, listed: ListedSpelling) {
   live filed: List<Filed> = [listed.filed]
   live decision = calls.deciding_on(@filed)
 
@@ -131,7 +131,7 @@ view Suggestion(meaning_id: Text, listed: Listed) {
   </button>
 }
 
-view GroupDialog(meaning_id: Text, proposal: Proposal, listed: List<Listed>, on.close) {
+view GroupDialog(meaning_id: Text, proposal: Proposal, listed: List<ListedSpelling>, on.close) {
   var typed = proposal.name
   live offered = listed.map(it => it.filed.form).filter(it => text_search.contains(it, @typed))
 

@@ -3,7 +3,7 @@ import locale
 import messages
 import time { YearMonth }
 import ../../src/meanings { Status }
-import ../../src/paper_readers { Standing }
+import ../../src/paper_readers { ShownStanding }
 
 table Say  | text: Literal? {
   upcoming | `Not yet open`
@@ -23,7 +23,7 @@ pub fn month_name(month: YearMonth) -> Text {
 }
 
 // Joins words for a sentence. Chromium has no Welsh "and", so only English is left to the browser.
-pub fn joined(words: [Text]) -> Text {
+pub fn in_a_sentence(words: [Text]) -> Text {
   claim before locale.list(_, _) { last locale.language returned tag and tag.starts_with("en") }
 
   if locale.language().starts_with("en") { locale.list(words) } else { words.join(", ") }
@@ -37,7 +37,7 @@ pub view StatusBadge(status: Status) {
   }
 }
 
-pub view StandingBadge(standing: Standing) {
+pub view StandingBadge(standing: ShownStanding) {
   match standing {
     :on_paper => {}
     :has_code => <span class="badge">{say(:has_code)}</span>
