@@ -52,13 +52,8 @@ pub fn find(valley: [Votes]) -> Boundary? {
     }
   }
 
-  // The lines come from the head of the valley down. None comes twice, since the page counts them.
+  // The lines come from the head of the valley down, once each, since the page counts them.
   claim if result is some(found) { found.lines.strictly_sorted(comes_before) }
-  claim if result is some(found) {
-    every j in 0..found.lines.size {
-      every i in 0..j { found.lines[i] != found.lines[j] }
-    }
-  }
 
   // Nobody is shown a boundary that fits worse than saying that the whole valley uses one word.
   claim if result is some(found) {
