@@ -20,7 +20,7 @@ import ./spellings { Filed }
 import ./villages
 
 // This fails if a user can see or change what's another's, or use what's only for editors. It finds
-// each export by itself. If the app is meant to share something, list that here.
+// each export by itself, and the list is of what's meant to be shared.
 test "each route keeps users apart" with scenarios {
   set_time_limit(5m)
   access_test.run(play, set_up_with_every_option, [
@@ -242,7 +242,7 @@ test "no request breaks a rule or panics" (seed: request_search.Seed) with scena
   request_search.run(play, seed, set_up_briefly)
 }
 
-// List what a lower role may use after `except`, so that a route that's added later is refused too.
+// What an editor may use comes after `except`, so a route that's added later has to refuse them.
 const only_for_admins = """
   /_calls/people/* except /_calls/people/list /_calls/people/invite /_calls/people/withdraw
   /_calls/people/set_disabled
@@ -255,8 +255,8 @@ fn set_up_with_every_option(name: Str) -> Customer {
 // The search repeats its set-up so often that each further correction of a slip costs minutes.
 fn set_up_briefly(name: Str) -> Customer { set_up_users(name, corrections: [:from_70]) }
 
-// This is called for each of two users, on one server. If the test can't make an export work, it
-// prints a line to add here, and a release waits for that.
+// This is called for each of two users, on one server. It uses the exports that the test couldn't
+// make work by itself.
 fn set_up_users(name: Str, corrections: [AgeGroup]) -> Customer {
   (user, signed_out, admin) = (joined(name), joined("old-{name}"), signed_in("admin"))
   expect signed_out.post("/_calls/sign_out", "").status() == 204

@@ -17,9 +17,8 @@ export query my_name(user: User, db: State) -> Text { name_of(db, user.id) }
 export query my_role(user: User?) -> Role? by anyone { roles.with_rank((try user).role) }
 
 // The page calls this twice: the first call mails a code, and the second brings it. Without that, a
-// stranger could take someone's address, and be given their records by staff who go by it. The
-// function that's passed last runs in the transaction that adds the user. It can refuse them or
-// save rows.
+// stranger could take someone's address, and be given a role by an admin who goes by it. Their name
+// is saved in the transaction that adds their account.
 export mutation join(
   edit session: Session,
   name: UserName,

@@ -4,7 +4,8 @@ import calls
 
 pub type Role = reader | editor | admin
 
-// The gap is for roles that you add later, since a saved rank can't change its meaning.
+// Ranks are saved with the accounts, so they can't be renumbered. The gap leaves room for a new
+// role.
 pub table Role.rank(self) -> Int {
   :reader => 0
   :editor => 1

@@ -62,7 +62,8 @@ view SpellingTable(meaning_id: Text, listed: List<ListedSpelling>, label: Text) 
   var proposal: Proposal? = none
 
   // Gives the ticked spellings as they were when they were ticked, so that the server can tell if
-  // another editor has regrouped them since.
+  // another editor has regrouped them since. They're sorted only for the dialog's heading, which
+  // lists the commonest first.
   fn take_ticked() -> Seen<List<Filed>> {
     ticked = @table.rows_when_selected().sorted_by(row => -row.listed.count)
     @table.clear_selection()
