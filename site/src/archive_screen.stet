@@ -4,6 +4,7 @@ import ../../src/answers
 import ../../src/results { Archive, Summary }
 import ../../src/villages { Village }
 import ./layout { Shell }
+import ./positions { Gap, gap_below }
 import ./shift_verdict { ShiftVerdict }
 import ./verdict { Verdict }
 import ./wording { StatusBadge, month_name }
@@ -79,8 +80,8 @@ view Valley(archive: Archive) {
       for place, village in archive.villages {
         <li>
           <b>{village.name}</b>
-          if place + 1 < archive.villages.size {
-            <Crossings summaries={archive.summaries} villages_above={place + 1}/>
+          if gap_below(place + 1, archive.villages) is some(gap) {
+            <Crossings summaries={archive.summaries} gap={gap}/>
           }
         </li>
       }
@@ -90,11 +91,11 @@ view Valley(archive: Archive) {
 }
 
 // The meanings whose boundaries fall in one gap between villages.
-view Crossings(summaries: List<Summary>, villages_above: Int) {
+view Crossings(summaries: List<Summary>, gap: Gap) {
   <div class="crossings">
     for summary in summaries key summary.meaning.id {
       lines = summary.boundary?.lines else continue
-      if lines.any(line => line.villages_above == villages_above) {
+      if lines.any(line => line.villages_above == gap.villages_above) {
         <a href="/meanings/{summary.meaning.id}" class.tied={lines.size > 1}>
           {summary.meaning.details.prompt}
           if lines.size > 1 { <span class="sr-only">" {say(:tied)}"</span> }

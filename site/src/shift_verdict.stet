@@ -1,8 +1,9 @@
 // Answers "Has the line moved?", on a meaning's page and on its card in the archive.
 import messages { Part }
-import ../../share/boundary { Boundary, Line, Side }
+import ../../share/boundary { Boundary, Line }
 import ../../share/shift { Direction }
 import ../../src/villages { Village }
+import ./positions { Position, positions_of }
 import ./verdict { Sentence }
 
 table Say                                | text: Literal? {
@@ -37,34 +38,35 @@ pub view ShiftVerdict(
 }
 
 fn answer(villages: [Village], words: [Text], older: [Line], younger: [Line]) -> List<Part> {
+  of_older = positions_of(older, villages, words)
+  of_younger = positions_of(younger, villages, words)
   headline: Say = match shift.between(older, younger, villages.size) {
     :too_early => return say_parts(:too_early)
-    :unmoved => return say_parts(:unmoved(places(older, villages)))
+    :unmoved => return say_parts(:unmoved(places(of_older)))
     :not_comparable => {
-      return usage(:for_older, older, villages, words)
+      return usage(:for_older, of_older, words)
         + [plain(" ")]
-        + usage(:for_younger, younger, villages, words)
+        + usage(:for_younger, of_younger, words)
     }
     :moved(way, least, most) if least == most => :moved(way, least)
     :moved(way, least, most) => :moved_range(way, least, most)
     :unclear => :unclear
   }
 
-  [plain("{say(headline)} {say(:places(places(older, villages), places(younger, villages)))}")]
+  [plain("{say(headline)} {say(:places(places(of_older), places(of_younger)))}")]
 }
 
-// A sentence on what one generation does, which gives each of its equally good lines.
-fn usage(opening: Say, lines: [Line], villages: [Village], words: [Text]) -> List<Part> {
+// A sentence on what one generation does, which gives each of its equally good positions. Those
+// with the commonest word above come first.
+fn usage(opening: Say, positions: [Position], words: [Text]) -> List<Part> {
   var clauses = List<Say>()
-  for side in Side.all {
-    (upper, lower) = (words[Int(side)], words[Int(side.other())])
-    facing = lines.filter(line => line.upper == side)
-    inside = facing.filter(line => line.villages_above < villages.size)
-    if not inside.is_empty() {
-      clauses.push(:gives_way(upper, lower, places(inside, villages)))
+  for upper in words[..2] {
+    facing = positions.filter(position => position.upper == upper)
+    if facing.first_where(position => position.gap is not none) is some(change) {
+      clauses.push(:gives_way(upper, change.lower, places(facing)))
     }
 
-    if inside.size < facing.size { clauses.push(:throughout(upper)) }
+    if facing.any(position => position.gap is none) { clauses.push(:throughout(upper)) }
   }
 
   var parts = List<Part>()
@@ -76,11 +78,11 @@ fn usage(opening: Say, lines: [Line], villages: [Village], words: [Text]) -> Lis
   parts + [plain(".")]
 }
 
-// The villages that these lines are just below. In Welsh, `locale.list` would join them by "neu",
-// which mutates the name after it.
-fn places(lines: [Line], villages: [Village]) -> Text {
-  names = lines.map(line => Text(villages[line.villages_above - 1].name))
-  last = names.last() else panic("a boundary has a line")
+// The villages that these positions' gaps are just below. In Welsh, `locale.list` would join them
+// by "neu", which mutates the name after it.
+fn places(positions: [Position]) -> Text {
+  names = positions.filter_map(position => position.gap?.above)
+  last = names.last() else panic("one of these positions has a gap")
   if names.size == 1 { last } else { say(:either_place(names[..names.size - 1].join(", "), last)) }
 }
 

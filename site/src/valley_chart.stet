@@ -5,6 +5,7 @@ import widgets/floating
 import ../../share/boundary { Line, Side }
 import ../../src/results { Results }
 import ../../src/tally { Bar, Chart, Word }
+import ./positions { positions_of }
 
 table Say                        | text: Literal? {
   no_answers                     | `no answers`
@@ -19,6 +20,7 @@ pub type Scale = counts | shares
 
 pub view ValleyChart(results: Results, chart: Chart, scale: Scale) {
   live lines = chart.boundary?.lines else []
+  live positions = positions_of(@lines, results.villages, results.tally.words.map(it => it.text))
   live longest = chart.bars.map(answers_in).max() else 0
 
   <ol class="chart">
@@ -32,11 +34,11 @@ pub view ValleyChart(results: Results, chart: Chart, scale: Scale) {
           words={results.tally.words}
           full={if scale is :counts { @longest } else { answers_in(bar) }}
         />
-        lines_here = @lines.filter(line => line.villages_above == place + 1)
-        if not lines_here.is_empty() and place + 1 < results.villages.size {
-          <div class="line" class.tied={@lines.size > 1}>
-            for line in lines_here key line.upper {
-              <LineLabel words={results.tally.words} upper={line.upper}/>
+        here = @positions.filter(position => position.gap?.villages_above == place + 1)
+        if not here.is_empty() {
+          <div class="line" class.tied={@positions.size > 1}>
+            for position in here key position.upper {
+              <LineLabel upper={position.upper} lower={position.lower}/>
             }
           </div>
         }
@@ -120,11 +122,8 @@ view Segment(word: Text, count: Int, full: Int, ...span) {
   </span>
 }
 
-view LineLabel(words: List<Word>, upper: Side) {
-  live above = words[Int(upper)].text
-  live below = words[Int(upper.other())].text
-
-  <span role="img" aria-label={say(:line(@above, @below))}>"↑ {@above} · {@below} ↓"</span>
+view LineLabel(upper: Text, lower: Text) {
+  <span role="img" aria-label={say(:line(upper, lower))}>"↑ {upper} · {lower} ↓"</span>
 }
 
 pub fn answers_in(bar: Bar) -> Int { bar.counts.sum() + bar.others }

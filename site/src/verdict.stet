@@ -1,7 +1,8 @@
 // Puts a boundary into words.
 import messages { Part }
-import ../../share/boundary { Boundary, Line }
+import ../../share/boundary { Boundary }
 import ../../src/villages { Village }
+import ./positions { Position, positions_of }
 
 table Say                | text: Literal? {
   no_answers             | `No answers have been counted yet.`
@@ -17,26 +18,25 @@ Say is translated
 // The words are the whole valley's, commonest first. `counted` is just the answers that this is
 // about.
 pub view Verdict(villages: List<Village>, words: List<Text>, counted: Int, boundary: Boundary?) {
-  live positions = (boundary?.lines else []).map(line => describe(line, villages, words))
+  live sentences = positions_of(boundary?.lines else [], villages, words).map(describe)
 
   <div class="verdict">
-    match @positions {
+    match @sentences {
       [] => <p><Sentence parts={say_parts(why_no_boundary(words, counted))}/></p>
       [only] => <p><Sentence parts={say_parts(only)}/></p>
       else => {
-        <p>{say(:tie(@positions.size))}</p>
+        <p>{say(:tie(@sentences.size))}</p>
         <ul>
-          for i, position in @positions key i { <li><Sentence parts={say_parts(position)}/></li> }
+          for i, sentence in @sentences key i { <li><Sentence parts={say_parts(sentence)}/></li> }
         </ul>
       }
     }
   </div>
 }
 
-fn describe(line: Line, villages: [Village], words: [Text]) -> Say {
-  (upper, lower) = (words[Int(line.upper)], words[Int(line.upper.other())])
-  below = villages.get(line.villages_above) else return :throughout(upper)
-  :gives_way(upper, lower, villages[line.villages_above - 1].name, below.name)
+fn describe(position: Position) -> Say {
+  gap = position.gap else return :throughout(position.upper)
+  :gives_way(position.upper, position.lower, gap.above, gap.below)
 }
 
 fn why_no_boundary(words: [Text], counted: Int) -> Say {
