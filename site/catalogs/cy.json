@@ -49,16 +49,11 @@
   "site/src/account_screen.Say.old_password: Current password": "Cyfrinair presennol",
   "site/src/account_screen.Say.title: Your account": "Eich cyfrif",
   "site/src/account_screen.Say.use_code: Use the code": "Defnyddio’r cod",
-  "site/src/answer_card.Say.age_group: Age group": "Grŵp oedran",
   "site/src/answer_card.Say.ask_to_withdraw: Withdraw your answer?": "Tynnu eich ateb yn ôl?",
   "site/src/answer_card.Say.cancel: Cancel": "Canslo",
   "site/src/answer_card.Say.change: Change": "Newid",
-  "site/src/answer_card.Say.choose: Choose…": "Dewiswch…",
   "site/src/answer_card.Say.closed: The editor has closed this meaning to answers.": "Mae’r golygydd wedi cau’r ystyr hwn i atebion.",
   "site/src/answer_card.Say.confirm_withdrawal: Withdraw it": "Ei dynnu’n ôl",
-  "site/src/answer_card.Say.from_30: 30 to 49": "30 i 49",
-  "site/src/answer_card.Say.from_50: 50 to 69": "50 i 69",
-  "site/src/answer_card.Say.from_70: 70 and over": "70 a throsodd",
   "site/src/answer_card.Say.invitation: Did you grow up in the valley? Every answer helps to draw the line.": "Gawsoch chi eich magu yn y dyffryn? Mae pob ateb yn helpu i dynnu’r llinell.",
   "site/src/answer_card.Say.no_villages: You can answer once the editor has listed the villages.": "Cewch ateb pan fydd y golygydd wedi rhestru’r pentrefi.",
   "site/src/answer_card.Say.no_way_back: This meaning is closed, so you won’t be able to answer it again.": "Mae’r ystyr hwn ar gau, felly ni fyddwch yn gallu ei ateb eto.",
@@ -69,9 +64,14 @@
   "site/src/answer_card.Say.spelling: The word you grew up with": "Y gair y cawsoch eich magu gydag ef",
   "site/src/answer_card.Say.spelling_hint: Spell it your own way. We keep it just as you type it.": "Sillafwch ef yn eich ffordd eich hun. Byddwn yn ei gadw’n union felly.",
   "site/src/answer_card.Say.title: Your word": "Eich gair chi",
-  "site/src/answer_card.Say.under_30: Under 30": "Dan 30",
-  "site/src/answer_card.Say.village: Childhood village": "Pentref eich magu",
   "site/src/answer_card.Say.withdraw: Withdraw": "Tynnu’n ôl",
+  "site/src/answer_fields.Say.age_group: Age group": "Grŵp oedran",
+  "site/src/answer_fields.Say.choose: Choose…": "Dewiswch…",
+  "site/src/answer_fields.Say.from_30: 30 to 49": "30 i 49",
+  "site/src/answer_fields.Say.from_50: 50 to 69": "50 i 69",
+  "site/src/answer_fields.Say.from_70: 70 and over": "70 a throsodd",
+  "site/src/answer_fields.Say.under_30: Under 30": "Dan 30",
+  "site/src/answer_fields.Say.village: Childhood village": "Pentref eich magu",
   "site/src/app.Say.editors_only: That page is for the paper’s editors.": "Ar gyfer golygyddion y papur y mae’r dudalen honno.",
   "site/src/app.Say.go_home: Go to this month’s word": "Mynd at air y mis",
   "site/src/archive_screen.Say.answered: You’ve answered": "Rydych wedi ateb",

@@ -3,11 +3,10 @@ import calls
 import editing { Draft }
 import messages
 import widgets/dialog
-import ../../share/ages { AgeGroup }
 import ../../src/answers { Answer, Background, Mine }
 import ../../src/meanings { Meaning }
 import ../../src/villages { Village }
-import ./layout { Field }
+import ./answer_fields { AnswerFields, age_label }
 
 table Say            | text: Literal? {
   title              | `Your word`
@@ -17,9 +16,6 @@ table Say            | text: Literal? {
   no_villages        | `You can answer once the editor has listed the villages.`
   spelling           | `The word you grew up with`
   spelling_hint      | `Spell it your own way. We keep it just as you type it.`
-  village            | `Childhood village`
-  age_group          | `Age group`
-  choose             | `Choose…`
   small_print        | `Please answer only if you grew up in one of these villages. Your name is never shown, though in a small village a neighbour might guess.`
   send               | `Send my word`
   change             | `Change`
@@ -29,10 +25,6 @@ table Say            | text: Literal? {
   ask_to_withdraw    | `Withdraw your answer?`
   no_way_back        | `This meaning is closed, so you won’t be able to answer it again.`
   confirm_withdrawal | `Withdraw it`
-  under_30           | `Under 30`
-  from_30            | `30 to 49`
-  from_50            | `50 to 69`
-  from_70            | `70 and over`
 }
 
 Say is translated
@@ -135,57 +127,4 @@ view OwnFields(edit draft: Draft<Answer>, villages: List<Village>) {
     label={say(:spelling)}
     hint={say(:spelling_hint)}
   />
-}
-
-// The label, the hint and any other attributes are for the spelling's field.
-pub view AnswerFields(
-  edit draft: Draft<Answer>,
-  villages: List<Village>,
-  label: Str,
-  hint: Str = "",
-  on.choose_village,
-  on.choose_age_group,
-  ...Field,
-) {
-  // A phone would otherwise "correct" a dialect word into a standard one.
-  <Field
-    label={label}
-    hint={hint}
-    value={edit @draft.spelling}
-    required
-    autocomplete="off"
-    autocapitalize="none"
-    autocorrect="off"
-    spellcheck="false"
-    ...
-  />
-  <div class="background">
-    <div>
-      <label>
-        {say(:village)}
-        <select value={edit @draft.village_id} required on.change={on.choose_village()}>
-          <option value="">{say(:choose)}</option>
-          for village in villages { <option value={village.id}>{village.name}</option> }
-        </select>
-      </label>
-    </div>
-    <div>
-      <label>
-        {say(:age_group)}
-        <select value={edit @draft.age_group} required on.change={on.choose_age_group()}>
-          <option value="">{say(:choose)}</option>
-          for group in AgeGroup.all { <option value={group.name}>{age_label(group)}</option> }
-        </select>
-      </label>
-    </div>
-  </div>
-}
-
-pub fn age_label(group: AgeGroup) -> Text {
-  match group {
-    :under_30 => say(:under_30)
-    :from_30 => say(:from_30)
-    :from_50 => say(:from_50)
-    :from_70 => say(:from_70)
-  }
 }

@@ -11,7 +11,7 @@ import ../../src/meanings { Meaning }
 import ../../src/paper_readers { ListedReader, PaperName }
 import ../../src/slips { Slip }
 import ../../src/villages { Village }
-import ./answer_card { AnswerFields }
+import ./answer_fields { AnswerFields, BackgroundField }
 import ./wording { StandingBadge }
 
 table Say                   | text: Literal? {
@@ -37,19 +37,22 @@ pub view NewSlipForm(meaning: Meaning, villages: List<Village>, readers: List<Li
   // No two paper readers' names have the same plain form, so the field's text says who is picked.
   live by_name = Map.of(readers, it => (plain_form(it.reader.name), it))
   live picked: ListedReader? = @by_name.get(plain_form(@typed_name))
-  live background = @picked?.background
   var draft = Draft<Answer>.blank()
-  var has_chosen_village = false
-  var has_chosen_age_group = false
+  var chosen = Set<BackgroundField>()
   var entered_name: Text? = none
 
   // What the editor hasn't chosen comes from this slip's reader, and never from an earlier pick.
-  task fill_in_background {
+  // `enter` takes an option's value, so unlike `set` it can put an age group back to "Choose…".
+  task follow_reader {
     restart on @typed_name
 
-    if not @has_chosen_village { @draft.village_id.set(@background?.village_id else "") }
-    if not @has_chosen_age_group {
-      editing.enter(edit @draft.age_group, @background?.age_group.name else "")
+    background = @picked?.background
+    if not @chosen.has(:village) {
+      editing.enter(edit @draft.village_id, background?.village_id else "")
+    }
+
+    if not @chosen.has(:age_group) {
+      editing.enter(edit @draft.age_group, background?.age_group.name else "")
     }
   }
 
@@ -59,15 +62,16 @@ pub view NewSlipForm(meaning: Meaning, villages: List<Village>, readers: List<Li
     data-never-store=""
     edits={edit @draft}
     key={meaning.id}
+    on.reset={
+      @typed_name = ""
+      @chosen.clear()
+    }
     on.submit={
       @entered_name = none
       name = @picked?.reader.name
       await Server.slips.enter(meaning.id, @asked.seen, form)
       form.reset()
-      @has_chosen_village = false
-      @has_chosen_age_group = false
       @entered_name = name
-      @typed_name = ""
       Window.focus("slip-reader")
     }
   >
@@ -87,8 +91,7 @@ pub view NewSlipForm(meaning: Meaning, villages: List<Village>, readers: List<Li
       villages={villages}
       label={say(:word)}
       id="slip-word"
-      on.choose_village={@has_chosen_village = true}
-      on.choose_age_group={@has_chosen_age_group = true}
+      on.choose={_ = @chosen.add(value)}
     />
     <button class="primary">{say(:enter)}</button>
     <p role="status">

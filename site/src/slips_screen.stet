@@ -9,7 +9,7 @@ import widgets/menus { Menu, MenuItem }
 import ../../share/visible_text { visible }
 import ../../src/meanings { Meaning }
 import ../../src/slips { Pile, Slip }
-import ./answer_card { age_label }
+import ./answer_fields { age_label }
 import ./layout { Desk }
 import ./slip_forms { CorrectDialog, NewSlipForm }
 import ./wording { month_name }
