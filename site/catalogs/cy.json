@@ -165,6 +165,10 @@
   "site/src/people_screen.Say.their_role: Their role": "Eu rôl",
   "site/src/people_screen.Say.title: People": "Pobl",
   "site/src/people_screen.Say.withdraw: Withdraw the invitation": "Tynnu’r gwahoddiad yn ôl",
+  "site/src/reader_picker.Say.add: Add “{name}” as a new paper reader": "Ychwanegu “{name}” yn ddarllenydd papur newydd",
+  "site/src/reader_picker.Say.not_picked: Pick a paper reader, or add a new one.": "Dewiswch ddarllenydd papur, neu ychwanegwch un newydd.",
+  "site/src/reader_picker.Say.reader: Paper reader": "Darllenydd papur",
+  "site/src/reader_picker.Say.reader_hint: Type part of a name and pick it, or type a new one in full.": "Teipiwch ran o enw a’i ddewis, neu teipiwch enw newydd yn llawn.",
   "site/src/reset_screens.Say.back: Back": "Yn ôl",
   "site/src/reset_screens.Say.choose: Choose a password": "Dewiswch gyfrinair",
   "site/src/reset_screens.Say.forgot: Forgot your password?": "Wedi anghofio’ch cyfrinair?",
@@ -213,14 +217,10 @@
   "site/src/sign_in.Say.join: Join": "Ymuno",
   "site/src/sign_in.Say.sign_in: Sign in": "Mewngofnodi",
   "site/src/sign_in.Say.welcome: Welcome": "Croeso",
-  "site/src/slip_forms.Say.add: Add “{name}” as a new paper reader": "Ychwanegu “{name}” yn ddarllenydd papur newydd",
   "site/src/slip_forms.Say.correct_title: Correct the slip from {name}": "Cywiro slip {name}",
   "site/src/slip_forms.Say.enter: Save the slip": "Cadw’r slip",
   "site/src/slip_forms.Say.enter_title: Enter a slip": "Cofnodi slip",
   "site/src/slip_forms.Say.entered: Saved the slip from {name}.": "Cadwyd slip {name}.",
-  "site/src/slip_forms.Say.not_picked: Pick a paper reader, or add a new one.": "Dewiswch ddarllenydd papur, neu ychwanegwch un newydd.",
-  "site/src/slip_forms.Say.reader: Paper reader": "Darllenydd papur",
-  "site/src/slip_forms.Say.reader_hint: Type part of a name and pick it, or type a new one in full.": "Teipiwch ran o enw a’i ddewis, neu teipiwch enw newydd yn llawn.",
   "site/src/slip_forms.Say.word: The word, just as it was written": "Y gair, yn union fel y’i hysgrifennwyd",
   "site/src/slips_screen.Say.actions_for: Actions for {name}": "Camau ar gyfer {name}",
   "site/src/slips_screen.Say.ask_to_withdraw: Withdraw the slip from {name}?": "Tynnu slip {name} yn ôl?",
