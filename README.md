@@ -1,122 +1,101 @@
 # Where the Word Changes · Lle Mae’r Gair yn Newid
 
-A dialect survey for a Welsh community paper, in Welsh and English. Each month an editor poses a meaning, such as "a gate". Readers give the word they grew up with, their childhood village and their age group, and the editor groups the spellings. Anyone can then see a stacked bar for each village, and where one word gives way to another: for everyone, for older readers and for younger ones. A sentence or two says whether the line has moved between the generations, on the meaning's page and on its card in the archive.
+This web app runs a dialect survey for a Welsh community paper, in Welsh and English. An editor lists the villages along a valley, and poses a meaning each month, such as "a gate". Readers give the word they grew up with, their childhood village and their age group. The app draws a bar for each village, and finds the boundary where one word gives way to another. It does the same for older and younger readers, and says whether the line has moved between the generations.
 
-    ADMIN_EMAIL=you@example.com ADMIN_PASSWORD=… stet run --watch
+## See a first boundary
+Start the server from this folder. It saves its data in data/.
 
-Open http://127.0.0.1:8081, sign in, and go to the editor's desk to list the villages and pose a meaning. Anyone can join as a reader, with a code that's mailed to them, which `stet run` prints. Admins appoint editors under People, and can demote or disable each other. The tests and `--watch` need Node 22.15 or later.
+    ADMIN_EMAIL=editor@example.com ADMIN_PASSWORD=iet-neu-clwyd stet run
 
-Readers with no email can answer by post or phone. An editor lists them under Paper readers, and enters their answers at a meaning's Paper slips. To move one online, the editor gets them a code from that list, and they enter it on their account page.
+1. Open http://127.0.0.1:8080, press **Sign in**, and use that address and password.
+2. Go to **Editor’s desk** and then **Villages**. Add `Tregaron`, and then `Llanddewi`.
+3. Go to **Meanings** and press **Pose a meaning**. Type `a gate`, and press **Pose it**.
+4. Go to **This month**. Type `iet` as your word, choose Tregaron and 70 and over, and press **Send my word**.
+5. A boundary needs a second word, so enter one that came by post. Go to **Editor’s desk** and then **Paper slips**. Type `Dai Evans`, and pick the offer to add him. Type `clwyd`, choose Llanddewi and 70 and over, and press **Save the slip**.
+6. Press **See the results**. The page says:
 
-**On the slip form, Enter can pick the wrong reader for a name that isn't listed.** A listed name that's typed in full always gets its own reader. Anything else is taken as part of a name, so Enter can pick Sian Evans for an unlisted Ian Evans. To add him, choose “Add” at the end of the list.
+> iet gives way to clwyd between Tregaron and Llanddewi.
 
-**The app can't know that two accounts, or an account and a paper reader, are one person.** Someone with two addresses is counted twice. So is someone who answers a meaning both on paper and online, until they enter their code.
+## Run the survey
+Anyone can see the results, and anyone can join as a reader with a code that's mailed to them. Until mail is set up, `stet run` prints that code. Admins appoint editors under **People**, and can demote or disable each other.
 
-NOTES.md has the rules, and REVIEWS.md has the known bugs. In the code, start with share/boundary.stet, src/state.stet and src/access.stet. The page is in site/. Its Welsh, in site/catalogs/cy.json, hasn't been checked by a native speaker.
+When readers spell one word in several ways, an editor counts them together with **Group spellings**. That never alters what a reader typed. Readers who have no email answer by post or phone, and an editor enters their slips. To move one online, the editor gets them a code under **Paper readers**, and they enter it on their account page.
+
+NOTES.md has the rules in full.
+
+## Known limits
+- The app can't know that two accounts, or an account and a paper reader, are one person. Someone with two addresses is counted twice. So is someone who answers both on paper and online, until they enter their code.
+- Answers aren't anonymous to whoever runs the server. A small village's counts, or the moment that a bar grows, can also give one away. An editor may remember what a slip said, or work out from the totals that one was dropped.
+- On the slip form, a name that isn't listed is taken as part of one that is, so Enter can pick Sian Evans for an unlisted Ian Evans. To add him, choose “Add” at the end of the list.
+- If an editor accepts a suggestion for a ticked spelling and then groups it, the grouping is refused, and the message blames "another editor".
+- Cancelling the group dialog, or changing the search, clears the ticks.
+- The desk's search misses a month's full name, and a role in Welsh.
+- The desk says "Plan as far ahead as you like", but only offers two years.
+- An editor who invites an invited editor is refused in English, even on the Welsh page.
+- A direction control in a village's name can turn a sentence backward.
+- At 320 pixels, the English masthead overflows its bar.
+- No native speaker has checked the Welsh.
 
 ## What's proved
-`stet prove` shows these for every input. Most are about the server, from a call's arguments to its result. They take Stet's libraries on trust for storing rows, knowing who's signed in, and carrying calls and edits from the page.
+`stet prove` shows that these hold for every input. Most are about the server, from a call's arguments to its result. They trust Stet's libraries to store rows, to know who is signed in and to carry calls from the page. They also rely on a few jobs that are only tested, which are listed further down.
 
-Three things that many of these rules use are only tested: working out the month in Wales, deciding which spellings or names count as the same, and the page's work of reading a form and drawing the results.
+**The results count what was saved.** Each answer or slip is counted once, under its word, its village and its generation, unless its spelling is set aside. The older and younger bars add up to everyone's. The archive has every meaning whose month has begun, with the same two words, total and boundaries as its own page.
 
-**The results** (src/results.stet, src/tally.stet and share/boundary.stet)
-- Each saved answer to a meaning, online or on a slip, is counted once, under its word, in its own village and its own generation, unless its spelling is set aside. Nothing else is counted, and the number set aside is right.
-- The older and younger bars add up to everyone's, segment by segment.
-- All three boundaries are between the valley's two commonest words. Words that tie go from A to Z.
-- Each boundary leaves the fewest of its own readers' answers on the wrong side, and says how many. It has every position that's equally good, once each and in order down the valley. It's only missing if there aren't two words, or its readers gave neither.
-- The archive has every meaning whose month has begun, each with the same two words, total and three boundaries as its own results.
-- Choosing the meaning for the front page is only tested. So are the alphabet's order, and saving the villages in the order that the editor chose.
+**The boundary is the best one.** It's between the valley's two commonest words, and leaves the fewest answers on the wrong side. Every position that's equally good is given once, in order. It's only missing if there aren't two words, or if its readers gave neither.
 
-**Whether the line has moved** (share/shift.stet)
-- It's "too early to say" exactly when a generation has no boundary.
-- If both have one, the two are compared, unless one of their best positions is "one word throughout" or they have the words the other way round.
-- When they're compared, the line is said to have stayed put, moved down or moved up exactly when that's true whichever of the equally good positions is taken. A move gives the shortest and the longest distance between them.
-- A reported move is borne out by the answers. Adding up the villages between the two lines, one of the two words leads among older readers and the other among younger ones.
-- A meaning's page and its card are sent the same villages, two words and boundaries. That they then say the same thing is only tested, and so is saying nothing until there are two words.
+**A move of the line is real.** It's too early to say exactly when a generation has no boundary. The two are compared unless a word holds throughout, or the words are the other way round. The line is then said to have stayed or moved exactly when that's true of all the equally good positions. In the villages that it's said to have crossed, taken together, the generations favour different words.
 
-**Online answers** (src/answers.stet)
-- The answer that's saved is the one that the reader sent, with its exact spelling, village and age group. No other answer changes.
-- A reader who asks for their answer gets the saved one, or none if they haven't answered.
-- A first answer is accepted exactly when the meaning is open and worded as the reader saw it, the village is listed and the spelling is valid. A second is refused. A change has the same conditions, and has to start from the saved answer. What makes a spelling valid is only tested.
-- A reader who is signed in can always withdraw their answer as it stands.
+**An answer or a slip is saved as it was sent, and no other changes.** A new one is accepted exactly when its meaning is open and worded as it was seen, its village is listed, its spelling is valid, and its reader hasn't answered. A slip also needs a listed reader who isn't online. A change has to start from what's saved. An answer can be withdrawn as it stands, even from a closed meaning.
 
-**Slips** (src/slips.stet and src/paper_readers.stet)
-- The slip that's saved is the one that the editor sent, and no other slip changes.
-- A slip is accepted exactly when an online answer would be, and its reader is listed, isn't online and has no slip for that meaning.
-- A correction is accepted exactly when it starts from the saved slip, and an online answer would be accepted. A withdrawal is accepted exactly when the slip is as the editor saw it.
-- Each slip that an editor is shown is a saved one, under its own reader's name. That they're all shown is only tested.
-- A paper reader can be removed exactly when they have no slips and are as the editor saw them.
+**Moving online loses no answer but a slip that the account has already answered.** A code is accepted exactly when a paper reader is found for it, and a refusal changes nothing. A new code replaces the last. The account gets each other slip unaltered, and the numbers moved and dropped are right.
 
-**Moving online** (src/moving.stet)
-- A code is accepted exactly when its hash is found under a paper reader, and a refusal changes nothing. A new code takes the place of that reader's last, and is refused once they're online. Making and hashing a code are only tested.
-- That reader is then online, with no code and no slips. The account has each of their slips, unaltered, for every meaning that it hadn't answered. Every other answer, slip and paper reader is as it was.
-- The numbers moved and dropped are right.
+**Grouping moves only the ticked spellings, and the groups that are named after them.** It never parts two spellings that weren't ticked, and it's refused if the ticked ones aren't as the editor saw them. The editor's list has every spelling that's set aside or counts as another. Ticks that touch one group are offered its name, and a group that's given its own name keeps all of its spellings.
 
-**Grouping** (src/spellings.stet, src/grouping.stet and site/src/group_name.stet)
-- Grouping or setting aside moves just the ticked spellings, and the groups that are named after them. Counting separately makes just the ticked spellings count as themselves.
-- A group gets the name that the editor typed, unless that spelling stays in another group, which the ticked ones then join.
-- If any ticked spelling is in a group, a group's name is offered. It goes by the grouped, ticked spelling with most answers, and from A to Z on a tie. Otherwise a commonest ticked spelling is offered. Telling from its row whether a spelling is in a group is only tested.
-- So ticks that touch just one group are offered its name. A group that's given its own name keeps all of its spellings, and gains the ticked ones. That the name gets from the dialog to the server unchanged is only tested.
-- No grouping, separating or setting aside parts two spellings that weren't ticked, or touches another meaning's grouping.
-- No spelling moves unless the editor ticked it, or saw it in a ticked one's group.
-- The editor's list has every spelling that's set aside or counts as another, and says what it counts as, even if nobody gives it any more. The rest of the list is only tested. The spelling that a group is named after has a row only while someone gives it.
-- A change is refused if the meaning has gone, or if a ticked spelling or the group that's named after it isn't as the editor saw it. Any other is accepted, though grouping under a word that's set aside may be refused.
+**No route can break the store's rules.**
+- Only its reader saves or removes an online answer, and they have at most one for each meaning.
+- Only editors and admins change the villages, the meanings and the grouping, and that never alters an answer or a slip. Only they change a paper reader or a slip, apart from a move online, which takes a code and is never undone.
+- Nothing is answered while it's closed or before its month, except by a slip that's moving online.
+- An answer or a slip keeps its village, its meaning and that meaning's month, and a slip keeps its reader.
+- No month gets a second meaning, and no paper reader gets another's name. No two villages have names that differ only in capitals.
 
-**Welsh** (site/src/wording.stet and site/src/app.stet)
-- The page only has the browser join a list of words when it's in English, since a browser may have no Welsh "and". The wording of the Welsh notice of a tie is only tested.
+**These replies keep their secrets.** The results and the archive never include a meaning before its month. What a reader is told of their own answers doesn't depend on anyone else's. The results don't depend on the order of the answers, or on any paper reader's name. The editors' lists of paper readers and slips don't depend on any online answer.
 
-**Every change, by any route** (src/state.stet)
-- An online answer is only ever saved or removed by its own reader, in the one place that they have for that meaning. That includes one that began as a slip.
-- Only an editor or an admin changes a paper reader or a slip, except by moving that reader online. A move alters no slip, and only drops one where the account has its own answer.
-- A paper reader only goes online if they had a code, and never comes back. A slip's reader is always listed, and not online.
-- No change to the grouping, the villages or the meanings alters any answer or slip, and only an editor or an admin can make one.
-- No answer or slip is saved to a meaning that's closed or whose month hasn't begun, except a slip that's moving online.
-- An answer or a slip is only saved with a village and a meaning that exist. Once answers or slips are found for them, neither can be removed, and the meaning keeps its month. Finding those answers and slips is only tested.
-- No month gets a second meaning, and no village or paper reader gets another's name. The indexes that find them by month and by name are only tested.
-- The spelling that a group is named after is always in that group.
-- Only an editor or an admin can set someone else's name.
-
-**Secrets** (src/privacy.stet, and claims in the files above)
-- The results and the archive never include a meaning before its month, and asking for its results gets the same refusal as for one that doesn't exist.
-- What a reader is told of their own answers doesn't depend on anyone else's.
-- The words, bars and boundaries are the same whatever order the answers come in, so their order can't say whose is whose, or which were slips.
-- A meaning's results don't depend on any paper reader's name, or on whether they have a code or are online.
-- The editors' lists of paper readers and slips don't depend on any online answer.
+The claims beside the code give the exact terms, and a few smaller results.
 
 ## What's checked as it runs
-- The rules for every change are also checked before each save. One is checked there and isn't proved: no village is given a name that differs from another's just by its spacing, its apostrophes or invisible characters.
-- A move checks that each slip still has its meaning and its village, and that none is left behind. The proofs about moving take those checks as passed.
-- The limits on a spelling, a name, a meaning and a hint are checked as each call arrives.
+The store's rules are checked again before each save. One of them isn't proved, which is that no village is given a name that differs from another's only in spacing, apostrophes or invisible characters. The limits on spellings, names, meanings and hints are checked as each call arrives. A move online checks that each slip still has its meaning and its village, and that none is left behind, and the proofs take those checks as passed.
 
 ## What's only tested
-`stet test --thorough --scripts` covers the rest.
-- An answer gets from the form to the disk once and just as it was typed, through races, lost replies and crashes.
-- The page's bars, sentences and tables match figures that were worked out by hand. The archive goes from the latest month back, so the front page has the latest meaning.
-- Each segment of a bar is of full height, at least 3 pixels wide, otherwise in proportion and inside its chart. That's measured in Chromium, for random counts and screens from 320 pixels wide.
-- A meaning's page and its card give the same answer on whether the line has moved. It follows answers, slips, grouping, villages and the age divide while they're open, is in Welsh too, and fits a phone.
-- Which spellings count as one without an editor, and which are suggested. 3,000 different spellings are listed and counted within a request's CPU limit.
-- A tap, a click or the keyboard brings up each bar's counts, and no direction control in a spelling reaches anyone else's screen. A change of language keeps the rest of the address.
-- The desk says whether a meaning will take answers when its month comes.
-- The editor's list of spellings matches a model through long runs of grouping, separating and setting aside. The villages keep the order that a plain list would, as they're added, renamed, moved and removed.
-- A screen that's out of date can't remove a village or a meaning that has changed.
-- Long runs of slips, online answers and moves give the results of a model that keeps them all in one list. The desk's counts and the list of spellings include slips.
-- Two editors can't both enter or correct one slip, and two people can't both use one code. A move happens whole and once, through crashes and lost replies. A wrong, used or ended code gets the same refusal.
-- A pile of slips can be entered by keyboard, and each starts from its reader's slip for the latest month. The screens for paper fit a phone, and are in Welsh too.
-- A full name gets its own reader's slip, whatever its capitals, spacing, apostrophes and invisible characters. A village or age group that the editor chose stays until the slip is saved, in whatever order the form is filled in.
-- No route tells a visitor or a reader a paper reader's name, which slip is whose or whether an answer was a slip. None tells an editor which account used a code. But an editor who watches the totals can work out that a slip was dropped, and may remember what a slip said.
-- Joining, signing in, roles and invitations. Withdrawing an invitation ends its link and frees its address, and is refused once it's been accepted.
-- No route tells anyone whose an online answer is, or shows a reader next month's meaning. The compiler also checks which three functions can look inside an online answer. Answers aren't anonymous to whoever runs the server, and a small village's counts, or the moment that a bar grows, can give one away.
-- A search of generated requests finds none that breaks a rule or panics. It saves through every route that edits the survey, an answer, a slip, a paper reader or an invitation, but never sets a password by a mailed link.
+`stet test --thorough --scripts` runs the tests, in about 20 minutes. They need Node 22.15 or later, and Chromium.
 
-## Stet's parts
-The page uses the starter's look, data_table, sortable, dialog, menus, combobox, tooltips and icons, and floating for the counts of a bar that's tapped, since tooltips don't answer a tap. It leaves out tabs, since each part of the desk has its own address; toasts, since each change shows where it was made; MultiSelect, since spellings are ticked in a table beside their counts; and SearchableSelect, since the field that picks a paper reader also adds one. Readers get no combobox, so that they type their own spelling. Stet has no part for charts.
+The proofs rely on these jobs, which are only tested:
+- Working out the month in Wales, and choosing the meaning for the front page.
+- Deciding which spellings are valid, which spellings or names are the same, and their order from A to Z.
+- Finding rows by an index or a count, such as the answers that keep a village on the list, or the reader who has a name or a code.
+- Making and hashing a code.
+- Saving the villages in the order that the editor chose.
+- Telling from a spelling's row whether it's in a group.
 
-## Putting it online
-Stet's pages are experimental, and `stet doc KNOWN.pages` lists their known bugs.
+Nothing is proved about the following, and tests cover them:
+- The page reads each form correctly, and draws the bars, sentences and tables that were worked out by hand. A meaning's page and its card agree on whether the line has moved. The results and the screens for paper are in Welsh too, and fit a phone.
+- Every count can be seen in its bar, as measured in Chromium on screens from 320 pixels wide. A tap, a click or the keyboard brings up a bar's counts.
+- The slip form gives a full name its own reader, and keeps a village or an age group that the editor chose.
+- The editors' lists have every slip and every spelling that was given, and suggest spellings that look alike.
+- An answer, a slip or a move is saved whole and once, through races, lost replies and crashes.
+- Joining, signing in, roles and invitations work, and each route refuses the people that it should.
+- No route tells anyone whose an online answer is, or which account used a code. None tells a reader or a visitor next month's meaning, a paper reader's name, or whether an answer was a slip.
 
-For a hosting service, run `stet release --verify --target x86_64-linux-gnu` and then `stet deploy docker`, which adds a Dockerfile and out/backup. Ship everything in out/, and give it these settings. `stet doc DEPLOY BACKUPS` has the rest.
-- HOST=0.0.0.0 serves other machines, and PORT is 8080 by default. HOSTS lists the names that people call it by, separated by commas, such as notes.example.com or a router's nas.lan or nas.fritz.box. The server refuses any other, apart from an address or a local name such as localhost.
+## The code
+Start with share/boundary.stet, which finds the boundary, src/state.stet, which has the saved rows and their rules, and src/access.stet, which says who may see what. The page is in site/, and its Welsh is in site/catalogs/cy.json. The tests are in src/, beside the server, and src/helpers/ sets up their people and their survey.
+
+The page uses Stet's look, data_table, sortable, dialog, menus, combobox, tooltips and icons. It uses floating for the counts of a bar that's tapped, since tooltips don't answer a tap. It leaves out tabs, since each part of the desk has its own address, and toasts, since each change shows where it was made. It leaves out MultiSelect, since spellings are ticked in a table beside their counts, and SearchableSelect, since the field that picks a paper reader also adds one. Readers get no combobox, so that they type their own spelling. Stet has no part for charts.
+
+## Put it online
+Stet's pages are experimental, and this app has only been tried in Chromium.
+
+For a hosting service, run `stet release --verify --target x86_64-linux-gnu` and then `stet deploy docker`, which adds a Dockerfile and out/backup. `stet help release` and `stet help deploy` explain them. The Dockerfile and backups haven't been tried with this app. Ship everything in out/, and give it these settings.
+- HOST=0.0.0.0 serves other machines, and PORT is 8080 by default. HOSTS lists the names that people call it by, separated by commas, such as words.example.com. The server refuses any other, apart from an address or a local name such as localhost.
 - STET_BEHIND_PROXY=https says that a proxy in front of it handles TLS. With no proxy, as on a local network, set it to `none`. Passwords and cookies then travel unencrypted.
 - DATA is the folder that it saves in, which has to be on a disk that lasts. After the first start, set DATA_THERE=1, so that it won't start empty if that disk is missing. Back it up with `out/backup --from FOLDER --to NEW_FOLDER`, and never with cp. A release from before paper slips refuses data that has them, so going back to one takes a backup.
-- ADMIN_EMAIL and ADMIN_PASSWORD add an admin. Use an address that's yours, since its mail can reset the password. If no admin can sign in, a new address adds another.
+- ADMIN_EMAIL and ADMIN_PASSWORD add an admin. Choose a password of your own, and use an address that's yours, since its mail can reset the password. If no admin can sign in, a new address adds another.
 - SMTP is the mail relay's HOST:PORT, and SMTP_LOGIN is user:password@HOST if it needs a login. MAIL_FROM is the sender's address, and SITE_URL is where a mail's links lead.
