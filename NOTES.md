@@ -14,7 +14,7 @@ Who may do what:
 Answers, online or on slips:
 - Each reader has at most one answer to a meaning, and grouping never alters its spelling.
 - A slip has the same limits and refusals as an online answer, and the same effect on the results.
-- An answer is only given or changed while its meaning is open, but it can always be withdrawn.
+- An answer is only given or changed while its meaning is open. Closing it never stops a withdrawal.
 - An answer never loses its village, its meaning or its paper reader, and its meaning keeps its
   month.
 - Only its reader can give, change or withdraw an online answer, even one that began as a slip.
@@ -119,7 +119,8 @@ Paper readers:
   no slip follows.
 - A correction changes a slip's word, village or age group. One that's under the wrong name has to
   be withdrawn and entered again.
-- Removing a paper reader frees their name. If they had moved online, the account keeps the answers.
+- A paper reader who has no slips can be removed, which frees their name. If they had moved online,
+  the account keeps the answers.
 - A code is 20 letters and digits, which the editor is shown once. It has no time limit, and its
   capitals and spacing don't matter.
 - A code works for any account that enters it, even an editor's, and one account may use several.

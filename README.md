@@ -47,7 +47,7 @@ NOTES.md has the rules in full.
 
 **An answer or a slip is saved as it was sent, and no other changes.** A new one is accepted exactly when its meaning is open and worded as it was seen, its village is listed, its spelling is valid, and its reader hasn't answered. A slip also needs a listed reader who isn't online. A change has to start from what's saved. An answer can be withdrawn as it stands, even from a closed meaning.
 
-**Moving online loses no answer but a slip that the account has already answered.** A code is accepted exactly when a paper reader is found for it, and a refusal changes nothing. A new code replaces the last. The account gets each other slip unaltered, and the numbers moved and dropped are right.
+**Moving online alters no answer.** A code is accepted exactly when a paper reader is found for it, and a refusal changes nothing. A new code replaces the last. The account gets each slip, except that one is dropped where the account has its own answer. The numbers moved and dropped are right.
 
 **Grouping moves only the ticked spellings, and the groups that are named after them.** It never parts two spellings that weren't ticked, and it's refused if the ticked ones aren't as the editor saw them. The editor's list has every spelling that's set aside or counts as another. Ticks that touch one group are offered its name, and a group that's given its own name keeps all of its spellings.
 
