@@ -66,7 +66,7 @@ The claims beside the code give the exact terms, and a few smaller results.
 The store's rules are checked again before each save. One of them isn't proved, which is that no village is given a name that differs from another's only in spacing, apostrophes or invisible characters. The limits on spellings, names, meanings and hints are checked as each call arrives. A move online checks that each slip still has its meaning and its village, and that none is left behind, and the proofs take those checks as passed.
 
 ## What's only tested
-`stet test --thorough --scripts` runs the tests, in about 20 minutes. They need Node 22.15 or later, and Chromium.
+`stet test --thorough --scripts` runs the tests, which take 10 to 20 minutes. They need Node 22.15 or later, and Chromium.
 
 The proofs rely on these jobs, which are only tested:
 - Working out the month in Wales, and choosing the meaning for the front page.
@@ -84,6 +84,7 @@ Nothing is proved about the following, and tests cover them:
 - An answer, a slip or a move is saved whole and once, through races, lost replies and crashes.
 - Joining, signing in, roles and invitations work, and each route refuses the people that it should.
 - No route tells anyone whose an online answer is, or which account used a code. None tells a reader or a visitor next month's meaning, a paper reader's name, or whether an answer was a slip.
+- No generated request breaks a rule or panics. Those requests, and most of the tests for secrets, never set a password by a mailed link.
 
 ## The code
 Start with share/boundary.stet, which finds the boundary, src/state.stet, which has the saved rows and their rules, and src/access.stet, which says who may see what. The page is in site/, and its Welsh is in site/catalogs/cy.json. The tests are in src/, beside the server, and src/helpers/ sets up their people and their survey.
